@@ -1,13 +1,34 @@
 // The reasons that the library refuses an entry. A refused entry changes nothing.
+import time { Date }
 
-pub type Refusal = blank_name | name_taken(Text) | no_such_student(Text)
+pub type Refusal =
+  | blank(Wording)
+  | name_taken(Text)
+  | no_such_student(Text)
+  | no_such_draft(Int)
+  | no_such_critique(Int)
+  | own_poem
+  | already_replied
+  | unchanged_draft
+  | before_draft(Date)
+  | before_critique(Date)
+
+// The kinds of text that can't be left blank.
+pub type Wording = name | title | draft | critique | reply
 
 pub Refusal is Shown {
   fn text(self) -> Text {
     match self {
-      :blank_name => "a student's name can't be blank"
+      :blank(wording) => "a {wording.name} can't be blank"
       :name_taken(name) => "the name {name} is taken"
       :no_such_student(name) => "nobody named {name} is enrolled"
+      :no_such_draft(number) => "that poem has no draft {number}"
+      :no_such_critique(number) => "that poem has no critique {number}"
+      :own_poem => "an author can't review their own poem"
+      :already_replied => "that critique already has a reply"
+      :unchanged_draft => "that's the same as the poem's latest draft"
+      :before_draft(date) => "that can't come before the draft of {date}"
+      :before_critique(date) => "that can't come before the critique of {date}"
     }
   }
 }

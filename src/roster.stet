@@ -20,7 +20,7 @@ pub fn Roster.enroll(edit self, name: Str) -> Student {
   claim if fails { identical(self, old self) }
 
   key = unicode.name_key(name)
-  if key.is_empty() { fail Refusal.blank_name }
+  if key.is_empty() { fail Refusal.blank(:name) }
   if key == teacher_name or @by_key.has(key) { fail Refusal.name_taken(name) }
 
   student = Student(@names.size)

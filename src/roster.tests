@@ -13,7 +13,7 @@ test "nobody enrolls twice, without a name or as the teacher" {
   var roster = Roster.new()
   ana = roster.enroll("Ana")
   expect roster.enroll("ana") fails Refusal.name_taken("ana")
-  expect roster.enroll(" \t") fails Refusal.blank_name
+  expect roster.enroll(" \t") fails Refusal.blank(:name)
   expect roster.enroll("Teacher") fails Refusal.name_taken("Teacher")
   expect roster.critic("Teacher") == :teacher
   expect roster.students() == [ana]
