@@ -8,6 +8,9 @@ import ./roster { Critic, Student }
 // A text, and the day that it was handed in.
 pub data Writing { text: Text, on: Date }
 
+// Names one draft among all those of the class.
+pub data DraftId { poem: Int, number: Int }
+
 pub data Critique {
   draft: Int,
   critic: Critic,
