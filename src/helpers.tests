@@ -1,7 +1,9 @@
 // What the tests of several modules share.
 import time { Date }
-import ./poem { Writing }
+import ./poem { DraftId, Writing }
+import ./policy { Policy }
 import ./roster { Student }
+import ./workshop { Workshop }
 
 pub const ana = Student(0)
 pub const ben = Student(1)
@@ -13,3 +15,15 @@ pub fn day(number: Int) -> Date {
 }
 
 pub fn written(text: Str, day_number: Int) -> Writing { Writing { text, on: day(day_number) } }
+
+pub fn draft(poem: Int, number: Int) -> DraftId { DraftId { poem, number } }
+
+// Ana, Ben and Cy, who each handed in a poem on day 1. Those are poems 1, 2 and 3.
+pub fn class_of_three(policy: Policy) -> Workshop {
+  var class = Workshop.new(policy)
+  for name in ["Ana", "Ben", "Cy"] {
+    _ = class.add_poem(class.enroll(name), "{name}'s poem", written("by {name}", 1))
+  }
+
+  class
+}

@@ -5,11 +5,13 @@ pub type Refusal =
   | blank(Wording)
   | name_taken(Text)
   | no_such_student(Text)
+  | no_such_poem(Int)
   | no_such_draft(Int)
   | no_such_critique(Int)
   | own_poem
   | already_replied
   | unchanged_draft
+  | already_logged(Int)
   | before_draft(Date)
   | before_critique(Date)
 
@@ -22,11 +24,13 @@ pub Refusal is Shown {
       :blank(wording) => "a {wording.name} can't be blank"
       :name_taken(name) => "the name {name} is taken"
       :no_such_student(name) => "nobody named {name} is enrolled"
+      :no_such_poem(number) => "there's no poem {number}"
       :no_such_draft(number) => "that poem has no draft {number}"
       :no_such_critique(number) => "that poem has no critique {number}"
       :own_poem => "an author can't review their own poem"
       :already_replied => "that critique already has a reply"
       :unchanged_draft => "that's the same as the poem's latest draft"
+      :already_logged(poem) => "that text is already a draft of poem {poem}"
       :before_draft(date) => "that can't come before the draft of {date}"
       :before_critique(date) => "that can't come before the critique of {date}"
     }

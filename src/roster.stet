@@ -31,6 +31,10 @@ pub fn Roster.enroll(edit self, name: Str) -> Student {
 
 pub fn Roster.has(self, student: Student) -> Bool { 0 <= Int(student) < @names.size }
 
+pub fn Roster.has_critic(self, critic: Critic) -> Bool {
+  critic is not :student(student) or @has(student)
+}
+
 pub fn Roster.students(self) -> List<Student> { List.filled_by(@names.size, at => Student(at)) }
 
 pub fn Roster.student(self, name: Str) -> Student {
