@@ -14,6 +14,9 @@ pub type Refusal =
   | already_logged(Int)
   | before_draft(Date)
   | before_critique(Date)
+  | no_reviewers
+  | repeated_reviewer
+  | deadline_passed
 
 // The kinds of text that can't be left blank.
 pub type Wording = name | title | draft | critique | reply
@@ -33,6 +36,9 @@ pub Refusal is Shown {
       :already_logged(poem) => "that text is already a draft of poem {poem}"
       :before_draft(date) => "that can't come before the draft of {date}"
       :before_critique(date) => "that can't come before the critique of {date}"
+      :no_reviewers => "a turn needs at least one reviewer"
+      :repeated_reviewer => "a reviewer is named twice"
+      :deadline_passed => "the deadline can't come before the turn"
     }
   }
 }
