@@ -17,6 +17,8 @@ pub type Refusal =
   | no_reviewers
   | repeated_reviewer
   | deadline_passed
+  | already_in_workshop(Date)
+  | short_of_credit(i128)
 
 // The kinds of text that can't be left blank.
 pub type Wording = name | title | draft | critique | reply
@@ -39,6 +41,8 @@ pub Refusal is Shown {
       :no_reviewers => "a turn needs at least one reviewer"
       :repeated_reviewer => "a reviewer is named twice"
       :deadline_passed => "the deadline can't come before the turn"
+      :already_in_workshop(due) => "that draft is already in workshop, until {due}"
+      :short_of_credit(missing) => "the author is {missing} short of the critiques that buy a turn"
     }
   }
 }

@@ -1,16 +1,19 @@
-// A whole class: its students, their poems and their credit. Every change to a class goes through
-// here. Poems are numbered from 1, in the order that they were logged.
+// A whole class: its students, their poems, their credit and their turns. Every change to a class
+// goes through here. Poems are numbered from 1, in the order that they were logged.
+import time { Date }
 import ./credit { Ledger, Review, Verdict }
 import ./poem { DraftId, Poem, Writing }
 import ./policy { Policy }
 import ./refusal { Refusal }
 import ./roster { Critic, Roster, Student }
+import ./turn { Turn }
 
 pub type Workshop {
   pub readonly policy: Policy,
   pub readonly roster: Roster = Roster.new(),
   pub readonly poems: List<Poem> = [],
   pub readonly ledger: Ledger = Ledger.new(),
+  pub readonly turns: List<Turn> = [],
 }
   // Each credit is for a critique that was logged, and names the poem's real author.
   claim every credit in @ledger.credits {
@@ -28,7 +31,7 @@ pub data Receipt { number: Int, verdict: Verdict? }
 
 pub fn Workshop.new(policy: Policy) -> Workshop { Workshop { policy } }
 
-// Credit that has already been earned is kept.
+// Credit that has been earned is kept, and past turns keep their price.
 pub fn Workshop.set_policy(edit self, policy: Policy) { @policy = policy }
 
 pub fn Workshop.enroll(edit self, name: Str) -> Student { @roster.enroll(name) }
@@ -76,8 +79,16 @@ pub fn Workshop.add_critique(
       <= max(@policy.pair_limit, credit.between(old @ledger.credits, reviewer, author))
   }
 
+  // A critique that comes after a deadline doesn't change the turn that it missed.
+  claim @turns.size == (old @turns).size and every at, earlier in old @turns {
+    if earlier.due < (old comment).on { @turns[at] == earlier }
+  }
+
+  on = comment.on
   poem_author = @poem(draft.poem).author
   number = @poems[draft.poem - 1].add_critique(draft.number, critic, comment)
+  for edit taken in @turns { taken.note_critique(draft, critic, on) }
+
   :student(student) = critic else return Receipt { number, verdict: none }
   review = Review { reviewer: student, author: poem_author, draft }
   Receipt { number, verdict: @ledger.award(review, @policy.pair_limit) }
@@ -86,4 +97,110 @@ pub fn Workshop.add_critique(
 pub fn Workshop.add_reply(edit self, poem: Int, critique: Int, take reply: Writing) {
   _ = @poem(poem)
   @poems[poem - 1].add_reply(critique, reply)
+}
+
+// The credits that a student has earned and not spent. It's below 0 after a turn taken in advance.
+pub fn Workshop.balance(self, student: Student, today: Date) -> i128 {
+  claim result == unspent(self, student, today)
+
+  var spent: i128 = 0
+  for taken in @turns {
+    if taken.author == student { spent += taken.cost(today) }
+  }
+
+  @ledger.earned_by(student) - spent
+}
+
+// A turn whose deadline a reviewer missed is left out, as if it had never been taken.
+spec fn unspent(class: Workshop, student: Student, today: Date) -> Int {
+  class.ledger.credits.count(credit => credit.reviewer == student) - class.turns.sum(taken => {
+    if taken.author == student and not turn.is_missed(taken, today) { taken.price } else { 0 }
+  })
+}
+
+// Picks a classmate's latest draft that would earn this student a credit. It's the one with the
+// fewest critiques, so that feedback doesn't pool around popular students.
+pub fn Workshop.draft_to_critique(self, student: Student) -> DraftId? {
+  claim (result is not none) == can_earn(self, student)
+
+  var choice: DraftId? = none, fewest = 0
+  for at, poem in @poems {
+    draft = DraftId { poem: at + 1, number: poem.drafts.size }
+    critiques = poem.critiques.count(critique => critique.draft == draft.number)
+    if choice is not none and critiques >= fewest { continue }
+
+    review = Review { reviewer: student, author: poem.author, draft }
+    if @ledger.verdict(review, @policy.pair_limit) == :earned {
+      choice = draft
+      fewest = critiques
+    }
+  }
+
+  choice
+}
+
+// Whether some classmate's latest draft would earn this student a credit.
+spec fn can_earn(class: Workshop, student: Student) -> Bool {
+  any at, poem in class.poems {
+    poem.author != student
+      and credit.between(class.ledger.credits, student, poem.author) < class.policy.pair_limit
+      and every credit in class.ledger.credits {
+        credit.reviewer != student
+          or credit.draft.poem != at + 1
+          or credit.draft.number != poem.drafts.size
+      }
+  }
+}
+
+// How a student could get a turn today.
+pub type Access =
+  | paid                 // They have the credit for it.
+  | in_advance           // They don't, but classmates have left them no way to earn it.
+  | earn_first(DraftId)  // They have to critique more, and could start with this draft.
+
+pub fn Workshop.access(self, student: Student, today: Date) -> Access {
+  if @balance(student, today) >= @policy.turn_price { return :paid }
+  if @draft_to_critique(student) is some(draft) { :earn_first(draft) } else { :in_advance }
+}
+
+pub fn Workshop.open_turn(self, draft: DraftId, today: Date) -> read Turn? {
+  @turns.first_where(taken => taken.draft == draft and taken.status(today) == :open)
+}
+
+// Gives the poem's author a turn on its latest draft.
+pub fn Workshop.take_turn(edit self, poem: Int, reviewers: [Critic], on: Date, due: Date) {
+  require reviewers.all(reviewer => @roster.has_critic(reviewer))
+
+  spec before = old self
+  spec author = before.poems[poem - 1].author
+  spec price = before.policy.turn_price
+  spec must_earn = unspent(before, author, on) < price and can_earn(before, author)
+
+  claim if fails { identical(self, before) }
+
+  // A student is turned away for want of credit just when they're short and could earn some.
+  claim if succeeds { not must_earn }
+  claim if fails Refusal.short_of_credit(_) { must_earn }
+
+  // The author pays the price, but if the deadline passes unanswered, they've lost nothing.
+  claim if succeeds {
+    every student: Student, today: Date {
+      unspent(self, student, today)
+        == unspent(before, student, today)
+          - if student == author and today <= due { price } else { 0 }
+    }
+  }
+
+  chosen = @poem(poem)
+  draft = DraftId { poem, number: chosen.drafts.size }
+  taken = Turn.new(chosen.author, draft, reviewers, on, due, @policy.turn_price)
+  if on < chosen.latest().on { fail Refusal.before_draft(chosen.latest().on) }
+
+  // One critique could otherwise answer two turns, and the author would pay twice for it.
+  if @open_turn(draft, on) is some(open) { fail Refusal.already_in_workshop(open.due) }
+  if @access(chosen.author, on) is :earn_first(_) {
+    fail Refusal.short_of_credit(@policy.turn_price - @balance(chosen.author, on))
+  }
+
+  @turns.push(taken)
 }

@@ -1,4 +1,4 @@
-import ./helpers { ana, ben, class_of_three, cy, draft, written }
+import ./helpers { ana, ben, class_of_three, cy, day, draft, written }
 
 test "a critique is logged whether or not it earns credit" {
   var class = class_of_three(Policy { pair_limit: 1 })
@@ -43,4 +43,91 @@ test "an author can't hand in an old draft as a new poem, but can reuse a title"
   var class = class_of_three(Policy {})
   expect class.add_poem(cy, "Fresh", written("by Cy", 2)) fails Refusal.already_logged(3)
   expect class.add_poem(cy, "Cy's poem", written("something else", 2)) == 4
+}
+
+// Ana has critiqued both classmates, which buys her one turn.
+fn class_with_credit() -> Workshop {
+  var class = class_of_three(Policy { turn_price: 2 })
+  for poem in [2, 3] {
+    _ = class.add_critique(draft(poem, 1), :student(ana), written("hm", 2))
+  }
+
+  class
+}
+
+test "critiques buy a turn" {
+  var class = class_of_three(Policy { turn_price: 2 })
+  expect class.take_turn(1, [:student(ben)], day(2), day(5)) fails Refusal.short_of_credit(2)
+  _ = class.add_critique(draft(2, 1), :student(ana), written("hm", 2))
+  expect class.access(ana, day(2)) == :earn_first(draft(3, 1))
+  expect class.take_turn(1, [:student(ben)], day(2), day(5)) fails Refusal.short_of_credit(1)
+  _ = class.add_critique(draft(3, 1), :student(ana), written("hm", 2))
+  expect class.access(ana, day(2)) == :paid
+
+  class.take_turn(1, [:student(ben)], day(2), day(5))
+  _ = class.add_critique(draft(1, 1), :student(ben), written("hm", 5))
+  expect class.balance(ana, day(9)) == 0 and class.balance(ben, day(9)) == 1
+}
+
+test "a missed deadline gives the turn back, and a late critique still earns credit" {
+  var class = class_with_credit()
+  class.take_turn(1, [:student(ben), :student(cy)], day(2), day(5))
+  _ = class.add_critique(draft(1, 1), :student(ben), written("hm", 3))
+  expect class.balance(ana, day(5)) == 0 and class.balance(ana, day(6)) == 2
+  expect class.add_critique(draft(1, 1), :student(cy), written("sorry", 7)).verdict == :earned
+  expect class.balance(ana, day(7)) == 2 and class.access(ana, day(7)) == :paid
+}
+
+test "a critique that was on time counts, however late the teacher logs it" {
+  var class = class_with_credit()
+  class.take_turn(1, [:student(ben)], day(2), day(5))
+  expect class.turns[0].status(day(9)) == :returned
+  _ = class.add_critique(draft(1, 1), :student(ben), written("hm", 5))
+  expect class.turns[0].status(day(9)) == :held
+}
+
+test "with nothing to critique, a turn is taken in advance and paid off later" {
+  var class = Workshop.new(Policy { turn_price: 2 })
+  for name in ["Ana", "Ben"] { _ = class.enroll(name) }
+  _ = class.add_poem(ana, "Alone", written("one", 1))
+  expect class.access(ana, day(1)) == :in_advance
+  class.take_turn(1, [:teacher], day(1), day(2))
+  _ = class.add_critique(draft(1, 1), :teacher, written("hm", 2))
+  expect class.balance(ana, day(3)) == -2
+
+  _ = class.add_poem(ben, "Back", written("two", 3))
+  expect class.take_turn(1, [:teacher], day(3), day(4)) fails Refusal.short_of_credit(4)
+}
+
+test "a draft has one open turn at a time, but a distant deadline holds up no other draft" {
+  var class = class_with_credit()
+  class.take_turn(1, [:student(ben)], day(2), day(900_000))
+  expect class.take_turn(1, [:student(cy)], day(3), day(6)) fails Refusal.already_in_workshop(
+    day(900_000)
+  )
+  _ = class.add_draft(1, written("two", 4))
+  expect class.take_turn(1, [:student(cy)], day(3), day(6)) fails Refusal.before_draft(day(4))
+  class.take_turn(1, [:student(cy)], day(4), day(6))
+}
+
+test "a new price leaves past turns alone, and the largest one doesn't overflow" {
+  var class = class_with_credit()
+  class.take_turn(1, [:teacher], day(2), day(5))
+  class.set_policy(Policy { turn_price: Int.max_value() })
+  expect class.balance(ana, day(2)) == 0
+  for text in ["two", "three"] {
+    _ = class.add_draft(1, written(text, 2))
+    class.take_turn(1, [:teacher], day(2), day(5))
+  }
+
+  expect class.balance(ana, day(2)) == -2 * i128(Int.max_value())
+}
+
+test "the draft to critique is the latest one with the fewest critiques" {
+  var class = class_of_three(Policy {})
+  expect class.draft_to_critique(ana) == draft(2, 1)
+  _ = class.add_critique(draft(2, 1), :teacher, written("hm", 2))
+  expect class.draft_to_critique(ana) == draft(3, 1)
+  _ = class.add_draft(2, written("two", 3))
+  expect class.draft_to_critique(ana) == draft(2, 2)
 }
