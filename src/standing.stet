@@ -1,0 +1,161 @@
+// Where each poem and each student stands, and what the student should do next.
+import time { Date }
+import ./poem { DraftId, Poem }
+import ./policy { Portfolio }
+import ./roster { Student }
+import ./workshop { Workshop }
+
+// What a poem needs next.
+pub type Stage =
+  | needs_feedback
+  | in_workshop(due: Date)
+  | needs_reply(critique: Int)
+  | needs_revision
+  | finished
+
+pub type Task =
+  | review(draft: DraftId, due: Date)  // a critique that a classmate's turn is waiting for
+  | reply(poem: Int, critique: Int)
+  | revise(poem: Int)
+  | write_poem
+  | take_turn(poem: Int)
+  | earn_credit(draft: DraftId)
+  | wait(poem: Int, due: Date)
+  | done
+
+pub data PoemStanding { poem: Int, stage: Stage }
+
+pub data Standing {
+  earned: Size,
+  balance: i128,
+  turns_taken: Size,
+  turns_returned: Size,
+  deadlines_missed: Size,
+  poems: List<PoemStanding>,
+  poems_finished: Size,
+  is_complete: Bool,
+  next: Task,
+}
+
+fn is_finished(poem: Poem, needs: Portfolio) -> Bool {
+  poem.revisions() >= needs.revisions and poem.replies() >= needs.replies
+}
+
+// The last day of the turn that's open on the poem's latest draft, if there is one.
+fn open_until(class: Workshop, poem: Int, today: Date) -> Date? {
+  class.open_turn(DraftId { poem, number: class.poems[poem - 1].drafts.size }, today)?.due
+}
+
+// Work that the author can do now comes before waiting, so that a slow reviewer holds nothing up.
+pub fn stage(class: Workshop, number: Int, today: Date) -> Stage {
+  require 1 <= number <= class.poems.size
+
+  poem = class.poems[number - 1]
+  needs = class.policy.portfolio
+  if is_finished(poem, needs) { return :finished }
+
+  unanswered = poem.critiques.find_where(critique => critique.reply is none)
+  if poem.replies() < needs.replies and unanswered is some(at) { return :needs_reply(at + 1) }
+
+  has_new_feedback = poem.critiques.any(critique => critique.followed_in is none)
+  if poem.revisions() < needs.revisions and has_new_feedback { return :needs_revision }
+
+  if open_until(class, number, today) is some(due) { :in_workshop(due) } else { :needs_feedback }
+}
+
+pub fn of(class: Workshop, student: Student, today: Date) -> Standing {
+  // A portfolio is complete just when it has all that the teacher asked for.
+  claim result.is_complete == has_portfolio(class, student)
+  claim if result.next == :done { result.is_complete }
+
+  var poems = List<PoemStanding>()
+  for at, poem in class.poems {
+    if poem.author == student {
+      poems.push(PoemStanding { poem: at + 1, stage: stage(class, at + 1, today) })
+    }
+  }
+
+  needs = class.policy.portfolio
+  poems_finished = poems.count(poem => poem.stage == :finished)
+  turns_taken = class.turns.count(turn => turn.author == student)
+  returned = class.turns.filter(turn => turn.status(today) == :returned)
+  lacks = Lacks { poems: poems_finished < needs.poems, turns: turns_taken < needs.turns }
+  next = owed_review(class, student, today) else own_work(class, student, poems, lacks, today)
+
+  Standing {
+    earned: class.ledger.earned_by(student),
+    balance: class.balance(student, today),
+    turns_taken,
+    turns_returned: returned.count(turn => turn.author == student),
+    deadlines_missed: returned.count(turn => turn.awaited.has(:student(student))),
+    poems,
+    poems_finished,
+    is_complete: not lacks.poems and not lacks.turns,
+    next,
+  }
+}
+
+spec fn has_portfolio(class: Workshop, student: Student) -> Bool {
+  needs = class.policy.portfolio
+  class.turns.count(turn => turn.author == student) >= needs.turns
+    and class.poems.count(poem => {
+      poem.author == student
+        and poem.revisions() >= needs.revisions
+        and poem.replies() >= needs.replies
+    }) >= needs.poems
+}
+
+// What a portfolio is still short of.
+type Lacks { poems: Bool, turns: Bool }
+
+// Of the critiques that open turns are waiting for from this student, the one that's due first.
+fn owed_review(class: Workshop, student: Student, today: Date) -> Task? {
+  owed =
+    class.turns.filter(turn => turn.status(today) == :open and turn.awaited.has(:student(student)))
+  first = try owed.min_by(turn => turn.due)
+  :review(first.draft, first.due)
+}
+
+fn own_work(
+  class: Workshop,
+  student: Student,
+  poems: [PoemStanding],
+  lacks: Lacks,
+  today: Date,
+) -> Task {
+  if lacks.poems {
+    for own in poems {
+      if own.stage is :needs_reply(critique) { return :reply(own.poem, critique) }
+      if own.stage is :needs_revision { return :revise(own.poem) }
+    }
+
+    if poems.first_where(poem => poem.stage == :needs_feedback) is some(stalled) {
+      return toward_turn(class, student, stalled.poem, today)
+    }
+
+    if poems.size < class.policy.portfolio.poems { return :write_poem }
+  }
+
+  if lacks.turns
+      and poems.first_where(poem => open_until(class, poem.poem, today) is none) is some(idle) {
+    return toward_turn(class, student, idle.poem, today)
+  }
+
+  // A new poem can have a turn without waiting for those that are open.
+  if not lacks.poems {
+    return if lacks.turns { :write_poem } else { :done }
+  }
+
+  for waiting in poems {
+    if waiting.stage is :in_workshop(due) { return :wait(waiting.poem, due) }
+  }
+
+  panic("an unfinished poem that needs no work is in workshop")
+}
+
+fn toward_turn(class: Workshop, student: Student, poem: Int, today: Date) -> Task {
+  match class.access(student, today) {
+    :paid | :in_advance => :take_turn(poem)
+    :earn_first(draft) => :earn_credit(draft)
+  }
+}
