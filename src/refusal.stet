@@ -19,6 +19,7 @@ pub type Refusal =
   | deadline_passed
   | already_in_workshop(Date)
   | short_of_credit(i128)
+  | nothing_to_undo
 
 // The kinds of text that can't be left blank.
 pub type Wording = name | title | draft | critique | reply
@@ -43,6 +44,7 @@ pub Refusal is Shown {
       :deadline_passed => "the deadline can't come before the turn"
       :already_in_workshop(due) => "that draft is already in workshop, until {due}"
       :short_of_credit(missing) => "the author is {missing} short of the critiques that buy a turn"
+      :nothing_to_undo => "there's nothing to take back"
     }
   }
 }

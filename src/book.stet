@@ -1,0 +1,122 @@
+// The teacher's book: every entry, in the order that it was logged. Only the entries are saved, and
+// reading them replays each one, so even a file that was edited by hand can't break a rule.
+import json { Json }
+import time { Date }
+import ./poem { DraftId, Writing }
+import ./policy { Policy }
+import ./refusal { Refusal }
+import ./roster { Student }
+import ./workshop { Receipt, Workshop }
+
+// People go by name here, and the teacher's is "teacher".
+pub type Entry =
+  | rules(Policy)
+  | student(StudentEntry)
+  | poem(PoemEntry)
+  | draft(DraftEntry)
+  | critique(CritiqueEntry)
+  | reply(ReplyEntry)
+  | turn(TurnEntry)
+
+pub data StudentEntry { name: Text }
+pub data PoemEntry { author: Text, title: Text, draft: Writing }
+pub data DraftEntry { poem: Int, draft: Writing }
+pub data CritiqueEntry { draft: DraftId, by: Text, comment: Writing }
+pub data ReplyEntry { poem: Int, critique: Int, reply: Writing }
+pub data TurnEntry { poem: Int, reviewers: List<Text>, on: Date, due: Date }
+
+pub Entry is Json { tag = :member("kind") }
+
+// What an entry added to the class.
+pub type Outcome =
+  | rules
+  | student(Student)
+  | draft(DraftId)
+  | critique(DraftId, Receipt)
+  | reply(poem: Int, critique: Int)
+  | turn(at: Size)  // a position in the workshop's turns
+
+data Saved { first_rules: Policy, entries: List<Entry> = [] }
+Saved is Json { is_saved = true }
+
+pub type Book { saved: Saved, pub readonly class: Workshop }
+
+// A saved entry that the class refuses. They're numbered from 1.
+pub data BadEntry { number: Int, reason: Refusal }
+
+pub BadEntry is Shown {
+  fn text(self) -> Text { "entry {@number}: {@reason}" }
+}
+
+pub fn Book.new(policy: Policy) -> Book {
+  Book { saved: Saved { first_rules: policy }, class: Workshop.new(policy) }
+}
+
+pub fn Book.decode(bytes: [u8]) -> Book {
+  saved = json.decode_saved<Saved>(bytes)
+  class = replay(saved.first_rules, saved.entries)
+  Book { saved, class }
+}
+
+pub fn Book.encode(self) -> Text { json.pretty(json.encode(@saved)) + "\n" }
+
+pub fn Book.log(edit self, take entry: Entry) -> Outcome {
+  // A refused entry leaves no trace, and an accepted one is added after all the others.
+  claim if fails { identical(self, old self) }
+  claim if succeeds { @saved.entries == old @saved.entries + [old entry] }
+
+  outcome = apply(edit @class, entry)
+  @saved.entries.push(entry)
+  outcome
+}
+
+// Takes back the last entry, and returns it.
+pub fn Book.undo(edit self) -> Entry {
+  entry = @saved.entries.pop() else fail Refusal.nothing_to_undo
+  @class = replay(@saved.first_rules, @saved.entries) catch e {
+    panic("it was accepted before: {e}")
+  }
+
+  entry
+}
+
+fn replay(policy: Policy, entries: [Entry]) -> Workshop {
+  var class = Workshop.new(policy)
+  for at, entry in entries {
+    _ = apply(edit class, entry) catch reason { fail BadEntry { number: at + 1, reason } }
+  }
+
+  class
+}
+
+fn apply(edit class: Workshop, entry: Entry) -> Outcome {
+  claim if fails { identical(class, old class) }
+
+  match entry {
+    :rules(policy) => {
+      class.set_policy(policy)
+      :rules
+    }
+    :student(new) => :student(class.enroll(new.name))
+    :poem(new) => {
+      author = class.roster.student(new.author)
+      :draft(DraftId { poem: class.add_poem(author, new.title, new.draft), number: 1 })
+    }
+    :draft(new) => :draft(DraftId { poem: new.poem, number: class.add_draft(new.poem, new.draft) })
+    :critique(new) => {
+      critic = class.roster.critic(new.by)
+      :critique(new.draft, class.add_critique(new.draft, critic, new.comment))
+    }
+    :reply(new) => {
+      class.add_reply(new.poem, new.critique, new.reply)
+      :reply(new.poem, new.critique)
+    }
+    :turn(new) => {
+      reviewers = new.reviewers.map(name => class.roster.critic(name))
+
+      // allow(slow-guard): it looks once at each of a few reviewers
+      class.take_turn(new.poem, reviewers, new.on, new.due)
+      :turn(class.turns.size - 1)
+    }
+  }
+}

@@ -1,0 +1,61 @@
+import ./helpers { ben, day, draft, written }
+
+fn critique_by(name: Str) -> Entry {
+  :critique(CritiqueEntry { draft: draft(1, 1), by: name, comment: written("cut \"it\"", 3) })
+}
+
+// It has every kind of entry.
+fn sample() -> Book {
+  var book = Book.new(Policy { turn_price: 5 })
+  entries: List<Entry> = [
+    :student(StudentEntry { name: "Ana" }),
+    :student(StudentEntry { name: "Ben" }),
+    :poem(PoemEntry { author: "ana", title: "Low Tide", draft: written("one\n  é", 1) }),
+    :turn(TurnEntry { poem: 1, reviewers: ["Ben", "teacher"], on: day(2), due: day(5) }),
+    :rules(Policy { turn_price: 1 }),
+    critique_by("Ben"),
+    :reply(ReplyEntry { poem: 1, critique: 1, reply: written("done", 4) }),
+    :draft(DraftEntry { poem: 1, draft: written("two", 4) }),
+  ]
+
+  for entry in entries { _ = book.log(entry) }
+  book
+}
+
+test "a saved book reads back as the same class" {
+  book = sample()
+  expect book.class.poems[0].revisions() == 1 and book.class.turns[0].price == 5
+  expect Book.decode(book.encode()) == book
+}
+
+test "undo takes back an entry and all that came of it" {
+  var book = Book.new(Policy {})
+  expect book.undo() fails Refusal.nothing_to_undo
+
+  book = sample()
+  _ = book.log(critique_by("teacher"))
+  expect book.class.turns[0].status(day(9)) == :held
+  expect book.undo() == critique_by("teacher")
+  expect book == sample()
+
+  for _ in 0..3 { _ = book.undo() }
+  expect book.class.ledger.earned_by(ben) == 0
+}
+
+test "a file that was edited to break a rule is refused" {
+  text = sample().encode()
+  expect Book.decode(text.replace(`"by": "Ben"`, `"by": "Ana"`)) fails BadEntry {
+    number: 6,
+    reason: :own_poem,
+  }
+
+  expect Book.decode(text.replace(`"turn_price": 5`, `"turn_price": 0`)) fails json.Error { .. }
+}
+
+test "a damaged file is read or refused, and never panics" (position: u16, new_byte: u8?) {
+  var bytes = sample().encode().into_bytes()
+  at = Int(position) % bytes.size
+  if new_byte is some(byte) { bytes[at] = byte } else { bytes.truncate(at) }
+  book = Book.decode(bytes) catch _ { return }
+  expect Book.decode(book.encode()) == book
+}
