@@ -12,6 +12,7 @@ import ./confirmation
 import ./poem { DraftId, Writing }
 import ./policy { Count, Policy, Portfolio, Positive }
 import ./refusal { Refusal }
+import ./report
 
 // Tracks a poetry class in which students earn workshop turns by critiquing each other.
 data Options {
@@ -21,15 +22,17 @@ data Options {
 }
 
 type Command =
-  | init(Rules)                                            // start a new book
-  | rules(Rules)                                           // show the rules, or change some
-  | enroll(names: Names)                                   // add students
+  | init(Rules)  // start a new book
+  | rules(Rules)  // show the rules, or change some
+  | enroll(names: Names)  // add students
   | poem(author: Text, title: Text, file: cli.FileOrDash)  // log a new poem's first draft
-  | revise(poem: Int, file: cli.FileOrDash)                // log a poem's next draft
-  | critique(poem: Int, text: Text, CritiqueOptions)       // log a critique of one draft
-  | reply(poem: Int, text: Text, ReplyOptions)             // log the author's reply to a critique
-  | turn(poem: Int, reviewers: Names, TurnOptions)         // give a poem's latest draft a turn
-  | undo                                                   // take back the last entry
+  | revise(poem: Int, file: cli.FileOrDash)  // log a poem's next draft
+  | critique(poem: Int, text: Text, CritiqueOptions)  // log a critique of one draft
+  | reply(poem: Int, text: Text, ReplyOptions)  // log the author's reply to a critique
+  | turn(poem: Int, reviewers: Names, TurnOptions)  // give a poem's latest draft a turn
+  | undo  // take back the last entry
+  | standing(student: Text?)  // report on the class, or on one student
+  | show(poem: Int)  // print a poem's drafts, critiques and replies
 
 type Names = List<Text> where it.size > 0
 
@@ -88,6 +91,10 @@ fn Rules.applied_to(self, policy: Policy) -> Policy {
 
 fn decode(bytes: [u8]) -> Book {
   Book.decode(bytes) catch e { fail Problem.damaged_book("{e}") }
+}
+
+fn read_book(path: Path) -> Book {
+  decode(io.read(path) catch io.Error { reason: :missing, .. } { fail Problem.no_book("{path}") })
 }
 
 // Makes a change and returns its message. Other runs wait, and a failure saves nothing.
@@ -169,6 +176,12 @@ fn run(options: Options) -> Text {
       log(path, [:turn(TurnEntry { poem, reviewers, on, due: about.due })])
     }
     :undo => change_book(path, (edit opened) => confirmation.undone(opened.undo()))
+    :standing(none) => report.of_class(read_book(path).class, options.on else today)
+    :standing(some(name)) => {
+      opened = read_book(path)
+      report.of_student(opened.class, opened.class.roster.student(name), options.on else today)
+    }
+    :show(poem) => report.of_poem(read_book(path).class, poem, options.on else today)
   }
 }
 

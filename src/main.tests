@@ -105,3 +105,72 @@ test "a command that fails says why, and changes nothing" with scenarios {
     expect read_file("workshop.json") == ""
   })
 }
+
+// Ben misses the deadline of Ana's turn, and she finishes her poem with the teacher's critique.
+fn miss_a_deadline() {
+  _ = output_of("critique 2 --draft 1 --by Ana Good --on 2020-09-02")
+  _ = output_of("turn 1 Ben teacher --due 2020-09-05 --on 2020-09-02")
+  _ = output_of("critique 1 --draft 1 --by teacher 'Which sea?' --on 2020-09-03")
+  _ = output_of("reply 1 --critique 1 'The Baltic.' --on 2020-09-04")
+  _ = output_of("revise 1 - --on 2020-09-04", "The Baltic\n\ngoes out.")
+}
+
+test "the class's standing, on a deadline and after it" with scenarios {
+  with_class(() => {
+    miss_a_deadline()
+    expect output_of("standing --on 2020-09-05") == """
+      Student  Credit  Turns  Poems  Missed  Next
+      Ana           0    1/1    1/1       0  Nothing. The portfolio is finished.
+      Ben           0    0/1    0/1       0  Critique draft 1 of poem 1 ("Low Tide" by Ana) by 2020-09-05.
+      """
+    expect output_of("standing") == """
+      Student  Credit  Turns  Poems  Missed  Next
+      Ana           1    1/1    1/1       0  Nothing. The portfolio is finished.
+      Ben           0    0/1    0/1       1  Reply to critique 1 of poem 2 ("Bus" by Ben).
+      """
+  })
+}
+
+test "one student's standing" with scenarios {
+  with_class(() => {
+    miss_a_deadline()
+    expect output_of("standing ana") == """
+      Ana: portfolio finished
+      Credit: 1 earned, 1 to spend (a turn costs 1 credit)
+      Turns: 1 of 1 taken, 1 returned
+      Deadlines missed: 0
+      Poems: 1 of 1 finished
+        1. "Low Tide": finished (revisions 1/1, replies 1/1)
+      Next: Nothing. The portfolio is finished.
+      """
+    expect_failure("standing Zed", 1, "nobody named Zed is enrolled")
+  })
+}
+
+test "a poem's history has each critique under the draft that it addressed" with scenarios {
+  with_class(() => {
+    miss_a_deadline()
+    _ = output_of("critique 1 --draft 1 --by Ben 'Sorry\n\u{1b}[2J' --on 2020-09-08")
+    expect output_of("show 1") == """
+      "Low Tide" by Ana: finished (revisions 1/1, replies 1/1)
+
+      Draft 1, 2020-09-01
+        | The sea
+        |     goes out.
+        Turn of 2020-09-02, due 2020-09-05: returned, as Ben missed it
+        Critique 1 by the teacher, 2020-09-03, followed in draft 2
+          > Which sea?
+          Reply, 2020-09-04
+            > The Baltic.
+        Critique 2 by Ben, 2020-09-08
+          > Sorry
+          > \u{fffd}[2J
+
+      Draft 2, 2020-09-04, a revision
+        | The Baltic
+        |
+        | goes out.
+      """
+    expect_failure("show 3", 1, "there's no poem 3")
+  })
+}

@@ -1,0 +1,136 @@
+// The reports that the command prints: the class, one student and one poem.
+import time { Date }
+import unicode
+import ./poem { Critique, Poem }
+import ./roster { Student }
+import ./standing { Stage, Task }
+import ./turn { Turn }
+import ./wording { credits, critic_name, critic_names, draft_name, poem_name, safe, student_name }
+import ./workshop { Workshop }
+
+pub fn of_class(class: Workshop, today: Date) -> Text {
+  needs = class.policy.portfolio
+  var rows: List<List<Text>> = [["Student", "Credit", "Turns", "Poems", "Missed", "Next"]]
+  for student in class.roster.students() {
+    found = standing.of(class, student, today)
+    rows.push([
+      student_name(class, student),
+      "{found.balance}",
+      "{found.turns_taken}/{needs.turns}",
+      "{found.poems_finished}/{needs.poems}",
+      "{found.deadlines_missed}",
+      describe_task(class, found.next),
+    ])
+  }
+
+  unicode.format_table(rows, [:left, :right, :right, :right, :right]).trim_end()
+}
+
+pub fn of_student(class: Workshop, student: Student, today: Date) -> Text {
+  found = standing.of(class, student, today)
+  needs = class.policy.portfolio
+  progress = if found.is_complete { "finished" } else { "in progress" }
+  balance = if found.balance < 0 { "{-found.balance} owed" } else { "{found.balance} to spend" }
+  var lines: List<Text> = [
+    "{student_name(class, student)}: portfolio {progress}",
+    "Credit: {found.earned} earned, {balance} (a turn costs {credits(class.policy.turn_price)})",
+    "Turns: {found.turns_taken} of {needs.turns} taken, {found.turns_returned} returned",
+    "Deadlines missed: {found.deadlines_missed}",
+    "Poems: {found.poems_finished} of {needs.poems} finished",
+  ]
+
+  for own in found.poems {
+    title = safe(class.poems[own.poem - 1].title)
+    lines.push("  {own.poem}. \"{title}\": {describe_progress(class, own.poem, own.stage)}")
+  }
+
+  lines.push("Next: {describe_task(class, found.next)}")
+  lines.join("\n")
+}
+
+// Each draft, with the turns and critiques that belong to it.
+pub fn of_poem(class: Workshop, number: Int, today: Date) -> Text {
+  shown = class.poem(number)
+  progress = describe_progress(class, number, standing.stage(class, number, today))
+  var lines: List<Text> = [
+    "\"{safe(shown.title)}\" by {student_name(class, shown.author)}: {progress}",
+  ]
+  for at, draft in shown.drafts {
+    lines.push(
+      "\nDraft {at + 1}, {draft.on}{if shown.is_revision(at + 1) { ", a revision" } else { "" }}"
+    )
+    lines.push(quoted(draft.text, "  | "))
+    for taken in class.turns {
+      if taken.draft.poem == number and taken.draft.number == at + 1 {
+        lines.push(
+          "  Turn of {taken.opened}, due {taken.due}: {describe_turn(class, taken, today)}"
+        )
+      }
+    }
+
+    for position, critique in shown.critiques {
+      if critique.draft == at + 1 { lines.append(critique_lines(class, position + 1, critique)) }
+    }
+  }
+
+  lines.join("\n")
+}
+
+fn critique_lines(class: Workshop, number: Int, critique: Critique) -> List<Text> {
+  followed: Text = if critique.followed_in is some(draft) {
+    ", followed in draft {draft}"
+  } else {
+    ""
+  }
+
+  var lines: List<Text> = [
+    "  Critique {number} by {critic_name(class, critique.critic)}, {critique.comment.on}{followed}",
+    quoted(critique.comment.text, "    > "),
+  ]
+
+  if critique.reply is some(reply) {
+    lines.append(["    Reply, {reply.on}", quoted(reply.text, "      > ")])
+  }
+
+  lines
+}
+
+// The margin on every line keeps a student's text from passing for a line of the report.
+fn quoted(text: Str, margin: Str) -> Text {
+  text.lines().map(line => Text("{margin}{safe(line)}".trim_end())).join("\n")
+}
+
+fn describe_turn(class: Workshop, taken: Turn, today: Date) -> Text {
+  match taken.status(today) {
+    :open => "waiting for {critic_names(class, taken.awaited)}"
+    :held => "held with {critic_names(class, taken.reviewers)}"
+    :returned => "returned, as {critic_names(class, taken.awaited)} missed it"
+  }
+}
+
+fn describe_progress(class: Workshop, number: Int, stage: Stage) -> Text {
+  shown = class.poems[number - 1]
+  needs = class.policy.portfolio
+  step: Text = match stage {
+    :needs_feedback => "needs feedback"
+    :in_workshop(due) => "in workshop until {due}"
+    :needs_reply(_) => "needs a reply"
+    :needs_revision => "needs a revision"
+    :finished => "finished"
+  }
+
+  "{step} (revisions {shown.revisions()}/{needs.revisions}, replies {shown.replies()}/{needs.replies})"
+}
+
+fn describe_task(class: Workshop, task: Task) -> Text {
+  match task {
+    :review(draft, due) => "Critique {draft_name(class, draft)} by {due}."
+    :reply(poem, critique) => "Reply to critique {critique} of {poem_name(class, poem)}."
+    :revise(poem) => "Revise {poem_name(class, poem)}."
+    :write_poem => "Write a new poem."
+    :take_turn(poem) => "Take a turn with {poem_name(class, poem)}."
+    :earn_credit(draft) => "Critique {draft_name(class, draft)} for credit."
+    :wait(poem, due) => "Wait until {due} for feedback on poem {poem}, or ask the teacher for some."
+    :done => "Nothing. The portfolio is finished."
+  }
+}
