@@ -1,5 +1,7 @@
 // These tests run the real main on a simulated machine.
-import server/scenarios { CommandResult, read_file, run_command, write_file }
+import server/scenarios {
+  CommandResult, check_all_or_nothing, check_concurrent, read_file, run_command, write_file,
+}
 
 // Ana and Ben have each handed in a poem, and one critique buys a turn.
 fn with_class(scene: fn()) {
@@ -173,4 +175,23 @@ test "a poem's history has each critique under the draft that it addressed" with
       """
     expect_failure("show 3", 1, "there's no poem 3")
   })
+}
+
+table Sharing | arguments: Str {
+  enroll      | "enroll Cy Dee"
+  critique    | "critique 1 --draft 1 --by Ben Nice --on 2020-09-02"
+  undo        | "undo"
+  standing    | "standing"
+}
+
+test "two commands at once act as if one ran after the other" with scenarios {
+  first = each(Sharing.all)
+  second = each(Sharing.all)
+  with_class(() => check_concurrent(first.arguments, second.arguments))
+}
+
+test "after a kill, a power loss or a failing disk, an entry is all there or not at all"
+    with scenarios {
+  command = each("enroll Cy Dee", "revise 1 bus.txt --on 2020-09-02", "init --book other.json")
+  with_class(() => check_all_or_nothing(command))
 }

@@ -1,0 +1,66 @@
+#!/usr/bin/env python3
+# Runs each command on a book far larger than a real class's year: 40 students, 1,000 poems of three
+# drafts each, 9,000 critiques with replies, and 1,000 turns.
+import json
+import os
+import subprocess
+import time
+
+STUDENTS, POEMS, DAY = 40, 1000, "2020-09-01"
+
+
+def name(number):
+    return f"Student {number % STUDENTS}"
+
+
+def writing(text):
+    return {"text": text, "on": DAY}
+
+
+def entries():
+    for student in range(STUDENTS):
+        yield {"kind": "student", "name": name(student)}
+    for poem in range(1, POEMS + 1):
+        for number in (1, 2, 3):
+            draft = writing(f"Poem {poem}, draft {number}\n" + "The sea goes out again.\n" * 20)
+            if number == 1:
+                yield {"kind": "poem", "author": name(poem), "title": "Untitled", "draft": draft}
+            else:
+                yield {"kind": "draft", "poem": poem, "draft": draft}
+            for seat in (1, 2, 3):
+                critique = 3 * (number - 1) + seat
+                yield {
+                    "kind": "critique",
+                    "draft": {"poem": poem, "number": number},
+                    "by": name(poem + critique),
+                    "comment": writing("The second stanza could be shorter."),
+                }
+                yield {"kind": "reply", "poem": poem, "critique": critique, "reply": writing("Yes.")}
+    for poem in range(1, POEMS + 1):
+        yield {"kind": "turn", "poem": poem, "reviewers": [name(poem + 1)], "on": DAY, "due": DAY}
+
+
+def run(*arguments, text=""):
+    start = time.monotonic()
+    command = [os.environ["PROGRAM"], *arguments]
+    output = subprocess.run(command, input=text, stdout=subprocess.PIPE, text=True, check=True, timeout=30)
+    print(f"{arguments[0]}: {time.monotonic() - start:.2f} s")
+    return output.stdout
+
+
+with open("workshop.json", "w") as book:
+    json.dump({"first_rules": {"pair_limit": 100}, "entries": list(entries())}, book)
+
+# Each student wrote 225 critiques, and missed the deadline of 25 turns, which were all returned.
+rows = run("standing").splitlines()[1:]
+assert [row.split()[2:6] for row in rows] == [["225", "25/2", "25/3", "25"]] * STUDENTS, rows
+assert "175 to spend" in run("standing", name(0), "--on", DAY)
+assert run("show", "1000").count("a revision") == 2
+assert "100 credits" in run("rules")
+assert "Enrolled Ana" in run("enroll", "Ana")
+assert "poem 1001" in run("poem", "Ana", "New", "-", text="one")
+assert "earns a credit" in run("critique", "1001", "--draft", "1", "--by", name(0), "Good")
+assert "Logged the reply" in run("reply", "1001", "--critique", "1", "Thanks")
+assert "counts as a revision" in run("revise", "1001", "-", text="two")
+assert "Opened a turn" in run("turn", "1", "Ana", "--due", "9999-12-31")
+assert "Took back a turn" in run("undo")
