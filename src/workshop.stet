@@ -182,24 +182,49 @@ pub fn Workshop.take_turn(edit self, poem: Int, reviewers: [Critic], on: Date, d
   claim if succeeds { not must_earn }
   claim if fails Refusal.short_of_credit(_) { must_earn }
 
-  // The author pays the price, but if the deadline passes unanswered, they've lost nothing.
+  // The author pays the price, but if a reviewer misses the deadline, they've lost nothing.
   claim if succeeds {
     every student: Student, today: Date {
       unspent(self, student, today)
         == unspent(before, student, today)
-          - if student == author and today <= due { price } else { 0 }
+          - if student == author and not turn.is_missed(@turns[before.turns.size], today) {
+            price
+          } else {
+            0
+          }
+    }
+  }
+
+  // Each reviewer is held to the deadline, unless they've already met it.
+  claim if succeeds {
+    @turns[before.turns.size].due == due and every reviewer in reviewers {
+      @turns[before.turns.size].awaited.has(reviewer)
+        or any critique in @poems[poem - 1].critiques {
+          critique.critic == reviewer
+            and critique.draft == @poems[poem - 1].drafts.size
+            and on <= critique.comment.on <= due
+        }
     }
   }
 
   chosen = @poem(poem)
   draft = DraftId { poem, number: chosen.drafts.size }
-  taken = Turn.new(chosen.author, draft, reviewers, on, due, @policy.turn_price)
+  var taken = Turn.new(chosen.author, draft, reviewers, on, due, @policy.turn_price)
   if on < chosen.latest().on { fail Refusal.before_draft(chosen.latest().on) }
 
   // One critique could otherwise answer two turns, and the author would pay twice for it.
   if @open_turn(draft, on) is some(open) { fail Refusal.already_in_workshop(open.due) }
   if @access(chosen.author, on) is :earn_first(_) {
     fail Refusal.short_of_credit(@policy.turn_price - @balance(chosen.author, on))
+  }
+
+  // A backdated turn may have been answered already. A critique that could belong to another turn
+  // is left to that one.
+  for critique in chosen.critiques {
+    written = critique.comment.on
+    if written > on and @turns.all(other => other.draft != draft or other.due < written) {
+      taken.note_critique(DraftId { poem, number: critique.draft }, critique.critic, written)
+    }
   }
 
   @turns.push(taken)

@@ -86,6 +86,23 @@ test "a critique that was on time counts, however late the teacher logs it" {
   expect class.turns[0].status(day(9)) == :held
 }
 
+test "a turn that's logged after its critiques blames nobody who was on time" {
+  var class = class_with_credit()
+  _ = class.add_critique(draft(1, 1), :teacher, written("before the turn", 2))
+  _ = class.add_critique(draft(1, 1), :student(ben), written("on time", 5))
+  _ = class.add_critique(draft(1, 1), :student(cy), written("late", 6))
+  class.take_turn(1, [:teacher, :student(ben), :student(cy)], day(2), day(5))
+  expect class.turns[0].awaited == [:teacher, :student(cy)]
+}
+
+test "a backdated turn isn't charged for a critique that answered another" {
+  var class = class_with_credit()
+  class.take_turn(1, [:student(ben)], day(2), day(5))
+  _ = class.add_critique(draft(1, 1), :student(ben), written("hm", 4))
+  class.take_turn(1, [:student(ben)], day(3), day(6))
+  expect class.turns.map(taken => taken.status(day(7))) == [:held, :returned]
+}
+
 test "with nothing to critique, a turn is taken in advance and paid off later" {
   var class = Workshop.new(Policy { turn_price: 2 })
   for name in ["Ana", "Ben"] { _ = class.enroll(name) }
