@@ -19,6 +19,13 @@ pub type Workshop {
   claim every credit in @ledger.credits {
     1 <= credit.draft.poem <= @poems.size and is_backed(credit, @poems[credit.draft.poem - 1])
   }
+  // No two friends go over the teacher's limit. If it has been lowered, they keep what they had.
+  claim every method {
+    every reviewer: Student, author: Student {
+      credit.between(@ledger.credits, reviewer, author)
+        <= max(@policy.pair_limit, credit.between(old @ledger.credits, reviewer, author))
+    }
+  }
 
 spec fn is_backed(credit: Review, poem: Poem) -> Bool {
   credit.author == poem.author and any critique in poem.critiques {
@@ -72,12 +79,6 @@ pub fn Workshop.add_critique(
   require @roster.has_critic(critic)
 
   claim if fails { identical(self, old self) }
-
-  // No two friends go over the teacher's limit. If it has been lowered, they keep what they had.
-  claim every reviewer: Student, author: Student {
-    credit.between(@ledger.credits, reviewer, author)
-      <= max(@policy.pair_limit, credit.between(old @ledger.credits, reviewer, author))
-  }
 
   // A critique that comes after a deadline doesn't change the turn that it missed.
   claim @turns.size == (old @turns).size and every at, earlier in old @turns {
