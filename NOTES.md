@@ -20,3 +20,28 @@
 5. I get a turn only by paying for it in critiques, and in advance only if I've nothing to critique.
 6. I always have a next task, and I can finish my portfolio even if every classmate is absent.
 7. What the teacher has logged is never lost or half saved.
+
+## Other rules
+- Any draft can be critiqued, in a turn or not. A turn is what obliges named reviewers to respond.
+- A critique that's late, repeated or over the limit is still feedback. A late one still earns credit.
+- A missed deadline is counted in the reviewer's standing, and has no other penalty.
+- A critique is on time from the day of the turn through the day that it's due, and has to address
+  the turn's own draft. One that was logged before the turn on the same day doesn't answer it.
+- A turn is on the poem's latest draft, and a draft has one open turn at a time.
+- A turn counts toward the portfolio as soon as it's taken, and still does if it's returned.
+- "Nothing to critique" looks only at each poem's latest draft, though older drafts earn credit too.
+- One revision follows all the critiques that were waiting, so the next needs new feedback.
+- An author can't critique their own poem, and replies at most once to each critique.
+- A draft is refused if it's the same as the poem's latest. A new poem is refused if it's the same as
+  any draft by its author. The command ignores line endings, and space at the end of a line.
+- Entries can be backdated, in any order, but not to before the draft or critique that they depend
+  on. On the same day, the one logged first came first. The command refuses a date after today.
+- A backdated turn is paid for with the credit logged so far. A report's `--on` only sets the day for
+  judging deadlines, and doesn't hide later entries.
+- A new price or limit applies from then on. A new portfolio requirement applies to all work.
+- The defaults are 2 credits for a turn, 3 from one classmate, and a portfolio of 2 turns and 3
+  poems, each with 1 revision and 1 reply.
+- Names match whatever their case, and no student can be named "teacher".
+- The next task is the first that applies: the review that's due soonest; a reply or a revision; a
+  turn for a poem that needs feedback, or a critique to pay for it; a new poem; a turn that the
+  portfolio lacks; waiting for feedback.
