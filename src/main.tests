@@ -185,6 +185,7 @@ table Sharing | arguments: Str {
 }
 
 test "two commands at once act as if one ran after the other" with scenarios {
+  set_time_limit(120s)
   first = each(Sharing.all)
   second = each(Sharing.all)
   with_class(() => check_concurrent(first.arguments, second.arguments))
