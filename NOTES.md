@@ -27,7 +27,9 @@
 - A missed deadline is counted in the reviewer's standing, and has no other penalty.
 - A critique is on time from the day of the turn through the day that it's due, and has to address
   the turn's own draft. One that was logged before the turn on the same day doesn't answer it.
-- A turn is on the poem's latest draft, and a draft has one open turn at a time.
+- A turn is on the poem's latest draft, and a draft has one open turn at a time. That goes by the
+  dates: a turn is open until its deadline, or until its last reviewer answers.
+- A book from the first version is still read if it has a backdated turn that overlaps a held one.
 - A turn counts toward the portfolio as soon as it's taken, and still does if it's returned.
 - "Nothing to critique" looks only at each poem's latest draft, though older drafts earn credit too.
 - One revision follows all the critiques that were waiting, so the next needs new feedback.

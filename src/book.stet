@@ -83,10 +83,21 @@ pub fn Book.undo(edit self) -> Entry {
 fn replay(policy: Policy, entries: [Entry]) -> Workshop {
   var class = Workshop.new(policy)
   for at, entry in entries {
-    _ = apply(edit class, entry) catch reason { fail BadEntry { number: at + 1, reason } }
+    _ = apply(edit class, entry) catch reason {
+      :turn(saved) = entry else fail BadEntry { number: at + 1, reason }
+      restore_turn(edit class, saved) catch _ { fail BadEntry { number: at + 1, reason } }
+    }
   }
 
   class
+}
+
+// The rules for a backdated turn have become stricter, and a book from before has to stay readable.
+fn restore_turn(edit class: Workshop, saved: TurnEntry) {
+  reviewers = saved.reviewers.map(name => class.roster.critic(name))
+
+  // allow(slow-guard): it looks once at each of a few reviewers
+  class.restore_turn(saved.poem, reviewers, saved.on, saved.due)
 }
 
 fn apply(edit class: Workshop, entry: Entry) -> Outcome {

@@ -59,3 +59,31 @@ test "a damaged file is read or refused, and never panics" (position: u16, new_b
   book = Book.decode(bytes) catch _ { return }
   expect Book.decode(book.encode()) == book
 }
+
+fn turn_by_ben(opened: Int, due: Int) -> Entry {
+  :turn(TurnEntry { poem: 1, reviewers: ["Ben"], on: day(opened), due: day(due) })
+}
+
+// Reads a file that has Ana's poem and then these entries, whether or not `log` would take them.
+fn read_saved(entries: [Entry]) -> Book {
+  start: List<Entry> = [
+    :student(StudentEntry { name: "Ana" }),
+    :student(StudentEntry { name: "Ben" }),
+    :poem(PoemEntry { author: "Ana", title: "Low Tide", draft: written("one", 1) }),
+  ]
+
+  saved = Saved { first_rules: Policy { turn_price: 1 }, entries: start + entries }
+  Book.decode(json.encode(saved))
+}
+
+test "a book from the first version is still read if a backdated turn overlaps a held one" {
+  var book = read_saved([turn_by_ben(2, 5), critique_by("Ben"), turn_by_ben(2, 6)])
+  expect book.class.turns.size == 2
+
+  // It can't be logged that way any more, and no version let two turns wait on one draft.
+  expect book.log(book.undo()) fails :already_in_workshop(day(5))
+  expect read_saved([turn_by_ben(2, 5), turn_by_ben(2, 6)]) fails BadEntry {
+    number: 5,
+    reason: :already_in_workshop(day(5)),
+  }
+}

@@ -1,6 +1,6 @@
 // One workshop turn: reviewers whom the teacher names have until a deadline to critique one draft.
 import time { Date }
-import ./poem { DraftId }
+import ./poem { Critique, DraftId }
 import ./policy { Positive }
 import ./refusal { Refusal }
 import ./roster { Critic, Student }
@@ -9,6 +9,9 @@ pub type Turn {
   pub readonly author: Student,
   pub readonly draft: DraftId,
   pub readonly opened: Date,
+  // How many critiques of the poem were logged before this turn. On the day that it opened, only
+  // the others came after it.
+  pub readonly earlier_critiques: Size,
   // The last day on which a critique is on time.
   pub readonly due: Date,
   // In credits. It's kept here so that a change of policy doesn't reprice past turns.
@@ -30,12 +33,22 @@ pub fn Turn.new(
   opened: Date,
   due: Date,
   price: Positive,
+  earlier: [Critique] = [],  // the poem's critiques so far
 ) -> Turn {
   if reviewers.is_empty() { fail Refusal.no_reviewers }
   if reviewers.has(:student(author)) { fail Refusal.own_poem }
   if Set.of(reviewers).size < reviewers.size { fail Refusal.repeated_reviewer }
   if due < opened { fail Refusal.deadline_passed }
-  Turn { author, draft, opened, due, price, reviewers: copy reviewers, awaited: copy reviewers }
+  Turn {
+    author,
+    draft,
+    opened,
+    earlier_critiques: earlier.size,
+    due,
+    price,
+    reviewers: copy reviewers,
+    awaited: copy reviewers,
+  }
 }
 
 pub fn Turn.note_critique(edit self, draft: DraftId, critic: Critic, on: Date) {
@@ -53,6 +66,31 @@ pub fn Turn.note_critique(edit self, draft: DraftId, critic: Critic, on: Date) {
 
 pub fn Turn.status(self, today: Date) -> Status {
   if @awaited.is_empty() { :held } else if today <= @due { :open } else { :returned }
+}
+
+// Whether two turns on one draft were ever open at once, going by the dates of the poem's
+// critiques.
+pub fn Turn.overlaps(self, other: Turn, critiques: [Critique]) -> Bool {
+  @draft == other.draft
+    and not @ends_before(other, critiques)
+    and not other.ends_before(self, critiques)
+}
+
+// A turn ends at its deadline, or as soon as every reviewer has answered.
+fn Turn.ends_before(self, other: Turn, critiques: [Critique]) -> Bool {
+  @due < other.opened or @reviewers.all(reviewer => {
+    any at, critique in critiques {
+      critique.critic == reviewer
+        and critique.draft == @draft.number
+        and @opens_before(at, critique)
+        and not other.opens_before(at, critique)
+    }
+  })
+}
+
+// `at` is the critique's position among the poem's.
+fn Turn.opens_before(self, at: Int, critique: Critique) -> Bool {
+  @opened < critique.comment.on or (@opened == critique.comment.on and @earlier_critiques <= at)
 }
 
 // The credits that this turn takes from its author.

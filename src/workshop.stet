@@ -208,16 +208,40 @@ pub fn Workshop.take_turn(edit self, poem: Int, reviewers: [Critic], on: Date, d
     }
   }
 
-  chosen = @poem(poem)
-  draft = DraftId { poem, number: chosen.drafts.size }
-  var taken = Turn.new(chosen.author, draft, reviewers, on, due, @policy.turn_price)
-  if on < chosen.latest().on { fail Refusal.before_draft(chosen.latest().on) }
+  taken = @new_turn(poem, reviewers, on, due)
 
   // One critique could otherwise answer two turns, and the author would pay twice for it.
-  if @open_turn(draft, on) is some(open) { fail Refusal.already_in_workshop(open.due) }
-  if @access(chosen.author, on) is :earn_first(_) {
-    fail Refusal.short_of_credit(@policy.turn_price - @balance(chosen.author, on))
+  if @overlapping_turn(taken) is some(open) { fail Refusal.already_in_workshop(open.due) }
+  if @access(taken.author, on) is :earn_first(_) {
+    fail Refusal.short_of_credit(@policy.turn_price - @balance(taken.author, on))
   }
+
+  @turns.push(taken)
+}
+
+// Keeps a saved turn that `take_turn` refuses, but that the first version of this program accepted.
+// That version let a backdated turn overlap one that had since been held. This is only for reading
+// a book.
+pub fn Workshop.restore_turn(edit self, poem: Int, reviewers: [Critic], on: Date, due: Date) {
+  require reviewers.all(reviewer => @roster.has_critic(reviewer))
+
+  claim if fails { identical(self, old self) }
+
+  taken = @new_turn(poem, reviewers, on, due)
+  if @open_turn(taken.draft, on) is some(open) { fail Refusal.already_in_workshop(open.due) }
+  if @access(taken.author, on) is :earn_first(_) {
+    fail Refusal.short_of_credit(@policy.turn_price - @balance(taken.author, on))
+  }
+
+  @turns.push(taken)
+}
+
+fn Workshop.new_turn(self, poem: Int, reviewers: [Critic], on: Date, due: Date) -> Turn {
+  chosen = @poem(poem)
+  draft = DraftId { poem, number: chosen.drafts.size }
+  price = @policy.turn_price
+  var taken = Turn.new(chosen.author, draft, reviewers, on, due, price, chosen.critiques)
+  if on < chosen.latest().on { fail Refusal.before_draft(chosen.latest().on) }
 
   // A backdated turn may have been answered already. A critique that could belong to another turn
   // is left to that one.
@@ -228,5 +252,10 @@ pub fn Workshop.take_turn(edit self, poem: Int, reviewers: [Critic], on: Date, d
     }
   }
 
-  @turns.push(taken)
+  taken
+}
+
+fn Workshop.overlapping_turn(self, taken: Turn) -> read Turn? {
+  critiques = @poems[taken.draft.poem - 1].critiques
+  @turns.first_where(other => other.overlaps(taken, critiques))
 }

@@ -99,8 +99,23 @@ test "a backdated turn isn't charged for a critique that answered another" {
   var class = class_with_credit()
   class.take_turn(1, [:student(ben)], day(2), day(5))
   _ = class.add_critique(draft(1, 1), :student(ben), written("hm", 4))
-  class.take_turn(1, [:student(ben)], day(3), day(6))
+
+  // The first turn was still open on day 3.
+  expect class.take_turn(1, [:student(ben)], day(3), day(6)) fails :already_in_workshop(day(5))
+  class.take_turn(1, [:student(ben)], day(4), day(6))
   expect class.turns.map(taken => taken.status(day(7))) == [:held, :returned]
+}
+
+test "a turn can be backdated to before another, if it was over by then" {
+  var class = class_with_credit()
+  class.take_turn(1, [:student(ben)], day(10), day(12))
+  if each(false, true) {
+    _ = class.add_critique(draft(1, 1), :student(ben), written("hm", 10))
+  }
+
+  expect class.take_turn(1, [:student(ben)], day(2), day(10)) fails :already_in_workshop(day(12))
+  class.take_turn(1, [:student(ben)], day(2), day(9))
+  expect class.turns.size == 2
 }
 
 test "with nothing to critique, a turn is taken in advance and paid off later" {
