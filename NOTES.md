@@ -20,6 +20,7 @@
 5. I get a turn only by paying for it in critiques, and in advance only if I've nothing to critique.
 6. I always have a next task, and I can finish my portfolio even if every classmate is absent.
 7. What the teacher has logged is never lost or half saved.
+8. If my critique was on time, I'm never marked as having missed the deadline.
 
 ## Other rules
 - Any draft can be critiqued, in a turn or not. A turn is what obliges named reviewers to respond.
@@ -29,7 +30,9 @@
   the turn's own draft. One that was logged before the turn on the same day doesn't answer it.
 - A turn is on the poem's latest draft, and a draft has one open turn at a time. That goes by the
   dates: a turn is open until its deadline, or until its last reviewer answers.
-- A book from the first version is still read if it has a backdated turn that overlaps a held one.
+- A book from the first version is still read if it has a turn that would now be refused. A turn
+  that overlaps a held one is kept, and is free if a critique had already answered it. A turn that
+  was bought with credit returned by mistake is kept, and its author owes for it.
 - A turn counts toward the portfolio as soon as it's taken, and still does if it's returned.
 - "Nothing to critique" looks only at each poem's latest draft, though older drafts earn credit too.
 - One revision follows all the critiques that were waiting, so the next needs new feedback.

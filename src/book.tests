@@ -1,4 +1,4 @@
-import ./helpers { ben, day, draft, written }
+import ./helpers { ana, ben, day, draft, written }
 
 fn critique_by(name: Str) -> Entry {
   :critique(CritiqueEntry { draft: draft(1, 1), by: name, comment: written("cut \"it\"", 3) })
@@ -78,12 +78,51 @@ fn read_saved(entries: [Entry]) -> Book {
 
 test "a book from the first version is still read if a backdated turn overlaps a held one" {
   var book = read_saved([turn_by_ben(2, 5), critique_by("Ben"), turn_by_ben(2, 6)])
-  expect book.class.turns.size == 2
+
+  // Ben was on time for both, and Ana pays for his critique once.
+  expect book.class.turns.map(taken => taken.status(day(9))) == [:held, :held]
+  expect book.class.balance(ana, day(9)) == -1
 
   // It can't be logged that way any more, and no version let two turns wait on one draft.
   expect book.log(book.undo()) fails :already_in_workshop(day(5))
   expect read_saved([turn_by_ben(2, 5), turn_by_ben(2, 6)]) fails BadEntry {
     number: 5,
     reason: :already_in_workshop(day(5)),
+  }
+}
+
+fn critique_on(poem: Int, name: Str, on: Int) -> Entry {
+  :critique(CritiqueEntry { draft: draft(poem, 1), by: name, comment: written("hm", on) })
+}
+
+test "a book from the first version is still read if a turn that it returned by mistake was respent" {
+  poems = ["a", "b", "c"].map(text => {
+    Entry.poem(PoemEntry { author: "Ben", title: "Bus", draft: written(text, 1) })
+  })
+
+  entries = poems + [
+    critique_on(2, "Ana", 1),
+    critique_on(3, "Ana", 1),
+    turn_by_ben(2, 9),
+    critique_on(1, "Ben", 3),
+    critique_on(1, "Ben", 5),
+    turn_by_ben(4, 6),
+    turn_by_ben(7, 8),
+  ]
+
+  var book = read_saved(entries)
+  expect book.class.turns.map(taken => taken.status(day(7))) == [:held, :held, :open]
+  expect book.class.balance(ana, day(7)) == -1
+  expect book.log(book.undo()) fails :short_of_credit(1)
+
+  // That one credit is all that's excused.
+  expect read_saved(entries + [critique_on(1, "Ben", 7), turn_by_ben(9, 9)]) fails BadEntry {
+    number: 15,
+    reason: :short_of_credit(2),
+  }
+
+  expect read_saved(poems + [turn_by_ben(2, 9)]) fails BadEntry {
+    number: 7,
+    reason: :short_of_credit(1),
   }
 }

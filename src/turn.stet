@@ -1,7 +1,7 @@
 // One workshop turn: reviewers whom the teacher names have until a deadline to critique one draft.
 import time { Date }
 import ./poem { Critique, DraftId }
-import ./policy { Positive }
+import ./policy { Count, Positive }
 import ./refusal { Refusal }
 import ./roster { Critic, Student }
 
@@ -15,7 +15,7 @@ pub type Turn {
   // The last day on which a critique is on time.
   pub readonly due: Date,
   // In credits. It's kept here so that a change of policy doesn't reprice past turns.
-  pub readonly price: Positive,
+  pub readonly price: Count,
   pub readonly reviewers: List<Critic>,
   // The reviewers with no critique that was on time. A late one doesn't take them off this list.
   pub readonly awaited: List<Critic>,
@@ -39,6 +39,14 @@ pub fn Turn.new(
   if reviewers.has(:student(author)) { fail Refusal.own_poem }
   if Set.of(reviewers).size < reviewers.size { fail Refusal.repeated_reviewer }
   if due < opened { fail Refusal.deadline_passed }
+
+  // A backdated turn may have been answered already.
+  awaited = reviewers.filter(reviewer => not earlier.any(critique => {
+    critique.critic == reviewer
+      and critique.draft == draft.number
+      and opened < critique.comment.on <= due
+  }))
+
   Turn {
     author,
     draft,
@@ -47,7 +55,7 @@ pub fn Turn.new(
     due,
     price,
     reviewers: copy reviewers,
-    awaited: copy reviewers,
+    awaited,
   }
 }
 
@@ -63,6 +71,8 @@ pub fn Turn.note_critique(edit self, draft: DraftId, critic: Critic, on: Date) {
 
   if draft == @draft and @opened <= on <= @due { @awaited.retain(reviewer => reviewer != critic) }
 }
+
+pub fn Turn.waive_price(edit self) { @price = 0 }
 
 pub fn Turn.status(self, today: Date) -> Status {
   if @awaited.is_empty() { :held } else if today <= @due { :open } else { :returned }
@@ -95,7 +105,7 @@ fn Turn.opens_before(self, at: Int, critique: Critique) -> Bool {
 
 // The credits that this turn takes from its author.
 pub fn Turn.cost(self, today: Date) -> Int {
-  // A missed deadline makes it free. Nothing else does.
+  // The author pays its price, unless a deadline was missed.
   claim result == if is_missed(self, today) { 0 } else { @price }
 
   if @status(today) == :returned { 0 } else { @price }

@@ -220,38 +220,57 @@ pub fn Workshop.take_turn(edit self, poem: Int, reviewers: [Critic], on: Date, d
 }
 
 // Keeps a saved turn that `take_turn` refuses, but that the first version of this program accepted.
-// That version let a backdated turn overlap one that had since been held. This is only for reading
-// a book.
+// That version let a backdated turn overlap one that had since been held, and it returned some
+// turns that had been answered. This is only for reading a book.
 pub fn Workshop.restore_turn(edit self, poem: Int, reviewers: [Critic], on: Date, due: Date) {
   require reviewers.all(reviewer => @roster.has_critic(reviewer))
 
   claim if fails { identical(self, old self) }
 
-  taken = @new_turn(poem, reviewers, on, due)
+  var taken = @new_turn(poem, reviewers, on, due)
   if @open_turn(taken.draft, on) is some(open) { fail Refusal.already_in_workshop(open.due) }
-  if @access(taken.author, on) is :earn_first(_) {
-    fail Refusal.short_of_credit(@policy.turn_price - @balance(taken.author, on))
+  missing = taken.price - @balance(taken.author, on)
+  if missing > @once_returned(taken.author, on) and @draft_to_critique(taken.author) is not none {
+    fail Refusal.short_of_credit(missing)
+  }
+
+  // What has answered it may be the other turn's critique, which the author has paid for.
+  if taken.awaited != taken.reviewers and @overlapping_turn(taken) is not none {
+    taken.waive_price()
   }
 
   @turns.push(taken)
 }
 
+// The most credit that the first version could have given back to this author by mistake. It
+// ignored a critique that was logged before its turn, unless it was late for the draft's other
+// turns.
+fn Workshop.once_returned(self, author: Student, today: Date) -> i128 {
+  var total: i128 = 0
+  for at, taken in @turns {
+    if taken.author != author or today <= taken.due { continue }
+
+    earlier = @poems[taken.draft.poem - 1].critiques[..taken.earlier_critiques]
+    was_ignored = earlier.any(critique => {
+      critique.draft == taken.draft.number
+        and taken.reviewers.has(critique.critic)
+        and taken.opened < critique.comment.on <= taken.due
+        and @turns[..at].any(
+          other => other.draft == taken.draft and critique.comment.on <= other.due
+        )
+    })
+
+    if was_ignored { total += taken.cost(today) }
+  }
+
+  total
+}
+
 fn Workshop.new_turn(self, poem: Int, reviewers: [Critic], on: Date, due: Date) -> Turn {
   chosen = @poem(poem)
   draft = DraftId { poem, number: chosen.drafts.size }
-  price = @policy.turn_price
-  var taken = Turn.new(chosen.author, draft, reviewers, on, due, price, chosen.critiques)
+  taken = Turn.new(chosen.author, draft, reviewers, on, due, @policy.turn_price, chosen.critiques)
   if on < chosen.latest().on { fail Refusal.before_draft(chosen.latest().on) }
-
-  // A backdated turn may have been answered already. A critique that could belong to another turn
-  // is left to that one.
-  for critique in chosen.critiques {
-    written = critique.comment.on
-    if written > on and @turns.all(other => other.draft != draft or other.due < written) {
-      taken.note_critique(DraftId { poem, number: critique.draft }, critique.critic, written)
-    }
-  }
-
   taken
 }
 

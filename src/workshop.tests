@@ -106,6 +106,18 @@ test "a backdated turn isn't charged for a critique that answered another" {
   expect class.turns.map(taken => taken.status(day(7))) == [:held, :returned]
 }
 
+test "another turn on the draft doesn't hide a critique that was on time for a backdated one" {
+  // The other turn is someone else's, or had an earlier critique of Ben's, or comes later.
+  (reviewer, opened) = each((cy, 2), (ben, 2), (cy, 10), (ben, 10))
+  var class = class_with_credit()
+  class.take_turn(1, [:student(reviewer)], day(opened), day(12))
+  _ = class.add_critique(draft(1, 1), :student(reviewer), written("hm", opened + 1))
+  _ = class.add_critique(draft(1, 1), :student(ben), written("on time", 5))
+  class.take_turn(1, [:student(ben)], day(4), day(6))
+  expect class.turns.map(taken => taken.status(day(13))) == [:held, :held]
+  expect class.balance(ana, day(13)) == -2
+}
+
 test "a turn can be backdated to before another, if it was over by then" {
   var class = class_with_credit()
   class.take_turn(1, [:student(ben)], day(10), day(12))
