@@ -1,177 +1,146 @@
 // Generated terms of a class of three, checked against a plain model and against the promise that
 // absent classmates block nobody.
-import ./helpers { class_of_three, day, draft, written }
+import ./helpers { day, draft, written }
+import ./model { Model, Seat }
+import ./poem { DraftId }
 import ./policy { Policy, Portfolio }
 import ./roster { Critic, Student }
 import ./standing
 import ./workshop { Workshop }
 
-type Seat = Int where 0 <= it <= 2
 type Few = Int where 0 <= it <= 2
 
-// `poem` picks among the poems that exist, and `back` counts back from the latest draft.
+// How many days an entry is backdated.
+type Ago = Int where 0 <= it <= 4
+
+// There are only a few texts, so that the same one is often handed in again.
+type Verse = sea | bus | rain
+
+// `poem` picks among the poems that exist, and `back` counts back from the latest draft or
+// critique. An `answer` is a critique by one of a turn's reviewers, some days after it opened.
 type Step =
   | next_day
-  | write(author: Seat)
-  | redraft(poem: u8)
-  | critique(poem: u8, back: Few, critic: Seat?)
-  | reply(poem: u8)
-  | turn(poem: u8, first: Seat?, second: Seat?, days: Few)
+  | write(author: Seat, text: Verse, ago: Ago)
+  | redraft(poem: u8, text: Verse, ago: Ago)
+  | critique(poem: u8, back: Few, critic: Seat?, ago: Ago)
+  | answer(turn: u8, reviewer: Few, days: Few)
+  | reply(poem: u8, back: Few, ago: Ago)
+  | turn(poem: u8, first: Seat?, second: Seat?, ago: Ago, days: Ago)
   | set_rules(price: Few, limit: Few)
 
-// The model is just a list of what happened. Its answers are worked out from the spec's words.
-type Fact =
-  | drafted(poem: Int)
-  | critiqued(poem: Int, number: Int, critic: Seat?, on: Int)
-  | credited(reviewer: Seat, poem: Int, number: Int)
-  | took_turn(poem: Int, number: Int, reviewers: List<Seat?>, due: Int, price: Int)
+// A class and its model, which are given the same entries.
+type Term { class: Workshop, model: Model }
 
-// Poem n was written by `authors[n - 1]`.
-type Model {
-  authors: List<Seat> = [0, 1, 2],
-  facts: List<Fact> = [:drafted(1), :drafted(2), :drafted(3)],
-  price: Int = 2,
-  limit: Int = 3,
-  today: Int = 1,
-}
-
-fn Model.drafts(self, poem: Int) -> Int { @facts.count(fact => fact == :drafted(poem)) }
-
-fn Model.would_earn(self, reviewer: Seat, poem: Int, number: Int) -> Bool {
-  author = @authors[poem - 1]
-  from_author = @facts.count(fact => {
-    fact is :credited(who, other, _) and who == reviewer and @authors[other - 1] == author
-  })
-
-  author != reviewer and from_author < @limit and not @facts.has(:credited(reviewer, poem, number))
-}
-
-// Whether every reviewer of the turn at this position has answered it in time.
-fn Model.is_answered(self, at: Int) -> Bool {
-  :took_turn(poem, number, reviewers, due, _) = @facts[at] else panic("that isn't a turn")
-  reviewers.all(reviewer => @facts[at..].any(fact => {
-    fact is :critiqued(p, n, critic, on)
-      and (p, n, critic) == (poem, number, reviewer)
-      and on <= due
-  }))
-}
-
-fn Model.balance(self, student: Seat) -> Int {
-  var balance = 0
-  for at, fact in @facts {
-    if fact is :credited(reviewer, _, _) and reviewer == student { balance += 1 }
-    if fact is :took_turn(poem, _, _, due, price) and @authors[poem - 1] == student {
-      if @today <= due or @is_answered(at) { balance -= price }
-    }
+// It's day 4, and each student handed in a poem on day 1.
+fn Term.new(policy: Policy) -> Term {
+  var term = Term { class: Workshop.new(policy), model: Model.new(policy, 4) }
+  for name in ["Ana", "Ben", "Cy"] {
+    student = term.class.enroll(name)
+    term.take_step(:write(Int(student), :sea, 3))
   }
 
-  balance
-}
-
-fn Model.may_take_turn(self, poem: Int, reviewers: [Seat?]) -> Bool {
-  author = @authors[poem - 1]
-  if reviewers.has(author) { return false }
-  for at, fact in @facts {
-    if fact is :took_turn(p, n, _, due, _) and (p, n) == (poem, @drafts(poem)) {
-      if @today <= due and not @is_answered(at) { return false }
-    }
-  }
-
-  if @balance(author) >= @price { return true }
-  for other in 1..=@authors.size {
-    if @would_earn(author, other, @drafts(other)) { return false }
-  }
-
-  true
-}
-
-fn Model.revisions(self, poem: Int) -> Int {
-  var revisions = 0, has_feedback = false
-  for fact in @facts {
-    if fact is :critiqued(p, _, _, _) and p == poem { has_feedback = true }
-    if fact == :drafted(poem) and has_feedback {
-      revisions += 1
-      has_feedback = false
-    }
-  }
-
-  revisions
+  term
 }
 
 fn critic_in(seat: Seat?) -> Critic {
   if seat is some(number) { :student(Student(number)) } else { :teacher }
 }
 
-fn take_step(edit class: Workshop, edit model: Model, step: Step) {
-  words = written("text {model.facts.size}", model.today)
+fn Term.poem(self, pick: u8) -> Int { Int(pick) % @model.authors.size + 1 }
+
+// The class makes the change if the model allowed it, and otherwise refuses it and is unchanged.
+fn Term.expect_change<E>(edit self, is_allowed: Bool, change: fn(edit Workshop) fails E) {
+  before = @class
+  change(edit @class) catch _ {
+    expect not is_allowed and @class == before
+    return
+  }
+
+  expect is_allowed
+}
+
+fn Term.critique(edit self, id: DraftId, critic: Seat?, on: Int) {
+  is_allowed = @model.add_critique(id, critic, on)
+  @expect_change(is_allowed, (edit class) => {
+    _ = class.add_critique(id, critic_in(critic), written("hm", on))
+  })
+}
+
+fn Term.turn(edit self, poem: Int, reviewers: [Seat?], on: Int, due: Int) {
+  is_allowed = @model.take_turn(poem, reviewers, on, due)
+  critics = reviewers.map(seat => critic_in(seat))
+  @expect_change(is_allowed, (edit class) => class.take_turn(poem, critics, day(on), day(due)))
+}
+
+fn Term.set_policy(edit self, policy: Policy) {
+  @model.policy = policy
+  @class.set_policy(policy)
+}
+
+fn Term.take_step(edit self, step: Step) {
+  today = @model.today
   match step {
-    :next_day => model.today += 1
-    :write(author) => {
-      model.authors.push(author)
-      model.facts.push(:drafted(model.authors.size))
-      expect class.add_poem(Student(author), "Untitled", words) == model.authors.size
+    :next_day => @model.today += 1
+    :write(author, text, ago) => {
+      is_allowed = @model.add_poem(author, text.name, today - ago)
+      @expect_change(is_allowed, (edit class) => {
+        _ = class.add_poem(Student(author), "Untitled", written(text.name, today - ago))
+      })
     }
-    :redraft(pick) => {
-      poem = Int(pick) % model.authors.size + 1
-      model.facts.push(:drafted(poem))
-      expect class.add_draft(poem, words) == model.drafts(poem)
+    :redraft(pick, text, ago) => {
+      poem = @poem(pick)
+      is_allowed = @model.add_draft(poem, text.name, today - ago)
+      @expect_change(is_allowed, (edit class) => {
+        _ = class.add_draft(poem, written(text.name, today - ago))
+      })
     }
-    :critique(pick, back, critic) => {
-      poem = Int(pick) % model.authors.size + 1
-      number = max(1, model.drafts(poem) - back)
-      if critic == model.authors[poem - 1] {
-        expect class.add_critique(draft(poem, number), critic_in(critic), words) fails :own_poem
-        return
-      }
-
-      _ = class.add_critique(draft(poem, number), critic_in(critic), words)
-      model.facts.push(:critiqued(poem, number, critic, model.today))
-      if critic is some(reviewer) and model.would_earn(reviewer, poem, number) {
-        model.facts.push(:credited(reviewer, poem, number))
-      }
+    :critique(pick, back, critic, ago) => {
+      latest = @model.latest(@poem(pick))
+      @critique(draft(latest.poem, max(1, latest.number - back)), critic, today - ago)
     }
-    :reply(pick) => {
-      poem = Int(pick) % model.authors.size + 1
-      if class.poem(poem).critiques.find_where(critique => critique.reply is none) is some(at) {
-        class.add_reply(poem, at + 1, words)
-      }
+    :answer(pick, reviewer, days) => {
+      if @model.turns.is_empty() { return }
+      turn = @model.turns[Int(pick) % @model.turns.size]
+      critic = turn.reviewers[reviewer % turn.reviewers.size]
+      @critique(turn.draft, critic, min(turn.when.0 + days, today))
     }
-    :turn(pick, first, second, days) => {
-      poem = Int(pick) % model.authors.size + 1
+    :reply(pick, back, ago) => {
+      poem = @poem(pick)
+      number = @model.critiques_of(poem).size - back
+      is_allowed = @model.add_reply(poem, number, today - ago)
+      @expect_change(is_allowed, (edit class) => {
+        class.add_reply(poem, number, written("thanks", today - ago))
+      })
+    }
+    :turn(pick, first, second, ago, days) => {
       reviewers: List<Seat?> = if first == second { [first] } else { [first, second] }
-      due = model.today + days
-      is_allowed = model.may_take_turn(poem, reviewers)
-      class.take_turn(
-        poem,
-        reviewers.map(seat => critic_in(seat)),
-        day(model.today),
-        day(due),
-      ) catch _ {
-        expect not is_allowed
-        return
-      }
+      @turn(@poem(pick), reviewers, today - ago, today - ago + days)
+    }
+    :set_rules(price, limit) =>
+      @set_policy(Policy { ..@model.policy, turn_price: price + 1, pair_limit: limit + 1 })
+  }
+}
 
-      expect is_allowed
-      model.facts.push(:took_turn(poem, model.drafts(poem), reviewers, due, model.price))
-    }
-    :set_rules(price, limit) => {
-      model.price = price + 1
-      model.limit = limit + 1
-      class.set_policy(Policy { turn_price: price + 1, pair_limit: limit + 1 })
-    }
+fn Term.expect_match(self) {
+  for seat in 0..=2 {
+    balance = standing.of(@class, Student(seat), day(@model.today)).balance
+    expect balance == @model.balance(seat, @model.today)
+  }
+
+  expect @class.turns.map(turn => turn.awaited)
+    == @model.turns.map(turn => @model.awaited(turn).map(seat => critic_in(seat)))
+  for at, poem in @class.poems {
+    expect poem.revisions() == @model.revisions(at + 1)
+    expect poem.critiques.map(critique => critique.followed_in)
+      == @model.critiques_of(at + 1).map(critique => @model.follower(critique))
   }
 }
 
 test "credit, turns and revisions match a plain model" (steps: List<Step>, price: Few, limit: Few) {
-  var class = class_of_three(Policy {}), model = Model {}
-  take_step(edit class, edit model, :set_rules(price, limit))
+  var term = Term.new(Policy { turn_price: price + 1, pair_limit: limit + 1 })
   for step in steps {
-    take_step(edit class, edit model, step)
-    for seat in 0..=2 {
-      expect standing.of(class, Student(seat), day(model.today)).balance == model.balance(seat)
-    }
-
-    for at, poem in class.poems { expect poem.revisions() == model.revisions(at + 1) }
+    term.take_step(step)
+    term.expect_match()
   }
 }
 
@@ -182,8 +151,10 @@ test "next tasks finish a portfolio with every classmate absent" (
   seat: Seat,
   needs: (Few, Few, Few, Few),
 ) {
-  var class = class_of_three(Policy {}), model = Model {}
-  for step in steps { take_step(edit class, edit model, step) }
+  var term = Term.new(Policy {})
+  for step in steps { term.take_step(step) }
+  model = term.model
+  var class = term.class
   portfolio = Portfolio { poems: needs.0 + 1, revisions: needs.1, replies: needs.2, turns: needs.3 }
   class.set_policy(Policy { ..class.policy, portfolio })
 
