@@ -49,4 +49,6 @@
 - Names match whatever their case, and no student can be named "teacher".
 - The next task is the first that applies: the review that's due soonest; a reply or a revision; a
   turn for a poem that needs feedback, or a critique to pay for it; a new poem; a turn that the
-  portfolio lacks; waiting for feedback.
+  portfolio lacks, or a new poem for it if turns are all that's lacking and every poem is in one;
+  waiting for feedback. Among poems, the first logged comes first, and a poem's reply comes before
+  its revision. The draft offered for credit is the one with the fewest critiques.

@@ -1,7 +1,9 @@
 // A plain model of a class of three, written from SPEC.md and NOTES.md. It keeps what was logged,
 // and works out each answer from the dates every time. It calls none of the library's code.
+import ./helpers
 import ./poem { DraftId }
 import ./policy { Policy }
+import ./standing { PoemStanding, Stage, Standing, Task }
 
 // A student. Where a seat is optional, none is the teacher.
 pub type Seat = Int where 0 <= it <= 2
@@ -132,7 +134,7 @@ fn Model.is_returned(self, turn: Turn, day: Int) -> Bool {
   day > turn.due and not @awaited(turn).is_empty()
 }
 
-pub fn Model.balance(self, student: Seat, day: Int) -> Int {
+fn Model.balance(self, student: Seat, day: Int) -> Int {
   paid = @turns.filter(turn => @author(turn.draft) == student and not @is_returned(turn, day))
   @credits.count(credit => credit.reviewer == student) - paid.sum(turn => turn.price)
 }
@@ -149,4 +151,112 @@ pub fn Model.follower(self, critique: Critique) -> Int? {
 
 pub fn Model.revisions(self, poem: Int) -> Int {
   Set.of(@critiques_of(poem).filter_map(critique => @follower(critique))).size
+}
+
+pub fn Model.standing(self, student: Seat, day: Int) -> Standing {
+  returned = @turns.filter(turn => @is_returned(turn, day))
+  Standing {
+    earned: @credits.count(credit => credit.reviewer == student),
+    balance: @balance(student, day),
+    turns_taken: @turns_taken(student),
+    turns_returned: returned.count(turn => @author(turn.draft) == student),
+    deadlines_missed: returned.count(turn => @awaited(turn).has(student)),
+    poems: @poems_of(student).map(poem => PoemStanding { poem, stage: @stage(poem, day) }),
+    poems_finished: @poems_of(student).count(poem => @is_finished(poem)),
+    is_complete: not @lacks_poems(student) and not @lacks_turns(student),
+    next: @tasks(student, day).first() else :done,
+  }
+}
+
+fn Model.poems_of(self, student: Seat) -> List<Int> {
+  List.filled_by(@authors.size, at => at + 1).filter(poem => @authors[poem - 1] == student)
+}
+
+fn Model.turns_taken(self, student: Seat) -> Size {
+  @turns.count(turn => @author(turn.draft) == student)
+}
+
+fn Model.lacks_turns(self, student: Seat) -> Bool {
+  @turns_taken(student) < @policy.portfolio.turns
+}
+
+fn Model.lacks_poems(self, student: Seat) -> Bool {
+  @poems_of(student).count(poem => @is_finished(poem)) < @policy.portfolio.poems
+}
+
+fn Model.lacks_replies(self, poem: Int) -> Bool {
+  @critiques_of(poem).count(critique => critique.has_reply) < @policy.portfolio.replies
+}
+
+fn Model.lacks_revisions(self, poem: Int) -> Bool { @revisions(poem) < @policy.portfolio.revisions }
+
+fn Model.is_finished(self, poem: Int) -> Bool {
+  not @lacks_replies(poem) and not @lacks_revisions(poem)
+}
+
+fn Model.open_turns(self, poem: Int, day: Int) -> List<Turn> {
+  @turns.filter(turn => {
+    turn.draft == @latest(poem) and day <= turn.due and not @awaited(turn).is_empty()
+  })
+}
+
+// The first that applies.
+fn Model.stage(self, poem: Int, day: Int) -> Stage {
+  var stages = List<Stage>()
+  if @is_finished(poem) { stages.push(:finished) }
+  for at, critique in @critiques_of(poem) {
+    if @lacks_replies(poem) and not critique.has_reply { stages.push(:needs_reply(at + 1)) }
+  }
+
+  for critique in @critiques_of(poem) {
+    if @lacks_revisions(poem) and @follower(critique) is none { stages.push(:needs_revision) }
+  }
+
+  for turn in @open_turns(poem, day) { stages.push(:in_workshop(helpers.day(turn.due))) }
+  stages.first() else :needs_feedback
+}
+
+// Every task that applies, in the order that NOTES.md gives.
+fn Model.tasks(self, student: Seat, day: Int) -> List<Task> {
+  var tasks = List<Task>()
+  for turn in @turns.sorted_by(turn => turn.due) {
+    if day <= turn.due and @awaited(turn).has(student) {
+      tasks.push(:review(turn.draft, helpers.day(turn.due)))
+    }
+  }
+
+  poems = @poems_of(student)
+  wanted = poems.filter(poem => @lacks_poems(student) and not @is_finished(poem))
+  for poem in wanted {
+    if @stage(poem, day) is :needs_reply(critique) { tasks.push(:reply(poem, critique)) }
+    if @stage(poem, day) == :needs_revision { tasks.push(:revise(poem)) }
+  }
+
+  for poem in wanted {
+    if @stage(poem, day) == :needs_feedback { tasks.push(@toward_turn(student, poem, day)) }
+  }
+
+  if poems.size < @policy.portfolio.poems { tasks.push(:write_poem) }
+  if @lacks_turns(student) {
+    for poem in poems {
+      if @open_turns(poem, day).is_empty() { tasks.push(@toward_turn(student, poem, day)) }
+    }
+
+    // If turns are all that's lacking and every poem is in one, a new poem can have the next.
+    if wanted.is_empty() { tasks.push(:write_poem) }
+  }
+
+  for poem in wanted {
+    if @stage(poem, day) is :in_workshop(due) { tasks.push(:wait(poem, due)) }
+  }
+
+  tasks
+}
+
+fn Model.toward_turn(self, student: Seat, poem: Int, day: Int) -> Task {
+  if not @must_earn(student, day) { return :take_turn(poem) }
+  by_feedback = @drafts_that_earn(student)
+    .sorted_by(draft => { @critiques.count(critique => critique.draft == draft) })
+
+  :earn_credit(by_feedback[0])
 }

@@ -16,6 +16,21 @@ type Ago = Int where 0 <= it <= 4
 // There are only a few texts, so that the same one is often handed in again.
 type Verse = sea | bus | rain
 
+type Rules { price: Few, limit: Few, poems: Few, revisions: Few, replies: Few, turns: Few }
+
+fn Rules.policy(self) -> Policy {
+  Policy {
+    turn_price: @price + 1,
+    pair_limit: @limit + 1,
+    portfolio: Portfolio {
+      poems: @poems + 1,
+      revisions: @revisions,
+      replies: @replies,
+      turns: @turns,
+    },
+  }
+}
+
 // `poem` picks among the poems that exist, and `back` counts back from the latest draft or
 // critique. An `answer` is a critique by one of a turn's reviewers, some days after it opened.
 type Step =
@@ -26,7 +41,7 @@ type Step =
   | answer(turn: u8, reviewer: Few, days: Few)
   | reply(poem: u8, back: Few, ago: Ago)
   | turn(poem: u8, first: Seat?, second: Seat?, ago: Ago, days: Ago)
-  | set_rules(price: Few, limit: Few)
+  | set_rules(Rules)
 
 // A class and its model, which are given the same entries.
 type Term { class: Workshop, model: Model }
@@ -72,11 +87,6 @@ fn Term.turn(edit self, poem: Int, reviewers: [Seat?], on: Int, due: Int) {
   @expect_change(is_allowed, (edit class) => class.take_turn(poem, critics, day(on), day(due)))
 }
 
-fn Term.set_policy(edit self, policy: Policy) {
-  @model.policy = policy
-  @class.set_policy(policy)
-}
-
 fn Term.take_step(edit self, step: Step) {
   today = @model.today
   match step {
@@ -116,15 +126,19 @@ fn Term.take_step(edit self, step: Step) {
       reviewers: List<Seat?> = if first == second { [first] } else { [first, second] }
       @turn(@poem(pick), reviewers, today - ago, today - ago + days)
     }
-    :set_rules(price, limit) =>
-      @set_policy(Policy { ..@model.policy, turn_price: price + 1, pair_limit: limit + 1 })
+    :set_rules(rules) => {
+      @model.policy = rules.policy()
+      @class.set_policy(rules.policy())
+    }
   }
 }
 
 fn Term.expect_match(self) {
-  for seat in 0..=2 {
-    balance = standing.of(@class, Student(seat), day(@model.today)).balance
-    expect balance == @model.balance(seat, @model.today)
+  // A report can be for a day before some entries, or after every deadline.
+  for on in [@model.today, @model.today - 2, @model.today + 5] {
+    for seat in 0..=2 {
+      expect standing.of(@class, Student(seat), day(on)) == @model.standing(seat, on)
+    }
   }
 
   expect @class.turns.map(turn => turn.awaited)
@@ -136,8 +150,8 @@ fn Term.expect_match(self) {
   }
 }
 
-test "credit, turns and revisions match a plain model" (steps: List<Step>, price: Few, limit: Few) {
-  var term = Term.new(Policy { turn_price: price + 1, pair_limit: limit + 1 })
+test "standings, turns and revisions match a plain model" (steps: List<Step>, rules: Rules) {
+  var term = Term.new(rules.policy())
   for step in steps {
     term.take_step(step)
     term.expect_match()
