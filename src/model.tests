@@ -212,7 +212,10 @@ fn Model.stage(self, poem: Int, day: Int) -> Stage {
     if @lacks_revisions(poem) and @follower(critique) is none { stages.push(:needs_revision) }
   }
 
-  for turn in @open_turns(poem, day) { stages.push(:in_workshop(helpers.day(turn.due))) }
+  for turn in @open_turns(poem, day).sorted_by(turn => turn.due) {
+    stages.push(:in_workshop(helpers.day(turn.due)))
+  }
+
   stages.first() else :needs_feedback
 }
 

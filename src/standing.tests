@@ -71,6 +71,18 @@ test "finished poems don't excuse a student from workshop" {
   expect of(class, ana, day(2)).next == :write_poem
 }
 
+test "a report for an earlier day gives a poem's nearest deadline, whichever turn was logged first" {
+  var class = class_needing(Portfolio { poems: 1 })
+  for poem in [2, 3] {
+    _ = class.add_critique(draft(poem, 1), :student(ana), written("hm", 2))
+  }
+
+  class.take_turn(1, [:student(cy)], day(6), day(7))
+  class.take_turn(1, [:student(cy)], day(3), day(4))
+  expect of(class, ana, day(3)).next == :wait(1, day(4))
+  expect of(class, ana, day(5)).next == :wait(1, day(7))
+}
+
 test "a new student starts with a poem" {
   var class = class_needing(Portfolio {})
   dee = class.enroll("Dee")

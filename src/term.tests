@@ -1,6 +1,7 @@
 // Generated terms of a class of three, checked against a plain model and against the promise that
 // absent classmates block nobody.
-import ./helpers { day, draft, written }
+import random
+import ./helpers { ana, ben, cy, day, draft, written }
 import ./model { Model, Seat }
 import ./poem { DraftId }
 import ./policy { Policy, Portfolio }
@@ -155,6 +156,70 @@ test "standings, turns and revisions match a plain model" (steps: List<Step>, ru
   for step in steps {
     term.take_step(step)
     term.expect_match()
+  }
+}
+
+// What can happen to one draft. Turns open on even days and critiques come on odd ones, since the
+// order of logging is meant to matter within a day.
+type Event = turn(slot: Ago, days: Ago, reviewers: Panel) | critique(slot: Ago, is_by_ben: Bool)
+type Events = List<Event> where it.size <= 10
+
+table Panel | reviewers: List<Critic> {
+  only_ben  | [:student(ben)]
+  only_cy   | [:student(cy)]
+  both      | [:student(ben), :student(cy)]
+}
+
+fn Event.day(self) -> Int {
+  match self {
+    :turn(slot, _, _) => 2 * slot + 2
+    :critique(slot, _) => 2 * slot + 3
+  }
+}
+
+// Only Ana has a poem, so she never lacks the credit for a turn.
+fn class_with_one_poem() -> Workshop {
+  var class = Workshop.new(Policy {})
+  for name in ["Ana", "Ben", "Cy"] { _ = class.enroll(name) }
+  _ = class.add_poem(ana, "Low Tide", written("one", 1))
+  class
+}
+
+// Returns the events that were refused.
+fn log_events(edit class: Workshop, events: [Event]) -> List<Event> {
+  var refused = List<Event>()
+  for event in events {
+    on = event.day()
+    match event {
+      :turn(_, days, panel) => {
+        class.take_turn(1, panel.reviewers, day(on), day(on + days)) catch _ { refused.push(event) }
+      }
+      :critique(_, is_by_ben) => {
+        critic = if is_by_ben { ben } else { cy }
+        _ = class.add_critique(draft(1, 1), :student(critic), written("hm", on))
+      }
+    }
+  }
+
+  refused
+}
+
+test "the order of logging changes nobody's standing" (events: Events, seed: u64) {
+  var prompt = class_with_one_poem(), possible = List<Event>()
+  for event in events.sorted_by(event => event.day()) {
+    if log_events(edit prompt, [event]).is_empty() { possible.push(event) }
+  }
+
+  // A turn is refused while the one before it seems to be open, so the teacher tries it again.
+  var late = class_with_one_poem(), rng = random.new(seed)
+  rng.shuffle(edit possible)
+  refused = log_events(edit late, possible)
+  expect log_events(edit late, refused).is_empty()
+
+  for student in [ana, ben, cy] {
+    for on in 1..=15 {
+      expect standing.of(late, student, day(on)) == standing.of(prompt, student, day(on))
+    }
   }
 }
 

@@ -164,8 +164,15 @@ pub fn Workshop.access(self, student: Student, today: Date) -> Access {
   if @draft_to_critique(student) is some(draft) { :earn_first(draft) } else { :in_advance }
 }
 
+// On a day in the past, later turns are open too, so this is the one that's due first.
 pub fn Workshop.open_turn(self, draft: DraftId, today: Date) -> read Turn? {
-  @turns.first_where(taken => taken.draft == draft and taken.status(today) == :open)
+  var first: Size? = none
+  for at, taken in @turns {
+    if taken.draft != draft or taken.status(today) != :open { continue }
+    if first is not some(other) or taken.due < @turns[other].due { first = at }
+  }
+
+  @turns[try first]
 }
 
 // Gives the poem's author a turn on its latest draft.
