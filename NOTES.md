@@ -33,6 +33,8 @@
 - A book from the first version is still read if it has a turn that would now be refused. A turn
   that overlaps a held one is kept, and is free if a critique had already answered it. A turn that
   was bought with credit returned by mistake is kept, and its author owes for it.
+- With every classmate absent, a poem's feedback has to come from the teacher. Until it does, each
+  returned turn is followed by the task of taking another.
 - A turn counts toward the portfolio as soon as it's taken, and still does if it's returned.
 - "Nothing to critique" looks only at each poem's latest draft, though older drafts earn credit too.
 - One revision follows all the critiques that were waiting, so the next needs new feedback.

@@ -3,10 +3,10 @@
 import random
 import ./helpers { ana, ben, cy, day, draft, written }
 import ./model { Model, Seat }
-import ./poem { DraftId }
+import ./poem { DraftId, Writing }
 import ./policy { Policy, Portfolio }
 import ./roster { Critic, Student }
-import ./standing
+import ./standing { Task }
 import ./workshop { Workshop }
 
 type Few = Int where 0 <= it <= 2
@@ -223,42 +223,99 @@ test "the order of logging changes nobody's standing" (events: Events, seed: u64
   }
 }
 
+// Does a task that needs nobody else.
+fn work_alone(edit class: Workshop, student: Student, task: Task, words: Writing) {
+  match task {
+    :review(owed, _) => _ = class.add_critique(owed, :student(student), words)
+    :earn_credit(offered) => {
+      expect class.add_critique(offered, :student(student), words).verdict == :earned
+    }
+    :reply(poem, critique) => class.add_reply(poem, critique, words)
+    :revise(poem) => {
+      number = class.add_draft(poem, words)
+      expect class.poem(poem).is_revision(number)
+    }
+    :write_poem => _ = class.add_poem(student, "Untitled", words)
+    :take_turn(_) | :wait(_, _) | :done => panic("that's for the caller to do")
+  }
+}
+
+fn term_after(steps: [Step], rules: Rules) -> Term {
+  var term = Term.new(Policy {})
+  for step in steps { term.take_step(step) }
+  term.take_step(:set_rules(rules))
+  term
+}
+
+fn latest(class: Workshop, poem: Int) -> DraftId { draft(poem, class.poem(poem).drafts.size) }
+
 // The student does whatever they're told. Their classmates never show up again, and the teacher
 // writes a critique only when the student has nothing to do but wait.
 test "next tasks finish a portfolio with every classmate absent" (
   steps: List<Step>,
   seat: Seat,
-  needs: (Few, Few, Few, Few),
+  rules: Rules,
 ) {
-  var term = Term.new(Policy {})
-  for step in steps { term.take_step(step) }
-  model = term.model
-  var class = term.class
-  portfolio = Portfolio { poems: needs.0 + 1, revisions: needs.1, replies: needs.2, turns: needs.3 }
-  class.set_policy(Policy { ..class.policy, portfolio })
-
+  Term { class: start, model } = term_after(steps, rules)
+  var class = start
   student = Student(seat)
   today = day(model.today)
   for round in 0..100 + steps.size {
     words = written("work {round}", model.today)
-    match standing.of(class, student, today).next {
-      :review(owed, _) => _ = class.add_critique(owed, :student(student), words)
-      :earn_credit(offered) => {
-        expect class.add_critique(offered, :student(student), words).verdict == :earned
-      }
-      :reply(poem, critique) => class.add_reply(poem, critique, words)
-      :revise(poem) => {
-        number = class.add_draft(poem, words)
-        expect class.poem(poem).is_revision(number)
-      }
-      :write_poem => _ = class.add_poem(student, "Untitled", words)
-      :take_turn(poem) =>
-        class.take_turn(poem, [:student(Student((seat + 1) % 3))], today, day(999))
-      :wait(poem, _) =>
-        _ = class.add_critique(draft(poem, class.poem(poem).drafts.size), :teacher, words)
+    task = standing.of(class, student, today).next
+    match task {
+      :take_turn(poem) => class.take_turn(poem, [critic_in((seat + 1) % 3)], today, day(999))
+      :wait(poem, _) => _ = class.add_critique(latest(class, poem), :teacher, words)
       :done => break
+      else => work_alone(edit class, student, task, words)
     }
   }
 
   expect standing.of(class, student, today).is_complete
+}
+
+// Here days pass, so each new turn is returned. The student sits out any wait, and the teacher only
+// helps with a draft that has had a turn returned, by joining the absent classmate in its next one.
+test "next tasks finish a portfolio while absent classmates miss every deadline" (
+  steps: List<Step>,
+  seat: Seat,
+  rules: Rules,
+  days_per_task: (Few, Few),
+  days_per_turn: Ago,
+) {
+  Term { class: start, model } = term_after(steps, rules)
+  var class = copy start, today = model.today, new_turns = 0
+  student = Student(seat)
+  absent = critic_in((seat + 1) % 3)
+  for round in 0..100 + steps.size {
+    words = written("work {round}", today)
+    task = standing.of(class, student, day(today)).next
+    match task {
+      :take_turn(poem) => {
+        chosen = latest(class, poem)
+        is_retry =
+          class.turns.any(turn => turn.draft == chosen and turn.status(day(today)) == :returned)
+        reviewers: List<Critic> = if is_retry { [absent, :teacher] } else { [absent] }
+        class.take_turn(poem, reviewers, day(today), day(today + days_per_turn))
+        if is_retry { _ = class.add_critique(chosen, :teacher, words) }
+        new_turns += 1
+      }
+      :wait(_, due) => {
+        expect day(today) <= due
+        while day(today) <= due { today += 1 }
+      }
+      :done => break
+      else => work_alone(edit class, student, task, words)
+    }
+
+    today += if round % 2 == 0 { days_per_task.0 } else { days_per_task.1 }
+  }
+
+  expect standing.of(class, student, day(today)).is_complete
+
+  // Once the last deadline has passed, none of those turns has cost the student anything.
+  before = standing.of(start, student, day(today + 5))
+  after = standing.of(class, student, day(today + 5))
+  expect after.turns_returned == before.turns_returned + new_turns
+  expect after.balance == before.balance + after.earned - before.earned
 }
