@@ -126,3 +126,48 @@ test "a book from the first version is still read if a turn that it returned by 
     reason: :short_of_credit(1),
   }
 }
+
+type Small = Int where 1 <= it <= 2
+type Day = Int where 1 <= it <= 8
+type Person = ana | ben | teacher
+
+// An entry with few enough values that it's often accepted.
+type Jotting =
+  | rules(price: Small, limit: Small)
+  | poem(author: Person, text: Small, on: Day)
+  | draft(poem: Small, text: Small, on: Day)
+  | critique(poem: Small, number: Small, critic: Person, on: Day)
+  | reply(poem: Small, critique: Small, on: Day)
+  | turn(poem: Small, reviewer: Person, on: Day, due: Day)
+
+fn Jotting.entry(self) -> Entry {
+  match self {
+    :rules(price, limit) => :rules(Policy { turn_price: price, pair_limit: limit })
+    :poem(author, text, on) =>
+      :poem(PoemEntry { author: author.name, title: "Untitled", draft: written("{text}", on) })
+    :draft(poem, text, on) => :draft(DraftEntry { poem, draft: written("{text}", on) })
+    :critique(poem, number, critic, on) => :critique(CritiqueEntry {
+      draft: draft(poem, number),
+      by: critic.name,
+      comment: written("hm", on),
+    })
+    :reply(poem, critique, on) => :reply(ReplyEntry { poem, critique, reply: written("yes", on) })
+    :turn(poem, reviewer, on, due) =>
+      :turn(TurnEntry { poem, reviewers: [reviewer.name], on: day(on), due: day(due) })
+  }
+}
+
+test "whatever is logged reads back the same, and can be undone" (jottings: List<Jotting>) {
+  var book = read_saved([]), earlier = List<Book>()
+  for jotting in jottings {
+    before = book
+    _ = book.log(jotting.entry()) catch _ { continue }
+    earlier.push(before)
+  }
+
+  expect Book.decode(book.encode()) == book
+  for before in reverse earlier {
+    _ = book.undo()
+    expect book == before
+  }
+}

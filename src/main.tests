@@ -149,6 +149,29 @@ test "one student's standing" with scenarios {
   })
 }
 
+test "a turn that's logged after its critique is held, and reports go by their date"
+    with scenarios {
+  with_class(() => {
+    _ = output_of("critique 2 --draft 1 --by Ana Good --on 2020-09-02")
+    _ = output_of("turn 1 teacher --due 2020-09-12 --on 2020-09-10")
+    _ = output_of("critique 1 --draft 1 --by Ben Good --on 2020-09-04")
+    _ = output_of("turn 1 Ben --due 2020-09-05 --on 2020-09-02")
+    expect output_of("standing Ben").contains("Deadlines missed: 0")
+    expect output_of("standing Ana").contains("Turns: 2 of 1 taken, 1 returned")
+    expect output_of("standing Ana --on 2020-09-12").contains("Turns: 2 of 1 taken, 0 returned")
+    expect output_of("show 1 --on 2020-09-12").lines().filter(line => line.contains("Turn of")) == [
+      "  Turn of 2020-09-10, due 2020-09-12: waiting for the teacher",
+      "  Turn of 2020-09-02, due 2020-09-05: held with Ben",
+    ]
+
+    expect_failure(
+      "turn 1 Ben --due 2020-09-06 --on 2020-09-03",
+      1,
+      "that draft is already in workshop, until 2020-09-05",
+    )
+  })
+}
+
 test "a poem's history has each critique under the draft that it addressed" with scenarios {
   with_class(() => {
     miss_a_deadline()
