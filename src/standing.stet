@@ -2,7 +2,8 @@
 import time { Date }
 import ./poem { DraftId, Poem }
 import ./policy { Portfolio }
-import ./roster { Student }
+import ./roster { Critic, Student }
+import ./turn { Turn, is_missed, was_on_time }
 import ./workshop { Workshop }
 
 // What a poem needs next.
@@ -68,6 +69,25 @@ pub fn of(class: Workshop, student: Student, today: Date) -> Standing {
   claim result.is_complete == has_portfolio(class, student)
   claim if result.next == :done { result.is_complete }
 
+  // A deadline is missed, and its turn returned, just when it has passed with no critique on time.
+  claim result.deadlines_missed
+    == class.turns.count(turn => has_missed(class, turn, :student(student), today))
+  claim result.turns_returned
+    == class.turns.count(turn => turn.author == student and was_let_down(class, turn, today))
+
+  // The student has paid for each turn that no reviewer missed, and for no other.
+  claim result.earned == class.ledger.credits.count(credit => credit.reviewer == student)
+  claim result.balance
+    == result.earned - class.turns.sum(turn => {
+      if turn.author == student and not was_let_down(class, turn, today) { turn.price } else { 0 }
+    })
+
+  prove every turn in class.turns {
+    is_missed(turn, today) == was_let_down(class, turn, today)
+  } by {
+    missed_by_someone(class, turn, today)
+  }
+
   var poems = List<PoemStanding>()
   for at, poem in class.poems {
     if poem.author == student {
@@ -103,6 +123,25 @@ spec fn has_portfolio(class: Workshop, student: Student) -> Bool {
         and poem.revisions() >= needs.revisions
         and poem.replies() >= needs.replies
     }) >= needs.poems
+}
+
+spec fn has_missed(class: Workshop, turn: Turn, reviewer: Critic, today: Date) -> Bool {
+  poem = class.poems.get(turn.draft.poem - 1) else return false
+  turn.reviewers.has(reviewer)
+    and turn.due < today
+    and not was_on_time(turn, reviewer, poem.critiques)
+}
+
+spec fn was_let_down(class: Workshop, turn: Turn, today: Date) -> Bool {
+  any reviewer in turn.reviewers { has_missed(class, turn, reviewer, today) }
+}
+
+proof fn missed_by_someone(class: Workshop, turn: Turn, today: Date) {
+  require class.turns.has(turn)
+
+  claim is_missed(turn, today) == was_let_down(class, turn, today)
+
+  if turn.awaited.first() is some(reviewer) { prove turn.awaited.has(reviewer) }
 }
 
 // What a portfolio is still short of.

@@ -114,3 +114,14 @@ pub fn Turn.cost(self, today: Date) -> Int {
 pub spec fn is_missed(turn: Turn, today: Date) -> Bool {
   today > turn.due and turn.awaited.size > 0
 }
+
+// Whether one of the poem's critiques is this reviewer's, of the turn's draft, and from the day of
+// the turn through its deadline. Only on the day that it opened does the order of logging matter.
+pub spec fn was_on_time(turn: Turn, reviewer: Critic, critiques: [Critique]) -> Bool {
+  any at, critique in critiques {
+    critique.critic == reviewer
+      and critique.draft == turn.draft.number
+      and turn.opened <= critique.comment.on <= turn.due
+      and (turn.opened < critique.comment.on or turn.earlier_critiques <= at)
+  }
+}

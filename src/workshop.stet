@@ -19,6 +19,10 @@ pub type Workshop {
   claim every credit in @ledger.credits {
     1 <= credit.draft.poem <= @poems.size and is_backed(credit, @poems[credit.draft.poem - 1])
   }
+  // A turn awaits just those of its reviewers who weren't on time, whichever was logged first.
+  claim every taken in @turns {
+    1 <= taken.draft.poem <= @poems.size and is_up_to_date(taken, @poems[taken.draft.poem - 1])
+  }
   // No two friends go over the teacher's limit. If it has been lowered, they keep what they had.
   claim every method {
     every reviewer: Student, author: Student {
@@ -31,6 +35,15 @@ spec fn is_backed(credit: Review, poem: Poem) -> Bool {
   credit.author == poem.author and any critique in poem.critiques {
     critique.critic == :student(credit.reviewer) and critique.draft == credit.draft.number
   }
+}
+
+spec fn is_up_to_date(taken: Turn, poem: Poem) -> Bool {
+  taken.author == poem.author
+    and taken.earlier_critiques <= poem.critiques.size
+    and every reviewer: Critic {
+      taken.awaited.has(reviewer)
+        == (taken.reviewers.has(reviewer) and not turn.was_on_time(taken, reviewer, poem.critiques))
+    }
 }
 
 // What came of logging a critique. The teacher's has no verdict, since only students earn credit.
@@ -201,6 +214,17 @@ pub fn Workshop.take_turn(edit self, poem: Int, reviewers: [Critic], on: Date, d
             0
           }
     }
+  }
+
+  // The turn is recorded as it was asked for, and the others are left alone.
+  claim if succeeds {
+    @turns.size == before.turns.size + 1
+      and @turns[..before.turns.size] == before.turns
+      and @turns[before.turns.size].draft.poem == poem
+      and @turns[before.turns.size].draft.number == before.poems[poem - 1].drafts.size
+      and @turns[before.turns.size].earlier_critiques == before.poems[poem - 1].critiques.size
+      and @turns[before.turns.size].opened == on
+      and @turns[before.turns.size].reviewers == reviewers
   }
 
   // Each reviewer is held to the deadline, unless they've already met it.
