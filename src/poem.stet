@@ -42,6 +42,22 @@ spec fn is_sound(critique: Critique, author: Student, drafts: [Writing]) -> Bool
     }
 }
 
+pub spec fn keeps_history(before: Poem, after: Poem) -> Bool {
+  after.author == before.author
+    and after.title == before.title
+    and after.drafts.size >= before.drafts.size
+    and after.critiques.size >= before.critiques.size
+    and (every at, draft in before.drafts { after.drafts[at] == draft })
+    and every at, critique in before.critiques {
+      kept = after.critiques[at]
+      kept.draft == critique.draft
+        and kept.critic == critique.critic
+        and kept.comment == critique.comment
+        and (critique.reply is none or kept.reply == critique.reply)
+        and (critique.followed_in is none or kept.followed_in == critique.followed_in)
+    }
+}
+
 fn refuse_blank(text: Str, wording: Wording) {
   if unicode.trim(text).is_empty() { fail Refusal.blank(wording) }
 }

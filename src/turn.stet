@@ -125,3 +125,7 @@ pub spec fn was_on_time(turn: Turn, reviewer: Critic, critiques: [Critique]) -> 
       and (turn.opened < critique.comment.on or turn.earlier_critiques <= at)
   }
 }
+
+pub spec fn has_same_terms(before: Turn, after: Turn) -> Bool {
+  after == Turn { ..before, awaited: after.awaited }
+}

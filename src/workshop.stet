@@ -30,6 +30,17 @@ pub type Workshop {
         <= max(@policy.pair_limit, credit.between(old @ledger.credits, reviewer, author))
     }
   }
+  // No change takes away a credit, alters a turn's terms, or loses a draft, a critique or a reply.
+  claim every method { keeps_history(old self, self) }
+
+spec fn keeps_history(before: Workshop, after: Workshop) -> Bool {
+  after.ledger.credits.size >= before.ledger.credits.size
+    and after.turns.size >= before.turns.size
+    and after.poems.size >= before.poems.size
+    and (every at, credit in before.ledger.credits { after.ledger.credits[at] == credit })
+    and (every at, taken in before.turns { turn.has_same_terms(taken, after.turns[at]) })
+    and (every at, earlier in before.poems { poem.keeps_history(earlier, after.poems[at]) })
+}
 
 spec fn is_backed(credit: Review, poem: Poem) -> Bool {
   credit.author == poem.author and any critique in poem.critiques {
@@ -92,6 +103,29 @@ pub fn Workshop.add_critique(
   require @roster.has_critic(critic)
 
   claim if fails { identical(self, old self) }
+
+  // It's logged as it was given, under the draft that it addresses.
+  claim if succeeds {
+    logged = @poems[draft.poem - 1].critiques[result.number - 1]
+    result.number == (old @poems)[draft.poem - 1].critiques.size + 1
+      and logged.draft == draft.number
+      and logged.critic == critic
+      and logged.comment == old comment
+  }
+
+  // A student's earns a credit unless they have one for this draft, or are at the limit.
+  claim if succeeds {
+    credits = old @ledger.credits
+    author = @poems[draft.poem - 1].author
+    if critic is :student(reviewer)
+        and not credits.has(Review { reviewer, author, draft })
+        and credit.between(credits, reviewer, author) < @policy.pair_limit {
+      result.verdict == :earned
+        and @ledger.credits == credits + [Review { reviewer, author, draft }]
+    } else {
+      result.verdict != :earned and @ledger.credits == credits
+    }
+  }
 
   // A critique that comes after a deadline doesn't change the turn that it missed.
   claim @turns.size == (old @turns).size and every at, earlier in old @turns {
@@ -202,6 +236,13 @@ pub fn Workshop.take_turn(edit self, poem: Int, reviewers: [Critic], on: Date, d
   // A student is turned away for want of credit just when they're short and could earn some.
   claim if succeeds { not must_earn }
   claim if fails Refusal.short_of_credit(_) { must_earn }
+
+  // It's turned away as already in workshop only if another turn on the poem shares a day with it.
+  claim if fails Refusal.already_in_workshop(_) {
+    any other in before.turns {
+      other.draft.poem == poem and other.opened <= due and on <= other.due
+    }
+  }
 
   // The author pays the price, but if a reviewer misses the deadline, they've lost nothing.
   claim if succeeds {
