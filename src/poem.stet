@@ -28,6 +28,7 @@ pub type Poem {
 }
   claim @drafts.size >= 1
   claim every critique in @critiques { is_sound(critique, @author, @drafts) }
+  claim every critique in @critiques { is_followed_promptly(critique, @drafts) }
 
 // A critique is someone else's, and is of a draft that existed. A draft that follows it is a later
 // one, is no older than the critique, and isn't just the critiqued text again.
@@ -40,6 +41,17 @@ spec fn is_sound(critique: Critique, author: Student, drafts: [Writing]) -> Bool
         and critique.comment.on <= drafts[later - 1].on
         and drafts[later - 1].text != drafts[critique.draft - 1].text
     }
+}
+
+// In any order of logging, a critique is followed no later than by the first new text that's dated
+// after it. So it isn't overlooked, and can't be saved up to make a second revision.
+spec fn is_followed_promptly(critique: Critique, drafts: [Writing]) -> Bool {
+  critiqued = drafts.get(critique.draft - 1) else return false
+  every at in critique.draft..drafts.size {
+    if drafts[at].on > critique.comment.on and drafts[at].text != critiqued.text {
+      critique.followed_in is some(later) and later <= at + 1
+    }
+  }
 }
 
 pub spec fn keeps_history(before: Poem, after: Poem) -> Bool {
@@ -86,6 +98,20 @@ pub fn Poem.add_draft(edit self, take draft: Writing) -> Int {
         @is_revision(result)
       }
     }
+  }
+
+  // It uses up all the feedback that it follows, and doesn't count without some that's new.
+  claim if succeeds {
+    every critique in @critiques {
+      if critique.comment.on <= @latest().on
+          and @drafts[critique.draft - 1].text != @latest().text {
+        critique.followed_in is not none
+      }
+    }
+  }
+
+  claim if succeeds and @is_revision(result) {
+    any critique in old @critiques { critique.followed_in is none }
   }
 
   refuse_blank(draft.text, :draft)
