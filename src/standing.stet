@@ -44,12 +44,17 @@ fn is_finished(poem: Poem, needs: Portfolio) -> Bool {
 
 // The last day of the turn that's open on the poem's latest draft, if there is one.
 fn open_until(class: Workshop, poem: Int, today: Date) -> Date? {
+  claim (result is not none) == is_in_workshop(class, poem, today)
+  claim if result is some(due) { fits(class, poem, :in_workshop(due), today) }
+
   class.open_turn(DraftId { poem, number: class.poems[poem - 1].drafts.size }, today)?.due
 }
 
 // Work that the author can do now comes before waiting, so that a slow reviewer holds nothing up.
 pub fn stage(class: Workshop, number: Int, today: Date) -> Stage {
   require 1 <= number <= class.poems.size
+
+  claim fits(class, number, result, today)
 
   poem = class.poems[number - 1]
   needs = class.policy.portfolio
@@ -68,6 +73,18 @@ pub fn of(class: Workshop, student: Student, today: Date) -> Standing {
   // A portfolio is complete just when it has all that the teacher asked for.
   claim result.is_complete == has_portfolio(class, student)
   claim if result.next == :done { result.is_complete }
+
+  // There's always a next task. It's one that the student can do, and a review comes before the
+  // rest.
+  claim never panics
+  claim is_doable(class, student, result.next, today)
+  claim every turn in class.turns {
+    if turn.awaited.has(:student(student)) and today <= turn.due {
+      result.next is :review(_, due) and due <= turn.due
+    }
+  }
+
+  claim if result.is_complete { result.next is :done | :review(_, _) }
 
   // A deadline is missed, and its turn returned, just when it has passed with no critique on time.
   claim result.deadlines_missed
@@ -90,6 +107,10 @@ pub fn of(class: Workshop, student: Student, today: Date) -> Standing {
 
   var poems = List<PoemStanding>()
   for at, poem in class.poems {
+    invariant every own in poems {
+      is_own(class, student, own.poem) and fits(class, own.poem, own.stage, today)
+    }
+
     if poem.author == student {
       poems.push(PoemStanding { poem: at + 1, stage: stage(class, at + 1, today) })
     }
@@ -125,6 +146,56 @@ spec fn has_portfolio(class: Workshop, student: Student) -> Bool {
     }) >= needs.poems
 }
 
+spec fn is_doable(class: Workshop, student: Student, task: Task, today: Date) -> Bool {
+  match task {
+    :review(draft, due) => today <= due and any turn in class.turns {
+      turn.draft == draft and turn.due == due and turn.awaited.has(:student(student))
+    }
+    :reply(poem, critique) =>
+      is_own(class, student, poem) and fits(class, poem, :needs_reply(critique), today)
+    :revise(poem) => is_own(class, student, poem) and fits(class, poem, :needs_revision, today)
+    :wait(poem, due) => is_own(class, student, poem) and fits(class, poem, :in_workshop(due), today)
+    :take_turn(poem) => is_own(class, student, poem)
+      and not is_in_workshop(class, poem, today)
+      and not workshop.must_earn(class, student, today)
+    :earn_credit(draft) =>
+      workshop.must_earn(class, student, today) and workshop.would_earn(class, student, draft)
+    :write_poem | :done => true
+  }
+}
+
+// Whether what a stage says about a poem is true.
+spec fn fits(class: Workshop, number: Int, stage: Stage, today: Date) -> Bool {
+  poem = class.poems.get(number - 1) else return false
+  match stage {
+    :needs_reply(critique) =>
+      1 <= critique <= poem.critiques.size and poem.critiques[critique - 1].reply is none
+    :needs_revision => any critique in poem.critiques { critique.followed_in is none }
+    :in_workshop(due) => any turn in class.turns {
+      is_waiting(class, turn, number, today) and turn.due == due
+    }
+    :needs_feedback => not is_in_workshop(class, number, today)
+    :finished => poem.revisions() >= class.policy.portfolio.revisions
+      and poem.replies() >= class.policy.portfolio.replies
+  }
+}
+
+spec fn is_in_workshop(class: Workshop, poem: Int, today: Date) -> Bool {
+  any turn in class.turns { is_waiting(class, turn, poem, today) }
+}
+
+spec fn is_own(class: Workshop, student: Student, poem: Int) -> Bool {
+  1 <= poem <= class.poems.size and class.poems[poem - 1].author == student
+}
+
+// Whether this turn is on the poem's latest draft, and a reviewer still has time to answer it.
+spec fn is_waiting(class: Workshop, turn: Turn, poem: Int, today: Date) -> Bool {
+  turn.draft.poem == poem
+    and class.poems.get(poem - 1)?.drafts.size == turn.draft.number
+    and turn.awaited.size > 0
+    and today <= turn.due
+}
+
 spec fn has_missed(class: Workshop, turn: Turn, reviewer: Critic, today: Date) -> Bool {
   poem = class.poems.get(turn.draft.poem - 1) else return false
   turn.reviewers.has(reviewer)
@@ -149,6 +220,8 @@ type Lacks { poems: Bool, turns: Bool }
 
 // Of the critiques that open turns are waiting for from this student, the one that's due first.
 fn owed_review(class: Workshop, student: Student, today: Date) -> Task? {
+  claim if result is some(task) { is_doable(class, student, task, today) }
+
   owed =
     class.turns.filter(turn => turn.status(today) == :open and turn.awaited.has(:student(student)))
   first = try owed.min_by(turn => turn.due)
@@ -162,6 +235,12 @@ fn own_work(
   lacks: Lacks,
   today: Date,
 ) -> Task {
+  proved require every own in poems {
+    is_own(class, student, own.poem) and fits(class, own.poem, own.stage, today)
+  }
+
+  claim is_doable(class, student, result, today)
+
   if lacks.poems {
     for own in poems {
       if own.stage is :needs_reply(critique) { return :reply(own.poem, critique) }
@@ -193,6 +272,12 @@ fn own_work(
 }
 
 fn toward_turn(class: Workshop, student: Student, poem: Int, today: Date) -> Task {
+  claim if workshop.must_earn(class, student, today) {
+    result is :earn_credit(draft) and workshop.would_earn(class, student, draft)
+  } else {
+    result == :take_turn(poem)
+  }
+
   match class.access(student, today) {
     :paid | :in_advance => :take_turn(poem)
     :earn_first(draft) => :earn_credit(draft)

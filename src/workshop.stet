@@ -170,6 +170,7 @@ spec fn unspent(class: Workshop, student: Student, today: Date) -> Int {
 // fewest critiques, so that feedback doesn't pool around popular students.
 pub fn Workshop.draft_to_critique(self, student: Student) -> DraftId? {
   claim (result is not none) == can_earn(self, student)
+  claim if result is some(offered) { would_earn(self, student, offered) }
 
   var choice: DraftId? = none, fewest = 0
   for at, poem in @poems {
@@ -200,6 +201,20 @@ spec fn can_earn(class: Workshop, student: Student) -> Bool {
   }
 }
 
+// Whether a student is short of the price of a turn, and has a way to earn some of it.
+pub spec fn must_earn(class: Workshop, student: Student, today: Date) -> Bool {
+  unspent(class, student, today) < class.policy.turn_price and can_earn(class, student)
+}
+
+// Whether a critique of this draft would earn the student a credit.
+pub spec fn would_earn(class: Workshop, student: Student, draft: DraftId) -> Bool {
+  addressed = class.poems.get(draft.poem - 1) else return false
+  addressed.author != student
+    and 1 <= draft.number <= addressed.drafts.size
+    and credit.between(class.ledger.credits, student, addressed.author) < class.policy.pair_limit
+    and every credit in class.ledger.credits { credit.reviewer != student or credit.draft != draft }
+}
+
 // How a student could get a turn today.
 pub type Access =
   | paid                 // They have the credit for it.
@@ -213,6 +228,12 @@ pub fn Workshop.access(self, student: Student, today: Date) -> Access {
 
 // On a day in the past, later turns are open too, so this is the one that's due first.
 pub fn Workshop.open_turn(self, draft: DraftId, today: Date) -> read Turn? {
+  claim (result is not none)
+    == any taken in @turns { taken.draft == draft and taken.status(today) == :open }
+  claim if result is some(open) {
+    @turns.has(open) and open.draft == draft and open.status(today) == :open
+  }
+
   var first: Size? = none
   for at, taken in @turns {
     if taken.draft != draft or taken.status(today) != :open { continue }
@@ -229,13 +250,12 @@ pub fn Workshop.take_turn(edit self, poem: Int, reviewers: [Critic], on: Date, d
   spec before = old self
   spec author = before.poems[poem - 1].author
   spec price = before.policy.turn_price
-  spec must_earn = unspent(before, author, on) < price and can_earn(before, author)
 
   claim if fails { identical(self, before) }
 
   // A student is turned away for want of credit just when they're short and could earn some.
-  claim if succeeds { not must_earn }
-  claim if fails Refusal.short_of_credit(_) { must_earn }
+  claim if succeeds { not must_earn(before, author, on) }
+  claim if fails Refusal.short_of_credit(_) { must_earn(before, author, on) }
 
   // It's turned away as already in workshop only if another turn on the poem shares a day with it.
   claim if fails Refusal.already_in_workshop(_) {
