@@ -13,6 +13,8 @@ pub type Student = distinct Int
 pub type Critic = teacher | student(Student)
 
 pub type Roster { names: List<Text> = [], by_key: Map<Text, Student> = Map() }
+  // A name never leads to someone who isn't enrolled.
+  claim every _, student in @by_key { 0 <= Int(student) < @names.size }
 
 pub fn Roster.new() -> Roster { Roster {} }
 

@@ -317,7 +317,18 @@ pub fn Workshop.take_turn(edit self, poem: Int, reviewers: [Critic], on: Date, d
 pub fn Workshop.restore_turn(edit self, poem: Int, reviewers: [Critic], on: Date, due: Date) {
   require reviewers.all(reviewer => @roster.has_critic(reviewer))
 
-  claim if fails { identical(self, old self) }
+  spec before = old self
+  spec author = before.poems[poem - 1].author
+
+  claim if fails { identical(self, before) }
+
+  // Credit is only excused for an author who has had two turns on one draft.
+  claim if succeeds and must_earn(before, author, on) { has_repeated_turn(before, author) }
+
+  // A turn is only free if its draft has had another.
+  claim if succeeds and @turns[before.turns.size].price != before.policy.turn_price {
+    any other in before.turns { other.draft == @turns[before.turns.size].draft }
+  }
 
   var taken = @new_turn(poem, reviewers, on, due)
   if @open_turn(taken.draft, on) is some(open) { fail Refusal.already_in_workshop(open.due) }
@@ -334,10 +345,18 @@ pub fn Workshop.restore_turn(edit self, poem: Int, reviewers: [Critic], on: Date
   @turns.push(taken)
 }
 
+spec fn has_repeated_turn(class: Workshop, author: Student) -> Bool {
+  any at, taken in class.turns {
+    taken.author == author and class.turns[..at].any(other => other.draft == taken.draft)
+  }
+}
+
 // The most credit that the first version could have given back to this author by mistake. It
 // ignored a critique that was logged before its turn, unless it was late for the draft's other
 // turns.
 fn Workshop.once_returned(self, author: Student, today: Date) -> i128 {
+  claim result == 0 or has_repeated_turn(self, author)
+
   var total: i128 = 0
   for at, taken in @turns {
     if taken.author != author or today <= taken.due { continue }
