@@ -44,6 +44,8 @@ fn is_finished(poem: Poem, needs: Portfolio) -> Bool {
 
 // The last day of the turn that's open on the poem's latest draft, if there is one.
 fn open_until(class: Workshop, poem: Int, today: Date) -> Date? {
+  require 1 <= poem <= class.poems.size
+
   claim (result is not none) == is_in_workshop(class, poem, today)
   claim if result is some(due) { fits(class, poem, :in_workshop(due), today) }
 
@@ -211,8 +213,6 @@ proof fn missed_by_someone(class: Workshop, turn: Turn, today: Date) {
   require class.turns.has(turn)
 
   claim is_missed(turn, today) == was_let_down(class, turn, today)
-
-  if turn.awaited.first() is some(reviewer) { prove turn.awaited.has(reviewer) }
 }
 
 // What a portfolio is still short of.
@@ -239,6 +239,11 @@ fn own_work(
     is_own(class, student, own.poem) and fits(class, own.poem, own.stage, today)
   }
 
+  proved require if lacks.poems {
+    poems.count(own => own.stage == :finished) < class.policy.portfolio.poems
+  }
+
+  claim never panics
   claim is_doable(class, student, result, today)
 
   if lacks.poems {
