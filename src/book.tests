@@ -95,6 +95,12 @@ fn critique_on(poem: Int, name: Str, on: Int) -> Entry {
   :critique(CritiqueEntry { draft: draft(poem, 1), by: name, comment: written("hm", on) })
 }
 
+test "an overlapping turn from the first version is paid for if it has a critique of its own" {
+  by_teacher = Entry.turn(TurnEntry { poem: 1, reviewers: ["teacher"], on: day(2), due: day(6) })
+  book = read_saved([turn_by_ben(2, 5), critique_by("Ben"), by_teacher, critique_by("teacher")])
+  expect book.class.balance(ana, day(9)) == -2
+}
+
 test "a book from the first version is still read if a turn that it returned by mistake was respent" {
   poems = ["a", "b", "c"].map(text => {
     Entry.poem(PoemEntry { author: "Ben", title: "Bus", draft: written(text, 1) })
@@ -119,6 +125,12 @@ test "a book from the first version is still read if a turn that it returned by 
   expect read_saved(entries + [critique_on(1, "Ben", 7), turn_by_ben(9, 9)]) fails BadEntry {
     number: 15,
     reason: :short_of_credit(2),
+  }
+
+  // The first version didn't return it until its deadline had passed.
+  expect read_saved(entries[..9] + [turn_by_ben(6, 8)]) fails BadEntry {
+    number: 13,
+    reason: :short_of_credit(1),
   }
 
   expect read_saved(poems + [turn_by_ben(2, 9)]) fails BadEntry {

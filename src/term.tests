@@ -34,6 +34,7 @@ fn Rules.policy(self) -> Policy {
 
 // `poem` picks among the poems that exist, and `back` counts back from the latest draft or
 // critique. An `answer` is a critique by one of a turn's reviewers, some days after it opened.
+// Random entries seldom get a poem far, so a student may also do a few of their next tasks.
 type Step =
   | next_day
   | write(author: Seat, text: Verse, ago: Ago)
@@ -43,6 +44,7 @@ type Step =
   | reply(poem: u8, back: Few, ago: Ago)
   | turn(poem: u8, first: Seat?, second: Seat?, ago: Ago, days: Ago)
   | set_rules(Rules)
+  | follow_tasks(student: Seat, count: Ago)
 
 // A class and its model, which are given the same entries.
 type Term { class: Workshop, model: Model }
@@ -75,6 +77,23 @@ fn Term.expect_change<E>(edit self, is_allowed: Bool, change: fn(edit Workshop) 
   expect is_allowed
 }
 
+fn Term.write(edit self, author: Seat, text: Str, on: Int) {
+  is_allowed = @model.add_poem(author, text, on)
+  @expect_change(is_allowed, (edit class) => {
+    _ = class.add_poem(Student(author), "Untitled", written(text, on))
+  })
+}
+
+fn Term.redraft(edit self, poem: Int, text: Str, on: Int) {
+  is_allowed = @model.add_draft(poem, text, on)
+  @expect_change(is_allowed, (edit class) => { _ = class.add_draft(poem, written(text, on)) })
+}
+
+fn Term.reply(edit self, poem: Int, number: Int, on: Int) {
+  is_allowed = @model.add_reply(poem, number, on)
+  @expect_change(is_allowed, (edit class) => class.add_reply(poem, number, written("thanks", on)))
+}
+
 fn Term.critique(edit self, id: DraftId, critic: Seat?, on: Int) {
   is_allowed = @model.add_critique(id, critic, on)
   @expect_change(is_allowed, (edit class) => {
@@ -92,19 +111,8 @@ fn Term.take_step(edit self, step: Step) {
   today = @model.today
   match step {
     :next_day => @model.today += 1
-    :write(author, text, ago) => {
-      is_allowed = @model.add_poem(author, text.name, today - ago)
-      @expect_change(is_allowed, (edit class) => {
-        _ = class.add_poem(Student(author), "Untitled", written(text.name, today - ago))
-      })
-    }
-    :redraft(pick, text, ago) => {
-      poem = @poem(pick)
-      is_allowed = @model.add_draft(poem, text.name, today - ago)
-      @expect_change(is_allowed, (edit class) => {
-        _ = class.add_draft(poem, written(text.name, today - ago))
-      })
-    }
+    :write(author, text, ago) => @write(author, text.name, today - ago)
+    :redraft(pick, text, ago) => @redraft(@poem(pick), text.name, today - ago)
     :critique(pick, back, critic, ago) => {
       latest = @model.latest(@poem(pick))
       @critique(draft(latest.poem, max(1, latest.number - back)), critic, today - ago)
@@ -117,11 +125,7 @@ fn Term.take_step(edit self, step: Step) {
     }
     :reply(pick, back, ago) => {
       poem = @poem(pick)
-      number = @model.critiques_of(poem).size - back
-      is_allowed = @model.add_reply(poem, number, today - ago)
-      @expect_change(is_allowed, (edit class) => {
-        class.add_reply(poem, number, written("thanks", today - ago))
-      })
+      @reply(poem, @model.critiques_of(poem).size - back, today - ago)
     }
     :turn(pick, first, second, ago, days) => {
       reviewers: List<Seat?> = if first == second { [first] } else { [first, second] }
@@ -131,6 +135,19 @@ fn Term.take_step(edit self, step: Step) {
       @model.policy = rules.policy()
       @class.set_policy(rules.policy())
     }
+    :follow_tasks(student, count) => for _ in 0..=count { @do_next_task(student) }
+  }
+}
+
+fn Term.do_next_task(edit self, student: Seat) {
+  today = @model.today
+  match @model.standing(student, today).next {
+    :review(owed, _) | :earn_credit(owed) => @critique(owed, student, today)
+    :reply(poem, number) => @reply(poem, number, today)
+    :revise(poem) => @redraft(poem, "after draft {@model.latest(poem).number}", today)
+    :write_poem => @write(student, "after poem {@model.authors.size}", today)
+    :take_turn(poem) => @turn(poem, [(student + 1) % 3], today, today + 2)
+    :wait(_, _) | :done => {}
   }
 }
 

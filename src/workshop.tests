@@ -95,6 +95,14 @@ test "a turn that's logged after its critiques blames nobody who was on time" {
   expect class.turns[0].awaited == [:teacher, :student(cy)]
 }
 
+test "a critique of an older draft doesn't answer a backdated turn" {
+  var class = class_with_credit()
+  _ = class.add_draft(1, written("two", 2))
+  _ = class.add_critique(draft(1, 1), :student(ben), written("hm", 4))
+  class.take_turn(1, [:student(ben)], day(3), day(5))
+  expect class.turns[0].awaited == [:student(ben)]
+}
+
 test "a backdated turn isn't charged for a critique that answered another" {
   var class = class_with_credit()
   class.take_turn(1, [:student(ben)], day(2), day(5))
