@@ -101,7 +101,7 @@ test "an overlapping turn from the first version is paid for if it has a critiqu
   expect book.class.balance(ana, day(9)) == -2
 }
 
-test "a book from the first version is still read if a turn that it returned by mistake was respent" {
+test "a book from the first version is still read if a turn returned by mistake was spent again" {
   poems = ["a", "b", "c"].map(text => {
     Entry.poem(PoemEntry { author: "Ben", title: "Bus", draft: written(text, 1) })
   })

@@ -183,6 +183,11 @@ pub fn Poem.is_revision(self, draft: Int) -> Bool {
     }
   }
 
+  // Every draft that follows a critique is one, including where the critique was logged after it.
+  claim every critique in @critiques {
+    if critique.followed_in == draft { result }
+  }
+
   @critiques.any(critique => critique.followed_in == draft)
 }
 

@@ -71,7 +71,7 @@ test "finished poems don't excuse a student from workshop" {
   expect of(class, ana, day(2)).next == :write_poem
 }
 
-test "a report for an earlier day gives a poem's nearest deadline, whichever turn was logged first" {
+test "a report for an earlier day gives a poem's nearest deadline, in any order of logging" {
   var class = class_needing(Portfolio { poems: 1 })
   for poem in [2, 3] {
     _ = class.add_critique(draft(poem, 1), :student(ana), written("hm", 2))
