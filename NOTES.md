@@ -3,6 +3,9 @@
 ## Open questions about the spec
 - **Is a turn charged when only some of its reviewers miss the deadline?** The spec says "never", so
   no: one missed deadline returns the whole turn, and the author keeps the critiques that did come.
+- **Is a critique from a turn's first day on time, if it was logged before the turn?** No. Entries
+  have no time of day, so it's taken to have come first. A teacher who is catching up on a day has
+  to log the turn before its critiques, or their writers will be marked as having missed it.
 - **Does "follows feedback" mean "comes after it" or "takes its advice"?** A program can't judge the
   advice, so it means that the draft came after a critique and differs from the draft critiqued.
 - **How is credit between two friends limited?** By a number that the teacher sets, for the whole
@@ -29,7 +32,8 @@
 - A critique is on time from the day of the turn through the day that it's due, and has to address
   the turn's own draft. One that was logged before the turn on the same day doesn't answer it.
 - A turn is on the poem's latest draft, and a draft has one open turn at a time. That goes by the
-  dates: a turn is open until its deadline, or until its last reviewer answers.
+  dates: a turn is open until its deadline, or until its last reviewer answers. So the critiques
+  that ended one turn early have to be logged before a turn that follows within its deadline.
 - A book from the first version is still read if it has a turn that would now be refused. A turn
   that overlaps a held one is kept, and is free if a critique had already answered it. A turn that
   was bought with credit returned by mistake is kept, and its author owes for it.
@@ -37,7 +41,8 @@
   returned turn is followed by the task of taking another.
 - A turn counts toward the portfolio as soon as it's taken, and still does if it's returned.
 - "Nothing to critique" looks only at each poem's latest draft, though older drafts earn credit too.
-- One revision follows all the critiques that were waiting, so the next needs new feedback.
+- One revision follows all the critiques that were waiting, so the next needs new feedback. A draft
+  that goes back to the very text that was critiqued leaves that critique waiting.
 - An author can't critique their own poem, and replies at most once to each critique.
 - A draft is refused if it's the same as the poem's latest. A new poem is refused if it's the same as
   any draft by its author. The command ignores line endings, and space at the end of a line.

@@ -68,31 +68,48 @@ pub fn first_day(on: Date) -> Task {
 
 ## What's proved, and what isn't
 
-Proved of the library, for every input:
+Proved of the library, for every input and any order of logging:
 
 - Nobody has credit for their own draft, or twice for one draft, and each credit is for a critique
-  that was logged.
+  that was logged. Any other critique that a student logs earns one, if they're under the limit.
 - Nobody's credit from one classmate rises above the teacher's limit.
 - A draft counts as a revision only if someone else critiqued an earlier, different draft of that
-  poem on or before its date.
-- A turn whose deadline a reviewer missed takes nothing from its author's credit, and a late critique
-  doesn't change that.
-- A student gets a turn only with the credit for it, or when no classmate's latest draft could earn
-  them any. In either case they aren't refused for lack of credit.
+  poem on or before its date. It does count if it's the first new text after a critique, and that
+  critique never makes a second revision.
+- A reviewer is marked as having missed a deadline just when it has passed and they have no critique
+  that was on time. One that's dated the turn's first day is on time only if it was logged after the
+  turn.
+- A turn is returned just when one of its reviewers missed the deadline. A student's credit is what
+  they've earned, less the price of each turn that wasn't returned. A late critique changes no turn.
+- A student gets a new turn only with the credit for it, or when no classmate's latest draft could
+  earn them any. In either case they aren't refused for lack of credit. Nor are they told that the
+  draft is in workshop, unless another turn on that poem shares a day with theirs.
 - A portfolio is complete just when it has the poems and turns that the teacher asked for.
-- A refused entry changes nothing in the book.
+- Every student has a next task, and the review that's due soonest comes first. A reply is for an
+  unanswered critique, a revision has feedback to follow, a critique for credit earns one, a turn
+  needs no more credit, and a wait is for an open turn.
+- No change to a workshop takes away a credit, alters a turn's terms, or loses a draft, a critique
+  or a reply. A refused entry changes nothing in the book.
+
+The rule about credit for a turn has one exception. So that the first version's books stay readable,
+a saved turn may be short of credit, or free, in the cases that NOTES.md gives. It's proved that
+this takes two turns on one of its author's drafts. How much is excused is only tested.
 
 Only tested:
 
-- That each eligible critique gets its credit, which reviewers a turn is still waiting for as
-  critiques come in, and that one round of feedback makes just one revision. These are compared with
-  a plain model on generated terms.
-- The next task, and that following it finishes a portfolio with every classmate absent.
-- Counting replies, matching names to students, and all that the command reads and prints.
+- Which other entries are accepted or refused, including that a draft's turns never overlap. Also
+  the rest of the order of tasks, which stage a poem is given, and counting replies. These are
+  compared with a plain model on generated terms, with backdated entries and repeated texts.
+- That logging a draft's turns and critiques of different days in another order changes no standing.
+- That following the next tasks finishes a portfolio with every classmate absent and each new turn
+  returned, as long as the teacher gives the feedback.
+- That a saved book reads back as the same class, and that undo restores the one before.
+- Matching names to students, and all that the command reads and prints.
 - That the book survives a crash, a power loss, a failing disk and two runs at once.
 - Speed: each command takes about 0.2 s with 40 students, 3,000 drafts and 9,000 critiques.
 
-Checked at run time: a saved book is replayed through the same rules each time that it's read, and a
-`Student` passed to a change has to be on that class's roster.
+Checked at run time: a saved book is replayed through the same rules each time that it's read, apart
+from that exception and the first version's overlapping turns. A `Student` passed to a change has to
+be on that class's roster.
 
 NOTES.md has the questions that the spec left open, and the smaller rules.

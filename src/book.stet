@@ -1,5 +1,5 @@
 // The teacher's book: every entry, in the order that it was logged. Only the entries are saved, and
-// reading them replays each one, so even a file that was edited by hand can't break a rule.
+// reading them replays each one, so even a file that was edited by hand is held to the rules.
 import json { Json }
 import time { Date }
 import ./poem { DraftId, Writing }
