@@ -172,6 +172,23 @@ test "a turn that's logged after its critique is held, and reports go by their d
   })
 }
 
+test "a later turn that was missed doesn't use up the credit for a backdated one" with scenarios {
+  with_class(() => {
+    _ = output_of("poem Ben Rain - --on 2020-09-01", "It rains.")
+    _ = output_of("critique 2 --draft 1 --by Ana Good --on 2020-09-01")
+    _ = output_of("turn 1 Ben --due 2020-09-12 --on 2020-09-10")
+    expect output_of("standing Ana").contains("1 to spend")
+    backdated = "turn 1 teacher --due 2020-09-04 --on 2020-09-02"
+    expect output_of(backdated)
+      == `Opened a turn on draft 1 of poem 1 ("Low Tide" by Ana), due 2020-09-04 from the teacher.`
+    expect output_of("undo") == "Took back a turn on poem 1."
+
+    // A later turn that's still open does.
+    _ = output_of("turn 1 Ben --due 9999-12-31 --on 2020-09-13")
+    expect_failure(backdated, 1, "the author is 1 short of the critiques that buy a turn")
+  })
+}
+
 test "a poem's history has each critique under the draft that it addressed" with scenarios {
   with_class(() => {
     miss_a_deadline()
