@@ -89,7 +89,18 @@ pub fn Model.take_turn(edit self, poem: Int, reviewers: [Seat?], day: Int, due: 
   })
 
   if overlaps or reviewers.has(@author(draft)) or turn.when < @draft(draft).when { return false }
-  if @must_earn(@author(draft), day) { return false }
+
+  // It's paid for out of today's credit, less what has come back from turns that were open that
+  // day.
+  author = @author(draft)
+  tied_up = @turns.filter(other => {
+    @author(other.draft) == author
+      and @is_returned(other, @today)
+      and other.when.0 <= day <= other.due
+  })
+
+  is_short = @balance(author, @today) - tied_up.sum(other => other.price) < turn.price
+  if is_short and not @drafts_that_earn(author).is_empty() { return false }
   @turns.push(turn)
   true
 }

@@ -104,7 +104,11 @@ fn Term.critique(edit self, id: DraftId, critic: Seat?, on: Int) {
 fn Term.turn(edit self, poem: Int, reviewers: [Seat?], on: Int, due: Int) {
   is_allowed = @model.take_turn(poem, reviewers, on, due)
   critics = reviewers.map(seat => critic_in(seat))
-  @expect_change(is_allowed, (edit class) => class.take_turn(poem, critics, day(on), day(due)))
+  today = day(@model.today)
+  @expect_change(
+    is_allowed,
+    (edit class) => class.take_turn(poem, critics, day(on), day(due), today),
+  )
 }
 
 fn Term.take_step(edit self, step: Step) {
@@ -237,6 +241,43 @@ test "the order of logging changes nobody's standing" (events: Events, seed: u64
     for on in 1..=15 {
       expect standing.of(late, student, day(on)) == standing.of(prompt, student, day(on))
     }
+  }
+}
+
+type Booking { opened: Int where 2 <= it <= 12, days: Ago, is_answered: Bool }
+
+// Ana asks for a turn on a new poem, which is logged on day 20. Returns whether she got it.
+fn book_turn(edit class: Workshop, booking: Booking) -> Bool {
+  poem = class.add_poem(ana, "Untitled", written("after poem {class.poems.size}", 1))
+  on = booking.opened
+  class.take_turn(poem, [:teacher], day(on), day(on + booking.days), day(20)) catch _ {
+    return false
+  }
+
+  if booking.is_answered {
+    _ = class.add_critique(draft(poem, 1), :teacher, written("hm", on))
+  }
+
+  true
+}
+
+test "a missed turn makes no difference to the turns that open outside its days" (
+  missed: Booking,
+  others: List<Booking>,
+) {
+  // Ana has two credits, and could still earn another.
+  var class = helpers.class_of_three(Policy { turn_price: 1 })
+  for poem in [2, 3] {
+    _ = class.add_critique(draft(poem, 1), :student(ana), written("hm", 1))
+  }
+
+  _ = class.add_draft(2, written("two", 1))
+
+  var let_down = copy class
+  expect book_turn(edit let_down, Booking { ..missed, is_answered: false })
+  for other in others {
+    if missed.opened <= other.opened <= missed.opened + missed.days { continue }
+    expect book_turn(edit let_down, other) == book_turn(edit class, other)
   }
 }
 

@@ -166,6 +166,15 @@ spec fn unspent(class: Workshop, student: Student, today: Date) -> Int {
   })
 }
 
+// The same for a turn that's dated `on` and logged `today`. A turn that was missed is left out if
+// it was over by `on`, and also if it hadn't begun.
+spec fn spendable(class: Workshop, student: Student, on: Date, today: Date) -> Int {
+  class.ledger.credits.count(credit => credit.reviewer == student) - class.turns.sum(taken => {
+    is_left_out = turn.is_missed(taken, on) or (on < taken.opened and turn.is_missed(taken, today))
+    if taken.author == student and not is_left_out { taken.price } else { 0 }
+  })
+}
+
 // Picks a classmate's latest draft that would earn this student a credit. It's the one with the
 // fewest critiques, so that feedback doesn't pool around popular students.
 pub fn Workshop.draft_to_critique(self, student: Student) -> DraftId? {
@@ -243,8 +252,16 @@ pub fn Workshop.open_turn(self, draft: DraftId, today: Date) -> read Turn? {
   @turns[try first]
 }
 
-// Gives the poem's author a turn on its latest draft.
-pub fn Workshop.take_turn(edit self, poem: Int, reviewers: [Critic], on: Date, due: Date) {
+// Gives the poem's author a turn on its latest draft. For one that's backdated, `logged` is the day
+// that it's being logged.
+pub fn Workshop.take_turn(
+  edit self,
+  poem: Int,
+  reviewers: [Critic],
+  on: Date,
+  due: Date,
+  logged: Date? = none,
+) {
   require reviewers.all(reviewer => @roster.has_critic(reviewer))
 
   spec before = old self
@@ -256,6 +273,11 @@ pub fn Workshop.take_turn(edit self, poem: Int, reviewers: [Critic], on: Date, d
   // A student is turned away for want of credit just when they're short and could earn some.
   claim if succeeds { not must_earn(before, author, on) }
   claim if fails Refusal.short_of_credit(_) { must_earn(before, author, on) }
+
+  // A turn that has been returned is never the reason, unless it was open on this one's day.
+  claim if fails Refusal.short_of_credit(_) {
+    spendable(before, author, on, logged else on) < price
+  }
 
   // It's turned away as already in workshop only if another turn on the poem shares a day with it.
   claim if fails Refusal.already_in_workshop(_) {
