@@ -48,8 +48,9 @@
   any draft by its author. The command ignores line endings, and space at the end of a line.
 - Entries can be backdated, in any order, but not to before the draft or critique that they depend
   on. On the same day, the one logged first came first. The command refuses a date after today.
-- A backdated turn is paid for with the credit logged so far. A report's `--on` only sets the day for
-  judging deadlines, and doesn't hide later entries.
+- A backdated turn is paid for with the credit logged so far. That includes what has come back from
+  returned turns, except from one that was open on the backdated day.
+- A report's `--on` only sets the day for judging deadlines, and doesn't hide later entries.
 - A new price or limit applies from then on. A new portfolio requirement applies to all work.
 - The defaults are 2 credits for a turn, 3 from one classmate, and a portfolio of 2 turns and 3
   poems, each with 1 revision and 1 reply.

@@ -23,7 +23,15 @@ pub data PoemEntry { author: Text, title: Text, draft: Writing }
 pub data DraftEntry { poem: Int, draft: Writing }
 pub data CritiqueEntry { draft: DraftId, by: Text, comment: Writing }
 pub data ReplyEntry { poem: Int, critique: Int, reply: Writing }
-pub data TurnEntry { poem: Int, reviewers: List<Text>, on: Date, due: Date }
+
+pub data TurnEntry {
+  poem: Int,
+  reviewers: List<Text>,
+  on: Date,
+  due: Date,
+  // The day that it was logged, if that wasn't `on`. It says which later turns had been returned.
+  logged: Date? = none,
+}
 
 pub Entry is Json { tag = :member("kind") }
 
@@ -34,7 +42,7 @@ pub type Outcome =
   | draft(DraftId)
   | critique(DraftId, Receipt)
   | reply(poem: Int, critique: Int)
-  | turn(at: Size)  // a position in the workshop's turns
+  | turn(at: Size, credit_left: i128)  // `at` is a position in the workshop's turns
 
 data Saved { first_rules: Policy, entries: List<Entry> = [] }
 Saved is Json { is_saved = true }
@@ -126,8 +134,9 @@ fn apply(edit class: Workshop, entry: Entry) -> Outcome {
       reviewers = new.reviewers.map(name => class.roster.critic(name))
 
       // allow(slow-guard): it looks once at each of a few reviewers
-      class.take_turn(new.poem, reviewers, new.on, new.due)
-      :turn(class.turns.size - 1)
+      class.take_turn(new.poem, reviewers, new.on, new.due, new.logged)
+      at = class.turns.size - 1
+      :turn(at, class.credit_for_turn(class.turns[at].author, new.on, new.logged else new.on))
     }
   }
 }

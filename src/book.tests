@@ -150,7 +150,7 @@ type Jotting =
   | draft(poem: Small, text: Small, on: Day)
   | critique(poem: Small, number: Small, critic: Person, on: Day)
   | reply(poem: Small, critique: Small, on: Day)
-  | turn(poem: Small, reviewer: Person, on: Day, due: Day)
+  | turn(poem: Small, reviewer: Person, on: Day, due: Day, logged: Day?)
 
 fn Jotting.entry(self) -> Entry {
   match self {
@@ -164,8 +164,13 @@ fn Jotting.entry(self) -> Entry {
       comment: written("hm", on),
     })
     :reply(poem, critique, on) => :reply(ReplyEntry { poem, critique, reply: written("yes", on) })
-    :turn(poem, reviewer, on, due) =>
-      :turn(TurnEntry { poem, reviewers: [reviewer.name], on: day(on), due: day(due) })
+    :turn(poem, reviewer, on, due, logged) => :turn(TurnEntry {
+      poem,
+      reviewers: [reviewer.name],
+      on: day(on),
+      due: day(due),
+      logged: logged.map(number => day(number)),
+    })
   }
 }
 

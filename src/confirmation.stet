@@ -14,7 +14,7 @@ pub fn of(class: Workshop, outcome: Outcome) -> Text {
     :draft(draft) => "Logged {draft_name(class, draft)}.{revision_note(class, draft)}"
     :critique(draft, receipt) => critique(class, draft, receipt)
     :reply(poem, number) => "Logged the reply to critique {number} of {poem_name(class, poem)}."
-    :turn(at) => new_turn(class, class.turns[at])
+    :turn(at, credit_left) => new_turn(class, class.turns[at], credit_left)
   }
 }
 
@@ -52,14 +52,13 @@ table explain(verdict: Verdict) -> Str {
   :pair_limit     => "earns no more credit from this classmate"
 }
 
-fn new_turn(class: Workshop, taken: Turn) -> Text {
+fn new_turn(class: Workshop, taken: Turn, credit_left: i128) -> Text {
   reviewers = critic_names(class, taken.reviewers)
   opened = "Opened a turn on {draft_name(class, taken.draft)}, due {taken.due} from {reviewers}."
-  balance = class.balance(taken.author, taken.opened)
-  if balance >= 0 { return opened }
+  if credit_left >= 0 { return opened }
 
   author = student_name(class, taken.author)
-  "{opened}\n{author} has nothing to critique, so takes it in advance and owes {credits(-balance)}."
+  "{opened}\n{author} has nothing to critique, so takes it in advance and owes {credits(-credit_left)}."
 }
 
 pub fn undone(entry: Entry) -> Text {

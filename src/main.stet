@@ -173,7 +173,8 @@ fn run(options: Options) -> Text {
     }
     :turn(poem, reviewers, about) => {
       on = entry_date(options.on, today)
-      log(path, [:turn(TurnEntry { poem, reviewers, on, due: about.due })])
+      logged: Date? = if on < today { today } else { none }
+      log(path, [:turn(TurnEntry { poem, reviewers, on, due: about.due, logged })])
     }
     :undo => change_book(path, (edit opened) => confirmation.undone(opened.undo()))
     :standing(none) => report.of_class(read_book(path).class, options.on else today)

@@ -166,8 +166,22 @@ spec fn unspent(class: Workshop, student: Student, today: Date) -> Int {
   })
 }
 
-// The same for a turn that's dated `on` and logged `today`. A turn that was missed is left out if
-// it was over by `on`, and also if it hadn't begun.
+// The credit for a turn that's dated `on` and logged `today`. It's the balance on that day, except
+// that a turn which came after it is judged as of today, since it may have been returned.
+pub fn Workshop.credit_for_turn(self, student: Student, on: Date, today: Date) -> i128 {
+  claim result == spendable(self, student, on, today)
+
+  var spent: i128 = 0
+  for taken in @turns {
+    if taken.author == student {
+      spent += taken.cost(if on < taken.opened { max(on, today) } else { on })
+    }
+  }
+
+  @ledger.earned_by(student) - spent
+}
+
+// A turn that was missed is left out if it was over by `on`, and also if it hadn't begun.
 spec fn spendable(class: Workshop, student: Student, on: Date, today: Date) -> Int {
   class.ledger.credits.count(credit => credit.reviewer == student) - class.turns.sum(taken => {
     is_left_out = turn.is_missed(taken, on) or (on < taken.opened and turn.is_missed(taken, today))
@@ -270,14 +284,15 @@ pub fn Workshop.take_turn(
 
   claim if fails { identical(self, before) }
 
-  // A student is turned away for want of credit just when they're short and could earn some.
-  claim if succeeds { not must_earn(before, author, on) }
-  claim if fails Refusal.short_of_credit(_) { must_earn(before, author, on) }
+  // A student is turned away for want of credit just when they're short and could earn some. A turn
+  // that has been returned is never the reason, unless it was open on this one's day.
+  spec is_short = spendable(before, author, on, logged else on) < price and can_earn(before, author)
+  claim if succeeds { not is_short }
+  claim if fails Refusal.short_of_credit(_) { is_short }
 
-  // A turn that has been returned is never the reason, unless it was open on this one's day.
-  claim if fails Refusal.short_of_credit(_) {
-    spendable(before, author, on, logged else on) < price
-  }
+  // So it's enough to have had the credit on its day, and backdating gains none that they lack now.
+  claim if fails Refusal.short_of_credit(_) { must_earn(before, author, on) }
+  claim if succeeds { not must_earn(before, author, max(on, logged else on)) }
 
   // It's turned away as already in workshop only if another turn on the poem shares a day with it.
   claim if fails Refusal.already_in_workshop(_) {
@@ -326,8 +341,9 @@ pub fn Workshop.take_turn(
 
   // One critique could otherwise answer two turns, and the author would pay twice for it.
   if @overlapping_turn(taken) is some(open) { fail Refusal.already_in_workshop(open.due) }
-  if @access(taken.author, on) is :earn_first(_) {
-    fail Refusal.short_of_credit(@policy.turn_price - @balance(taken.author, on))
+  missing = taken.price - @credit_for_turn(taken.author, on, logged else on)
+  if missing > 0 and @draft_to_critique(taken.author) is not none {
+    fail Refusal.short_of_credit(missing)
   }
 
   @turns.push(taken)
