@@ -45,6 +45,18 @@ test "an author can't hand in an old draft as a new poem, but can reuse a title"
   expect class.add_poem(cy, "Cy's poem", written("something else", 2)) == 4
 }
 
+test "one poem can't be revised into another of its author's" {
+  var class = class_of_three(Policy {})
+  _ = class.add_draft(3, written("two", 2))
+  _ = class.add_poem(cy, "Stub", written("stub", 2))
+  _ = class.add_critique(draft(4, 1), :teacher, written("hm", 2))
+  expect class.add_draft(4, written(each("by Cy", "two"), 3)) fails Refusal.already_logged(3)
+
+  // A poem can still go back to its own earlier text, and other authors aren't compared.
+  expect class.add_draft(3, written("by Cy", 3)) == 3
+  expect class.add_draft(4, written("by Ana", 3)) == 2
+}
+
 // Ana has critiqued both classmates, which buys her one turn.
 fn class_with_credit() -> Workshop {
   var class = class_of_three(Policy { turn_price: 2 })
