@@ -56,6 +56,9 @@ pub fn Model.add_poem(edit self, author: Seat, text: Str, day: Int) -> Bool {
 pub fn Model.add_draft(edit self, poem: Int, text: Str, day: Int) -> Bool {
   latest = @draft(@latest(poem))
   if text == latest.text or @when(day) < latest.when { return false }
+  others =
+    @drafts.filter(draft => draft.id.poem != poem and @author(draft.id) == @author(latest.id))
+  if others.any(draft => draft.text == text) { return false }
   id = DraftId { poem, number: latest.id.number + 1 }
   @drafts.push(Draft { id, text, when: @when(day) })
   true

@@ -148,7 +148,7 @@ fn Term.do_next_task(edit self, student: Seat) {
   match @model.standing(student, today).next {
     :review(owed, _) | :earn_credit(owed) => @critique(owed, student, today)
     :reply(poem, number) => @reply(poem, number, today)
-    :revise(poem) => @redraft(poem, "after draft {@model.latest(poem).number}", today)
+    :revise(poem) => @redraft(poem, "after draft {poem}.{@model.latest(poem).number}", today)
     :write_poem => @write(student, "after poem {@model.authors.size}", today)
     :take_turn(poem) => @turn(poem, [(student + 1) % 3], today, today + 2)
     :wait(_, _) | :done => {}

@@ -32,6 +32,20 @@ pub type Workshop {
   }
   // No change takes away a credit, alters a turn's terms, or loses a draft, a critique or a reply.
   claim every method { keeps_history(old self, self) }
+  // No change lets one text count as two of an author's poems.
+  claim every method {
+    if has_distinct_poems(old self) { has_distinct_poems(self) }
+  }
+
+spec fn has_distinct_poems(class: Workshop) -> Bool {
+  every at, one in class.poems {
+    every other_at, other in class.poems {
+      if at != other_at and one.author == other.author {
+        every draft in one.drafts { not other.drafts.any(same => same.text == draft.text) }
+      }
+    }
+  }
+}
 
 spec fn keeps_history(before: Workshop, after: Workshop) -> Bool {
   after.ledger.credits.size >= before.ledger.credits.size
