@@ -44,8 +44,9 @@
 - One revision follows all the critiques that were waiting, so the next needs new feedback. A draft
   that goes back to the very text that was critiqued leaves that critique waiting.
 - An author can't critique their own poem, and replies at most once to each critique.
-- A draft is refused if it's the same as the poem's latest. A new poem is refused if it's the same as
-  any draft by its author. The command ignores line endings, and space at the end of a line.
+- A draft is refused if it's the same as the poem's latest, or as any draft of another poem by its
+  author. An older book that has such a draft is still read, and both poems count.
+- The command ignores line endings, and space at the end of a line.
 - Entries can be backdated, in any order, but not to before the draft or critique that they depend
   on. On the same day, the one logged first came first. The command refuses a date after today.
 - A backdated turn is paid for with the credit logged so far. That includes what has come back from

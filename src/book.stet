@@ -92,20 +92,25 @@ fn replay(policy: Policy, entries: [Entry]) -> Workshop {
   var class = Workshop.new(policy)
   for at, entry in entries {
     _ = apply(edit class, entry) catch reason {
-      :turn(saved) = entry else fail BadEntry { number: at + 1, reason }
-      restore_turn(edit class, saved) catch _ { fail BadEntry { number: at + 1, reason } }
+      restore(edit class, entry, reason) catch _ { fail BadEntry { number: at + 1, reason } }
     }
   }
 
   class
 }
 
-// The rules for a backdated turn have become stricter, and a book from before has to stay readable.
-fn restore_turn(edit class: Workshop, saved: TurnEntry) {
-  reviewers = saved.reviewers.map(name => class.roster.critic(name))
+// Some rules have become stricter, and a book from before has to stay readable.
+fn restore(edit class: Workshop, entry: Entry, reason: Refusal) {
+  match entry {
+    :draft(saved) => class.restore_draft(saved.poem, saved.draft)
+    :turn(saved) => {
+      reviewers = saved.reviewers.map(name => class.roster.critic(name))
 
-  // allow(slow-guard): it looks once at each of a few reviewers
-  class.restore_turn(saved.poem, reviewers, saved.on, saved.due)
+      // allow(slow-guard): it looks once at each of a few reviewers
+      class.restore_turn(saved.poem, reviewers, saved.on, saved.due)
+    }
+    else => fail reason
+  }
 }
 
 fn apply(edit class: Workshop, entry: Entry) -> Outcome {

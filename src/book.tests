@@ -139,6 +139,17 @@ test "a book from the first version is still read if a turn returned by mistake 
   }
 }
 
+test "an older book is still read if a draft repeats another of its author's poems" {
+  stub = Entry.poem(PoemEntry { author: "Ana", title: "Stub", draft: written("stub", 1) })
+  var book = read_saved([stub, :draft(DraftEntry { poem: 2, draft: written("one", 2) })])
+  expect book.class.poems.map(poem => poem.latest().text) == ["one", "one"]
+  expect book.log(book.undo()) fails :already_logged(1)
+
+  // Its other rules still apply.
+  early = Entry.draft(DraftEntry { poem: 2, draft: written("one", 0) })
+  expect read_saved([stub, early]) fails BadEntry { number: 5, .. }
+}
+
 type Small = Int where 1 <= it <= 2
 type Day = Int where 1 <= it <= 8
 type Person = ana | ben | teacher

@@ -32,8 +32,8 @@ pub type Workshop {
   }
   // No change takes away a credit, alters a turn's terms, or loses a draft, a critique or a reply.
   claim every method { keeps_history(old self, self) }
-  // No change lets one text count as two of an author's poems.
-  claim every method {
+  // No new entry lets one text count as two of an author's poems.
+  claim every method except [restore_draft] {
     if has_distinct_poems(old self) { has_distinct_poems(self) }
   }
 
@@ -90,21 +90,35 @@ pub fn Workshop.poem(self, number: Int) -> read Poem {
 pub fn Workshop.add_poem(edit self, author: Student, title: Str, take draft: Writing) -> Int {
   require @roster.has(author)
 
-  // Otherwise one poem could fill a portfolio by being handed in under several titles.
-  for at, poem in @poems {
-    if poem.author == author and poem.drafts.any(earlier => earlier.text == draft.text) {
-      fail Refusal.already_logged(at + 1)
-    }
-  }
-
+  @refuse_repeat(author, @poems.size + 1, draft.text)
   @poems.push(Poem.new(author, title, draft))
   @poems.size
 }
 
 // Returns the new draft's number.
 pub fn Workshop.add_draft(edit self, poem: Int, take draft: Writing) -> Int {
-  _ = @poem(poem)
+  @refuse_repeat(@poem(poem).author, poem, draft.text)
   @poems[poem - 1].add_draft(draft)
+}
+
+// Keeps a saved draft that repeats another poem, which earlier versions accepted. This is only for
+// reading a book.
+pub fn Workshop.restore_draft(edit self, poem: Int, take draft: Writing) {
+  _ = @poem(poem)
+  _ = @poems[poem - 1].add_draft(draft)
+}
+
+// Refuses a text for this poem if it's a draft of another by the same author. Otherwise one poem
+// could fill a portfolio under several titles.
+fn Workshop.refuse_repeat(self, author: Student, poem: Int, text: Str) {
+  claim fails == any at, other in @poems {
+    at + 1 != poem and other.author == author and other.drafts.any(draft => draft.text == text)
+  }
+
+  for at, other in @poems {
+    if at + 1 == poem or other.author != author { continue }
+    if other.drafts.any(draft => draft.text == text) { fail Refusal.already_logged(at + 1) }
+  }
 }
 
 // A critique that earns no credit is still logged, and still counts as feedback.
