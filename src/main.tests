@@ -108,6 +108,16 @@ test "a command that fails says why, and changes nothing" with scenarios {
   })
 }
 
+test "the same poem from another editor isn't a revision" with scenarios {
+  again = each("Caf\u{e9}\u{a0}\nshut.\n", "Caf\u{e9}\rshut.\r", "Cafe\u{301}\nshut.\n")
+  with_class(() => {
+    _ = output_of("poem Ana Closing -", "Caf\u{e9}\nshut.\n")
+    _ = output_of("critique 3 --draft 1 --by Ben Short")
+    write_file("again.txt", again)
+    expect_failure("revise 3 again.txt", 1, "that's the same as the poem's latest draft")
+  })
+}
+
 // Ben misses the deadline of Ana's turn, and she finishes her poem with the teacher's critique.
 fn miss_a_deadline() {
   _ = output_of("critique 2 --draft 1 --by Ana Good --on 2020-09-02")
