@@ -1,4 +1,5 @@
 // These tests run the real main on a simulated machine.
+import unicode
 import server/scenarios {
   CommandResult, check_all_or_nothing, check_concurrent, read_file, run_command, write_file,
 }
@@ -115,6 +116,68 @@ test "the same poem from another editor isn't a revision" with scenarios {
     _ = output_of("critique 3 --draft 1 --by Ben Short")
     write_file("again.txt", again)
     expect_failure("revise 3 again.txt", 1, "that's the same as the poem's latest draft")
+  })
+}
+
+table Line | text: Str {
+  plain    | "The sea"
+  indented | "\t The sea"
+  gapped   | "The  sea"
+  capital  | "THE SEA"
+  accented | "Th\u{e9} sea"
+  blank    | ""
+}
+
+// Every way to end a line that Unicode has, and the CR that a second conversion to CR LF adds.
+const line_endings: List<Text> = [
+  "\n",
+  "\r\n",
+  "\r\r\n",
+  "\r",
+  "\u{b}",
+  "\u{c}",
+  "\u{85}",
+  "\u{2028}",
+  "\u{2029}",
+]
+
+const spaces: List<Text> = ["", " ", "\t", "\u{a0}", " \u{2003}", "\u{202f} ", "\u{3000}"]
+
+// What an editor does to a poem without its writer seeing.
+type Editor {
+  ending: u8,
+  space: u8,
+  last_endings: Int where 0 <= it <= 2,
+  has_mark: Bool,
+  splits_accents: Bool,
+}
+
+fn Editor.save(self, lines: [Line]) -> Text {
+  ending = line_endings[Int(@ending) % line_endings.size]
+  space = spaces[Int(@space) % spaces.size]
+  body = lines.map(line => "{line.text}{space}{ending}").join("")
+  mark = if @has_mark { "\u{feff}" } else { "" }
+  text = "{mark}Tide{space}{ending}{body}goes out.{space}{ending.repeat(@last_endings)}"
+  if @splits_accents { unicode.nfd(text) } else { text }
+}
+
+type Lines = List<Line> where it.size <= 3
+
+test "a draft is new just when it reads differently, whichever editor saved it" (
+  first: Lines,
+  changed: Lines?,
+  editors: (Editor, Editor),
+) with scenarios {
+  second = changed else first
+  with_class(() => {
+    _ = output_of("poem Ana Ebb -", editors.0.save(first))
+    write_file("again.txt", editors.1.save(second))
+    if second == first {
+      expect_failure("revise 3 again.txt", 1, "that's the same as the poem's latest draft")
+      expect_failure("poem Ana Flow again.txt", 1, "that text is already a draft of poem 3")
+    } else {
+      expect output_of("revise 3 again.txt").starts_with("Logged draft 2")
+    }
   })
 }
 
