@@ -45,8 +45,9 @@
   that goes back to the very text that was critiqued leaves that critique waiting.
 - An author can't critique their own poem, and replies at most once to each critique.
 - A draft is refused if it's the same as the poem's latest, or as any draft of another poem by its
-  author. An older book that has such a draft is still read, and both poems count.
-- The command ignores line endings, and space at the end of a line.
+  author. An older book that has such a draft is still read, and two poems with one text both count.
+- Line endings, space at the end of a line or of the poem, and how an accent is stored never make a
+  text different, even in an older book. The book keeps each text as it was handed in.
 - Entries can be backdated, in any order, but not to before the draft or critique that they depend
   on. On the same day, the one logged first came first. The command refuses a date after today.
 - A backdated turn is paid for with the credit logged so far. That includes what has come back from

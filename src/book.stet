@@ -102,6 +102,7 @@ fn replay(policy: Policy, entries: [Entry]) -> Workshop {
 // Some rules have become stricter, and a book from before has to stay readable.
 fn restore(edit class: Workshop, entry: Entry, reason: Refusal) {
   match entry {
+    :poem(saved) => class.restore_poem(class.roster.student(saved.author), saved.title, saved.draft)
     :draft(saved) => class.restore_draft(saved.poem, saved.draft)
     :turn(saved) => {
       reviewers = saved.reviewers.map(name => class.roster.critic(name))

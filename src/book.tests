@@ -150,6 +150,19 @@ test "an older book is still read if a draft repeats another of its author's poe
   expect read_saved([stub, early]) fails BadEntry { number: 5, .. }
 }
 
+test "an older book is still read if a text was handed in again from another editor" {
+  again = written("one\u{a0}", 4)
+  redraft = Entry.draft(DraftEntry { poem: 1, draft: again })
+  repeat = Entry.poem(PoemEntry { author: "Ana", title: "Ebb", draft: again })
+  var book = read_saved([critique_by("Ben"), redraft, repeat])
+  expect book.class.poems.map(poem => poem.drafts.size) == [2, 1]
+  expect book.class.poems[0].revisions() == 0
+
+  // The saved text is tidied too, so the file that it came from still isn't a new draft.
+  expect book.log(redraft) fails :unchanged_draft
+  expect book.log(book.undo()) fails :already_logged(1)
+}
+
 type Small = Int where 1 <= it <= 2
 type Day = Int where 1 <= it <= 8
 type Person = ana | ben | teacher

@@ -127,12 +127,10 @@ fn set_rules(edit opened: Book, rules: Rules) -> Text {
   confirmation.rules(policy)
 }
 
-// Line endings and space at the end are evened out, so that saving the same poem from another
-// editor doesn't make it a new draft.
 fn read_draft(file: cli.FileOrDash) -> Text {
   reader = io.reader_or_stdin(file.path())
   text = reader.read_all().into_text() else fail Problem.not_utf8
-  text.trim_prefix("\u{feff}").lines().map(line => line.trim_end()).join("\n").trim_end()
+  text.trim_prefix("\u{feff}")
 }
 
 // An entry can be backdated. One from the future is a typo, which would hold up all that follows.

@@ -116,7 +116,6 @@ pub fn Poem.add_draft(edit self, take draft: Writing) -> Int {
 
   refuse_blank(draft.text, :draft)
   if draft.on < @latest().on { fail Refusal.before_draft(@latest().on) }
-  if draft.text == @latest().text { fail Refusal.unchanged_draft }
 
   number = @drafts.size + 1
   for edit critique in @critiques {

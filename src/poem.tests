@@ -63,7 +63,6 @@ test "what can't have happened is refused" {
   expect poem.add_critique(1, :teacher, written("hm", 1)) fails Refusal.before_draft(day(2))
   expect poem.add_critique(1, :teacher, written("", 3)) fails Refusal.blank(:critique)
   expect poem.add_draft(written("two", 1)) fails Refusal.before_draft(day(2))
-  expect poem.add_draft(written("one", 3)) fails Refusal.unchanged_draft
   expect poem.add_draft(written("\n", 3)) fails Refusal.blank(:draft)
   expect Poem.new(ana, " ", written("one", 2)) fails Refusal.blank(:title)
   expect Poem.new(ana, "Low Tide", written("", 2)) fails Refusal.blank(:draft)

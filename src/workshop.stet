@@ -7,6 +7,7 @@ import ./policy { Policy }
 import ./refusal { Refusal }
 import ./roster { Critic, Roster, Student }
 import ./turn { Turn }
+import ./verse
 
 pub type Workshop {
   pub readonly policy: Policy,
@@ -33,7 +34,7 @@ pub type Workshop {
   // No change takes away a credit, alters a turn's terms, or loses a draft, a critique or a reply.
   claim every method { keeps_history(old self, self) }
   // No new entry lets one text count as two of an author's poems.
-  claim every method except [restore_draft] {
+  claim every method except [restore_poem, restore_draft] {
     if has_distinct_poems(old self) { has_distinct_poems(self) }
   }
 
@@ -87,26 +88,37 @@ pub fn Workshop.poem(self, number: Int) -> read Poem {
 }
 
 // Returns the new poem's number.
-pub fn Workshop.add_poem(edit self, author: Student, title: Str, take draft: Writing) -> Int {
+pub fn Workshop.add_poem(edit self, author: Student, title: Str, draft: Writing) -> Int {
   require @roster.has(author)
 
-  @refuse_repeat(author, @poems.size + 1, draft.text)
-  @poems.push(Poem.new(author, title, draft))
+  tidy = tidied(draft)
+  @refuse_repeat(author, @poems.size + 1, tidy.text)
+  @poems.push(Poem.new(author, title, tidy))
   @poems.size
 }
 
 // Returns the new draft's number.
-pub fn Workshop.add_draft(edit self, poem: Int, take draft: Writing) -> Int {
-  @refuse_repeat(@poem(poem).author, poem, draft.text)
-  @poems[poem - 1].add_draft(draft)
+pub fn Workshop.add_draft(edit self, poem: Int, draft: Writing) -> Int {
+  tidy = tidied(draft)
+  if tidy.text == @poem(poem).latest().text { fail Refusal.unchanged_draft }
+  @refuse_repeat(@poem(poem).author, poem, tidy.text)
+  @poems[poem - 1].add_draft(tidy)
 }
 
-// Keeps a saved draft that repeats another poem, which earlier versions accepted. This is only for
-// reading a book.
-pub fn Workshop.restore_draft(edit self, poem: Int, take draft: Writing) {
-  _ = @poem(poem)
-  _ = @poems[poem - 1].add_draft(draft)
+// These two keep a saved poem or draft that repeats another, since earlier versions missed some
+// repeats. They're only for reading a book.
+pub fn Workshop.restore_poem(edit self, author: Student, title: Str, draft: Writing) {
+  require @roster.has(author)
+
+  @poems.push(Poem.new(author, title, tidied(draft)))
 }
+
+pub fn Workshop.restore_draft(edit self, poem: Int, draft: Writing) {
+  _ = @poem(poem)
+  _ = @poems[poem - 1].add_draft(tidied(draft))
+}
+
+fn tidied(draft: Writing) -> Writing { Writing { ..draft, text: verse.tidy(draft.text) } }
 
 // Refuses a text for this poem if it's a draft of another by the same author. Otherwise one poem
 // could fill a portfolio under several titles.

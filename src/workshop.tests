@@ -45,6 +45,12 @@ test "an author can't hand in an old draft as a new poem, but can reuse a title"
   expect class.add_poem(cy, "Cy's poem", written("something else", 2)) == 4
 }
 
+test "a draft has to differ from the latest" {
+  var class = class_of_three(Policy {})
+  again = written(each("by Cy", "by Cy\u{a0}\r"), 3)
+  expect class.add_draft(3, again) fails Refusal.unchanged_draft
+}
+
 test "one poem can't be revised into another of its author's" {
   var class = class_of_three(Policy {})
   _ = class.add_draft(3, written("two", 2))

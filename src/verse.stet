@@ -1,0 +1,22 @@
+// The form in which a draft's text is held, so that saving the same poem from another editor
+// doesn't make it a new draft.
+import unicode
+
+// Evens out line endings, space at the end of a line or of the poem, and how accents are stored.
+// Indentation and the gaps between words and stanzas are the poet's, and stay.
+pub fn tidy(text: Str) -> Text {
+  var lines = List<Str>()
+  for part in text.split('\n') {
+    // Trimming first keeps the CR of a CR LF from ending a line of its own.
+    for line in unicode.split_where(part.trim_end(), ends_line) { lines.push(trim_end(line)) }
+  }
+
+  unicode.nfc(lines.join("\n").trim_end())
+}
+
+// The line endings that Unicode has besides LF.
+fn ends_line(c: Char) -> Bool {
+  c is '\r' | '\u{b}' | '\u{c}' | '\u{85}' | '\u{2028}' | '\u{2029}'
+}
+
+fn trim_end(line: Str) -> Str { unicode.split_suffix_where(line, c => c.is_space()).0 }
