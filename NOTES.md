@@ -5,7 +5,17 @@
   no: one missed deadline returns the whole turn, and the author keeps the critiques that did come.
 - **Is a critique from a turn's first day on time, if it was logged before the turn?** No. Entries
   have no time of day, so it's taken to have come first. A teacher who is catching up on a day has
-  to log the turn before its critiques, or their writers will be marked as having missed it.
+  to log the turn before its critiques, or their writers will be marked as having missed it. If it
+  did count, an author could pay for a turn that's over as soon as it opens.
+- **Can a turn be logged once its poem has a newer draft?** Not with its real date, since a turn is
+  on the latest draft. The teacher has to undo back to before that draft. It could instead go to the
+  draft that was the latest on its day.
+- **Do returned turns count toward a portfolio?** Yes, so that absent reviewers hold nobody up. But
+  the credit comes back too, so one turn's price can meet any number of required turns.
+- **Which price does a backdated turn pay?** The one in force when it's logged. A change of rules has
+  no date, and ignores `--on`. It could instead pay the price of its own day.
+- **Does another project have to be able to add the library?** It's taken that none does. The library
+  is the modules in src/, and `stet add` would need them laid out as a package.
 - **Does "follows feedback" mean "comes after it" or "takes its advice"?** A program can't judge the
   advice, so it means that the draft came after a critique and differs from the draft critiqued.
 - **How is credit between two friends limited?** By a number that the teacher sets, for the whole
@@ -24,6 +34,7 @@
 6. I always have a next task, and I can finish my portfolio even if every classmate is absent.
 7. What the teacher has logged is never lost or half saved.
 8. If my critique was on time, I'm never marked as having missed the deadline.
+9. I can't hand in one text as two of my poems.
 
 ## Other rules
 - Any draft can be critiqued, in a turn or not. A turn is what obliges named reviewers to respond.
@@ -39,7 +50,9 @@
   was bought with credit returned by mistake is kept, and its author owes for it.
 - With every classmate absent, a poem's feedback has to come from the teacher. Until it does, each
   returned turn is followed by the task of taking another.
-- A turn counts toward the portfolio as soon as it's taken, and still does if it's returned.
+- A turn counts toward the portfolio as soon as it's taken.
+- A returned turn is charged again if its missing critiques are logged with dates that were on time.
+  An author who has spent that credit then owes it.
 - "Nothing to critique" looks only at each poem's latest draft, though older drafts earn credit too.
 - One revision follows all the critiques that were waiting, so the next needs new feedback. A draft
   that goes back to the very text that was critiqued leaves that critique waiting.

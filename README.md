@@ -46,7 +46,8 @@ class refuses a command, and 2 for a wrong command line or a file that can't be 
 ## The library
 
 It reads no file and no clock. `Workshop` in src/workshop.stet takes every change, `standing.of`
-gives a student's standing, and `Book` in src/book.stet adds saving and undo. From a module in src/:
+gives a student's standing, and `Book` in src/book.stet adds saving and undo. When you backdate a
+turn, pass today's date as `logged`. From a module in src/:
 
 ```stet
 import time { Date }
@@ -76,6 +77,7 @@ Proved of the library, for every input and any order of logging:
 - A draft counts as a revision only if someone else critiqued an earlier, different draft of that
   poem on or before its date. It does count if it's the first new text after a critique, and that
   critique never makes a second revision.
+- No new entry gives two of a student's poems the same text, in a class that had no such pair.
 - A reviewer is marked as having missed a deadline just when it has passed and they have no critique
   that was on time. One that's dated the turn's first day is on time only if it was logged after the
   turn.
@@ -84,6 +86,8 @@ Proved of the library, for every input and any order of logging:
 - A student gets a new turn only with the credit for it, or when no classmate's latest draft could
   earn them any. In either case they aren't refused for lack of credit. Nor are they told that the
   draft is in workshop, unless another turn on that poem shares a day with theirs.
+- A returned turn holds back no credit from a backdated one, unless it was open on that day. This
+  relies on being told the day of logging, and that the command tells it is only tested.
 - A portfolio is complete just when it has the poems and turns that the teacher asked for.
 - Every student has a next task, and the review that's due soonest comes first. A reply is for an
   unanswered critique, a revision has feedback to follow, a critique for credit earns one, a turn
@@ -104,12 +108,15 @@ Only tested:
 - That following the next tasks finishes a portfolio with every classmate absent and each new turn
   returned, as long as the teacher gives the feedback.
 - That a saved book reads back as the same class, and that undo restores the one before.
+- That a poem saved from another editor is the same text, and that a real change makes a new one.
+- That a poem, a draft or a reply is stored as it was given, apart from that evening out.
 - Matching names to students, and all that the command reads and prints.
 - That the book survives a crash, a power loss, a failing disk and two runs at once.
-- Speed: each command takes about 0.2 s with 40 students, 3,000 drafts and 9,000 critiques.
+- Speed: each command takes about 0.2 s with 40 students, 3,000 drafts and 9,000 critiques. It takes
+  up to 4 s at that size if hundreds of turns were taken in advance, as measured by hand.
 
 Checked at run time: a saved book is replayed through the same rules each time that it's read, apart
-from that exception and the first version's overlapping turns. A `Student` passed to a change has to
-be on that class's roster.
+from that exception, and the overlapping turns and repeated texts that earlier versions accepted. A
+`Student` passed to a change has to be on that class's roster.
 
 NOTES.md has the questions that the spec left open, and the smaller rules.

@@ -1,5 +1,6 @@
 // The teacher's book: every entry, in the order that it was logged. Only the entries are saved, and
-// reading them replays each one, so even a file that was edited by hand is held to the rules.
+// reading them replays each one, so even a file that was edited by hand is held to the rules, apart
+// from what `restore` excuses.
 import json { Json }
 import time { Date }
 import ./poem { DraftId, Writing }
