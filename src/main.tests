@@ -1,8 +1,11 @@
 // These tests run the real main on a simulated machine.
+import json
 import unicode
 import server/scenarios {
-  CommandResult, check_all_or_nothing, check_concurrent, read_file, run_command, write_file,
+  CommandResult, check_all_or_nothing, check_concurrent, move_clock, read_file, run_command,
+  write_file,
 }
+import ./helpers { day }
 
 // Ana and Ben have each handed in a poem, and one critique buys a turn.
 fn with_class(scene: fn()) {
@@ -287,6 +290,69 @@ test "a poem's history has each critique under the draft that it addressed" with
         | goes out.
       """
     expect_failure("show 3", 1, "there's no poem 3")
+  })
+}
+
+// It's noon on 30 September 2026, and a turn costs 1. On the 1st, Ana, Ben and Cy handed in poems
+// 1, 2 and 3, and Ana critiqued Ben's. That's 7 entries.
+fn with_september(scene: fn()) {
+  scenarios.run(main, autostart: false, () => {
+    move_clock(day(30).start_of_day() + 12h - Clock.now())
+    _ = output_of("init --turn-price 1")
+    _ = output_of("enroll Ana Ben Cy")
+    for (author, text) in [("Ana", "sea"), ("Ben", "bus"), ("Cy", "rain")] {
+      _ = output_of("poem {author} Untitled - --on {day(1)}", text)
+    }
+
+    critique(2, "Ana", 1)
+    scene()
+  })
+}
+
+fn critique(poem: Int, by: Str, on: Int) {
+  _ = output_of("critique {poem} --draft 1 --by {by} Hm --on {day(on)}")
+}
+
+// The command for a turn on poem 1, with Ben as its reviewer.
+fn turn_by_ben(on: Int, due: Int) -> Text { "turn 1 Ben --on {day(on)} --due {day(due)}" }
+
+fn saved_book() -> Text { read_file("workshop.json") else panic("there's a book") }
+
+// Adds an entry to the end of the file, as a teacher might in an editor.
+fn paste(entry: Str) {
+  (head, some(tail)) = saved_book().cut_last(']') else panic("a book has a list of entries")
+  write_file("workshop.json", "{head},{entry}]{tail}")
+}
+
+// Leaves the file with just the fields that earlier versions saved.
+fn resave_as_older() {
+  saved = json.parse(saved_book())
+  rules = saved.at("first_rules").json()
+  write_file("workshop.json", "\{\"first_rules\":{rules},\"entries\":{saved.at("entries").json()}}")
+}
+
+table Pasted | entry: Str | reason: Str {
+  turn       | `{"kind":"turn","poem":1,"reviewers":["Ben"],"on":"2026-09-03","due":"2026-09-10"}` | "that draft is already in workshop, until 2026-09-10"
+  poem       | `{"kind":"poem","author":"Ana","title":"Untitled","draft":{"text":"sea","on":"2026-09-01"}}` | "that text is already a draft of poem 1"
+}
+
+test "a pasted copy of a turn or a poem is only excused in an older book" with scenarios {
+  pasted = each(Pasted.all)
+  with_september(() => {
+    critique(3, "Ana", 1)
+    _ = output_of(turn_by_ben(2, 10))
+    critique(1, "Ben", 5)
+    paste(pasted.entry)
+    expect_failure("standing", 2, "the book can't be read: entry 11: {pasted.reason}")
+
+    resave_as_older()
+    _ = output_of("standing")
+
+    // The older entries stay excused once the book is added to, and no others are.
+    _ = output_of("enroll Dee")
+    _ = output_of("standing")
+    paste(pasted.entry)
+    expect_failure("standing", 2, "the book can't be read: entry 13: {pasted.reason}")
   })
 }
 
