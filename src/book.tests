@@ -212,3 +212,36 @@ test "whatever is logged reads back the same, and can be undone" (jottings: List
     expect book == before
   }
 }
+
+// The book's file, with an entry added by hand.
+fn with_pasted(book: Book, entry: Entry) -> Text {
+  json.encode(Saved { ..book.saved, entries: book.saved.entries + [entry] })
+}
+
+test "once this version has written a book, a pasted entry is read just if it could be logged" (
+  older: List<Jotting>?,
+  jottings: List<Jotting>,
+) {
+  var book = Book.new(Policy { turn_price: 1 })
+  if older is some(saved) {
+    book = read_saved([])
+    for jotting in saved {
+      book = Book.decode(with_pasted(book, jotting.entry())) catch _ { continue }
+    }
+
+    _ = book.log(:student(StudentEntry { name: "Cy" }))
+  } else {
+    for entry in read_saved([]).saved.entries { _ = book.log(entry) }
+  }
+
+  for jotting in jottings {
+    file = with_pasted(book, jotting.entry())
+    number = book.saved.entries.size + 1
+    _ = book.log(jotting.entry()) catch reason {
+      expect Book.decode(file) fails BadEntry { number, reason }
+      continue
+    }
+
+    expect Book.decode(file) == book
+  }
+}
