@@ -45,6 +45,9 @@
 - A turn is on the poem's latest draft, and a draft has one open turn at a time. That goes by the
   dates: a turn is open until its deadline, or until its last reviewer answers. So the critiques
   that ended one turn early have to be logged before a turn that follows within its deadline.
+- Only what an earlier version saved is excused from a rule. The book records how many entries that
+  was when this version first adds or undoes one. Any later entry that would be refused makes the
+  book unreadable. A file without that count is taken to be all an earlier version's.
 - A book from the first version is still read if it has a turn that would now be refused. A turn
   that overlaps a held one is kept, and is free if a critique had already answered it. A turn that
   was bought with credit returned by mistake is kept, and its author owes for it.

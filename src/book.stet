@@ -1,6 +1,6 @@
 // The teacher's book: every entry, in the order that it was logged. Only the entries are saved, and
-// reading them replays each one, so even a file that was edited by hand is held to the rules, apart
-// from what `restore` excuses.
+// reading them replays each one, so even a file that was edited by hand is held to the rules. Only
+// the entries that an earlier version saved are excused from any.
 import json { Json }
 import time { Date }
 import ./poem { DraftId, Writing }
@@ -45,8 +45,16 @@ pub type Outcome =
   | reply(poem: Int, critique: Int)
   | turn(at: Size, credit_left: i128)  // `at` is a position in the workshop's turns
 
-data Saved { first_rules: Policy, entries: List<Entry> = [] }
+data Saved {
+  first_rules: Policy,
+  // How many entries, from the first, an earlier version saved. Those versions leave it out.
+  older_entries: Size? = none,
+  entries: List<Entry> = [],
+}
+
 Saved is Json { is_saved = true }
+
+fn Saved.older_count(self) -> Size { min(@older_entries else @entries.size, @entries.size) }
 
 pub type Book { saved: Saved, pub readonly class: Workshop }
 
@@ -58,12 +66,12 @@ pub BadEntry is Shown {
 }
 
 pub fn Book.new(policy: Policy) -> Book {
-  Book { saved: Saved { first_rules: policy }, class: Workshop.new(policy) }
+  Book { saved: Saved { first_rules: policy, older_entries: 0 }, class: Workshop.new(policy) }
 }
 
 pub fn Book.decode(bytes: [u8]) -> Book {
   saved = json.decode_saved<Saved>(bytes)
-  class = replay(saved.first_rules, saved.entries)
+  class = replay(saved)
   Book { saved, class }
 }
 
@@ -74,7 +82,11 @@ pub fn Book.log(edit self, take entry: Entry) -> Outcome {
   claim if fails { identical(self, old self) }
   claim if succeeds { @saved.entries == old @saved.entries + [old entry] }
 
+  // It never passes for an older entry, and those stay as they were.
+  claim if succeeds { @saved.older_count() == (old @saved).older_count() }
+
   outcome = apply(edit @class, entry)
+  @saved.older_entries = @saved.older_count()
   @saved.entries.push(entry)
   outcome
 }
@@ -82,17 +94,17 @@ pub fn Book.log(edit self, take entry: Entry) -> Outcome {
 // Takes back the last entry, and returns it.
 pub fn Book.undo(edit self) -> Entry {
   entry = @saved.entries.pop() else fail Refusal.nothing_to_undo
-  @class = replay(@saved.first_rules, @saved.entries) catch e {
-    panic("it was accepted before: {e}")
-  }
+  @saved.older_entries = @saved.older_count()
+  @class = replay(@saved) catch e { panic("it was accepted before: {e}") }
 
   entry
 }
 
-fn replay(policy: Policy, entries: [Entry]) -> Workshop {
-  var class = Workshop.new(policy)
-  for at, entry in entries {
+fn replay(saved: Saved) -> Workshop {
+  var class = Workshop.new(saved.first_rules)
+  for at, entry in saved.entries {
     _ = apply(edit class, entry) catch reason {
+      if at >= saved.older_count() { fail BadEntry { number: at + 1, reason } }
       restore(edit class, entry, reason) catch _ { fail BadEntry { number: at + 1, reason } }
     }
   }

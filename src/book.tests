@@ -209,7 +209,9 @@ test "whatever is logged reads back the same, and can be undone" (jottings: List
   expect Book.decode(book.encode()) == book
   for before in reverse earlier {
     _ = book.undo()
-    expect book == before
+
+    // It goes on saying which entries were the older ones.
+    expect book == Book { ..before, saved: Saved { ..before.saved, older_entries: 3 } }
   }
 }
 
@@ -244,4 +246,16 @@ test "once this version has written a book, a pasted entry is read just if it co
 
     expect Book.decode(file) == book
   }
+}
+
+test "an entry that takes the place of an older one isn't excused" {
+  again = Entry.poem(PoemEntry { author: "Ana", title: "Ebb", draft: written("one", 1) })
+  var book = read_saved([again, again])
+  _ = book.undo()
+  expect Book.decode(book.encode()).class.poems.size == 2
+  expect Book.decode(with_pasted(book, again)) fails BadEntry { number: 5, .. }
+
+  _ = book.undo()
+  _ = book.log(critique_by("Ben"))
+  expect Book.decode(with_pasted(book, again)) fails BadEntry { number: 5, .. }
 }

@@ -72,7 +72,7 @@ pub fn Turn.note_critique(edit self, draft: DraftId, critic: Critic, on: Date) {
   if draft == @draft and @opened <= on <= @due { @awaited.retain(reviewer => reviewer != critic) }
 }
 
-pub fn Turn.waive_price(edit self) { @price = 0 }
+internal fn Turn.waive_price(edit self) { @price = 0 }
 
 pub fn Turn.status(self, today: Date) -> Status {
   if @awaited.is_empty() { :held } else if today <= @due { :open } else { :returned }

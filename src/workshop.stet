@@ -107,13 +107,13 @@ pub fn Workshop.add_draft(edit self, poem: Int, draft: Writing) -> Int {
 
 // These two keep a saved poem or draft that repeats another, since earlier versions missed some
 // repeats. They're only for reading a book.
-pub fn Workshop.restore_poem(edit self, author: Student, title: Str, draft: Writing) {
+internal fn Workshop.restore_poem(edit self, author: Student, title: Str, draft: Writing) {
   require @roster.has(author)
 
   @poems.push(Poem.new(author, title, tidied(draft)))
 }
 
-pub fn Workshop.restore_draft(edit self, poem: Int, draft: Writing) {
+internal fn Workshop.restore_draft(edit self, poem: Int, draft: Writing) {
   _ = @poem(poem)
   _ = @poems[poem - 1].add_draft(tidied(draft))
 }
@@ -392,7 +392,7 @@ pub fn Workshop.take_turn(
 // Keeps a saved turn that `take_turn` refuses, but that the first version of this program accepted.
 // That version let a backdated turn overlap one that had since been held, and it returned some
 // turns that had been answered. This is only for reading a book.
-pub fn Workshop.restore_turn(edit self, poem: Int, reviewers: [Critic], on: Date, due: Date) {
+internal fn Workshop.restore_turn(edit self, poem: Int, reviewers: [Critic], on: Date, due: Date) {
   require reviewers.all(reviewer => @roster.has_critic(reviewer))
 
   spec before = old self
