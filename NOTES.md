@@ -48,6 +48,8 @@
 - Only what an earlier version saved is excused from a rule. The book records how many entries that
   was when this version first adds or undoes one. Any later entry that would be refused makes the
   book unreadable. A file without that count is taken to be all an earlier version's.
+- That includes an entry whose date hasn't come yet in any time zone. So a clock that's wrong by days
+  can keep a book from opening, until the clock or the entry is put right.
 - A book from the first version is still read if it has a turn that would now be refused. A turn
   that overlaps a held one is kept, and is free if a critique had already answered it. A turn that
   was bought with credit returned by mistake is kept, and its author owes for it.

@@ -356,6 +356,23 @@ test "a pasted copy of a turn or a poem is only excused in an older book" with s
   })
 }
 
+test "a pasted entry can't be from the future, but a change of time zone locks nobody out"
+    with scenarios {
+  pasted = each(
+    `{"kind":"draft","poem":1,"draft":{"text":"ebb","on":"2026-10-02"}}`,
+    `{"kind":"turn","poem":1,"reviewers":["Ben"],"on":"2026-09-03","due":"2026-09-10","logged":"2026-10-02"}`,
+  )
+  with_september(() => {
+    // It's already October in the Pacific.
+    paste(`{"kind":"poem","author":"Cy","title":"Fog","draft":{"text":"fog","on":"2026-10-01"}}`)
+    _ = output_of("standing")
+    paste(pasted)
+    expect_failure("standing", 2, "the book can't be read: entry 9: 2026-10-02 hasn't come yet")
+    resave_as_older()
+    _ = output_of("standing")
+  })
+}
+
 table Sharing | arguments: Str {
   enroll      | "enroll Cy Dee"
   critique    | "critique 1 --draft 1 --by Ben Nice --on 2020-09-02"
