@@ -316,6 +316,25 @@ fn critique(poem: Int, by: Str, on: Int) {
 // The command for a turn on poem 1, with Ben as its reviewer.
 fn turn_by_ben(on: Int, due: Int) -> Text { "turn 1 Ben --on {day(on)} --due {day(due)}" }
 
+test "a blank line at the top or a zero-width space doesn't make a revision" with scenarios {
+  with_september(() => {
+    critique(1, "Ben", 2)
+    for same in ["\nsea", "s\u{200b}ea"] {
+      write_file("same.txt", same)
+      expect_failure(
+        "revise 1 same.txt --on {day(3)}",
+        1,
+        "that's the same as the poem's latest draft",
+      )
+    }
+
+    write_file("blank.txt", "\u{200b}")
+    expect_failure("poem Ana Hush blank.txt --on {day(3)}", 1, "a draft can't be blank")
+    expect output_of("revise 1 - --on {day(3)}", "  sea")
+      == `Logged draft 2 of poem 1 ("Untitled" by Ana). It counts as a revision.`
+  })
+}
+
 fn saved_book() -> Text { read_file("workshop.json") else panic("there's a book") }
 
 // Adds an entry to the end of the file, as a teacher might in an editor.
