@@ -128,6 +128,7 @@ table Line | text: Str {
   gapped   | "The  sea"
   capital  | "THE SEA"
   accented | "Th\u{e9} sea"
+  joined   | "The s\u{200d}ea"
   blank    | ""
 }
 
@@ -146,22 +147,42 @@ const line_endings: List<Text> = [
 
 const spaces: List<Text> = ["", " ", "\t", "\u{a0}", " \u{2003}", "\u{202f} ", "\u{3000}"]
 
+const invisibles: List<Text> = ["", "\u{200b}", "\u{feff}", "\u{feff}\u{200b}"]
+
 // What an editor does to a poem without its writer seeing.
 type Editor {
   ending: u8,
   space: u8,
+  first_endings: Int where 0 <= it <= 2,
   last_endings: Int where 0 <= it <= 2,
+  // It goes before every character whose position is a multiple of `stride`.
+  invisible: u8,
+  stride: Int where 1 <= it <= 9,
   has_mark: Bool,
   splits_accents: Bool,
 }
 
-fn Editor.save(self, lines: [Line]) -> Text {
+fn Editor.save(self, lines: [Str]) -> Text {
   ending = line_endings[Int(@ending) % line_endings.size]
   space = spaces[Int(@space) % spaces.size]
-  body = lines.map(line => "{line.text}{space}{ending}").join("")
-  mark = if @has_mark { "\u{feff}" } else { "" }
-  text = "{mark}Tide{space}{ending}{body}goes out.{space}{ending.repeat(@last_endings)}"
-  if @splits_accents { unicode.nfd(text) } else { text }
+  top = "{space}{ending}".repeat(@first_endings)
+  body = lines.join("{space}{ending}")
+  text = "{top}{body}{space}{ending.repeat(@last_endings)}"
+
+  var saved: Text = if @has_mark { "\u{feff}" } else { "" }
+  for at, c in (if @splits_accents { unicode.nfd(text) } else { text }).char_list() {
+    if at % @stride == 0 { saved.add(invisibles[Int(@invisible) % invisibles.size]) }
+    saved.push_char(c)
+  }
+
+  saved
+}
+
+fn poem_around(lines: [Line]) -> List<Str> {
+  var all: List<Str> = ["Tide"]
+  for line in lines { all.push(line.text) }
+  all.push("goes out.")
+  all
 }
 
 type Lines = List<Line> where it.size <= 3
@@ -173,13 +194,27 @@ test "a draft is new just when it reads differently, whichever editor saved it" 
 ) with scenarios {
   second = changed else first
   with_class(() => {
-    _ = output_of("poem Ana Ebb -", editors.0.save(first))
-    write_file("again.txt", editors.1.save(second))
+    _ = output_of("poem Ana Ebb -", editors.0.save(poem_around(first)))
+    write_file("again.txt", editors.1.save(poem_around(second)))
     if second == first {
       expect_failure("revise 3 again.txt", 1, "that's the same as the poem's latest draft")
       expect_failure("poem Ana Flow again.txt", 1, "that text is already a draft of poem 3")
     } else {
       expect output_of("revise 3 again.txt").starts_with("Logged draft 2")
+    }
+  })
+}
+
+test "a draft is blank just when nothing in it can be read" (editor: Editor, line: Line)
+    with scenarios {
+  with_class(() => {
+    write_file("draft.txt", editor.save([line.text, ""]))
+    for command in ["revise 1 draft.txt", "poem Ben Hush draft.txt"] {
+      if line == :blank {
+        expect_failure(command, 1, "a draft can't be blank")
+      } else {
+        _ = output_of(command)
+      }
     }
   })
 }
