@@ -64,8 +64,9 @@
 - An author can't critique their own poem, and replies at most once to each critique.
 - A draft is refused if it's the same as the poem's latest, or as any draft of another poem by its
   author. An older book that has such a draft is still read, and two poems with one text both count.
-- Line endings, space at the end of a line or of the poem, and how an accent is stored never make a
-  text different, even in an older book. The book keeps each text as it was handed in.
+- What README.md says never makes a text different doesn't in an older book either, so a revision can
+  stop counting there. A draft of only invisible characters is kept in one, and can count as a
+  revision. The book keeps each text as it was handed in.
 - Entries can be backdated, in any order, but not to before the draft or critique that they depend
   on. On the same day, the one logged first came first. The command refuses a date after today.
 - A backdated turn is paid for with the credit logged so far. That includes what has come back from

@@ -40,6 +40,11 @@ The teacher critiques and reviews under the name `teacher`. `poetry standing Ana
 student, `poetry show 1` prints a poem's history, `poetry rules` shows or changes the rules,
 `poetry undo` takes back the last entry, and `--help` lists every option.
 
+These never make a draft different: line endings, blank lines before its first line, space at the
+end of a line or of the poem, how an accent is stored, and U+200B or U+FEFF anywhere. A draft of
+nothing else is blank. Any other change counts, however slight: an indent, a capital, a look-alike
+letter or another invisible character. Whether it's a real revision is for the teacher to judge.
+
 The class is kept in workshop.json, or in the file that `--book` names. The exit code is 1 if the
 class refuses a command, and 2 for a wrong command line or a file that can't be used.
 

@@ -163,6 +163,25 @@ test "an older book is still read if a text was handed in again from another edi
   expect book.log(book.undo()) fails :already_logged(1)
 }
 
+test "an older book is still read if a draft only gained what can't be seen, or has nothing else" {
+  again = Entry.draft(DraftEntry { poem: 1, draft: written(each("\none", "o\u{200b}ne"), 4) })
+  expect read_saved([critique_by("Ben"), again]).class.poems[0].revisions() == 0
+
+  unseen = written(each("\u{200b}", "\n \u{feff}\u{200b}"), 4)
+  blanks: List<Entry> = [
+    :poem(PoemEntry { author: "Ana", title: "Hush", draft: unseen }),
+    :draft(DraftEntry { poem: 1, draft: unseen }),
+  ]
+
+  var book = read_saved(blanks)
+  expect book.class.poems.map(poem => poem.drafts.size) == [2, 1]
+  for _ in blanks { expect book.log(book.undo()) fails :blank(:draft) }
+
+  // No version took a draft of white space alone.
+  empty = Entry.draft(DraftEntry { poem: 1, draft: written(" \n", 4) })
+  expect read_saved([empty]) fails BadEntry { number: 4, reason: :blank(:draft) }
+}
+
 type Small = Int where 1 <= it <= 2
 type Day = Int where 1 <= it <= 8
 type Person = ana | ben | teacher

@@ -2,16 +2,19 @@
 // doesn't make it a new draft.
 import unicode
 
-// Evens out line endings, space at the end of a line or of the poem, and how accents are stored.
-// Indentation and the gaps between words and stanzas are the poet's, and stay.
+// Evens out line endings, blank lines before the poem, space at the end of a line or of the poem,
+// U+200B and U+FEFF, and how accents are stored. Indentation and the gaps between words and stanzas
+// are the poet's, and stay.
 pub fn tidy(text: Str) -> Text {
+  // These go first, since one could split a CR LF or hide the space before it.
+  visible = text.replace("\u{200b}", "").replace("\u{feff}", "")
   var lines = List<Str>()
-  for part in text.split('\n') {
+  for part in visible.split('\n') {
     // Trimming first keeps the CR of a CR LF from ending a line of its own.
     for line in unicode.split_where(part.trim_end(), ends_line) { lines.push(trim_end(line)) }
   }
 
-  unicode.nfc(lines.join("\n").trim_end())
+  unicode.nfc(lines.join("\n").trim_chars("\n"))
 }
 
 // The line endings that Unicode has besides LF.

@@ -1,6 +1,7 @@
 // A whole class: its students, their poems, their credit and their turns. Every change to a class
 // goes through here. Poems are numbered from 1, in the order that they were logged.
 import time { Date }
+import unicode
 import ./credit { Ledger, Review, Verdict }
 import ./poem { DraftId, Poem, Writing }
 import ./policy { Policy }
@@ -105,20 +106,27 @@ pub fn Workshop.add_draft(edit self, poem: Int, draft: Writing) -> Int {
   @poems[poem - 1].add_draft(tidy)
 }
 
-// These two keep a saved poem or draft that repeats another, since earlier versions missed some
-// repeats. They're only for reading a book.
+// These two keep a saved poem or draft that repeats another or only looks blank, since earlier
+// versions missed some of those. They're only for reading a book.
 internal fn Workshop.restore_poem(edit self, author: Student, title: Str, draft: Writing) {
   require @roster.has(author)
 
-  @poems.push(Poem.new(author, title, tidied(draft)))
+  @poems.push(Poem.new(author, title, restored(draft)))
 }
 
 internal fn Workshop.restore_draft(edit self, poem: Int, draft: Writing) {
   _ = @poem(poem)
-  _ = @poems[poem - 1].add_draft(tidied(draft))
+  _ = @poems[poem - 1].add_draft(restored(draft))
 }
 
 fn tidied(draft: Writing) -> Writing { Writing { ..draft, text: verse.tidy(draft.text) } }
+
+// A poem can't hold an empty draft, so each that has only invisible characters is held as just one.
+fn restored(draft: Writing) -> Writing {
+  tidy = tidied(draft)
+  is_invisible = tidy.text.is_empty() and not unicode.trim(draft.text).is_empty()
+  if is_invisible { Writing { ..draft, text: "\u{200b}" } } else { tidy }
+}
 
 // Refuses a text for this poem if it's a draft of another by the same author. Otherwise one poem
 // could fill a portfolio under several titles.
