@@ -370,6 +370,35 @@ test "a blank line at the top or a zero-width space doesn't make a revision" wit
   })
 }
 
+// How each of poem 1's turns stands, in the order that `show` gives them.
+fn turn_states() -> List<Text> {
+  shown = output_of("show 1")
+  turns = shown.lines().filter(line => line.starts_with("  Turn of"))
+  turns.map(line => Text((line.cut(':').1 else panic("a turn has a state")).trim()))
+}
+
+// From the class's standing.
+data Row { credit: Int, turns: Int, missed: Int }
+
+fn row_of(student: Str) -> Row {
+  report = output_of("standing")
+  line = report.lines().first_where(line => line.starts_with(student)) else panic("it has a row")
+  numbers = line.words().list().filter_map(word => word.cut('/').0.to_int())
+  Row { credit: numbers[0], turns: numbers[1], missed: numbers[3] }
+}
+
+test "a turn can have its real date after the poem was revised" with scenarios {
+  with_september(() => {
+    critique(1, "Ben", 3)
+    _ = output_of("revise 1 - --on {day(4)}", "the sea")
+    expect_failure(turn_by_ben(0, 5), 1, "that can't come before the draft of 2026-09-01")
+    expect output_of(turn_by_ben(2, 5)).starts_with("Opened a turn on draft 1 of poem 1")
+    expect turn_states() == ["held with Ben"]
+    expect row_of("Ana") == Row { credit: 0, turns: 1, missed: 0 }
+    expect output_of("show 1").contains("Draft 2, 2026-09-04, a revision")
+  })
+}
+
 fn saved_book() -> Text { read_file("workshop.json") else panic("there's a book") }
 
 // Adds an entry to the end of the file, as a teacher might in an editor.
