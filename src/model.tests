@@ -85,13 +85,14 @@ pub fn Model.add_reply(edit self, poem: Int, number: Int, day: Int) -> Bool {
 }
 
 pub fn Model.take_turn(edit self, poem: Int, reviewers: [Seat?], day: Int, due: Int) -> Bool {
-  draft = @latest(poem)
+  by_then = @drafts.filter(draft => draft.id.poem == poem and draft.when.0 <= day)
+  draft = by_then.last()?.id else return false
   turn = Turn { draft, reviewers, when: @when(day), due, price: @policy.turn_price }
   overlaps = @turns.any(other => {
     other.draft == draft and other.when < @end_of(turn) and turn.when < @end_of(other)
   })
 
-  if overlaps or reviewers.has(@author(draft)) or turn.when < @draft(draft).when { return false }
+  if overlaps or reviewers.has(@author(draft)) { return false }
 
   // It's paid for out of today's credit, less what has come back from turns that were open that
   // day.

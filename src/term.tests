@@ -163,6 +163,7 @@ fn Term.expect_match(self) {
     }
   }
 
+  expect @class.turns.map(turn => turn.draft) == @model.turns.map(turn => turn.draft)
   expect @class.turns.map(turn => turn.awaited)
     == @model.turns.map(turn => @model.awaited(turn).map(seat => critic_in(seat)))
   for at, poem in @class.poems {

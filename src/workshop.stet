@@ -349,6 +349,19 @@ pub fn Workshop.take_turn(
     }
   }
 
+  // It goes to the last draft that's dated on or before its day, and is too early only if none is.
+  claim if fails Refusal.before_draft(_) {
+    every draft in before.poems[poem - 1].drafts { on < draft.on }
+  }
+
+  claim if succeeds {
+    drafts = before.poems[poem - 1].drafts
+    number = @turns[before.turns.size].draft.number
+    1 <= number <= drafts.size
+      and drafts[number - 1].on <= on
+      and every at in number..drafts.size { on < drafts[at].on }
+  }
+
   // The author pays the price, but if a reviewer misses the deadline, they've lost nothing.
   claim if succeeds {
     every student: Student, today: Date {
@@ -367,7 +380,6 @@ pub fn Workshop.take_turn(
     @turns.size == before.turns.size + 1
       and @turns[..before.turns.size] == before.turns
       and @turns[before.turns.size].draft.poem == poem
-      and @turns[before.turns.size].draft.number == before.poems[poem - 1].drafts.size
       and @turns[before.turns.size].earlier_critiques == before.poems[poem - 1].critiques.size
       and @turns[before.turns.size].opened == on
       and @turns[before.turns.size].reviewers == reviewers
@@ -379,7 +391,7 @@ pub fn Workshop.take_turn(
       @turns[before.turns.size].awaited.has(reviewer)
         or any critique in @poems[poem - 1].critiques {
           critique.critic == reviewer
-            and critique.draft == @poems[poem - 1].drafts.size
+            and critique.draft == @turns[before.turns.size].draft.number
             and on <= critique.comment.on <= due
         }
     }
