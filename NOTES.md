@@ -7,9 +7,6 @@
   have no time of day, so it's taken to have come first. A teacher who is catching up on a day has
   to log the turn before its critiques, or their writers will be marked as having missed it. If it
   did count, an author could pay for a turn that's over as soon as it opens.
-- **Can a turn be logged once its poem has a newer draft?** Not with its real date, since a turn is
-  on the latest draft. The teacher has to undo back to before that draft. It could instead go to the
-  draft that was the latest on its day.
 - **Do returned turns count toward a portfolio?** Yes, so that absent reviewers hold nobody up. But
   the credit comes back too, so one turn's price can meet any number of required turns.
 - **Which price does a backdated turn pay?** The one in force when it's logged. A change of rules has
@@ -42,9 +39,11 @@
 - A missed deadline is counted in the reviewer's standing, and has no other penalty.
 - A critique is on time from the day of the turn through the day that it's due, and has to address
   the turn's own draft. One that was logged before the turn on the same day doesn't answer it.
-- A turn is on the poem's latest draft, and a draft has one open turn at a time. That goes by the
-  dates: a turn is open until its deadline, or until its last reviewer answers. So the critiques
-  that ended one turn early have to be logged before a turn that follows within its deadline.
+- A turn goes to the last draft that's dated on or before its day, of those logged so far, and stays
+  there. One that's dated before the first draft is refused.
+- A draft has one open turn at a time. That goes by the dates: a turn is open until its deadline, or
+  until its last reviewer answers. So the critiques that ended one turn early have to be logged
+  before a turn that follows within its deadline.
 - Only what an earlier version saved is excused from a rule. The book records how many entries that
   was when this version first adds or undoes one. Any later entry that would be refused makes the
   book unreadable. A file without that count is taken to be all an earlier version's.

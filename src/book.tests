@@ -95,6 +95,12 @@ fn critique_on(poem: Int, name: Str, on: Int) -> Entry {
   :critique(CritiqueEntry { draft: draft(poem, 1), by: name, comment: written("hm", on) })
 }
 
+test "no version let a turn overlap another on a draft that had been replaced" {
+  revised = Entry.draft(DraftEntry { poem: 1, draft: written("two", 4) })
+  entries: List<Entry> = [turn_by_ben(2, 5), critique_by("Ben"), revised, turn_by_ben(2, 6)]
+  expect read_saved(entries) fails BadEntry { number: 7, reason: :already_in_workshop(day(5)) }
+}
+
 test "an overlapping turn from the first version is paid for if it has a critique of its own" {
   by_teacher = Entry.turn(TurnEntry { poem: 1, reviewers: ["teacher"], on: day(2), due: day(6) })
   book = read_saved([turn_by_ben(2, 5), critique_by("Ben"), by_teacher, critique_by("teacher")])

@@ -29,7 +29,7 @@ type Command =
   | revise(poem: Int, file: cli.FileOrDash)  // log a poem's next draft
   | critique(poem: Int, text: Text, CritiqueOptions)  // log a critique of one draft
   | reply(poem: Int, text: Text, ReplyOptions)  // log the author's reply to a critique
-  | turn(poem: Int, reviewers: Names, TurnOptions)  // give a poem's latest draft a turn
+  | turn(poem: Int, reviewers: Names, TurnOptions)  // give a poem a turn, on the draft of that day
   | undo  // take back the last entry
   | standing(student: Text?)  // report on the class, or on one student
   | show(poem: Int)  // print a poem's drafts, critiques and replies

@@ -314,8 +314,8 @@ pub fn Workshop.open_turn(self, draft: DraftId, today: Date) -> read Turn? {
   @turns[try first]
 }
 
-// Gives the poem's author a turn on its latest draft. For one that's backdated, `logged` is the day
-// that it's being logged.
+// Gives the poem's author a turn on the last draft that's dated `on` or earlier. For one that's
+// backdated, `logged` is the day that it's being logged.
 pub fn Workshop.take_turn(
   edit self,
   poem: Int,
@@ -429,6 +429,10 @@ internal fn Workshop.restore_turn(edit self, poem: Int, reviewers: [Critic], on:
   }
 
   var taken = @new_turn(poem, reviewers, on, due)
+
+  // Earlier versions only gave a turn to the latest draft.
+  latest = @poem(poem).latest()
+  if on < latest.on { fail Refusal.before_draft(latest.on) }
   if @open_turn(taken.draft, on) is some(open) { fail Refusal.already_in_workshop(open.due) }
   missing = taken.price - @balance(taken.author, on)
   if missing > @once_returned(taken.author, on) and @draft_to_critique(taken.author) is not none {
@@ -477,10 +481,10 @@ fn Workshop.once_returned(self, author: Student, today: Date) -> i128 {
 
 fn Workshop.new_turn(self, poem: Int, reviewers: [Critic], on: Date, due: Date) -> Turn {
   chosen = @poem(poem)
-  draft = DraftId { poem, number: chosen.drafts.size }
-  taken = Turn.new(chosen.author, draft, reviewers, on, due, @policy.turn_price, chosen.critiques)
-  if on < chosen.latest().on { fail Refusal.before_draft(chosen.latest().on) }
-  taken
+  at = chosen.drafts.find_last_where(draft => draft.on <= on)
+    else fail Refusal.before_draft(chosen.drafts[0].on)
+  draft = DraftId { poem, number: at + 1 }
+  Turn.new(chosen.author, draft, reviewers, on, due, @policy.turn_price, chosen.critiques)
 }
 
 fn Workshop.overlapping_turn(self, taken: Turn) -> read Turn? {

@@ -176,8 +176,17 @@ test "a draft has one open turn at a time, but a distant deadline holds up no ot
     day(900_000)
   )
   _ = class.add_draft(1, written("two", 4))
-  expect class.take_turn(1, [:student(cy)], day(3), day(6)) fails Refusal.before_draft(day(4))
+  expect class.take_turn(1, [:student(cy)], day(3), day(6)) fails :already_in_workshop(day(900_000))
   class.take_turn(1, [:student(cy)], day(4), day(6))
+}
+
+test "a turn goes to the last of the drafts that share a day" {
+  var class = class_with_credit()
+  for text in ["two", "three"] { _ = class.add_draft(1, written(text, 3)) }
+  _ = class.add_draft(1, written("four", 6))
+  (on, number) = each((1, 1), (2, 1), (3, 3), (5, 3), (6, 4))
+  class.take_turn(1, [:teacher], day(on), day(9))
+  expect class.turns[0].draft == draft(1, number)
 }
 
 test "a new price leaves past turns alone, and the largest one doesn't overflow" {
