@@ -387,6 +387,45 @@ fn row_of(student: Str) -> Row {
   Row { credit: numbers[0], turns: numbers[1], missed: numbers[3] }
 }
 
+test "a critique from a turn's first day is on time, though it was logged first" with scenarios {
+  with_september(() => {
+    critique(1, "Ben", 2)
+    _ = output_of(turn_by_ben(2, 2))
+    expect turn_states() == ["held with Ben"]
+    expect row_of("Ben").missed == 0
+    expect row_of("Ana") == Row { credit: 0, turns: 1, missed: 0 }
+  })
+}
+
+test "a critique that answered one turn doesn't answer the next" with scenarios {
+  with_september(() => {
+    critique(3, "Ana", 1)
+    _ = output_of(turn_by_ben(2, 5))
+    critique(1, "Ben", 3)
+    _ = output_of(turn_by_ben(3, 4))
+    expect turn_states() == ["held with Ben", "returned, as Ben missed it"]
+    expect row_of("Ben").missed == 1
+    expect row_of("Ana") == Row { credit: 1, turns: 2, missed: 0 }
+
+    // It does once an earlier critique turns out to have been the first turn's answer.
+    critique(1, "Ben", 2)
+    expect turn_states() == ["held with Ben", "held with Ben"]
+    expect row_of("Ben").missed == 0
+    expect row_of("Ana") == Row { credit: 0, turns: 2, missed: 0 }
+  })
+}
+
+test "a turn can't be backdated so as to share an answer with another" with scenarios {
+  with_september(() => {
+    critique(3, "Ana", 1)
+    critique(1, "Ben", 3)
+    _ = output_of(turn_by_ben(3, 4))
+    expect turn_states() == ["held with Ben"]
+    expect_failure(turn_by_ben(2, 5), 1, "that draft is already in workshop, until 2026-09-04")
+    expect row_of("Ana") == Row { credit: 1, turns: 1, missed: 0 }
+  })
+}
+
 test "a turn can have its real date after the poem was revised" with scenarios {
   with_september(() => {
     critique(1, "Ben", 3)
