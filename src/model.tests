@@ -92,7 +92,8 @@ pub fn Model.take_turn(edit self, poem: Int, reviewers: [Seat?], day: Int, due: 
     other.draft == draft and other.when < @end_of(turn) and turn.when < @end_of(other)
   })
 
-  if overlaps or reviewers.has(@author(draft)) { return false }
+  shares = @turns.any(other => @answers(other).any(answer => @answers(turn).has(answer)))
+  if overlaps or shares or reviewers.has(@author(draft)) { return false }
 
   // It's paid for out of today's credit, less what has come back from turns that were open that
   // day.
@@ -126,14 +127,29 @@ fn Model.must_earn(self, student: Seat, day: Int) -> Bool {
   @balance(student, day) < @policy.turn_price and not @drafts_that_earn(student).is_empty()
 }
 
-// When the reviewer first critiqued the turn's draft on time.
+// The reviewer's first critique from the turn's days that didn't answer an earlier turn.
 fn Model.answer(self, turn: Turn, reviewer: Seat?) -> When? {
   theirs =
     @critiques.filter(critique => (critique.draft, critique.critic) == (turn.draft, reviewer))
-  theirs
-    .map(critique => critique.when)
-    .filter(when => turn.when < when and when.0 <= turn.due)
-    .min()
+  var unused = theirs.map(critique => critique.when)
+  earlier = @turns.filter(other => {
+    other.draft == turn.draft and other.when < turn.when and other.reviewers.has(reviewer)
+  })
+
+  for other in earlier.sorted_by(other => other.when) {
+    used = first_within(other, unused)
+    unused.retain(when => when != used)
+  }
+
+  first_within(turn, unused)
+}
+
+fn first_within(turn: Turn, whens: [When]) -> When? {
+  whens.filter(when => turn.when.0 <= when.0 <= turn.due).min()
+}
+
+fn Model.answers(self, turn: Turn) -> List<When> {
+  turn.reviewers.filter_map(reviewer => @answer(turn, reviewer))
 }
 
 pub fn Model.awaited(self, turn: Turn) -> List<Seat?> {
@@ -142,7 +158,7 @@ pub fn Model.awaited(self, turn: Turn) -> List<Seat?> {
 
 fn Model.end_of(self, turn: Turn) -> When {
   ends = turn.reviewers.map(reviewer => @answer(turn, reviewer) else (turn.due, Int.max_value()))
-  ends.max() else panic("a turn has a reviewer")
+  max(turn.when, ends.max() else panic("a turn has a reviewer"))
 }
 
 fn Model.is_returned(self, turn: Turn, day: Int) -> Bool {

@@ -181,9 +181,30 @@ test "standings, turns and revisions match a plain model" (steps: List<Step>, ru
   }
 }
 
-// What can happen to one draft. Turns open on even days and critiques come on odd ones, since the
-// order of logging is meant to matter within a day.
-type Event = turn(slot: Ago, days: Ago, reviewers: Panel) | critique(slot: Ago, is_by_ben: Bool)
+// One draft's turns and critiques, on so few days that they often share one.
+type Paper = turn(ago: Few, days: Few, has_teacher: Bool) | critique(ago: Few, is_by_teacher: Bool)
+
+test "a lesson that's logged in any order matches the model" (papers: List<Paper>) {
+  // Ana has nothing left to critique, so she's never refused for credit.
+  var term = Term.new(Policy {})
+  for poem in [2, 3] { term.critique(draft(poem, 1), 0, 1) }
+
+  for paper in papers {
+    term.take_step(match paper {
+      :turn(ago, days, has_teacher) => :turn(0, 1, if has_teacher { none } else { 1 }, ago, days)
+      :critique(ago, is_by_teacher) => :critique(0, 0, if is_by_teacher { none } else { 1 }, ago)
+    })
+
+    term.expect_match()
+  }
+}
+
+// What can happen to one draft. Turns open on even days. A critique comes on one of those, or on
+// the day after.
+type Event =
+  | turn(slot: Ago, days: Ago, reviewers: Panel)
+  | critique(slot: Ago, is_by_ben: Bool, is_next_day: Bool)
+
 type Events = List<Event> where it.size <= 10
 
 table Panel | reviewers: List<Critic> {
@@ -195,7 +216,7 @@ table Panel | reviewers: List<Critic> {
 fn Event.day(self) -> Int {
   match self {
     :turn(slot, _, _) => 2 * slot + 2
-    :critique(slot, _) => 2 * slot + 3
+    :critique(slot, _, is_next_day) => 2 * slot + if is_next_day { 3 } else { 2 }
   }
 }
 
@@ -216,7 +237,7 @@ fn log_events(edit class: Workshop, events: [Event]) -> List<Event> {
       :turn(_, days, panel) => {
         class.take_turn(1, panel.reviewers, day(on), day(on + days)) catch _ { refused.push(event) }
       }
-      :critique(_, is_by_ben) => {
+      :critique(_, is_by_ben, _) => {
         critic = if is_by_ben { ben } else { cy }
         _ = class.add_critique(draft(1, 1), :student(critic), written("hm", on))
       }
@@ -226,9 +247,22 @@ fn log_events(edit class: Workshop, events: [Event]) -> List<Event> {
   refused
 }
 
+fn expect_same_standings(one: Workshop, other: Workshop) {
+  for student in [ana, ben, cy] {
+    for on in 1..=15 {
+      expect standing.of(one, student, day(on)) == standing.of(other, student, day(on))
+    }
+  }
+}
+
+// With no critique on the day of a turn, the order doesn't even decide which turns are accepted.
 test "the order of logging changes nobody's standing" (events: Events, seed: u64) {
+  apart = events.map(event => {
+    if event is :critique(slot, is_by_ben, _) { :critique(slot, is_by_ben, true) } else { event }
+  })
+
   var prompt = class_with_one_poem(), possible = List<Event>()
-  for event in events.sorted_by(event => event.day()) {
+  for event in apart.sorted_by(event => event.day()) {
     if log_events(edit prompt, [event]).is_empty() { possible.push(event) }
   }
 
@@ -237,12 +271,21 @@ test "the order of logging changes nobody's standing" (events: Events, seed: u64
   rng.shuffle(edit possible)
   refused = log_events(edit late, possible)
   expect log_events(edit late, refused).is_empty()
+  expect_same_standings(late, prompt)
+}
 
-  for student in [ana, ben, cy] {
-    for on in 1..=15 {
-      expect standing.of(late, student, day(on)) == standing.of(prompt, student, day(on))
-    }
+test "whatever was accepted, logging the critiques first gives the same standings" (
+  events: Events,
+) {
+  var mixed = class_with_one_poem(), accepted = List<Event>()
+  for event in events {
+    if log_events(edit mixed, [event]).is_empty() { accepted.push(event) }
   }
+
+  var sorted = class_with_one_poem()
+  accepted.sort_by(event => (event is :turn(_, _, _), event.day()))
+  expect log_events(edit sorted, accepted).is_empty()
+  expect_same_standings(sorted, mixed)
 }
 
 type Booking { opened: Int where 2 <= it <= 12, days: Ago, is_answered: Bool }
