@@ -3,10 +3,6 @@
 ## Open questions about the spec
 - **Is a turn charged when only some of its reviewers miss the deadline?** The spec says "never", so
   no: one missed deadline returns the whole turn, and the author keeps the critiques that did come.
-- **Is a critique from a turn's first day on time, if it was logged before the turn?** No. Entries
-  have no time of day, so it's taken to have come first. A teacher who is catching up on a day has
-  to log the turn before its critiques, or their writers will be marked as having missed it. If it
-  did count, an author could pay for a turn that's over as soon as it opens.
 - **Do returned turns count toward a portfolio?** Yes, so that absent reviewers hold nobody up. But
   the credit comes back too, so one turn's price can meet any number of required turns.
 - **Which price does a backdated turn pay?** The one in force when it's logged. A change of rules has
@@ -28,9 +24,11 @@
 3. My poem counts as revised only if the new draft follows someone else's feedback on an earlier one.
 4. A reviewer's missed deadline never costs me a turn.
 5. I get a turn only by paying for it in critiques, and in advance only if I've nothing to critique.
+   One critique never answers two turns.
 6. I always have a next task, and I can finish my portfolio even if every classmate is absent.
 7. What the teacher has logged is never lost or half saved.
-8. If my critique was on time, I'm never marked as having missed the deadline.
+8. If my critique was on time, I'm never marked as having missed the deadline, whichever was logged
+   first.
 9. I can't hand in one text as two of my poems.
 
 ## Other rules
@@ -38,7 +36,12 @@
 - A critique that's late, repeated or over the limit is still feedback. A late one still earns credit.
 - A missed deadline is counted in the reviewer's standing, and has no other penalty.
 - A critique is on time from the day of the turn through the day that it's due, and has to address
-  the turn's own draft. One that was logged before the turn on the same day doesn't answer it.
+  the turn's own draft. One from the first day is on time though it was logged before the turn,
+  unless it answered an earlier turn. A turn that's held at once is paid for like any other.
+- A reviewer's answer is their first on-time critique, going by the dates. So a backdated critique can
+  take the place of one turn's answer, and leave that one free to answer the next turn.
+- A turn that's backdated so as to share an answer with another is refused as already in workshop,
+  even if the reviewer wrote a second critique.
 - A turn goes to the last draft that's dated on or before its day, of those logged so far, and stays
   there. One that's dated before the first draft is refused.
 - A draft has one open turn at a time. That goes by the dates: a turn is open until its deadline, or
@@ -49,9 +52,10 @@
   book unreadable. A file without that count is taken to be all an earlier version's.
 - That includes an entry whose date hasn't come yet in any time zone. So a clock that's wrong by days
   can keep a book from opening, until the clock or the entry is put right.
-- A book from the first version is still read if it has a turn that would now be refused. A turn
-  that overlaps a held one is kept, and is free if a critique had already answered it. A turn that
-  was bought with credit returned by mistake is kept, and its author owes for it.
+- An older book is still read if it has a turn that would now be refused. One from the first version
+  that overlaps a held turn is kept, and is free if a critique had already answered it. One that
+  takes a later turn's answer is kept, and the later turn needs another. One that was bought with
+  credit returned or waived by mistake is kept, and its author owes for it.
 - With every classmate absent, a poem's feedback has to come from the teacher. Until it does, each
   returned turn is followed by the task of taking another.
 - A turn counts toward the portfolio as soon as it's taken.

@@ -142,7 +142,7 @@ fn restore(edit class: Workshop, entry: Entry, reason: Refusal) {
       reviewers = saved.reviewers.map(name => class.roster.critic(name))
 
       // allow(slow-guard): it looks once at each of a few reviewers
-      class.restore_turn(saved.poem, reviewers, saved.on, saved.due)
+      class.restore_turn(saved.poem, reviewers, saved.on, saved.due, saved.logged)
     }
     else => fail reason
   }

@@ -145,6 +145,66 @@ test "a book from the first version is still read if a turn returned by mistake 
   }
 }
 
+// Ana has one credit for each of these poems of Ben's, and could earn one more.
+fn with_credit(credits: Int) -> List<Entry> {
+  poems = List.filled_by(credits + 1, at => {
+    Entry.poem(PoemEntry { author: "Ben", title: "Bus", draft: written("{at}", 1) })
+  })
+
+  poems + List.filled_by(credits, at => critique_on(at + 2, "Ana", 1))
+}
+
+test "in an older book, a reviewer who was blamed is cleared, though the author then owes" {
+  entries = with_credit(1) + [critique_on(1, "Ben", 2), turn_by_ben(2, 3), turn_by_ben(4, 9)]
+  var book = read_saved(entries)
+  expect book.class.turns.map(taken => taken.status(day(4))) == [:held, :open]
+  expect book.class.balance(ana, day(4)) == -1
+  expect book.log(book.undo()) fails :short_of_credit(1)
+
+  // It's excused just once, and only after the deadline that seemed to be missed.
+  expect read_saved(entries + [critique_on(1, "Ben", 5), turn_by_ben(6, 9)]) fails BadEntry {
+    number: 11,
+    reason: :short_of_credit(2),
+  }
+
+  expect read_saved(entries[..5] + [turn_by_ben(3, 9)]) fails BadEntry { number: 9, .. }
+}
+
+test "an older book is still read if a backdated turn took the credit that a later one gave back" {
+  backdated = Entry.turn(TurnEntry {
+    poem: 1,
+    reviewers: ["teacher"],
+    on: day(2),
+    due: day(3),
+    logged: day(9),
+  })
+
+  book = read_saved(with_credit(1) + [critique_on(1, "Ben", 5), turn_by_ben(5, 6), backdated])
+  expect book.class.turns.map(taken => taken.status(day(9))) == [:held, :returned]
+}
+
+test "in an older book, an answer that two turns would share goes to the earlier" {
+  var book = read_saved([critique_on(1, "Ben", 3), turn_by_ben(3, 4), turn_by_ben(2, 5)])
+  expect book.class.turns.map(taken => taken.status(day(9))) == [:returned, :held]
+  expect book.class.balance(ana, day(9)) == -1
+  expect book.log(book.undo()) fails :already_in_workshop(day(4))
+}
+
+test "an older book is still read if a turn that was free turns out to have its own answer" {
+  book = read_saved(
+    with_credit(2) + [
+      critique_on(1, "Ben", 2),
+      turn_by_ben(2, 9),
+      critique_on(1, "Ben", 5),
+      turn_by_ben(3, 9),
+      turn_by_ben(6, 9),
+    ]
+  )
+
+  expect book.class.turns.map(taken => taken.status(day(6))) == [:held, :held, :open]
+  expect book.class.balance(ana, day(6)) == -1
+}
+
 test "an older book is still read if a draft repeats another of its author's poems" {
   stub = Entry.poem(PoemEntry { author: "Ana", title: "Stub", draft: written("stub", 1) })
   var book = read_saved([stub, :draft(DraftEntry { poem: 2, draft: written("one", 2) })])

@@ -1,9 +1,10 @@
 // Where each poem and each student stands, and what the student should do next.
 import time { Date }
+import ./answers { was_on_time }
 import ./poem { DraftId, Poem }
 import ./policy { Portfolio }
 import ./roster { Critic, Student }
-import ./turn { Turn, is_missed, was_on_time }
+import ./turn { Turn, is_missed }
 import ./workshop { Workshop }
 
 // What a poem needs next.
@@ -202,7 +203,7 @@ spec fn has_missed(class: Workshop, turn: Turn, reviewer: Critic, today: Date) -
   poem = class.poems.get(turn.draft.poem - 1) else return false
   turn.reviewers.has(reviewer)
     and turn.due < today
-    and not was_on_time(turn, reviewer, poem.critiques)
+    and not was_on_time(turn, class.turns, poem.critiques, reviewer)
 }
 
 spec fn was_let_down(class: Workshop, turn: Turn, today: Date) -> Bool {

@@ -386,7 +386,9 @@ test "next tasks finish a portfolio while absent classmates miss every deadline"
   days_per_turn: Ago,
 ) {
   Term { class: start, model } = term_after(steps, rules)
-  var class = copy start, today = model.today, new_turns = 0
+
+  // The classmate may have written a critique on the term's last day, so is absent from the next.
+  var class = copy start, today = model.today + 1, new_turns = 0
   student = Student(seat)
   absent = critic_in((seat + 1) % 3)
   for round in 0..100 + steps.size {

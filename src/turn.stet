@@ -6,6 +6,8 @@ import ./refusal { Refusal }
 import ./roster { Critic, Student }
 
 pub type Turn {
+  // How many of the class's turns were logged before this one.
+  pub readonly position: Size,
   pub readonly author: Student,
   pub readonly draft: DraftId,
   pub readonly opened: Date,
@@ -19,6 +21,8 @@ pub type Turn {
   pub readonly reviewers: List<Critic>,
   // The reviewers with no critique that was on time. A late one doesn't take them off this list.
   pub readonly awaited: List<Critic>,
+  // Each of the others' first critique that was on time, as a position among the poem's.
+  pub readonly answers: List<Size> = [],
 }
 
 pub type Status =
@@ -26,6 +30,7 @@ pub type Status =
   | held      // Every reviewer was on time.
   | returned  // A reviewer missed the deadline, so the author has the turn back.
 
+// It awaits every reviewer until `find_answers` is called.
 pub fn Turn.new(
   author: Student,
   draft: DraftId,
@@ -33,43 +38,58 @@ pub fn Turn.new(
   opened: Date,
   due: Date,
   price: Positive,
-  earlier: [Critique] = [],  // the poem's critiques so far
+  position: Size = 0,
+  earlier_critiques: Size = 0,
 ) -> Turn {
   if reviewers.is_empty() { fail Refusal.no_reviewers }
   if reviewers.has(:student(author)) { fail Refusal.own_poem }
   if Set.of(reviewers).size < reviewers.size { fail Refusal.repeated_reviewer }
   if due < opened { fail Refusal.deadline_passed }
 
-  // A backdated turn may have been answered already.
-  awaited = reviewers.filter(reviewer => not earlier.any(critique => {
-    critique.critic == reviewer
-      and critique.draft == draft.number
-      and opened < critique.comment.on <= due
-  }))
-
   Turn {
+    position,
     author,
     draft,
     opened,
-    earlier_critiques: earlier.size,
+    earlier_critiques,
     due,
     price,
     reviewers: copy reviewers,
-    awaited,
+    awaited: copy reviewers,
   }
 }
 
-pub fn Turn.note_critique(edit self, draft: DraftId, critic: Critic, on: Date) {
-  // Only a reviewer's own critique, of this draft and on time, meets their deadline.
-  claim every reviewer: Critic {
-    @awaited.has(reviewer)
-      == ((old @awaited).has(reviewer)
-        and not (reviewer == critic and draft == @draft and @opened <= on <= @due))
+// Works out who was on time. `spent` has the answers of the draft's earlier turns.
+pub fn Turn.find_answers(edit self, critiques: [Critique], spent: [Size]) {
+  var answers = List<Size>(), awaited = List<Critic>()
+  for reviewer in @reviewers {
+    if @answer_from(reviewer, critiques, spent) is some(at) {
+      answers.push(at)
+    } else {
+      awaited.push(reviewer)
+    }
   }
 
-  claim self == Turn { ..old self, awaited: @awaited }
+  @answers = answers
+  @awaited = awaited
+}
 
-  if draft == @draft and @opened <= on <= @due { @awaited.retain(reviewer => reviewer != critic) }
+fn Turn.answer_from(self, reviewer: Critic, critiques: [Critique], spent: [Size]) -> Size? {
+  var first: Size? = none
+  for at, critique in critiques {
+    if critique.critic != reviewer or not @covers(critique) { continue }
+    if first is some(other) and critiques[other].comment.on <= critique.comment.on { continue }
+    if @opens_before(at, critique) or not spent.has(at) { first = at }
+  }
+
+  first
+}
+
+// Whether a critique of this poem is a reviewer's, of the turn's draft, and from one of its days.
+pub fn Turn.covers(self, critique: Critique) -> Bool {
+  critique.draft == @draft.number
+    and @opened <= critique.comment.on <= @due
+    and @reviewers.has(critique.critic)
 }
 
 internal fn Turn.waive_price(edit self) { @price = 0 }
@@ -78,28 +98,31 @@ pub fn Turn.status(self, today: Date) -> Status {
   if @awaited.is_empty() { :held } else if today <= @due { :open } else { :returned }
 }
 
+// Whether the turns are on one draft, and this one opened first.
+pub fn Turn.comes_before(self, other: Turn) -> Bool {
+  @draft == other.draft
+    and (@opened < other.opened or (@opened == other.opened and @position < other.position))
+}
+
 // Whether two turns on one draft were ever open at once, going by the dates of the poem's
 // critiques.
 pub fn Turn.overlaps(self, other: Turn, critiques: [Critique]) -> Bool {
-  @draft == other.draft
-    and not @ends_before(other, critiques)
-    and not other.ends_before(self, critiques)
+  (@comes_before(other) and not @ends_before(other, critiques))
+    or (other.comes_before(self) and not other.ends_before(self, critiques))
 }
 
 // A turn ends at its deadline, or as soon as every reviewer has answered.
 fn Turn.ends_before(self, other: Turn, critiques: [Critique]) -> Bool {
-  @due < other.opened or @reviewers.all(reviewer => {
-    any at, critique in critiques {
-      critique.critic == reviewer
-        and critique.draft == @draft.number
-        and @opens_before(at, critique)
-        and not other.opens_before(at, critique)
-    }
-  })
+  @due < other.opened
+    or (@awaited.is_empty() and @answers.all(at => not other.opens_before(at, critiques[at])))
+}
+
+pub fn Turn.shares_answer(self, other: Turn) -> Bool {
+  @draft == other.draft and @answers.any(at => other.answers.has(at))
 }
 
 // `at` is the critique's position among the poem's.
-fn Turn.opens_before(self, at: Int, critique: Critique) -> Bool {
+pub fn Turn.opens_before(self, at: Int, critique: Critique) -> Bool {
   @opened < critique.comment.on or (@opened == critique.comment.on and @earlier_critiques <= at)
 }
 
@@ -115,17 +138,6 @@ pub spec fn is_missed(turn: Turn, today: Date) -> Bool {
   today > turn.due and turn.awaited.size > 0
 }
 
-// Whether one of the poem's critiques is this reviewer's, of the turn's draft, and from the day of
-// the turn through its deadline. Only on the day that it opened does the order of logging matter.
-pub spec fn was_on_time(turn: Turn, reviewer: Critic, critiques: [Critique]) -> Bool {
-  any at, critique in critiques {
-    critique.critic == reviewer
-      and critique.draft == turn.draft.number
-      and turn.opened <= critique.comment.on <= turn.due
-      and (turn.opened < critique.comment.on or turn.earlier_critiques <= at)
-  }
-}
-
 pub spec fn has_same_terms(before: Turn, after: Turn) -> Bool {
-  after == Turn { ..before, awaited: after.awaited }
+  after == Turn { ..before, awaited: after.awaited, answers: after.answers }
 }

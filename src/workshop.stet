@@ -2,7 +2,9 @@
 // goes through here. Poems are numbered from 1, in the order that they were logged.
 import time { Date }
 import unicode
+import ./answers
 import ./credit { Ledger, Review, Verdict }
+import ./older
 import ./poem { DraftId, Poem, Writing }
 import ./policy { Policy }
 import ./refusal { Refusal }
@@ -23,7 +25,8 @@ pub type Workshop {
   }
   // A turn awaits just those of its reviewers who weren't on time, whichever was logged first.
   claim every taken in @turns {
-    1 <= taken.draft.poem <= @poems.size and is_up_to_date(taken, @poems[taken.draft.poem - 1])
+    1 <= taken.draft.poem <= @poems.size
+      and is_up_to_date(taken, @turns, @poems[taken.draft.poem - 1])
   }
   // No two friends go over the teacher's limit. If it has been lowered, they keep what they had.
   claim every method {
@@ -64,12 +67,13 @@ spec fn is_backed(credit: Review, poem: Poem) -> Bool {
   }
 }
 
-spec fn is_up_to_date(taken: Turn, poem: Poem) -> Bool {
+spec fn is_up_to_date(taken: Turn, turns: [Turn], poem: Poem) -> Bool {
   taken.author == poem.author
     and taken.earlier_critiques <= poem.critiques.size
     and every reviewer: Critic {
       taken.awaited.has(reviewer)
-        == (taken.reviewers.has(reviewer) and not turn.was_on_time(taken, reviewer, poem.critiques))
+        == (taken.reviewers.has(reviewer)
+          and not answers.was_on_time(taken, turns, poem.critiques, reviewer))
     }
 }
 
@@ -180,10 +184,9 @@ pub fn Workshop.add_critique(
     if earlier.due < (old comment).on { @turns[at] == earlier }
   }
 
-  on = comment.on
   poem_author = @poem(draft.poem).author
   number = @poems[draft.poem - 1].add_critique(draft.number, critic, comment)
-  for edit taken in @turns { taken.note_critique(draft, critic, on) }
+  answers.update(edit @turns, draft, @poems[draft.poem - 1].critiques)
 
   :student(student) = critic else return Receipt { number, verdict: none }
   review = Review { reviewer: student, author: poem_author, draft }
@@ -221,12 +224,14 @@ pub fn Workshop.credit_for_turn(self, student: Student, on: Date, today: Date) -
 
   var spent: i128 = 0
   for taken in @turns {
-    if taken.author == student {
-      spent += taken.cost(if on < taken.opened { max(on, today) } else { on })
-    }
+    if taken.author == student { spent += taken.cost(judged_on(taken, on, today)) }
   }
 
   @ledger.earned_by(student) - spent
+}
+
+fn judged_on(taken: Turn, on: Date, today: Date) -> Date {
+  if on < taken.opened { max(on, today) } else { on }
 }
 
 // A turn that was missed is left out if it was over by `on`, and also if it hadn't begun.
@@ -401,6 +406,10 @@ pub fn Workshop.take_turn(
 
   // One critique could otherwise answer two turns, and the author would pay twice for it.
   if @overlapping_turn(taken) is some(open) { fail Refusal.already_in_workshop(open.due) }
+  if @turns.first_where(other => other.shares_answer(taken)) is some(answered) {
+    fail Refusal.already_in_workshop(answered.due)
+  }
+
   missing = taken.price - @credit_for_turn(taken.author, on, logged else on)
   if missing > 0 and @draft_to_critique(taken.author) is not none {
     fail Refusal.short_of_credit(missing)
@@ -409,10 +418,18 @@ pub fn Workshop.take_turn(
   @turns.push(taken)
 }
 
-// Keeps a saved turn that `take_turn` refuses, but that the first version of this program accepted.
-// That version let a backdated turn overlap one that had since been held, and it returned some
-// turns that had been answered. This is only for reading a book.
-internal fn Workshop.restore_turn(edit self, poem: Int, reviewers: [Critic], on: Date, due: Date) {
+// Keeps a saved turn that `take_turn` refuses, but that an earlier version of this program
+// accepted. The first let a backdated turn overlap one that had since been held. All of them let
+// one take another's answer, and returned some turns that had been answered. This is only for
+// reading a book.
+internal fn Workshop.restore_turn(
+  edit self,
+  poem: Int,
+  reviewers: [Critic],
+  on: Date,
+  due: Date,
+  logged: Date?,
+) {
   require reviewers.all(reviewer => @roster.has_critic(reviewer))
 
   spec before = old self
@@ -433,18 +450,25 @@ internal fn Workshop.restore_turn(edit self, poem: Int, reviewers: [Critic], on:
   // Earlier versions only gave a turn to the latest draft.
   latest = @poem(poem).latest()
   if on < latest.on { fail Refusal.before_draft(latest.on) }
-  if @open_turn(taken.draft, on) is some(open) { fail Refusal.already_in_workshop(open.due) }
-  missing = taken.price - @balance(taken.author, on)
-  if missing > @once_returned(taken.author, on) and @draft_to_critique(taken.author) is not none {
+  overlaps = @overlapping_turn(taken) is not none
+  if overlaps and @open_turn(taken.draft, on) is some(open) {
+    fail Refusal.already_in_workshop(open.due)
+  }
+
+  today = logged else on
+  missing = taken.price - @credit_for_turn(taken.author, on, today)
+  if missing > @once_uncharged(taken.author, on, today)
+      and @draft_to_critique(taken.author) is not none {
     fail Refusal.short_of_credit(missing)
   }
 
   // What has answered it may be the other turn's critique, which the author has paid for.
-  if taken.awaited != taken.reviewers and @overlapping_turn(taken) is not none {
-    taken.waive_price()
-  }
+  critiques = @poems[poem - 1].critiques
+  if overlaps and older.first_met_on(taken, critiques) is not none { taken.waive_price() }
 
+  draft = taken.draft
   @turns.push(taken)
+  answers.update(edit @turns, draft, critiques)
 }
 
 spec fn has_repeated_turn(class: Workshop, author: Student) -> Bool {
@@ -453,27 +477,18 @@ spec fn has_repeated_turn(class: Workshop, author: Student) -> Bool {
   }
 }
 
-// The most credit that the first version could have given back to this author by mistake. It
-// ignored a critique that was logged before its turn, unless it was late for the draft's other
-// turns.
-fn Workshop.once_returned(self, author: Student, today: Date) -> i128 {
+// The most credit that an earlier version could have left this author by mistake, for a turn that's
+// dated `on` and logged `today`.
+fn Workshop.once_uncharged(self, author: Student, on: Date, today: Date) -> i128 {
   claim result == 0 or has_repeated_turn(self, author)
 
   var total: i128 = 0
   for at, taken in @turns {
-    if taken.author != author or today <= taken.due { continue }
+    if taken.author != author { continue }
 
-    earlier = @poems[taken.draft.poem - 1].critiques[..taken.earlier_critiques]
-    was_ignored = earlier.any(critique => {
-      critique.draft == taken.draft.number
-        and taken.reviewers.has(critique.critic)
-        and taken.opened < critique.comment.on <= taken.due
-        and @turns[..at].any(
-          other => other.draft == taken.draft and critique.comment.on <= other.due
-        )
-    })
-
-    if was_ignored { total += taken.cost(today) }
+    day = judged_on(taken, on, today)
+    critiques = @poems[taken.draft.poem - 1].critiques
+    if older.may_have_been_free(taken, @turns[..at], critiques, day) { total += taken.cost(day) }
   }
 
   total
@@ -484,7 +499,13 @@ fn Workshop.new_turn(self, poem: Int, reviewers: [Critic], on: Date, due: Date) 
   at = chosen.drafts.find_last_where(draft => draft.on <= on)
     else fail Refusal.before_draft(chosen.drafts[0].on)
   draft = DraftId { poem, number: at + 1 }
-  Turn.new(chosen.author, draft, reviewers, on, due, @policy.turn_price, chosen.critiques)
+  price = @policy.turn_price
+  var taken =
+    Turn.new(chosen.author, draft, reviewers, on, due, price, @turns.size, chosen.critiques.size)
+
+  // The teacher may have logged its critiques first.
+  taken.find_answers(chosen.critiques, answers.spent_before(taken, @turns))
+  taken
 }
 
 fn Workshop.overlapping_turn(self, taken: Turn) -> read Turn? {

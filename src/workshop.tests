@@ -106,18 +106,19 @@ test "a critique that was on time counts, however late the teacher logs it" {
 
 test "a turn that's logged after its critiques blames nobody who was on time" {
   var class = class_with_credit()
-  _ = class.add_critique(draft(1, 1), :teacher, written("before the turn", 2))
+  _ = class.add_critique(draft(1, 1), :teacher, written("before the turn", 1))
   _ = class.add_critique(draft(1, 1), :student(ben), written("on time", 5))
   _ = class.add_critique(draft(1, 1), :student(cy), written("late", 6))
   class.take_turn(1, [:teacher, :student(ben), :student(cy)], day(2), day(5))
   expect class.turns[0].awaited == [:teacher, :student(cy)]
 }
 
-test "a critique of an older draft doesn't answer a backdated turn" {
+test "a critique of an older draft or another poem doesn't answer a turn" {
   var class = class_with_credit()
-  _ = class.add_draft(1, written("two", 2))
+  for poem in [1, 3] { _ = class.add_draft(poem, written("two", 2)) }
   _ = class.add_critique(draft(1, 1), :student(ben), written("hm", 4))
   class.take_turn(1, [:student(ben)], day(3), day(5))
+  _ = class.add_critique(draft(3, 2), :student(ben), written("hm", 4))
   expect class.turns[0].awaited == [:student(ben)]
 }
 
