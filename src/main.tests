@@ -426,6 +426,23 @@ test "a turn can't be backdated so as to share an answer with another" with scen
   })
 }
 
+test "a critique or a reply can be piped in" with scenarios {
+  with_september(() => {
+    _ = output_of("critique 1 - --draft 1 --by Ben --on {day(2)}", "Which sea?\nName it.\n")
+    _ = output_of("reply 1 - --critique 1 --on {day(3)}", "The Baltic.\n")
+    expect output_of("show 1").lines().last_items(5) == [
+      "  Critique 1 by Ben, 2026-09-02",
+      "    > Which sea?",
+      "    > Name it.",
+      "    Reply, 2026-09-03",
+      "      > The Baltic.",
+    ]
+
+    expect_failure("critique 1 - --draft 1 --by Cy", 1, "a critique can't be blank")
+    expect row_of("Cy").credit == 0
+  })
+}
+
 test "a turn can have its real date after the poem was revised" with scenarios {
   with_september(() => {
     critique(1, "Ben", 3)
