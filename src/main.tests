@@ -26,9 +26,10 @@ fn output_of(arguments: Str, input: Str = "") -> Text {
 }
 
 // The command fails with this code and message, and leaves the book as it was.
-fn expect_failure(arguments: Str, exit_code: u8, message: Str) {
+fn expect_failure(arguments: Str, exit_code: u8, message: Str, input: [u8] = []) {
   before = read_file("workshop.json")
-  expect run_command(arguments) == CommandResult { exit_code, stderr: "poetry: {message}\n" }
+  expect run_command(arguments, input: input)
+    == CommandResult { exit_code, stderr: "poetry: {message}\n" }
   expect read_file("workshop.json") == before
 }
 
@@ -440,6 +441,49 @@ test "a critique or a reply can be piped in" with scenarios {
 
     expect_failure("critique 1 - --draft 1 --by Cy", 1, "a critique can't be blank")
     expect row_of("Cy").credit == 0
+  })
+}
+
+// Each command that logs a text, with the field of its entry that holds it.
+table Piped | command: Str                     | field: Str | noun: Str {
+  poem      | "poem Cy Fog -"                  | "draft"    | "draft"
+  revise    | "revise 1 -"                     | "draft"    | "draft"
+  critique  | "critique 1 - --draft 1 --by Cy" | "comment"  | "critique"
+  reply     | "reply 2 - --critique 1"         | "reply"    | "reply"
+}
+
+table Ending | text: Str {
+  lacking    | ""
+  unix       | "\n"
+  windows    | "\r\n"
+  old_mac    | "\r"
+}
+
+test "what's piped in is saved whole, less the final line ending of a critique or a reply" (
+  piped: Piped,
+  lines: Lines,
+  editor: Editor,
+  ending: Ending,
+) with scenarios {
+  text = "-" + editor.save(poem_around(lines)) + if ending == :lacking { " " } else { "" }
+  last = if ending == :unix and text.ends_with("\r") { Ending.windows } else { ending }
+
+  // This only says how the text is encoded.
+  mark = if editor.has_mark { "\u{feff}" } else { "" }
+  with_september(() => {
+    _ = output_of(piped.command, "{mark}{text}{last.text}")
+    saved = json.parse(saved_book()).at("entries").item(7).at(piped.field).at("text").text()
+    expect saved == if piped.noun == "draft" { text + last.text } else { text }
+  })
+}
+
+test "input that's blank or isn't UTF-8 fails alike for every command" (
+  piped: Piped,
+  editor: Editor,
+) with scenarios {
+  with_september(() => {
+    expect_failure(piped.command, 1, "a {piped.noun} can't be blank", editor.save([""]))
+    expect_failure(piped.command, 2, "a {piped.noun} has to be plain UTF-8 text", [0xe9])
   })
 }
 
