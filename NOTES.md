@@ -64,6 +64,8 @@
 - "Nothing to critique" looks only at each poem's latest draft, though older drafts earn credit too.
 - One revision follows all the critiques that were waiting, so the next needs new feedback. A draft
   that goes back to the very text that was critiqued leaves that critique waiting.
+- A critique or a reply from standard input loses its final line ending, and a byte-order mark at its
+  start. It's blank if a draft of that text would be.
 - An author can't critique their own poem, and replies at most once to each critique.
 - A draft is refused if it's the same as the poem's latest, or as any draft of another poem by its
   author. An older book that has such a draft is still read, and two poems with one text both count.

@@ -35,7 +35,8 @@ Ben           1    0/1    0/1       0  Reply to critique 1 of poem 2 ("The Bus" 
 Cy            0    0/1    0/1       1  Write a new poem.
 ```
 
-A draft comes from a file, or from standard input for `-`. Without `--on`, an entry is dated today.
+A draft comes from a file, and a critique or a reply from the command line. For `-`, each comes from
+standard input. Without `--on`, an entry is dated today.
 The teacher critiques and reviews under the name `teacher`. `poetry standing Ana` reports on one
 student, `poetry show 1` prints a poem's history, `poetry rules` shows or changes the rules,
 `poetry undo` takes back the last entry, and `--help` lists every option.

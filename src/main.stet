@@ -11,8 +11,9 @@ import ./book {
 import ./confirmation
 import ./poem { DraftId, Writing }
 import ./policy { Count, Policy, Portfolio, Positive }
-import ./refusal { Refusal }
+import ./refusal { Refusal, Wording }
 import ./report
+import ./verse
 
 // Tracks a poetry class in which students earn workshop turns by critiquing each other.
 data Options {
@@ -27,8 +28,8 @@ type Command =
   | enroll(names: Names)  // add students
   | poem(author: Text, title: Text, file: cli.FileOrDash)  // log a new poem's first draft
   | revise(poem: Int, file: cli.FileOrDash)  // log a poem's next draft
-  | critique(poem: Int, text: Text, CritiqueOptions)  // log a critique of one draft
-  | reply(poem: Int, text: Text, ReplyOptions)  // log the author's reply to a critique
+  | critique(poem: Int, text: Text, CritiqueOptions)  // log a critique (- for standard input)
+  | reply(poem: Int, text: Text, ReplyOptions)  // log a reply (- for standard input)
   | turn(poem: Int, reviewers: Names, TurnOptions)  // give a poem a turn, on the draft of that day
   | undo  // take back the last entry
   | standing(student: Text?)  // report on the class, or on one student
@@ -63,7 +64,7 @@ CritiqueOptions is cli.Cli { by as "--by NAME" }
 TurnOptions is cli.Cli { due as "--due DATE" }
 
 // Why a run stopped, other than for a refused entry or a failed file operation.
-type Problem = no_book(Text) | damaged_book(Text) | future_date(Date) | not_utf8
+type Problem = no_book(Text) | damaged_book(Text) | future_date(Date) | not_utf8(Wording)
 
 Problem is Shown {
   fn text(self) -> Text {
@@ -71,7 +72,7 @@ Problem is Shown {
       :no_book(path) => "there's no book at {path}, so start one with `poetry init`"
       :damaged_book(reason) => "the book can't be read: {reason}"
       :future_date(date) => "{date} hasn't come yet"
-      :not_utf8 => "a draft has to be plain UTF-8 text"
+      :not_utf8(wording) => "a {wording.name} has to be plain UTF-8 text"
     }
   }
 }
@@ -136,10 +137,21 @@ fn set_rules(edit opened: Book, rules: Rules) -> Text {
   confirmation.rules(policy)
 }
 
-fn read_draft(file: cli.FileOrDash) -> Text {
-  reader = io.reader_or_stdin(file.path())
-  text = reader.read_all().into_text() else fail Problem.not_utf8
+// Reads standard input if there's no path.
+fn read_text(path: Path?, wording: Wording) -> Text {
+  text = io.reader_or_stdin(path).read_all().into_text() else fail Problem.not_utf8(wording)
   text.trim_prefix("\u{feff}")
+}
+
+fn read_draft(file: cli.FileOrDash) -> Text { read_text(file.path(), :draft) }
+
+// A critique or a reply is given on the command line, or on standard input for `-`.
+fn read_remark(given: Str, wording: Wording) -> Text {
+  if given != "-" { return given }
+
+  text = read_text(none, wording)
+  if verse.tidy(text).is_empty() { fail Refusal.blank(wording) }
+  text.trim_suffix("\n").trim_suffix("\r")
 }
 
 // An entry can be backdated. One from the future is a typo, which would hold up all that follows.
@@ -170,12 +182,12 @@ fn run(options: Options) -> Text {
       log(path, [:draft(DraftEntry { poem, draft })])
     }
     :critique(poem, text, about) => {
-      comment = Writing { text, on: entry_date(options.on, today) }
+      comment = Writing { on: entry_date(options.on, today), text: read_remark(text, :critique) }
       draft = DraftId { poem, number: about.draft }
       log(path, [:critique(CritiqueEntry { draft, by: about.by, comment })])
     }
     :reply(poem, text, about) => {
-      reply = Writing { text, on: entry_date(options.on, today) }
+      reply = Writing { on: entry_date(options.on, today), text: read_remark(text, :reply) }
       log(path, [:reply(ReplyEntry { poem, critique: about.critique, reply })])
     }
     :turn(poem, reviewers, about) => {
