@@ -85,6 +85,14 @@ test "a change of rules keeps those that it doesn't name" with scenarios {
   })
 }
 
+test "a change of rules can't be given a date" with scenarios {
+  with_class(() => {
+    result = run_command("rules --turn-price 3 --on 2026-09-01")
+    expect result.exit_code == 2 and result.stderr.contains("rules have no dates")
+    expect output_of("rules").starts_with("A turn costs 1 credit.")
+  })
+}
+
 test "a command that fails says why, and changes nothing" with scenarios {
   with_class(() => {
     write_file("same.txt", "\u{feff}The sea \r\n\tgoes out.\r\n\r\n")
