@@ -93,6 +93,18 @@ test "a change of rules can't be given a date" with scenarios {
   })
 }
 
+test "--on is refused with any rule, even one that stays the same, but not to show them"
+    with scenarios {
+  rule = each("turn-price", "pair-limit", "poems", "turns", "revisions", "replies")
+  dated = each("--on 2020-09-01 rules", "rules --on 2020-09-01")
+  with_class(() => {
+    before = saved_book()
+    expect run_command("{dated} --{rule} 1").exit_code == 2
+    expect saved_book() == before
+    expect output_of(dated) == output_of("rules")
+  })
+}
+
 test "a command that fails says why, and changes nothing" with scenarios {
   with_class(() => {
     write_file("same.txt", "\u{feff}The sea \r\n\tgoes out.\r\n\r\n")
