@@ -5,8 +5,6 @@
   no: one missed deadline returns the whole turn, and the author keeps the critiques that did come.
 - **Do returned turns count toward a portfolio?** Yes, so that absent reviewers hold nobody up. But
   the credit comes back too, so one turn's price can meet any number of required turns.
-- **Which price does a backdated turn pay?** The one in force when it's logged. A change of rules has
-  no date, and ignores `--on`. It could instead pay the price of its own day.
 - **Does another project have to be able to add the library?** It's taken that none does. The library
   is the modules in src/, and `stet add` would need them laid out as a package.
 - **Does "follows feedback" mean "comes after it" or "takes its advice"?** A program can't judge the
@@ -78,6 +76,8 @@
   returned turns, except from one that was open on the backdated day.
 - A report's `--on` only sets the day for judging deadlines, and doesn't hide later entries.
 - A new price or limit applies from then on. A new portfolio requirement applies to all work.
+- Rules have no dates, so a backdated turn pays the price in force when it's logged. A change of rules
+  with `--on` is a wrong command line. `init`, `enroll`, `undo` and showing the rules ignore `--on`.
 - The defaults are 2 credits for a turn, 3 from one classmate, and a portfolio of 2 turns and 3
   poems, each with 1 revision and 1 reply.
 - Names match whatever their case, and no student can be named "teacher".

@@ -21,6 +21,8 @@ data Options {
   on: Date?,        // the day that it happened, or the day to report on (default: today)
   command: Command,
 }
+  where on is none or not command.changes_rules(),
+    "rules have no dates, so a change to them can't take --on"
 
 type Command =
   | init(Rules)  // start a new book
@@ -35,15 +37,17 @@ type Command =
   | standing(student: Text?)  // report on the class, or on one student
   | show(poem: Int)  // print a poem's drafts, critiques and replies
 
+fn Command.changes_rules(self) -> Bool { self is :rules(rules) and rules != Rules {} }
+
 type Names = List<Text> where it.size > 0
 
 data Rules {
-  turn_price: Positive?,  // credited critiques that buy a turn
-  pair_limit: Positive?,  // most credits from one classmate's drafts
-  poems: Positive?,       // finished poems in a portfolio
-  turns: Count?,          // turns in a portfolio
-  revisions: Count?,      // revisions in a finished poem
-  replies: Count?,        // replies to critiques in a finished poem
+  turn_price: Positive? = none,  // credited critiques that buy a turn
+  pair_limit: Positive? = none,  // most credits from one classmate's drafts
+  poems: Positive? = none,       // finished poems in a portfolio
+  turns: Count? = none,          // turns in a portfolio
+  revisions: Count? = none,      // revisions in a finished poem
+  replies: Count? = none,        // replies to critiques in a finished poem
 }
 
 data CritiqueOptions {
