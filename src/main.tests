@@ -447,6 +447,25 @@ test "a turn can't be backdated so as to share an answer with another" with scen
   })
 }
 
+test "a backdated turn can spend an open turn's credit only once that one has been returned"
+    with scenarios {
+  due = each(29, 31, 37)
+  with_september(() => {
+    _ = output_of("poem Ana Fog - --on {day(1)}", "fog")
+    _ = output_of(turn_by_ben(30, 31))
+    backdated = "turn 4 Ben --on {day(29)} --due {day(due)}"
+
+    // Today is the turn's first day, and then its last.
+    for _ in [30, 31] {
+      expect_failure(backdated, 1, "the author is 1 short of the critiques that buy a turn")
+      move_clock(24h)
+    }
+
+    _ = output_of(backdated)
+    expect row_of("Ana").turns == 2
+  })
+}
+
 test "a critique or a reply can be piped in" with scenarios {
   with_september(() => {
     _ = output_of("critique 1 - --draft 1 --by Ben --on {day(2)}", "Which sea?\nName it.\n")
