@@ -41,7 +41,7 @@ internal fn first_met_on(taken: Turn, critiques: [Critique]) -> Date? {
 
 // An early critique is one from the turn's first day that was logged before it. No earlier version
 // counted those.
-internal fn has_early_critique(taken: Turn, critiques: [Critique]) -> Bool {
+fn has_early_critique(taken: Turn, critiques: [Critique]) -> Bool {
   any at, critique in critiques {
     taken.covers(critique) and not taken.opens_before(at, critique)
   }

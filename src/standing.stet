@@ -1,10 +1,9 @@
 // Where each poem and each student stands, and what the student should do next.
 import time { Date }
-import ./answers { was_on_time }
 import ./poem { DraftId, Poem }
 import ./policy { Portfolio }
 import ./roster { Critic, Student }
-import ./turn { Turn, is_missed }
+import ./turn { Turn, is_missed, was_on_time }
 import ./workshop { Workshop }
 
 // What a poem needs next.

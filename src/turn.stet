@@ -24,13 +24,14 @@ pub type Turn {
   // Each of the others' first critique that was on time, as a position among the poem's.
   pub readonly answers: List<Size> = [],
 }
+  claim @opened <= @due
 
 pub type Status =
   | open      // It's waiting for a reviewer, and the deadline hasn't passed.
   | held      // Every reviewer was on time.
   | returned  // A reviewer missed the deadline, so the author has the turn back.
 
-// It awaits every reviewer until `find_answers` is called.
+// It awaits every reviewer until it has been `answered`.
 pub fn Turn.new(
   author: Student,
   draft: DraftId,
@@ -59,27 +60,58 @@ pub fn Turn.new(
   }
 }
 
-// Works out who was on time. `spent` has the answers of the draft's earlier turns.
-pub fn Turn.find_answers(edit self, critiques: [Critique], spent: [Size]) {
+// This turn, with who was on time worked out from its poem's critiques and the class's turns.
+pub fn Turn.answered(self, turns: [Turn], critiques: [Critique]) -> Turn {
+  claim has_same_terms(self, result) and is_settled(result, turns, critiques)
+
   var answers = List<Size>(), awaited = List<Critic>()
-  for reviewer in @reviewers {
-    if @answer_from(reviewer, critiques, spent) is some(at) {
+  for done, reviewer in @reviewers {
+    invariant every critic: Critic {
+      awaited.has(critic)
+        == (@reviewers[..done].has(critic) and not was_on_time(self, turns, critiques, critic))
+    }
+
+    invariant every answer in answers { is_first_on_time(self, turns, critiques, answer) }
+    invariant every at, critique in critiques {
+      if @reviewers[..done].has(critique.critic) and is_on_time(self, turns, critiques, at) {
+        any answer in answers { critiques.get(answer)?.critic == critique.critic }
+      }
+    }
+
+    if @answer_from(reviewer, turns, critiques) is some(at) {
       answers.push(at)
     } else {
       awaited.push(reviewer)
     }
   }
 
-  @answers = answers
-  @awaited = awaited
+  Turn { ..self, answers, awaited }
 }
 
-fn Turn.answer_from(self, reviewer: Critic, critiques: [Critique], spent: [Size]) -> Size? {
+fn Turn.answer_from(self, reviewer: Critic, turns: [Turn], critiques: [Critique]) -> Size? {
+  claim (result is not none) == was_on_time(self, turns, critiques, reviewer)
+  claim if result is some(at) {
+    is_first_on_time(self, turns, critiques, at) and critiques[at].critic == reviewer
+  }
+
   var first: Size? = none
   for at, critique in critiques {
+    invariant if first is some(best) {
+      best < at and critiques[best].critic == reviewer and is_on_time(self, turns, critiques, best)
+    }
+
+    invariant every seen in 0..at {
+      if critiques[seen].critic == reviewer and is_on_time(self, turns, critiques, seen) {
+        first is some(best) and is_no_later(critiques, best, seen)
+      }
+    }
+
     if critique.critic != reviewer or not @covers(critique) { continue }
     if first is some(other) and critiques[other].comment.on <= critique.comment.on { continue }
-    if @opens_before(at, critique) or not spent.has(at) { first = at }
+    if @opens_before(at, critique)
+        or not turns.any(other => other.comes_before(self) and other.answers.has(at)) {
+      first = at
+    }
   }
 
   first
@@ -136,6 +168,69 @@ pub fn Turn.cost(self, today: Date) -> Int {
 
 pub spec fn is_missed(turn: Turn, today: Date) -> Bool {
   today > turn.due and turn.awaited.size > 0
+}
+
+// Whether the poem's critique at this position is a reviewer's, of the turn's draft, and from the
+// day of the turn through its deadline. The only one that's left out is from the first day, was
+// logged before the turn, and answered an earlier one.
+pub spec fn is_on_time(turn: Turn, turns: [Turn], critiques: [Critique], at: Int) -> Bool {
+  critique = critiques.get(at) else return false
+  turn.reviewers.has(critique.critic)
+    and critique.draft == turn.draft.number
+    and turn.opened <= critique.comment.on <= turn.due
+    and (turn.opened < critique.comment.on
+      or turn.earlier_critiques <= at
+      or not is_spent(turn, turns, at))
+}
+
+pub spec fn is_spent(turn: Turn, turns: [Turn], at: Int) -> Bool {
+  any other in turns { is_earlier(other, turn) and is_answer(other, at) }
+}
+
+pub spec fn is_answer(turn: Turn, at: Int) -> Bool {
+  any answer in turn.answers { answer == at }
+}
+
+pub spec fn is_earlier(one: Turn, other: Turn) -> Bool {
+  one.draft == other.draft
+    and one.opened <= other.opened
+    and if one.opened == other.opened { one.position < other.position }
+}
+
+pub spec fn was_on_time(turn: Turn, turns: [Turn], critiques: [Critique], critic: Critic) -> Bool {
+  any at, critique in critiques {
+    critique.critic == critic and is_on_time(turn, turns, critiques, at)
+  }
+}
+
+// Critiques go by their dates, and within a day by the order of logging.
+pub spec fn is_no_later(critiques: [Critique], at: Int, other_at: Int) -> Bool {
+  one = critiques.get(at) else return false
+  other = critiques.get(other_at) else return false
+  one.comment.on < other.comment.on or (one.comment.on == other.comment.on and at <= other_at)
+}
+
+pub spec fn is_first_on_time(turn: Turn, turns: [Turn], critiques: [Critique], at: Int) -> Bool {
+  is_on_time(turn, turns, critiques, at) and every other_at, other in critiques {
+    if other.critic == critiques[at].critic and is_on_time(turn, turns, critiques, other_at) {
+      is_no_later(critiques, at, other_at)
+    }
+  }
+}
+
+// Whether a turn awaits just the reviewers who weren't on time, and has the others' answers.
+pub spec fn is_settled(turn: Turn, turns: [Turn], critiques: [Critique]) -> Bool {
+  opaque
+  (every critic: Critic {
+    turn.awaited.has(critic)
+      == (turn.reviewers.has(critic) and not was_on_time(turn, turns, critiques, critic))
+  })
+    and (every answer in turn.answers { is_first_on_time(turn, turns, critiques, answer) })
+    and every at, critique in critiques {
+      if is_on_time(turn, turns, critiques, at) {
+        any answer in turn.answers { critiques.get(answer)?.critic == critique.critic }
+      }
+    }
 }
 
 pub spec fn has_same_terms(before: Turn, after: Turn) -> Bool {

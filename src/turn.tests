@@ -12,30 +12,30 @@ fn by(critic: Critic, on: Int, number: Int = 1) -> Critique {
 
 test "a turn is held once every reviewer is on time, even on the last day" {
   var turn = turn_for(both)
-  turn.find_answers([by(:student(ben), 2)], [])
+  turn = turn.answered([], [by(:student(ben), 2)])
   expect turn.status(day(5)) == :open and turn.cost(day(5)) == 2
-  turn.find_answers([by(:student(ben), 2), by(:student(cy), 5)], [])
+  turn = turn.answered([], [by(:student(ben), 2), by(:student(cy), 5)])
   today = day(each(5, 6, 1_000_000))
   expect turn.status(today) == :held and turn.cost(today) == 2
 }
 
 test "one missed deadline returns the turn, and a late critique doesn't take it back" {
   var turn = turn_for(both)
-  turn.find_answers([by(:student(ben), 3)], [])
+  turn = turn.answered([], [by(:student(ben), 3)])
   expect turn.status(day(6)) == :returned and turn.cost(day(6)) == 0
-  turn.find_answers([by(:student(ben), 3), by(:student(cy), 6)], [])
+  turn = turn.answered([], [by(:student(ben), 3), by(:student(cy), 6)])
   expect turn.status(day(6)) == :returned and turn.awaited == [:student(cy)]
 }
 
 test "a critique of another draft, by someone else or from before the turn doesn't answer it" {
   var turn = turn_for([:student(ben)])
-  turn.find_answers([by(:student(ben), 3, number: 2), by(:teacher, 3), by(:student(ben), 1)], [])
+  turn = turn.answered([], [by(:student(ben), 3, number: 2), by(:teacher, 3), by(:student(ben), 1)])
   expect turn.status(day(3)) == :open
 }
 
 test "a reviewer's answer is their first by date, and then by the order of logging" {
   var turn = turn_for([:teacher])
-  turn.find_answers([by(:teacher, 4), by(:teacher, 3), by(:teacher, 3)], [])
+  turn = turn.answered([], [by(:teacher, 4), by(:teacher, 3), by(:teacher, 3)])
   expect turn.answers == [1]
 }
 

@@ -23,7 +23,9 @@ pub type Workshop {
   claim every credit in @ledger.credits {
     1 <= credit.draft.poem <= @poems.size and is_backed(credit, @poems[credit.draft.poem - 1])
   }
-  // A turn awaits just those of its reviewers who weren't on time, whichever was logged first.
+  claim answers.is_numbered(@turns)
+  // A turn awaits just those of its reviewers who weren't on time, whichever was logged first. It
+  // has the first on-time critique of each of the others.
   claim every taken in @turns {
     1 <= taken.draft.poem <= @poems.size
       and is_up_to_date(taken, @turns, @poems[taken.draft.poem - 1])
@@ -37,10 +39,21 @@ pub type Workshop {
   }
   // No change takes away a credit, alters a turn's terms, or loses a draft, a critique or a reply.
   claim every method { keeps_history(old self, self) }
+  // No new entry lets one critique answer two turns, or has two open on a draft at once.
+  claim every method except [restore_turn] {
+    if has_separate_turns(old self) { has_separate_turns(self) }
+  }
   // No new entry lets one text count as two of an author's poems.
   claim every method except [restore_poem, restore_draft] {
     if has_distinct_poems(old self) { has_distinct_poems(self) }
   }
+
+spec fn has_separate_turns(class: Workshop) -> Bool {
+  every taken in class.turns {
+    class.poems.get(taken.draft.poem - 1) is some(reviewed)
+      and answers.is_apart(taken, class.turns, reviewed.critiques)
+  }
+}
 
 spec fn has_distinct_poems(class: Workshop) -> Bool {
   every at, one in class.poems {
@@ -70,11 +83,7 @@ spec fn is_backed(credit: Review, poem: Poem) -> Bool {
 spec fn is_up_to_date(taken: Turn, turns: [Turn], poem: Poem) -> Bool {
   taken.author == poem.author
     and taken.earlier_critiques <= poem.critiques.size
-    and every reviewer: Critic {
-      taken.awaited.has(reviewer)
-        == (taken.reviewers.has(reviewer)
-          and not answers.was_on_time(taken, turns, poem.critiques, reviewer))
-    }
+    and turn.is_settled(taken, turns, poem.critiques)
 }
 
 // What came of logging a critique. The teacher's has no verdict, since only students earn credit.
@@ -181,12 +190,34 @@ pub fn Workshop.add_critique(
 
   // A critique that comes after a deadline doesn't change the turn that it missed.
   claim @turns.size == (old @turns).size and every at, earlier in old @turns {
-    if earlier.due < (old comment).on { @turns[at] == earlier }
+    if earlier.due < (old comment).on { answers.has_same_outcome(earlier, @turns[at]) }
   }
 
   poem_author = @poem(draft.poem).author
   number = @poems[draft.poem - 1].add_critique(draft.number, critic, comment)
   answers.update(edit @turns, draft, @poems[draft.poem - 1].critiques)
+  proof answers.after_update(
+    draft,
+    old @turns,
+    (old @poems)[draft.poem - 1].critiques,
+    @turns,
+    @poems[draft.poem - 1].critiques,
+  )
+  prove every taken in old @turns {
+    if taken.draft != draft {
+      critiques = @poems[taken.draft.poem - 1].critiques
+      turn.is_settled(taken, @turns, critiques)
+        and if has_separate_turns(old self) { answers.is_apart(taken, @turns, critiques) }
+    }
+  } by {
+    answers.is_untouched(
+      taken,
+      old @turns,
+      (old @poems)[taken.draft.poem - 1].critiques,
+      @turns,
+      @poems[taken.draft.poem - 1].critiques,
+    )
+  }
 
   :student(student) = critic else return Receipt { number, verdict: none }
   review = Review { reviewer: student, author: poem_author, draft }
@@ -405,14 +436,19 @@ pub fn Workshop.take_turn(
   taken = @new_turn(poem, reviewers, on, due)
 
   // One critique could otherwise answer two turns, and the author would pay twice for it.
-  if @overlapping_turn(taken) is some(open) { fail Refusal.already_in_workshop(open.due) }
-  if @turns.first_where(other => other.shares_answer(taken)) is some(answered) {
-    fail Refusal.already_in_workshop(answered.due)
+  if answers.first_clash(taken, @turns, @poems[poem - 1].critiques) is some(other) {
+    fail Refusal.already_in_workshop(other.due)
   }
 
   missing = taken.price - @credit_for_turn(taken.author, on, logged else on)
   if missing > 0 and @draft_to_critique(taken.author) is not none {
     fail Refusal.short_of_credit(missing)
+  }
+
+  prove every other in @turns + [taken] {
+    turn.is_settled(other, @turns + [taken], @poems[other.draft.poem - 1].critiques)
+  } by {
+    answers.after_new_turn(other, @turns, @poems[other.draft.poem - 1].critiques, taken)
   }
 
   @turns.push(taken)
@@ -437,8 +473,12 @@ internal fn Workshop.restore_turn(
 
   claim if fails { identical(self, before) }
 
-  // Credit is only excused for an author who has had two turns on one draft.
-  claim if succeeds and must_earn(before, author, on) { has_repeated_turn(before, author) }
+  // Credit is only excused for an author with a turn that an earlier version could have misjudged.
+  claim if succeeds
+      and spendable(before, author, on, logged else on) < before.policy.turn_price
+      and can_earn(before, author) {
+    has_doubtful_turn(before, author)
+  }
 
   // A turn is only free if its draft has had another.
   claim if succeeds and @turns[before.turns.size].price != before.policy.turn_price {
@@ -450,7 +490,9 @@ internal fn Workshop.restore_turn(
   // Earlier versions only gave a turn to the latest draft.
   latest = @poem(poem).latest()
   if on < latest.on { fail Refusal.before_draft(latest.on) }
-  overlaps = @overlapping_turn(taken) is not none
+
+  critiques = @poems[poem - 1].critiques
+  overlaps = @turns.any(other => other.overlaps(taken, critiques))
   if overlaps and @open_turn(taken.draft, on) is some(open) {
     fail Refusal.already_in_workshop(open.due)
   }
@@ -463,24 +505,46 @@ internal fn Workshop.restore_turn(
   }
 
   // What has answered it may be the other turn's critique, which the author has paid for.
-  critiques = @poems[poem - 1].critiques
   if overlaps and older.first_met_on(taken, critiques) is not none { taken.waive_price() }
 
   draft = taken.draft
   @turns.push(taken)
   answers.update(edit @turns, draft, critiques)
+  prove every other in before.turns {
+    if other.draft != draft {
+      turn.is_settled(other, @turns, @poems[other.draft.poem - 1].critiques)
+    }
+  } by {
+    answers.is_untouched(
+      other,
+      before.turns,
+      @poems[other.draft.poem - 1].critiques,
+      @turns,
+      @poems[other.draft.poem - 1].critiques,
+    )
+  }
 }
 
-spec fn has_repeated_turn(class: Workshop, author: Student) -> Bool {
+// That's a second turn on one draft, or one with a critique from its first day that was logged
+// first.
+spec fn has_doubtful_turn(class: Workshop, author: Student) -> Bool {
   any at, taken in class.turns {
-    taken.author == author and class.turns[..at].any(other => other.draft == taken.draft)
+    taken.author == author
+      and (class.turns[..at].any(other => other.draft == taken.draft)
+        or (class.poems.get(taken.draft.poem - 1) is some(reviewed)
+          and any position, critique in reviewed.critiques {
+            position < taken.earlier_critiques
+              and critique.draft == taken.draft.number
+              and critique.comment.on == taken.opened
+              and taken.reviewers.has(critique.critic)
+          }))
   }
 }
 
 // The most credit that an earlier version could have left this author by mistake, for a turn that's
 // dated `on` and logged `today`.
 fn Workshop.once_uncharged(self, author: Student, on: Date, today: Date) -> i128 {
-  claim result == 0 or has_repeated_turn(self, author)
+  claim result == 0 or has_doubtful_turn(self, author)
 
   var total: i128 = 0
   for at, taken in @turns {
@@ -500,15 +564,9 @@ fn Workshop.new_turn(self, poem: Int, reviewers: [Critic], on: Date, due: Date) 
     else fail Refusal.before_draft(chosen.drafts[0].on)
   draft = DraftId { poem, number: at + 1 }
   price = @policy.turn_price
-  var taken =
+  taken =
     Turn.new(chosen.author, draft, reviewers, on, due, price, @turns.size, chosen.critiques.size)
 
   // The teacher may have logged its critiques first.
-  taken.find_answers(chosen.critiques, answers.spent_before(taken, @turns))
-  taken
-}
-
-fn Workshop.overlapping_turn(self, taken: Turn) -> read Turn? {
-  critiques = @poems[taken.draft.poem - 1].critiques
-  @turns.first_where(other => other.overlaps(taken, critiques))
+  taken.answered(@turns, chosen.critiques)
 }
