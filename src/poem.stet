@@ -89,6 +89,8 @@ pub fn Poem.add_draft(edit self, take draft: Writing) -> Int {
     @drafts == old @drafts + [old draft] and result == @drafts.size
   }
 
+  claim keeps_history(old self, self) and @critiques.size == (old @critiques).size
+
   // A draft that follows new feedback does count.
   claim if succeeds {
     every critique in old @critiques {

@@ -107,6 +107,12 @@ pub fn of(class: Workshop, student: Student, today: Date) -> Standing {
     missed_by_someone(class, turn, today)
   }
 
+  // A reviewer has missed a turn just when it was returned while it awaited them.
+  prove every turn in class.turns {
+    has_missed(class, turn, :student(student), today)
+      == (turn.status(today) == :returned and turn.awaited.has(:student(student)))
+  }
+
   var poems = List<PoemStanding>()
   for at, poem in class.poems {
     invariant every own in poems {

@@ -116,7 +116,11 @@ pub fn Workshop.add_draft(edit self, poem: Int, draft: Writing) -> Int {
   tidy = tidied(draft)
   if tidy.text == @poem(poem).latest().text { fail Refusal.unchanged_draft }
   @refuse_repeat(@poem(poem).author, poem, tidy.text)
-  @poems[poem - 1].add_draft(tidy)
+  number = @poems[poem - 1].add_draft(tidy)
+
+  // No turn notices which draft has followed its critiques.
+  proof answers.without_new_critiques(@turns, old @poems, @poems)
+  number
 }
 
 // These two keep a saved poem or draft that repeats another or only looks blank, since earlier
@@ -130,6 +134,9 @@ internal fn Workshop.restore_poem(edit self, author: Student, title: Str, draft:
 internal fn Workshop.restore_draft(edit self, poem: Int, draft: Writing) {
   _ = @poem(poem)
   _ = @poems[poem - 1].add_draft(restored(draft))
+
+  // As in `add_draft`.
+  proof answers.without_new_critiques(@turns, old @poems, @poems)
 }
 
 fn tidied(draft: Writing) -> Writing { Writing { ..draft, text: verse.tidy(draft.text) } }
