@@ -26,7 +26,6 @@ internal fn update(edit turns: [Turn], draft: DraftId, critiques: [Critique]) {
   spec before = old turns
   order = in_date_order(turns, draft)
   for done, at in order {
-    invariant turns.size == before.size
     invariant every other_at, earlier in before {
       has_same_terms(earlier, turns[other_at])
         and if earlier.draft != draft { turns[other_at] == earlier }

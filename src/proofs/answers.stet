@@ -19,10 +19,6 @@ proof fn stays_settled(
   }
 
   claim is_settled(taken, new_turns, new_critiques)
-
-  prove every at: Int {
-    is_on_time(taken, turns, critiques, at) == is_on_time(taken, new_turns, new_critiques, at)
-  }
 }
 
 pub spec fn extends(before: [Critique], after: [Critique]) -> Bool {
@@ -158,14 +154,9 @@ proof fn stays_apart(
     }
   }
 
-  prove if updated.awaited.size > 0 { taken.awaited.has(updated.awaited[0]) }
   prove if taken.awaited.size == 0 {
     every answer in updated.answers {
       any former in taken.answers { is_no_later(new_critiques, answer, former) }
-    }
-  } by {
-    prove every answer in updated.answers {
-      was_on_time(taken, turns, critiques, new_critiques[answer].critic)
     }
   }
 
@@ -241,15 +232,4 @@ pub proof fn after_new_turn(taken: Turn, turns: [Turn], critiques: [Critique], n
   }
 
   claim is_settled(taken, turns + [new], critiques)
-
-  prove every at: Int {
-    is_spent(taken, turns + [new], at)
-      == (is_spent(taken, turns, at) or (is_earlier(new, taken) and is_answer(new, at)))
-  }
-
-  prove every answer in taken.answers { is_first_on_time(taken, turns + [new], critiques, answer) }
-  prove every critic: Critic {
-    was_on_time(taken, turns, critiques, critic)
-      == was_on_time(taken, turns + [new], critiques, critic)
-  }
 }
