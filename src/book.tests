@@ -205,6 +205,74 @@ test "an older book is still read if a turn that was free turns out to have its 
   expect book.class.balance(ana, day(6)) == -1
 }
 
+// A day's papers on Ana's first draft: a critique of Ben's, and then a turn of some days for him.
+// They're logged on day 5.
+type Papers { on: Int where 1 <= it <= 5, has_critique: Bool, turn_days: Few? }
+type Few = Int where 0 <= it <= 2
+
+// A day, and then a position in the book.
+type When = (Int, Int)
+type PastTurn { opened: When, due: Int }
+
+// The rules for turns in the version before books counted their older entries. A critique was only
+// on time there if it came after its turn.
+type PastBook { credits: Int, turns: List<PastTurn> = [], critiques: List<When> = [] }
+
+fn PastBook.answer(self, turn: PastTurn) -> When? {
+  @critiques.filter(when => turn.opened < when and when.0 <= turn.due).min()
+}
+
+fn PastBook.end_of(self, turn: PastTurn) -> When { @answer(turn) else (turn.due, Int.max_value()) }
+
+fn PastBook.accepts(self, new: PastTurn) -> Bool {
+  paid = @turns.count(turn => {
+    @answer(turn) is not none or turn.opened.0 <= new.opened.0 <= turn.due or turn.due >= 5
+  })
+
+  paid < @credits
+    and not @turns.any(turn => turn.opened < @end_of(new) and new.opened < @end_of(turn))
+}
+
+test "whatever turns the last version accepted are still read, and can be undone" (
+  credits: Small,
+  lessons: List<Papers>,
+) {
+  var past = PastBook { credits }, entries = with_credit(credits)
+  for papers in lessons {
+    if papers.has_critique {
+      past.critiques.push((papers.on, entries.size))
+      entries.push(critique_on(1, "Ben", papers.on))
+    }
+
+    due = papers.on + (papers.turn_days else continue)
+    turn = PastTurn { opened: (papers.on, entries.size), due }
+    if not past.accepts(turn) { continue }
+    past.turns.push(turn)
+    on = day(papers.on)
+    entries.push(:turn(TurnEntry {
+      poem: 1,
+      reviewers: ["Ben"],
+      on,
+      due: day(due),
+      logged: day(5),
+    }))
+  }
+
+  var book = read_saved(entries)
+
+  // Each is paid for, nobody is newly blamed, and no critique answers two.
+  expect book.class.turns.map(taken => taken.price) == past.turns.map(_ => 1)
+  for at, taken in book.class.turns {
+    if past.answer(past.turns[at]) is not none { expect taken.awaited.is_empty() }
+    expect book.class.turns[..at].all(other => other.answers.all(one => not taken.answers.has(one)))
+  }
+
+  for _ in entries {
+    _ = book.undo()
+    expect Book.decode(book.encode()) == book
+  }
+}
+
 test "an older book is still read if a draft repeats another of its author's poems" {
   stub = Entry.poem(PoemEntry { author: "Ana", title: "Stub", draft: written("stub", 1) })
   var book = read_saved([stub, :draft(DraftEntry { poem: 2, draft: written("one", 2) })])

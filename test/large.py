@@ -64,3 +64,11 @@ assert "Logged the reply" in run("reply", "1001", "--critique", "1", "Thanks")
 assert "counts as a revision" in run("revise", "1001", "-", text="two")
 assert "Opened a turn" in run("turn", "1", "Ana", "--due", "9999-12-31")
 assert "Took back a turn" in run("undo")
+assert "earns a credit" in run("critique", "1", "--draft", "3", "--by", "Ana", "-", text="Good.\n" * 100_000)
+
+# None of the entries needs an older book's excuses.
+with open("workshop.json") as book:
+    saved = json.load(book)
+with open("workshop.json", "w") as book:
+    json.dump({**saved, "older_entries": 0}, book)
+assert len(run("standing").splitlines()) == STUDENTS + 2
