@@ -1,20 +1,9 @@
 # Notes
 
 ## Open questions about the spec
-- **Is a turn charged when only some of its reviewers miss the deadline?** The spec says "never", so
-  no: one missed deadline returns the whole turn, and the author keeps the critiques that did come.
-- **Do returned turns count toward a portfolio?** Yes, so that absent reviewers hold nobody up. But
-  the credit comes back too, so one turn's price can meet any number of required turns.
-- **Does another project have to be able to add the library?** It's taken that none does. The library
-  is the modules in src/, and `stet add` would need them laid out as a package.
-- **Does "follows feedback" mean "comes after it" or "takes its advice"?** A program can't judge the
-  advice, so it means that the draft came after a critique and differs from the draft critiqued.
-- **How is credit between two friends limited?** By a number that the teacher sets, for the whole
-  term and for each direction, so that one friend can't use up the other's share.
-- **What if absent classmates leave a student nothing to critique?** The student may take a turn in
-  advance, and later critiques pay it off. The teacher may also critique, and be a turn's reviewer.
-- **What can a portfolio need?** A number of finished poems and of workshop turns, and for each
-  finished poem a number of revisions and of replies.
+- **Should a date in the future make a book unreadable?** The command refuses such an entry, so yes,
+  unless an earlier version saved it or the date has come in some time zone. But then a clock that's
+  wrong by days can keep a book from opening, until the clock or the entry is put right.
 
 ## Rules that must always hold
 1. I earn credit at most once for a classmate's draft, and never for my own.
@@ -30,6 +19,15 @@
 9. I can't hand in one text as two of my poems.
 
 ## Other rules
+- The limit between two friends is a number that the teacher sets, for the whole term and for each
+  direction, so that one friend can't use up the other's share.
+- A student with nothing to critique may take a turn in advance, and later critiques pay it off. The
+  teacher may also critique, and be a turn's reviewer.
+- A portfolio needs a number of finished poems and of turns, and each finished poem a number of
+  revisions and of replies.
+- A draft follows feedback if it came after a critique and differs from the draft critiqued, whether
+  or not it takes the advice.
+- One missed deadline returns the whole turn, and the author keeps the critiques that did come.
 - Any draft can be critiqued, in a turn or not. A turn is what obliges named reviewers to respond.
 - A critique that's late, repeated or over the limit is still feedback. A late one still earns credit.
 - A missed deadline is counted in the reviewer's standing, and has no other penalty.
@@ -48,15 +46,14 @@
 - Only what an earlier version saved is excused from a rule. The book records how many entries that
   was when this version first adds or undoes one. Any later entry that would be refused makes the
   book unreadable. A file without that count is taken to be all an earlier version's.
-- That includes an entry whose date hasn't come yet in any time zone. So a clock that's wrong by days
-  can keep a book from opening, until the clock or the entry is put right.
 - An older book is still read if it has a turn that would now be refused. One from the first version
   that overlaps a held turn is kept, and is free if a critique had already answered it. One that
   takes a later turn's answer is kept, and the later turn needs another. One that was bought with
   credit returned or waived by mistake is kept, and its author owes for it.
 - With every classmate absent, a poem's feedback has to come from the teacher. Until it does, each
   returned turn is followed by the task of taking another.
-- A turn counts toward the portfolio as soon as it's taken.
+- A turn counts toward the portfolio as soon as it's taken, and still does if it's returned. So one
+  turn's price can meet any number of required turns.
 - A returned turn is charged again if its missing critiques are logged with dates that were on time.
   An author who has spent that credit then owes it.
 - "Nothing to critique" looks only at each poem's latest draft, though older drafts earn credit too.
@@ -71,7 +68,8 @@
   stop counting there. A draft of only invisible characters is kept in one, and can count as a
   revision. The book keeps each text as it was handed in.
 - Entries can be backdated, in any order, but not to before the draft or critique that they depend
-  on. On the same day, the one logged first came first. The command refuses a date after today.
+  on. On the same day, the one logged first came first, except that a critique can answer a turn
+  that's logged after it. The command refuses a date after today.
 - A backdated turn is paid for with the credit logged so far. That includes what has come back from
   returned turns, except from one that was open on the backdated day.
 - A report's `--on` only sets the day for judging deadlines, and doesn't hide later entries.
@@ -86,3 +84,4 @@
   portfolio lacks, or a new poem for it if turns are all that's lacking and every poem is in one;
   waiting for feedback. Among poems, the first logged comes first, and a poem's reply comes before
   its revision. The draft offered for credit is the one with the fewest critiques.
+- The library is the modules in src/, and isn't a package that `stet add` can fetch.

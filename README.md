@@ -36,10 +36,11 @@ Cy            0    0/1    0/1       1  Write a new poem.
 ```
 
 A draft comes from a file, and a critique or a reply from the command line. For `-`, each comes from
-standard input. Without `--on`, an entry is dated today.
-The teacher critiques and reviews under the name `teacher`. `poetry standing Ana` reports on one
-student, `poetry show 1` prints a poem's history, `poetry rules` shows or changes the rules,
-`poetry undo` takes back the last entry, and `--help` lists every option.
+standard input. Without `--on`, an entry is dated today. A turn goes to the draft of its day, and can
+be logged before or after its critiques. The teacher critiques and reviews under the name `teacher`.
+`poetry standing Ana` reports on one student, `poetry show 1` prints a poem's history, `poetry rules`
+shows or changes the rules, which have no dates, `poetry undo` takes back the last entry, and
+`--help` lists every option.
 
 These never make a draft different: line endings, blank lines before its first line, space at the
 end of a line or of the poem, how an accent is stored, and U+200B or U+FEFF anywhere. A draft of
@@ -47,7 +48,10 @@ nothing else is blank. Any other change counts, however slight: an indent, a cap
 letter or another invisible character. Whether it's a real revision is for the teacher to judge.
 
 The class is kept in workshop.json, or in the file that `--book` names. The exit code is 1 if the
-class refuses a command, and 2 for a wrong command line or a file that can't be used.
+class refuses a command, and 2 for a wrong command line or a file that can't be used. That
+includes a book that was edited to have an entry that the command would refuse, and the message names
+the entry. Only what an earlier version saved is excused, in the ways that NOTES.md gives. The file
+itself says which entries those are, so this catches a slip and not a determined forger.
 
 ## The library
 
@@ -85,10 +89,15 @@ Proved of the library, for every input and any order of logging:
   critique never makes a second revision.
 - No new entry gives two of a student's poems the same text, in a class that had no such pair.
 - A reviewer is marked as having missed a deadline just when it has passed and they have no critique
-  that was on time. One that's dated the turn's first day is on time only if it was logged after the
-  turn.
+  that was on time. One that's dated the turn's first day is on time though it was logged first,
+  unless it answered an earlier turn. A reviewer's answer is their first on-time critique.
+- No new entry lets one critique answer two turns, or has two turns open on a draft at once, in a
+  class that had no such pair.
+- A turn goes to the last draft that's dated on or before its day. It's refused as too early only if
+  there's none.
 - A turn is returned just when one of its reviewers missed the deadline. A student's credit is what
-  they've earned, less the price of each turn that wasn't returned. A late critique changes no turn.
+  they've earned, less the price of each turn that wasn't returned. A critique that's late for a
+  turn doesn't change it.
 - A student gets a new turn only with the credit for it, or when no classmate's latest draft could
   earn them any. In either case they aren't refused for lack of credit. Nor are they told that the
   draft is in workshop, unless another turn on that poem shares a day with theirs.
@@ -99,30 +108,37 @@ Proved of the library, for every input and any order of logging:
   unanswered critique, a revision has feedback to follow, a critique for credit earns one, a turn
   needs no more credit, and a wait is for an open turn.
 - No change to a workshop takes away a credit, alters a turn's terms, or loses a draft, a critique
-  or a reply. A refused entry changes nothing in the book.
+  or a reply. A refused entry changes nothing in the book, and an accepted one is never counted among
+  an earlier version's.
 
-The rule about credit for a turn has one exception. So that the first version's books stay readable,
-a saved turn may be short of credit, or free, in the cases that NOTES.md gives. It's proved that
-this takes two turns on one of its author's drafts. How much is excused is only tested.
+The rule about credit for a turn has one exception. So that older books stay readable, a turn that an
+earlier version saved may be short of credit, or free, in the cases that NOTES.md gives. It's proved
+that this takes two turns on one of its author's drafts, or a turn of theirs with a first-day
+critique that was logged before it. How much is excused is only tested.
 
 Only tested:
 
-- Which other entries are accepted or refused, including that a draft's turns never overlap. Also
-  the rest of the order of tasks, which stage a poem is given, and counting replies. These are
-  compared with a plain model on generated terms, with backdated entries and repeated texts.
-- That logging a draft's turns and critiques of different days in another order changes no standing.
+- Which other entries are accepted or refused. Also the rest of the order of tasks, which stage a poem
+  is given, and counting replies. These are compared with a plain model on generated terms, with
+  backdated entries and repeated texts.
+- That logging a draft's turns and critiques in another order changes no standing, so long as each
+  turn is accepted and the turns of one day keep their order.
+- That earlier versions' books still open, and that no later entry gets their excuses.
 - That following the next tasks finishes a portfolio with every classmate absent and each new turn
   returned, as long as the teacher gives the feedback.
 - That a saved book reads back as the same class, and that undo restores the one before.
 - That a poem saved from another editor is the same text, and that a real change makes a new one.
-- That a poem, a draft or a reply is stored as it was given, apart from that evening out.
+- That a poem, a draft or a reply is stored as it was given, apart from that evening out, and that
+  piped text reaches the book whole.
 - Matching names to students, and all that the command reads and prints.
 - That the book survives a crash, a power loss, a failing disk and two runs at once.
 - Speed: each command takes about 0.2 s with 40 students, 3,000 drafts and 9,000 critiques. It takes
-  up to 4 s at that size if hundreds of turns were taken in advance, as measured by hand.
+  up to 4 s at that size if hundreds of turns were taken in advance, and 2 s if one draft has 300
+  turns on one day, as measured by hand.
 
-Checked at run time: a saved book is replayed through the same rules each time that it's read, apart
-from that exception, and the overlapping turns and repeated texts that earlier versions accepted. A
-`Student` passed to a change has to be on that class's roster.
+Checked at run time: a saved book is replayed through the same rules each time that it's read. Only
+an earlier version's entries have that exception, and may keep the overlapping turns, repeated texts
+and invisible drafts that it accepted. A `Student` passed to a change has to be on that class's
+roster.
 
-NOTES.md has the questions that the spec left open, and the smaller rules.
+NOTES.md has one open question, and the smaller rules.
