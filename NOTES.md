@@ -1,9 +1,9 @@
 # Notes
 
 ## Open questions about the spec
-- **Should a date in the future make a book unreadable?** The command refuses such an entry, so yes,
-  unless an earlier version saved it or the date has come in some time zone. But then a clock that's
-  wrong by days can keep a book from opening, until the clock or the entry is put right.
+- **Should `owed --on` a past day show what was owed back then?** For now it's like the other
+  reports, whose `--on` hides no later entry. So it lists a turn that opened after that day, and
+  leaves out a critique that has come in on time since. Dealing out drafts counts turns the same way.
 
 ## Rules that must always hold
 1. I earn credit at most once for a classmate's draft, and never for my own.
@@ -17,6 +17,10 @@
 8. If my critique was on time, I'm never marked as having missed the deadline, whichever was logged
    first.
 9. I can't hand in one text as two of my poems.
+10. I'm never picked for days when I'm already logged as away, or blamed for a deadline that fell
+    while I was away.
+11. Once picked, a turn's reviewers never change.
+12. Logging an absence changes nobody's credit.
 
 ## Other rules
 - The limit between two friends is a number that the teacher sets, for the whole term and for each
@@ -30,7 +34,21 @@
 - One missed deadline returns the whole turn, and the author keeps the critiques that did come.
 - Any draft can be critiqued, in a turn or not. A turn is what obliges named reviewers to respond.
 - A critique that's late, repeated or over the limit is still feedback. A late one still earns credit.
-- A missed deadline is counted in the reviewer's standing, and has no other penalty.
+- A missed deadline is counted in the reviewer's standing, and has no other penalty. It isn't counted
+  if they were away on that very day, whenever the absence was logged. The turn is still returned.
+- An absence is for the entry's day, or through `--until`, which may be in the future but not before
+  that day. Absences may overlap. The teacher can't be away, and an away student can do everything.
+- `back` ends, on the day before its own, each absence logged so far that covers its day. One that
+  starts later, or is logged later, stands. It's refused for a student who isn't away on its day.
+- `--pick` never takes the author, anyone named, or anyone away on any day from the turn's through
+  its deadline. It prefers those who would earn a credit for the turn's draft, then those awaited by
+  the fewest turns due on or after its day, then the reviewers of the fewest turns, then the first
+  enrolled. If there are too few, it takes them all and adds the teacher, unless the teacher is named.
+- The book saves picked reviewers by name, like any others. If the turn is refused with them, no
+  others are tried. The teacher can still name an away student.
+- `owed` has a line for each critique that an open turn awaits, by deadline, then the turn logged
+  first, then the turn's order of reviewers. Its "(away)" goes by the deadline, and a standing's by
+  the report's day.
 - A critique is on time from the day of the turn through the day that it's due, and has to address
   the turn's own draft. One from the first day is on time though it was logged before the turn,
   unless it answered an earlier turn. A turn that's held at once is paid for like any other.
@@ -44,8 +62,8 @@
   until its last reviewer answers. So the critiques that ended one turn early have to be logged
   before a turn that follows within its deadline.
 - Only what an earlier version saved is excused from a rule. The book records how many entries that
-  was when this version first adds or undoes one. Any later entry that would be refused makes the
-  book unreadable. A file without that count is taken to be all an earlier version's.
+  was when this version first adds or undoes one. Any later entry that the class would refuse makes
+  the book unreadable. A file without that count is taken to be all an earlier version's.
 - An older book is still read if it has a turn that would now be refused. One from the first version
   that overlaps a held turn is kept, and is free if a critique had already answered it. One that
   takes a later turn's answer is kept, and the later turn needs another. One that was bought with
@@ -69,10 +87,13 @@
   revision. The book keeps each text as it was handed in.
 - Entries can be backdated, in any order, but not to before the draft or critique that they depend
   on. On the same day, the one logged first came first, except that a critique can answer a turn
-  that's logged after it. The command refuses a date after today.
+  that's logged after it. The command refuses to log an entry on a date after today.
+- A book that has a future date is still read, and that entry counts like any other. So a draft from
+  the future can be offered for credit, though it can't be critiqued before its date.
 - A backdated turn is paid for with the credit logged so far. That includes what has come back from
   returned turns, except from one that was open on the backdated day.
-- A report's `--on` only sets the day for judging deadlines, and doesn't hide later entries.
+- A report's `--on` only sets the day for judging deadlines and who is away, and doesn't hide later
+  entries.
 - A new price or limit applies from then on. A new portfolio requirement applies to all work.
 - Rules have no dates, so a backdated turn pays the price in force when it's logged. A change of rules
   with `--on` is a wrong command line. `init`, `enroll`, `undo` and showing the rules ignore `--on`.
@@ -83,5 +104,10 @@
   turn for a poem that needs feedback, or a critique to pay for it; a new poem; a turn that the
   portfolio lacks, or a new poem for it if turns are all that's lacking and every poem is in one;
   waiting for feedback. Among poems, the first logged comes first, and a poem's reply comes before
-  its revision. The draft offered for credit is the one with the fewest critiques.
+  its revision.
+- Drafts are dealt out in order of enrollment, to the students whose next task is to critique for
+  credit. Each gets the latest draft with the least feedback, of those that would earn them a credit.
+  That counts its critiques, those that its open turns await (even from someone who is away), and the
+  offers to earlier students who aren't away. A draft whose author is away is offered only if there's
+  no other, and ties go to the lowest poem number.
 - The library is the modules in src/, and isn't a package that `stet add` can fetch.
