@@ -49,9 +49,10 @@ letter or another invisible character. Whether it's a real revision is for the t
 
 The class is kept in workshop.json, or in the file that `--book` names. The exit code is 1 if the
 class refuses a command, and 2 for a wrong command line or a file that can't be used. That
-includes a book that was edited to have an entry that the command would refuse, and the message names
+includes a book that was edited to have an entry that the class would refuse, and the message names
 the entry. Only what an earlier version saved is excused, in the ways that NOTES.md gives. The file
-itself says which entries those are, so this catches a slip and not a determined forger.
+itself says which entries those are, so this catches a slip and not a determined forger. The command
+won't log an entry on a future date, but it still reads a book that has one.
 
 ## The library
 

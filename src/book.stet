@@ -36,18 +36,6 @@ pub data TurnEntry {
 
 pub Entry is Json { tag = :member("kind") }
 
-// The day of logging if the entry has one, and otherwise the day that it happened.
-fn Entry.latest_date(self) -> Date? {
-  match self {
-    :rules(_) | :student(_) => none
-    :poem(new) => new.draft.on
-    :draft(new) => new.draft.on
-    :critique(new) => new.comment.on
-    :reply(new) => new.reply.on
-    :turn(new) => max(new.on, new.logged else new.on)
-  }
-}
-
 // What an entry added to the class.
 pub type Outcome =
   | rules
@@ -88,15 +76,6 @@ pub fn Book.decode(bytes: [u8]) -> Book {
 }
 
 pub fn Book.encode(self) -> Text { json.pretty(json.encode(@saved)) + "\n" }
-
-// The number and date of the first entry that's dated after this day, not counting older entries.
-pub fn Book.first_entry_after(self, day: Date) -> (Int, Date)? {
-  for at in @saved.older_count()..@saved.entries.size {
-    if @saved.entries[at].latest_date() is some(date) and date > day { return (at + 1, date) }
-  }
-
-  none
-}
 
 pub fn Book.log(edit self, take entry: Entry) -> Outcome {
   // A refused entry leaves no trace, and an accepted one is added after all the others.

@@ -94,28 +94,20 @@ fn Rules.applied_to(self, policy: Policy) -> Policy {
   }
 }
 
-fn decode(bytes: [u8], now: Moment) -> Book {
-  opened = Book.decode(bytes) catch e { fail Problem.damaged_book("{e}") }
-
-  // The book may have been written in another time zone, and the furthest is 14 hours ahead of UTC.
-  if opened.first_entry_after(time.date(now + 14h)) is some((number, date)) {
-    fail Problem.damaged_book("entry {number}: {Problem.future_date(date)}")
-  }
-
-  opened
+fn decode(bytes: [u8]) -> Book {
+  Book.decode(bytes) catch e { fail Problem.damaged_book("{e}") }
 }
 
 fn read_book(path: Path) -> Book {
   bytes = io.read(path) catch io.Error { reason: :missing, .. } { fail Problem.no_book("{path}") }
-  decode(bytes, Clock.now())
+  decode(bytes)
 }
 
 // Makes a change and returns its message. Other runs wait, and a failure saves nothing.
 fn change_book<E>(path: Path, change: pure fn(edit Book) -> Text fails E) -> Text {
   var message = ""
-  now = Clock.now()
   io.update(path, contents => {
-    var opened = decode(contents else fail Problem.no_book("{path}"), now)
+    var opened = decode(contents else fail Problem.no_book("{path}"))
     message = change(edit opened)
     opened.encode().into_bytes()
   })

@@ -578,20 +578,46 @@ test "a pasted copy of a turn or a poem is only excused in an older book" with s
   })
 }
 
-test "a pasted entry can't be from the future, but a change of time zone locks nobody out"
+test "a pasted entry from the future locks nobody out, in a new book or an older one"
     with scenarios {
   pasted = each(
     `{"kind":"draft","poem":1,"draft":{"text":"ebb","on":"2026-10-02"}}`,
     `{"kind":"turn","poem":1,"reviewers":["Ben"],"on":"2026-09-03","due":"2026-09-10","logged":"2026-10-02"}`,
   )
   with_september(() => {
-    // It's already October in the Pacific.
     paste(`{"kind":"poem","author":"Cy","title":"Fog","draft":{"text":"fog","on":"2026-10-01"}}`)
     _ = output_of("standing")
     paste(pasted)
-    expect_failure("standing", 2, "the book can't be read: entry 9: 2026-10-02 hasn't come yet")
+    report = output_of("standing")
     resave_as_older()
+    expect output_of("standing") == report
+  })
+}
+
+// It's noon on 30 September 2026, and a turn costs 1. On the 1st, Ana, Ben, Cy and Dee handed in
+// poems 1 to 4.
+fn with_four_poets(scene: fn()) {
+  scenarios.run(main, autostart: false, () => {
+    move_clock(day(30).start_of_day() + 12h - Clock.now())
+    _ = output_of("init --turn-price 1")
+    _ = output_of("enroll Ana Ben Cy Dee")
+    for (author, title) in [("Ana", "A"), ("Ben", "B"), ("Cy", "C"), ("Dee", "D")] {
+      _ = output_of("poem {author} {title} - --on {day(1)}", "by {author}")
+    }
+
+    scene()
+  })
+}
+
+test "a poem whose date was changed to next year can be taken back" with scenarios {
+  with_four_poets(() => {
+    parts = saved_book().split_text("2026-09-01").map(part => Text(part))
+    write_file("workshop.json", parts[..4].join("2026-09-01") + "2027-09-01" + parts[4])
+    expect output_of("show 4").contains("Draft 1, 2027-09-01")
     _ = output_of("standing")
+    expect output_of("undo") == `Took back the poem "D" by Dee.`
+    expect_failure("show 4", 1, "there's no poem 4")
+    expect_failure("poem Dee D - --on 2027-09-01", 2, "2027-09-01 hasn't come yet", "by Dee")
   })
 }
 
