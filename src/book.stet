@@ -18,12 +18,16 @@ pub type Entry =
   | critique(CritiqueEntry)
   | reply(ReplyEntry)
   | turn(TurnEntry)
+  | away(AwayEntry)
+  | back(BackEntry)
 
 pub data StudentEntry { name: Text }
 pub data PoemEntry { author: Text, title: Text, draft: Writing }
 pub data DraftEntry { poem: Int, draft: Writing }
 pub data CritiqueEntry { draft: DraftId, by: Text, comment: Writing }
 pub data ReplyEntry { poem: Int, critique: Int, reply: Writing }
+pub data AwayEntry { student: Text, on: Date, until: Date }
+pub data BackEntry { student: Text, on: Date }
 
 pub data TurnEntry {
   poem: Int,
@@ -44,6 +48,8 @@ pub type Outcome =
   | critique(DraftId, Receipt)
   | reply(poem: Int, critique: Int)
   | turn(at: Size, credit_left: i128)  // `at` is a position in the workshop's turns
+  | away(student: Student, on: Date, until: Date)
+  | back(student: Student, on: Date)
 
 data Saved {
   first_rules: Policy,
@@ -157,5 +163,20 @@ fn apply(edit class: Workshop, entry: Entry) -> Outcome {
       at = class.turns.size - 1
       :turn(at, class.credit_for_turn(class.turns[at].author, new.on, new.logged else new.on))
     }
+    :away(new) => {
+      student = absentee(class, new.student)
+      class.mark_away(student, new.on, new.until)
+      :away(student, new.on, new.until)
+    }
+    :back(new) => {
+      student = absentee(class, new.student)
+      class.mark_back(student, new.on)
+      :back(student, new.on)
+    }
   }
+}
+
+fn absentee(class: Workshop, name: Str) -> Student {
+  :student(student) = class.roster.critic(name) else fail Refusal.teacher_away
+  student
 }

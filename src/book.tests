@@ -16,6 +16,8 @@ fn sample() -> Book {
     critique_by("Ben"),
     :reply(ReplyEntry { poem: 1, critique: 1, reply: written("done", 4) }),
     :draft(DraftEntry { poem: 1, draft: written("two", 4) }),
+    :away(AwayEntry { student: "Ben", on: day(4), until: day(9) }),
+    :back(BackEntry { student: "Ben", on: day(6) }),
   ]
 
   for entry in entries { _ = book.log(entry) }
@@ -38,7 +40,7 @@ test "undo takes back an entry and all that came of it" {
   expect book.undo() == critique_by("teacher")
   expect book == sample()
 
-  for _ in 0..3 { _ = book.undo() }
+  for _ in 0..5 { _ = book.undo() }
   expect book.class.ledger.earned_by(ben) == 0
 }
 
@@ -328,6 +330,8 @@ type Jotting =
   | critique(poem: Small, number: Small, critic: Person, on: Day)
   | reply(poem: Small, critique: Small, on: Day)
   | turn(poem: Small, reviewer: Person, on: Day, due: Day, logged: Day?)
+  | away(student: Person, on: Day, until: Day)
+  | back(student: Person, on: Day)
 
 fn Jotting.entry(self) -> Entry {
   match self {
@@ -348,6 +352,9 @@ fn Jotting.entry(self) -> Entry {
       due: day(due),
       logged: logged.map(number => day(number)),
     })
+    :away(student, on, until) =>
+      :away(AwayEntry { student: student.name, on: day(on), until: day(until) })
+    :back(student, on) => :back(BackEntry { student: student.name, on: day(on) })
   }
 }
 

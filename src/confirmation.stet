@@ -15,6 +15,11 @@ pub fn of(class: Workshop, outcome: Outcome) -> Text {
     :critique(draft, receipt) => critique(class, draft, receipt)
     :reply(poem, number) => "Logged the reply to critique {number} of {poem_name(class, poem)}."
     :turn(at, credit_left) => new_turn(class, class.turns[at], credit_left)
+    :away(student, on, until) => {
+      days: Text = if on == until { "on {on}" } else { "from {on} through {until}" }
+      "Logged {student_name(class, student)} as away {days}."
+    }
+    :back(student, on) => "Logged {student_name(class, student)} as back on {on}."
   }
 }
 
@@ -70,6 +75,8 @@ pub fn undone(entry: Entry) -> Text {
     :critique(comment) => "a critique of poem {comment.draft.poem} by {comment.by}"
     :reply(reply) => "a reply to critique {reply.critique} of poem {reply.poem}"
     :turn(taken) => "a turn on poem {taken.poem}"
+    :away(absence) => "an absence of {absence.student}"
+    :back(arrival) => "the return of {arrival.student}"
   }
 
   "Took back {safe(what)}."

@@ -6,7 +6,8 @@ import system
 import time { Date }
 import zone
 import ./book {
-  Book, CritiqueEntry, DraftEntry, Entry, PoemEntry, ReplyEntry, StudentEntry, TurnEntry,
+  AwayEntry, BackEntry, Book, CritiqueEntry, DraftEntry, Entry, PoemEntry, ReplyEntry, StudentEntry,
+  TurnEntry,
 }
 import ./confirmation
 import ./poem { DraftId, Writing }
@@ -33,6 +34,8 @@ type Command =
   | critique(poem: Int, text: Text, CritiqueOptions)  // log a critique (- for standard input)
   | reply(poem: Int, text: Text, ReplyOptions)  // log a reply (- for standard input)
   | turn(poem: Int, reviewers: Names, TurnOptions)  // give a poem a turn, on the draft of that day
+  | away(names: Names, AwayOptions)  // log students as away
+  | back(names: Names)  // end their absences early
   | undo  // take back the last entry
   | standing(student: Text?)  // report on the class, or on one student
   | show(poem: Int)  // print a poem's drafts, critiques and replies
@@ -63,9 +66,14 @@ data TurnOptions {
   due: Date,  // the last day for the reviewers' critiques
 }
 
+data AwayOptions {
+  until: Date?,  // the last day away (default: the first)
+}
+
 Options is cli.Cli { on as "--on DATE", command as "COMMAND" }
 CritiqueOptions is cli.Cli { by as "--by NAME" }
 TurnOptions is cli.Cli { due as "--due DATE" }
+AwayOptions is cli.Cli { until as "--until DATE" }
 
 // Why a run stopped, other than for a refused entry or a failed file operation.
 type Problem = no_book(Text) | damaged_book(Text) | future_date(Date) | not_utf8(Wording)
@@ -190,6 +198,15 @@ fn run(options: Options) -> Text {
       on = entry_date(options.on, today)
       logged: Date? = if on < today { today } else { none }
       log(path, [:turn(TurnEntry { poem, reviewers, on, due: about.due, logged })])
+    }
+    :away(names, about) => {
+      on = entry_date(options.on, today)
+      until = about.until else on
+      log(path, names.map(student => Entry.away(AwayEntry { student, on, until })))
+    }
+    :back(names) => {
+      on = entry_date(options.on, today)
+      log(path, names.map(student => Entry.back(BackEntry { student, on })))
     }
     :undo => change_book(path, (edit opened) => confirmation.undone(opened.undo()))
     :standing(none) => report.of_class(read_book(path).class, options.on else today)

@@ -621,6 +621,44 @@ test "a poem whose date was changed to next year can be taken back" with scenari
   })
 }
 
+test "each absence and return is one entry, which can be backdated and undone" with scenarios {
+  with_four_poets(() => {
+    expect output_of("away ana") == "Logged Ana as away on 2026-09-30."
+    expect output_of("away Ben Cy --on {day(2)} --until {day(8)}") == """
+      Logged Ben as away from 2026-09-02 through 2026-09-08.
+      Logged Cy as away from 2026-09-02 through 2026-09-08.
+      """
+    expect output_of("back Ben Cy --on {day(5)}")
+      == "Logged Ben as back on 2026-09-05.\nLogged Cy as back on 2026-09-05."
+    expect output_of("undo") == "Took back the return of Cy."
+    expect_failure("back Cy Ben --on {day(8)}", 1, "Ben isn't away on 2026-09-08")
+    expect output_of("undo") == "Took back the return of Ben."
+    expect output_of("undo") == "Took back an absence of Cy."
+    expect_failure("back Ben Cy --on {day(8)}", 1, "Cy isn't away on 2026-09-08")
+    expect output_of("back Ana") == "Logged Ana as back on 2026-09-30."
+  })
+}
+
+test "an absence or a return that's refused saves nothing" with scenarios {
+  with_four_poets(() => {
+    expect_failure("away Ben Zed", 1, "nobody named Zed is enrolled")
+    expect_failure("away teacher", 1, "the teacher can't be away")
+    expect_failure("back Teacher", 1, "the teacher can't be away")
+    expect_failure("back Ben", 1, "Ben isn't away on 2026-09-30")
+    expect_failure(
+      "away Ben --on {day(3)} --until {day(2)}",
+      1,
+      "an absence can't end before it begins",
+    )
+    expect_failure("away Ben --on {day(31)}", 2, "2026-10-01 hasn't come yet")
+    expect run_command("away").exit_code == 2 and run_command("back").exit_code == 2
+
+    _ = output_of("away Ben --until 2027-03-01")
+    expect_failure("back Ben --on {day(31)}", 2, "2026-10-01 hasn't come yet")
+    expect_failure("back Ben ben", 1, "Ben isn't away on 2026-09-30")
+  })
+}
+
 table Sharing | arguments: Str {
   enroll      | "enroll Cy Dee"
   critique    | "critique 1 --draft 1 --by Ben Nice --on 2020-09-02"
@@ -637,6 +675,11 @@ test "two commands at once act as if one ran after the other" with scenarios {
 
 test "after a kill, a power loss or a failing disk, an entry is all there or not at all"
     with scenarios {
-  command = each("enroll Cy Dee", "revise 1 bus.txt --on 2020-09-02", "init --book other.json")
+  command = each(
+    "enroll Cy Dee",
+    "revise 1 bus.txt --on 2020-09-02",
+    "init --book other.json",
+    "away Ana Ben --on 2020-09-02",
+  )
   with_class(() => check_all_or_nothing(command))
 }

@@ -19,6 +19,9 @@ pub type Refusal =
   | deadline_passed
   | already_in_workshop(Date)
   | short_of_credit(i128)
+  | teacher_away
+  | absence_ends_early
+  | not_away(name: Text, on: Date)
   | nothing_to_undo
 
 // The kinds of text that can't be left blank.
@@ -44,6 +47,9 @@ pub Refusal is Shown {
       :deadline_passed => "the deadline can't come before the turn"
       :already_in_workshop(due) => "that draft is already in workshop, until {due}"
       :short_of_credit(missing) => "the author is {missing} short of the critiques that buy a turn"
+      :teacher_away => "the teacher can't be away"
+      :absence_ends_early => "an absence can't end before it begins"
+      :not_away(name, on) => "{name} isn't away on {on}"
       :nothing_to_undo => "there's nothing to take back"
     }
   }

@@ -1,8 +1,9 @@
-// A whole class: its students, their poems, their credit and their turns. Every change to a class
-// goes through here. Poems are numbered from 1, in the order that they were logged.
+// A whole class: its students, their poems, their credit, turns and absences. Every change to a
+// class goes through here. Poems are numbered from 1, in the order that they were logged.
 import time { Date }
 import unicode
 import ./answers
+import ./attendance { Attendance }
 import ./credit { Ledger, Review, Verdict }
 import ./older
 import ./poem { DraftId, Poem, Writing }
@@ -18,6 +19,7 @@ pub type Workshop {
   pub readonly poems: List<Poem> = [],
   pub readonly ledger: Ledger = Ledger.new(),
   pub readonly turns: List<Turn> = [],
+  pub readonly attendance: Attendance = Attendance.new(),
 }
   // Each credit is for a critique that was logged, and names the poem's real author.
   claim every credit in @ledger.credits {
@@ -47,6 +49,8 @@ pub type Workshop {
   claim every method except [restore_poem, restore_draft] {
     if has_distinct_poems(old self) { has_distinct_poems(self) }
   }
+  // No other entry changes who was away.
+  claim every method except [mark_away, mark_back] { @attendance == old @attendance }
 
 spec fn has_separate_turns(class: Workshop) -> Bool {
   every taken in class.turns {
@@ -95,6 +99,42 @@ pub fn Workshop.new(policy: Policy) -> Workshop { Workshop { policy } }
 pub fn Workshop.set_policy(edit self, policy: Policy) { @policy = policy }
 
 pub fn Workshop.enroll(edit self, name: Str) -> Student { @roster.enroll(name) }
+
+// The student is away on both days, and those between.
+pub fn Workshop.mark_away(edit self, student: Student, on: Date, until: Date) {
+  require @roster.has(student)
+
+  claim if fails { identical(self, old self) }
+  claim if succeeds {
+    every day: Date {
+      if on <= day <= until { attendance.was_away(@attendance, student, day) }
+    }
+  }
+
+  claim has_same_credit(old self, self)
+
+  @attendance.add(student, on, until)
+}
+
+// Ends each of the student's absences that covers this day, on the day before.
+pub fn Workshop.mark_back(edit self, student: Student, on: Date) {
+  require @roster.has(student)
+
+  claim fails == not attendance.was_away(old @attendance, student, on)
+  claim if fails { identical(self, old self) }
+  claim not attendance.was_away(@attendance, student, on)
+  claim has_same_credit(old self, self)
+
+  if not @attendance.is_away(student, on) { fail Refusal.not_away(@roster.name(student), on) }
+  @attendance.end(student, on)
+}
+
+// Whether everyone has earned the same, and has the same to spend on any day.
+spec fn has_same_credit(before: Workshop, after: Workshop) -> Bool {
+  after.ledger.credits == before.ledger.credits and every student: Student, today: Date {
+    unspent(after, student, today) == unspent(before, student, today)
+  }
+}
 
 pub fn Workshop.poem(self, number: Int) -> read Poem {
   if not 1 <= number <= @poems.size { fail Refusal.no_such_poem(number) }
