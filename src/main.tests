@@ -659,6 +659,65 @@ test "an absence or a return that's refused saves nothing" with scenarios {
   })
 }
 
+// Each student's next task, from the class's table. Their own standing has to give the same.
+fn tasks_on(on: Int) -> List<Text> {
+  rows = output_of("standing --on {day(on)}").lines().map(line => Text(line))
+  column = rows[0].find_bytes("Next") else panic("the table has that heading")
+  rows[1..].map(row => {
+    task = Text(row[column..])
+    expect output_of("standing {row.cut(' ').0} --on {day(on)}").ends_with("\nNext: {task}")
+    task
+  })
+}
+
+test "both standings mark a student who is away on the report's day" with scenarios {
+  with_four_poets(() => {
+    _ = output_of("away Ben --on {day(2)} --until {day(3)}")
+    for on in 1..=4 {
+      expect tasks_on(on).map(task => task.starts_with("(away) Critique"))
+        == [false, on is 2 | 3, false, false]
+    }
+  })
+}
+
+test "a returned turn says who missed it, and who was away on its deadline" with scenarios {
+  (names, reason) = each(
+    ("Ana", "Ben, Cy, Dee missed it"),
+    ("Cy", "Ben, Dee missed it and Cy was away"),
+    ("Dee Cy", "Ben missed it and Cy, Dee were away"),
+    ("Ben Cy Dee", "Ben, Cy, Dee were away"),
+  )
+  with_four_poets(() => {
+    critique(2, "Ana", 1)
+    _ = output_of("turn 1 Ben Cy Dee --on {day(2)} --due {day(5)}")
+
+    // Only the deadline itself excuses a reviewer.
+    _ = output_of("away Ben --on {day(2)} --until {day(4)}")
+    _ = output_of("away Ben --on {day(6)} --until {day(30)}")
+    _ = output_of("away {names} --on {day(5)}")
+    expect turn_states() == ["returned, as {reason}"]
+    for name in ["Ben", "Cy", "Dee"] {
+      expect row_of(name).missed == if names.contains(name) { 0 } else { 1 }
+    }
+
+    expect row_of("Ana") == Row { credit: 1, turns: 1, missed: 0 }
+  })
+}
+
+test "a student who is away can still be named, and do everything" with scenarios {
+  with_four_poets(() => {
+    _ = output_of("away Ana Cy --on {day(1)} --until {day(30)}")
+    critique(2, "Ana", 1)
+    _ = output_of("turn 1 Cy --on {day(2)} --due {day(5)}")
+    expect turn_states() == ["returned, as Cy was away"]
+    critique(1, "Cy", 3)
+    expect turn_states() == ["held with Cy"] and row_of("Cy").credit == 1
+    _ = output_of("reply 1 --critique 1 Thanks")
+    expect output_of("revise 1 -", "again").ends_with("It counts as a revision.")
+    _ = output_of("poem Ana E -", "new")
+  })
+}
+
 table Sharing | arguments: Str {
   enroll      | "enroll Cy Dee"
   critique    | "critique 1 --draft 1 --by Ben Nice --on 2020-09-02"

@@ -16,6 +16,9 @@ pub data Critique { draft: DraftId, critic: Seat?, when: When, has_reply: Bool =
 pub data Turn { draft: DraftId, reviewers: List<Seat?>, when: When, due: Int, price: Int }
 data Credit { reviewer: Seat, draft: DraftId }
 
+// `backs` has the days of the student's returns that were logged after it.
+data Absence { student: Seat, first: Int, last: Int, backs: List<Int> = [] }
+
 pub type Model {
   pub policy: Policy,
   pub today: Int,
@@ -25,6 +28,7 @@ pub type Model {
   drafts: List<Draft> = [],
   critiques: List<Critique> = [],
   credits: List<Credit> = [],
+  absences: List<Absence> = [],
 }
 
 pub fn Model.new(policy: Policy, today: Int) -> Model { Model { policy, today } }
@@ -110,6 +114,29 @@ pub fn Model.take_turn(edit self, poem: Int, reviewers: [Seat?], day: Int, due: 
   true
 }
 
+pub fn Model.mark_away(edit self, student: Seat, first: Int, last: Int) -> Bool {
+  if last < first { return false }
+  @absences.push(Absence { student, first, last })
+  true
+}
+
+pub fn Model.mark_back(edit self, student: Seat, day: Int) -> Bool {
+  if not @is_away(student, day) { return false }
+  for edit absence in @absences {
+    if absence.student == student { absence.backs.push(day) }
+  }
+
+  true
+}
+
+fn Model.is_away(self, person: Seat?, day: Int) -> Bool {
+  @absences.any(absence => {
+    person == absence.student
+      and absence.first <= day <= absence.last
+      and not absence.backs.any(back => absence.first <= back <= day)
+  })
+}
+
 fn Model.would_earn(self, reviewer: Seat, draft: DraftId) -> Bool {
   from_author = @credits.count(
     credit => credit.reviewer == reviewer and @author(credit.draft) == @author(draft)
@@ -191,10 +218,13 @@ pub fn Model.standing(self, student: Seat, day: Int) -> Standing {
     balance: @balance(student, day),
     turns_taken: @turns_taken(student),
     turns_returned: returned.count(turn => @author(turn.draft) == student),
-    deadlines_missed: returned.count(turn => @awaited(turn).has(student)),
+    deadlines_missed: returned.count(
+      turn => @awaited(turn).has(student) and not @is_away(student, turn.due)
+    ),
     poems: @poems_of(student).map(poem => PoemStanding { poem, stage: @stage(poem, day) }),
     poems_finished: @poems_of(student).count(poem => @is_finished(poem)),
     is_complete: not @lacks_poems(student) and not @lacks_turns(student),
+    is_away: @is_away(student, day),
     next: @tasks(student, day).first() else :done,
   }
 }

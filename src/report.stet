@@ -3,7 +3,7 @@ import time { Date }
 import unicode
 import ./poem { Critique, Poem }
 import ./roster { Student }
-import ./standing { Stage, Task }
+import ./standing { Stage, Standing, Task }
 import ./turn { Turn }
 import ./wording { credits, critic_name, critic_names, draft_name, poem_name, safe, student_name }
 import ./workshop { Workshop }
@@ -19,7 +19,7 @@ pub fn of_class(class: Workshop, today: Date) -> Text {
       "{found.turns_taken}/{needs.turns}",
       "{found.poems_finished}/{needs.poems}",
       "{found.deadlines_missed}",
-      describe_task(class, found.next),
+      describe_next(class, found),
     ])
   }
 
@@ -44,7 +44,7 @@ pub fn of_student(class: Workshop, student: Student, today: Date) -> Text {
     lines.push("  {own.poem}. \"{title}\": {describe_progress(class, own.poem, own.stage)}")
   }
 
-  lines.push("Next: {describe_task(class, found.next)}")
+  lines.push("Next: {describe_next(class, found)}")
   lines.join("\n")
 }
 
@@ -104,8 +104,20 @@ fn describe_turn(class: Workshop, taken: Turn, today: Date) -> Text {
   match taken.status(today) {
     :open => "waiting for {critic_names(class, taken.awaited)}"
     :held => "held with {critic_names(class, taken.reviewers)}"
-    :returned => "returned, as {critic_names(class, taken.awaited)} missed it"
+    :returned => "returned, as {why_returned(class, taken)}"
   }
+}
+
+fn why_returned(class: Workshop, taken: Turn) -> Text {
+  missed = taken.awaited.filter(reviewer => not class.is_excused(taken, reviewer))
+  away = taken.awaited.filter(reviewer => class.is_excused(taken, reviewer))
+  var reasons = List<Text>()
+  if not missed.is_empty() { reasons.push("{critic_names(class, missed)} missed it") }
+  if not away.is_empty() {
+    reasons.push("{critic_names(class, away)} {if away.size == 1 { "was" } else { "were" }} away")
+  }
+
+  reasons.join(" and ")
 }
 
 fn describe_progress(class: Workshop, number: Int, stage: Stage) -> Text {
@@ -120,6 +132,10 @@ fn describe_progress(class: Workshop, number: Int, stage: Stage) -> Text {
   }
 
   "{step} (revisions {shown.revisions()}/{needs.revisions}, replies {shown.replies()}/{needs.replies})"
+}
+
+fn describe_next(class: Workshop, found: Standing) -> Text {
+  "{if found.is_away { "(away) " } else { "" }}{describe_task(class, found.next)}"
 }
 
 fn describe_task(class: Workshop, task: Task) -> Text {

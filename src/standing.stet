@@ -1,5 +1,6 @@
 // Where each poem and each student stands, and what the student should do next.
 import time { Date }
+import ./attendance { was_away }
 import ./poem { DraftId, Poem }
 import ./policy { Portfolio }
 import ./roster { Critic, Student }
@@ -35,6 +36,7 @@ pub data Standing {
   poems: List<PoemStanding>,
   poems_finished: Size,
   is_complete: Bool,
+  is_away: Bool,
   next: Task,
 }
 
@@ -89,8 +91,13 @@ pub fn of(class: Workshop, student: Student, today: Date) -> Standing {
   claim if result.is_complete { result.next is :done | :review(_, _) }
 
   // A deadline is missed, and its turn returned, just when it has passed with no critique on time.
-  claim result.deadlines_missed
-    == class.turns.count(turn => has_missed(class, turn, :student(student), today))
+  // It isn't counted against a reviewer who was away that day.
+  claim result.deadlines_missed == class.turns.count(turn => {
+    has_missed(class, turn, :student(student), today)
+      and not was_away(class.attendance, student, turn.due)
+  })
+
+  claim result.is_away == was_away(class.attendance, student, today)
   claim result.turns_returned
     == class.turns.count(turn => turn.author == student and was_let_down(class, turn, today))
 
@@ -136,10 +143,13 @@ pub fn of(class: Workshop, student: Student, today: Date) -> Standing {
     balance: class.balance(student, today),
     turns_taken,
     turns_returned: returned.count(turn => turn.author == student),
-    deadlines_missed: returned.count(turn => turn.awaited.has(:student(student))),
+    deadlines_missed: returned.count(turn => {
+      turn.awaited.has(:student(student)) and not class.is_excused(turn, :student(student))
+    }),
     poems,
     poems_finished,
     is_complete: not lacks.poems and not lacks.turns,
+    is_away: class.attendance.is_away(student, today),
     next,
   }
 }

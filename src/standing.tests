@@ -27,6 +27,7 @@ test "next tasks lead from a first draft to a finished portfolio" {
     poems: [PoemStanding { poem: 1, stage: :finished }],
     poems_finished: 1,
     is_complete: true,
+    is_away: false,
     next: :done,
   }
 

@@ -43,6 +43,8 @@ type Step =
   | answer(turn: u8, reviewer: Few, days: Few)
   | reply(poem: u8, back: Few, ago: Ago)
   | turn(poem: u8, first: Seat?, second: Seat?, ago: Ago, days: Ago)
+  | away(student: Seat, ago: Ago, until_ago: Ago, is_long: Bool)
+  | back(student: Seat, ago: Ago)
   | set_rules(Rules)
   | follow_tasks(student: Seat, count: Ago)
 
@@ -134,6 +136,22 @@ fn Term.take_step(edit self, step: Step) {
     :turn(pick, first, second, ago, days) => {
       reviewers: List<Seat?> = if first == second { [first] } else { [first, second] }
       @turn(@poem(pick), reviewers, today - ago, today - ago + days)
+    }
+    :away(student, ago, until_ago, is_long) => {
+      on = today - ago
+      until = today - until_ago + if is_long { 5 } else { 0 }
+      is_allowed = @model.mark_away(student, on, until)
+      @expect_change(
+        is_allowed,
+        (edit class) => class.mark_away(Student(student), day(on), day(until)),
+      )
+    }
+    :back(student, ago) => {
+      is_allowed = @model.mark_back(student, today - ago)
+      @expect_change(
+        is_allowed,
+        (edit class) => class.mark_back(Student(student), day(today - ago)),
+      )
     }
     :set_rules(rules) => {
       @model.policy = rules.policy()

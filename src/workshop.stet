@@ -129,6 +129,11 @@ pub fn Workshop.mark_back(edit self, student: Student, on: Date) {
   @attendance.end(student, on)
 }
 
+// Whether this reviewer is away on the turn's deadline, and so can't be blamed for missing it.
+pub fn Workshop.is_excused(self, taken: Turn, reviewer: Critic) -> Bool {
+  reviewer is :student(student) and @attendance.is_away(student, taken.due)
+}
+
 // Whether everyone has earned the same, and has the same to spend on any day.
 spec fn has_same_credit(before: Workshop, after: Workshop) -> Bool {
   after.ledger.credits == before.ledger.credits and every student: Student, today: Date {
