@@ -21,6 +21,13 @@ pub fn Attendance.is_away(self, student: Student, day: Date) -> Bool {
   @absences.any(absence => absence.covers(student, day))
 }
 
+// Whether the student is away on either of these days, or on any between.
+pub fn Attendance.is_away_between(self, student: Student, first: Date, last: Date) -> Bool {
+  @absences.any(absence => {
+    absence.student == student and max(first, absence.first) <= min(last, absence.last)
+  })
+}
+
 pub spec fn was_away(attendance: Attendance, student: Student, day: Date) -> Bool {
   any absence in attendance.absences {
     absence.student == student and absence.first <= day and day <= absence.last

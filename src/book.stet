@@ -3,8 +3,9 @@
 // the entries that an earlier version saved are excused from any.
 import json { Json }
 import time { Date }
+import ./pick
 import ./poem { DraftId, Writing }
-import ./policy { Policy }
+import ./policy { Policy, Positive }
 import ./refusal { Refusal }
 import ./roster { Student }
 import ./workshop { Receipt, Workshop }
@@ -95,6 +96,17 @@ pub fn Book.log(edit self, take entry: Entry) -> Outcome {
   @saved.older_entries = @saved.older_count()
   @saved.entries.push(entry)
   outcome
+}
+
+// Logs a turn with `count` more reviewers than it names. They're saved by name, so that nothing can
+// pick them afresh when the book is read.
+pub fn Book.log_picked(edit self, turn: TurnEntry, count: Positive) -> Outcome {
+  claim if fails { identical(self, old self) }
+
+  named = turn.reviewers.map(name => @class.roster.critic(name))
+  all = pick.reviewers(@class, turn.poem, named, count, turn.on, turn.due)
+  reviewers = all.map(critic => Text(@class.roster.saved_name(critic)))
+  @log(:turn(TurnEntry { ..turn, reviewers }))
 }
 
 // Takes back the last entry, and returns it.

@@ -23,24 +23,30 @@ data Options {
   command: Command,
 }
   where on is none or not command.changes_rules(),
-    "rules have no dates, so a change to them can't take --on"
+    "rules have no dates, so a change to them can't take --on",
+    not command.lacks_reviewers(), "a turn needs reviewers, so name some or use --pick"
 
 type Command =
-  | init(Rules)  // start a new book
-  | rules(Rules)  // show the rules, or change some
-  | enroll(names: Names)  // add students
+  | init(Rules)                                            // start a new book
+  | rules(Rules)                                           // show the rules, or change some
+  | enroll(names: Names)                                   // add students
   | poem(author: Text, title: Text, file: cli.FileOrDash)  // log a new poem's first draft
-  | revise(poem: Int, file: cli.FileOrDash)  // log a poem's next draft
-  | critique(poem: Int, text: Text, CritiqueOptions)  // log a critique (- for standard input)
-  | reply(poem: Int, text: Text, ReplyOptions)  // log a reply (- for standard input)
-  | turn(poem: Int, reviewers: Names, TurnOptions)  // give a poem a turn, on the draft of that day
+  | revise(poem: Int, file: cli.FileOrDash)                // log a poem's next draft
+  | critique(poem: Int, text: Text, CritiqueOptions)       // log a critique (- for standard input)
+  | reply(poem: Int, text: Text, ReplyOptions)             // log a reply (- for standard input)
+  // give a poem a turn, on the draft of that day
+  | turn(poem: Int, reviewers: List<Text>, TurnOptions)
   | away(names: Names, AwayOptions)  // log students as away
-  | back(names: Names)  // end their absences early
-  | undo  // take back the last entry
-  | standing(student: Text?)  // report on the class, or on one student
-  | show(poem: Int)  // print a poem's drafts, critiques and replies
+  | back(names: Names)               // end their absences early
+  | undo                             // take back the last entry
+  | standing(student: Text?)         // report on the class, or on one student
+  | show(poem: Int)                  // print a poem's drafts, critiques and replies
 
 fn Command.changes_rules(self) -> Bool { self is :rules(rules) and rules != Rules {} }
+
+fn Command.lacks_reviewers(self) -> Bool {
+  self is :turn(_, reviewers, about) and reviewers.is_empty() and about.pick is none
+}
 
 type Names = List<Text> where it.size > 0
 
@@ -63,7 +69,8 @@ data ReplyOptions {
 }
 
 data TurnOptions {
-  due: Date,  // the last day for the reviewers' critiques
+  due: Date,        // the last day for the reviewers' critiques
+  pick: Positive?,  // how many reviewers to pick, after any that are named
 }
 
 data AwayOptions {
@@ -197,7 +204,12 @@ fn run(options: Options) -> Text {
     :turn(poem, reviewers, about) => {
       on = entry_date(options.on, today)
       logged: Date? = if on < today { today } else { none }
-      log(path, [:turn(TurnEntry { poem, reviewers, on, due: about.due, logged })])
+      entry = TurnEntry { poem, reviewers, on, due: about.due, logged }
+      count = about.pick else return log(path, [:turn(entry)])
+      change_book(path, (edit opened) => {
+        outcome = opened.log_picked(entry, count)
+        confirmation.of(opened.class, outcome)
+      })
     }
     :away(names, about) => {
       on = entry_date(options.on, today)

@@ -114,6 +114,32 @@ pub fn Model.take_turn(edit self, poem: Int, reviewers: [Seat?], day: Int, due: 
   true
 }
 
+// The reviewers of a turn with `count` more than those named, or none if it has no draft.
+pub fn Model.pick(self, poem: Int, named: [Seat?], count: Int, day: Int, due: Int) -> List<Seat?>? {
+  draft = (try @drafts.last_where(draft => draft.id.poem == poem and draft.when.0 <= day)).id
+  var reviewers = copy named
+  for _ in 0..count {
+    var left = List<Seat>()
+    for seat in 0..=2 {
+      is_here = List.filled_by(due - day + 1, at => day + at).all(on => not @is_away(seat, on))
+      if is_here and seat != @author(draft) and not reviewers.has(seat) { left.push(seat) }
+    }
+
+    left = fewest(left, seat => if @would_earn(seat, draft) { 0 } else { 1 })
+    left = fewest(left, seat => @turns.count(turn => turn.due >= day and @awaited(turn).has(seat)))
+    left = fewest(left, seat => @turns.count(turn => turn.reviewers.has(seat)))
+
+    // With nobody left, it's the teacher.
+    reviewers.push_unique(left.first())
+  }
+
+  reviewers
+}
+
+fn fewest<T: Copy>(items: [T], measure: fn(T) -> Int) -> List<T> {
+  items.filter(item => items.all(other => measure(item) <= measure(other)))
+}
+
 pub fn Model.mark_away(edit self, student: Seat, first: Int, last: Int) -> Bool {
   if last < first { return false }
   @absences.push(Absence { student, first, last })

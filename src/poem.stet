@@ -82,6 +82,13 @@ pub fn Poem.new(author: Student, title: Str, take draft: Writing) -> Poem {
 
 pub fn Poem.latest(self) -> read Writing { @drafts[@drafts.size - 1] }
 
+// The number of the last draft that's dated on or before this day.
+pub fn Poem.number_on(self, day: Date) -> Int {
+  at = @drafts.find_last_where(draft => draft.on <= day)
+    else fail Refusal.before_draft(@drafts[0].on)
+  at + 1
+}
+
 // Returns the new draft's number. It's a revision only if there's feedback for it to follow.
 pub fn Poem.add_draft(edit self, take draft: Writing) -> Int {
   claim if fails { identical(self, old self) }

@@ -59,3 +59,8 @@ pub fn Roster.critic_name(self, critic: Critic) -> Str {
     :student(student) => @name(student)
   }
 }
+
+// A name that `critic` takes back to the same person.
+pub fn Roster.saved_name(self, critic: Critic) -> Str {
+  if critic is :student(student) { @name(student) } else { teacher_name }
+}

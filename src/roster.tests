@@ -18,3 +18,14 @@ test "nobody enrolls twice, without a name or as the teacher" {
   expect roster.critic("Teacher") == :teacher
   expect roster.students() == [ana]
 }
+
+test "a saved name leads back to the same person" (names: List<Text>) {
+  var roster = Roster.new()
+  for name in names + ["the teacher", "\u{a0}\u{301}Zoe\u{308}\u{2003}", " \u{200b} Ana"] {
+    _ = roster.enroll(name) catch _ {}
+  }
+
+  for critic in roster.students().map(student => Critic.student(student)) + [:teacher] {
+    expect roster.critic(roster.saved_name(critic)) == critic
+  }
+}

@@ -3,6 +3,7 @@
 import random
 import ./helpers { ana, ben, cy, day, draft, written }
 import ./model { Model, Seat }
+import ./pick
 import ./poem { DraftId, Writing }
 import ./policy { Policy, Portfolio }
 import ./roster { Critic, Student }
@@ -43,10 +44,13 @@ type Step =
   | answer(turn: u8, reviewer: Few, days: Few)
   | reply(poem: u8, back: Few, ago: Ago)
   | turn(poem: u8, first: Seat?, second: Seat?, ago: Ago, days: Ago)
+  | pick(poem: u8, named: Named, more: Few, ago: Ago, days: Ago)
   | away(student: Seat, ago: Ago, until_ago: Ago, is_long: Bool)
   | back(student: Seat, ago: Ago)
   | set_rules(Rules)
   | follow_tasks(student: Seat, count: Ago)
+
+type Named = nobody | one(Seat?)
 
 // A class and its model, which are given the same entries.
 type Term { class: Workshop, model: Model }
@@ -113,6 +117,19 @@ fn Term.turn(edit self, poem: Int, reviewers: [Seat?], on: Int, due: Int) {
   )
 }
 
+fn Term.pick(edit self, poem: Int, named: [Seat?], count: Int, on: Int, due: Int) {
+  critics = named.map(seat => critic_in(seat))
+  expected = @model.pick(poem, named, count, on, due)
+  picked = pick.reviewers(@class, poem, critics, count, day(on), day(due)) catch _ {
+    expect expected is none
+    return
+  }
+
+  seats = expected else panic("the model found no draft")
+  expect picked == seats.map(seat => critic_in(seat))
+  @turn(poem, seats, on, due)
+}
+
 fn Term.take_step(edit self, step: Step) {
   today = @model.today
   match step {
@@ -136,6 +153,10 @@ fn Term.take_step(edit self, step: Step) {
     :turn(pick, first, second, ago, days) => {
       reviewers: List<Seat?> = if first == second { [first] } else { [first, second] }
       @turn(@poem(pick), reviewers, today - ago, today - ago + days)
+    }
+    :pick(which, named, more, ago, days) => {
+      seats: List<Seat?> = if named is :one(seat) { [seat] } else { [] }
+      @pick(@poem(which), seats, more + 1, today - ago, today - ago + days)
     }
     :away(student, ago, until_ago, is_long) => {
       on = today - ago

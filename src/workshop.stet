@@ -612,9 +612,7 @@ fn Workshop.once_uncharged(self, author: Student, on: Date, today: Date) -> i128
 
 fn Workshop.new_turn(self, poem: Int, reviewers: [Critic], on: Date, due: Date) -> Turn {
   chosen = @poem(poem)
-  at = chosen.drafts.find_last_where(draft => draft.on <= on)
-    else fail Refusal.before_draft(chosen.drafts[0].on)
-  draft = DraftId { poem, number: at + 1 }
+  draft = DraftId { poem, number: chosen.number_on(on) }
   price = @policy.turn_price
   taken =
     Turn.new(chosen.author, draft, reviewers, on, due, price, @turns.size, chosen.critiques.size)
