@@ -21,6 +21,17 @@ pub fn Attendance.is_away(self, student: Student, day: Date) -> Bool {
   @absences.any(absence => absence.covers(student, day))
 }
 
+pub fn Attendance.away_on(self, day: Date) -> Set<Student> {
+  claim every student: Student { result.has(student) == was_away(self, student, day) }
+
+  var absent = Set<Student>()
+  for absence in @absences {
+    if absence.first <= day <= absence.last { absent.add(absence.student) }
+  }
+
+  absent
+}
+
 // Whether the student is away on either of these days, or on any between.
 pub fn Attendance.is_away_between(self, student: Student, first: Date, last: Date) -> Bool {
   @absences.any(absence => {

@@ -823,6 +823,28 @@ test "with every classmate away, a turn gets the teacher alone" with scenarios {
   })
 }
 
+// The task of critiquing the first draft of one of the four poets.
+fn offer_of(poem: Int) -> Text {
+  name = [`"A" by Ana`, `"B" by Ben`, `"C" by Cy`, `"D" by Dee`][poem - 1]
+  "Critique draft 1 of poem {poem} ({name}) for credit."
+}
+
+test "drafts are dealt out among the students who are here" with scenarios {
+  with_four_poets(() => {
+    at_first = output_of("standing --on {day(1)}")
+    expect tasks_on(1) == [2, 1, 4, 3].map(poem => offer_of(poem))
+    _ = output_of("away Ben --on {day(1)}")
+    expect tasks_on(1) == [
+      offer_of(3),
+      `(away) Critique draft 1 of poem 1 ("A" by Ana) for credit.`,
+      offer_of(1),
+      offer_of(1),
+    ]
+
+    expect output_of("standing --on {day(2)}") == at_first
+  })
+}
+
 table Sharing | arguments: Str {
   enroll      | "enroll Cy Dee"
   critique    | "critique 1 --draft 1 --by Ben Nice --on 2020-09-02"

@@ -345,8 +345,18 @@ fn Model.tasks(self, student: Seat, day: Int) -> List<Task> {
 
 fn Model.toward_turn(self, student: Seat, poem: Int, day: Int) -> Task {
   if not @must_earn(student, day) { return :take_turn(poem) }
-  by_feedback = @drafts_that_earn(student)
-    .sorted_by(draft => { @critiques.count(critique => critique.draft == draft) })
+  var drafts = @drafts_that_earn(student)
+  drafts = fewest(drafts, draft => if @is_away(@author(draft), day) { 1 } else { 0 })
+  var offers = List<Task>()
+  for earlier in 0..student {
+    if not @is_away(earlier, day) { offers.push(@tasks(earlier, day).first() else :done) }
+  }
 
-  :earn_credit(by_feedback[0])
+  drafts = fewest(drafts, draft => {
+    @critiques.count(critique => critique.draft == draft)
+      + @open_turns(draft.poem, day).sum(turn => @awaited(turn).size)
+      + offers.count(task => task == :earn_credit(draft))
+  })
+
+  :earn_credit(drafts[0])
 }

@@ -11,8 +11,9 @@ import ./workshop { Workshop }
 pub fn of_class(class: Workshop, today: Date) -> Text {
   needs = class.policy.portfolio
   var rows: List<List<Text>> = [["Student", "Credit", "Turns", "Poems", "Missed", "Next"]]
-  for student in class.roster.students() {
-    found = standing.of(class, student, today)
+  standings = standing.of_class(class, today)
+  for at, student in class.roster.students() {
+    found = standings[at]
     rows.push([
       student_name(class, student),
       "{found.balance}",

@@ -73,7 +73,36 @@ pub fn stage(class: Workshop, number: Int, today: Date) -> Stage {
   if open_until(class, number, today) is some(due) { :in_workshop(due) } else { :needs_feedback }
 }
 
+// Every student's standing, in order of enrollment.
+pub fn of_class(class: Workshop, today: Date) -> List<Standing> {
+  dealt(class, class.roster.students(), today).standings
+}
+
+// It's the same as the student's standing in `of_class`.
 pub fn of(class: Workshop, student: Student, today: Date) -> Standing {
+  alone = after_offers(class, student, today, [])
+
+  // Only the draft to critique depends on what the earlier students were told.
+  if alone.next is not :earn_credit(_) { return alone }
+  earlier = class.roster.students().filter(other => Int(other) < Int(student))
+  after_offers(class, student, today, dealt(class, earlier, today).offers)
+}
+
+type Deal { standings: List<Standing> = [], offers: List<DraftId> = [] }
+
+// Goes down these students in turn. An offer to one who is away isn't expected to bring a critique.
+fn dealt(class: Workshop, students: [Student], today: Date) -> Deal {
+  var deal = Deal {}
+  for student in students {
+    found = after_offers(class, student, today, deal.offers)
+    if found.next is :earn_credit(draft) and not found.is_away { deal.offers.push(draft) }
+    deal.standings.push(found)
+  }
+
+  deal
+}
+
+fn after_offers(class: Workshop, student: Student, today: Date, offers: [DraftId]) -> Standing {
   // A portfolio is complete just when it has all that the teacher asked for.
   claim result.is_complete == has_portfolio(class, student)
   claim if result.next == :done { result.is_complete }
@@ -136,7 +165,8 @@ pub fn of(class: Workshop, student: Student, today: Date) -> Standing {
   turns_taken = class.turns.count(turn => turn.author == student)
   returned = class.turns.filter(turn => turn.status(today) == :returned)
   lacks = Lacks { poems: poems_finished < needs.poems, turns: turns_taken < needs.turns }
-  next = owed_review(class, student, today) else own_work(class, student, poems, lacks, today)
+  next =
+    owed_review(class, student, today) else own_work(class, student, poems, lacks, today, offers)
 
   Standing {
     earned: class.ledger.earned_by(student),
@@ -250,6 +280,7 @@ fn own_work(
   poems: [PoemStanding],
   lacks: Lacks,
   today: Date,
+  offers: [DraftId],
 ) -> Task {
   proved require every own in poems {
     is_own(class, student, own.poem) and fits(class, own.poem, own.stage, today)
@@ -269,7 +300,7 @@ fn own_work(
     }
 
     if poems.first_where(poem => poem.stage == :needs_feedback) is some(stalled) {
-      return toward_turn(class, student, stalled.poem, today)
+      return toward_turn(class, student, stalled.poem, today, offers)
     }
 
     if poems.size < class.policy.portfolio.poems { return :write_poem }
@@ -277,7 +308,7 @@ fn own_work(
 
   if lacks.turns
       and poems.first_where(poem => open_until(class, poem.poem, today) is none) is some(idle) {
-    return toward_turn(class, student, idle.poem, today)
+    return toward_turn(class, student, idle.poem, today, offers)
   }
 
   // A new poem can have a turn without waiting for those that are open.
@@ -292,14 +323,20 @@ fn own_work(
   panic("an unfinished poem that needs no work is in workshop")
 }
 
-fn toward_turn(class: Workshop, student: Student, poem: Int, today: Date) -> Task {
+fn toward_turn(
+  class: Workshop,
+  student: Student,
+  poem: Int,
+  today: Date,
+  offers: [DraftId],
+) -> Task {
   claim if workshop.must_earn(class, student, today) {
     result is :earn_credit(draft) and workshop.would_earn(class, student, draft)
   } else {
     result == :take_turn(poem)
   }
 
-  match class.access(student, today) {
+  match class.access(student, today, offers) {
     :paid | :in_advance => :take_turn(poem)
     :earn_first(draft) => :earn_credit(draft)
   }

@@ -89,3 +89,27 @@ test "a new student starts with a poem" {
   dee = class.enroll("Dee")
   expect of(class, dee, day(2)).next == :write_poem
 }
+
+test "a class of 28 is sent to as many drafts" {
+  var class = Workshop.new(Policy {})
+  for number in 1..=28 {
+    _ = class.add_poem(class.enroll("Student {number}"), "Untitled", written("one", 1))
+  }
+
+  standings = of_class(class, day(1))
+  expect standings.map(found => found.next)
+    == List.filled_by(28, at => Task.earn_credit(draft((at ^ 1) + 1, 1)))
+  expect standings == class.roster.students().map(student => of(class, student, day(1)))
+}
+
+test "a student with another task is dealt no draft" {
+  var class = Workshop.new(Policy {})
+  for name in ["Ana", "Ben", "Cy", "Dee"] { _ = class.enroll(name) }
+  for author in [cy, Student(3), ben] { _ = class.add_poem(author, "Untitled", written("one", 1)) }
+  expect of_class(class, day(1)).map(found => found.next) == [
+    :write_poem,
+    :earn_credit(draft(1, 1)),
+    :earn_credit(draft(2, 1)),
+    :earn_credit(draft(3, 1)),
+  ]
+}

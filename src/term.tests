@@ -197,8 +197,10 @@ fn Term.do_next_task(edit self, student: Seat) {
 fn Term.expect_match(self) {
   // A report can be for a day before some entries, or after every deadline.
   for on in [@model.today, @model.today - 2, @model.today + 5] {
+    standings = standing.of_class(@class, day(on))
     for seat in 0..=2 {
-      expect standing.of(@class, Student(seat), day(on)) == @model.standing(seat, on)
+      expect standings[seat] == @model.standing(seat, on)
+      expect standing.of(@class, Student(seat), day(on)) == standings[seat]
     }
   }
 

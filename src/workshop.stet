@@ -326,25 +326,66 @@ spec fn spendable(class: Workshop, student: Student, on: Date, today: Date) -> I
 }
 
 // Picks a classmate's latest draft that would earn this student a credit. It's the one with the
-// fewest critiques, so that feedback doesn't pool around popular students.
-pub fn Workshop.draft_to_critique(self, student: Student) -> DraftId? {
+// least feedback, and by an author who's here if possible. `offers` has the drafts that have just
+// been offered to others, so that the whole class isn't sent to one.
+pub fn Workshop.draft_to_critique(
+  self,
+  student: Student,
+  today: Date,
+  offers: [DraftId] = [],
+) -> DraftId? {
   claim (result is not none) == can_earn(self, student)
   claim if result is some(offered) { would_earn(self, student, offered) }
 
-  var choice: DraftId? = none, fewest = 0
+  feedback = @expected_feedback(today, offers)
+  absent = @attendance.away_on(today)
+  var choice: DraftId? = none, best: (Bool, i128) = (false, 0)
   for at, poem in @poems {
-    draft = DraftId { poem: at + 1, number: poem.drafts.size }
-    critiques = poem.critiques.count(critique => critique.draft == draft.number)
-    if choice is not none and critiques >= fewest { continue }
+    rank = (absent.has(poem.author), feedback[at])
+    if choice is not none and rank >= best { continue }
 
+    draft = DraftId { poem: at + 1, number: poem.drafts.size }
     review = Review { reviewer: student, author: poem.author, draft }
     if @ledger.verdict(review, @policy.pair_limit) == :earned {
       choice = draft
-      fewest = critiques
+      best = rank
     }
   }
 
   choice
+}
+
+// For each poem, how many critiques its latest draft has, is awaiting or was just offered for.
+fn Workshop.expected_feedback(self, today: Date, offers: [DraftId]) -> List<i128> {
+  var counts = @poems.map(poem => {
+    i128(poem.critiques.count(critique => critique.draft == poem.drafts.size))
+  })
+
+  for taken in @turns {
+    if @is_latest(taken.draft) and taken.status(today) == :open {
+      counts[taken.draft.poem - 1] += taken.awaited.size
+    }
+  }
+
+  for offer in offers {
+    if @is_latest(offer) { counts[offer.poem - 1] += 1 }
+  }
+
+  counts
+}
+
+fn Workshop.is_latest(self, draft: DraftId) -> Bool {
+  1 <= draft.poem <= @poems.size and draft.number == @poems[draft.poem - 1].drafts.size
+}
+
+fn Workshop.has_draft_to_critique(self, student: Student) -> Bool {
+  claim result == can_earn(self, student)
+
+  any at, poem in @poems {
+    draft = DraftId { poem: at + 1, number: poem.drafts.size }
+    review = Review { reviewer: student, author: poem.author, draft }
+    @ledger.verdict(review, @policy.pair_limit) == :earned
+  }
 }
 
 // Whether some classmate's latest draft would earn this student a credit.
@@ -380,9 +421,13 @@ pub type Access =
   | in_advance           // They don't, but classmates have left them no way to earn it.
   | earn_first(DraftId)  // They have to critique more, and could start with this draft.
 
-pub fn Workshop.access(self, student: Student, today: Date) -> Access {
+pub fn Workshop.access(self, student: Student, today: Date, offers: [DraftId] = []) -> Access {
   if @balance(student, today) >= @policy.turn_price { return :paid }
-  if @draft_to_critique(student) is some(draft) { :earn_first(draft) } else { :in_advance }
+  if @draft_to_critique(student, today, offers) is some(draft) {
+    :earn_first(draft)
+  } else {
+    :in_advance
+  }
 }
 
 // On a day in the past, later turns are open too, so this is the one that's due first.
@@ -493,9 +538,7 @@ pub fn Workshop.take_turn(
   }
 
   missing = taken.price - @credit_for_turn(taken.author, on, logged else on)
-  if missing > 0 and @draft_to_critique(taken.author) is not none {
-    fail Refusal.short_of_credit(missing)
-  }
+  if missing > 0 and @has_draft_to_critique(taken.author) { fail Refusal.short_of_credit(missing) }
 
   prove every other in @turns + [taken] {
     turn.is_settled(other, @turns + [taken], @poems[other.draft.poem - 1].critiques)
@@ -551,8 +594,7 @@ internal fn Workshop.restore_turn(
 
   today = logged else on
   missing = taken.price - @credit_for_turn(taken.author, on, today)
-  if missing > @once_uncharged(taken.author, on, today)
-      and @draft_to_critique(taken.author) is not none {
+  if missing > @once_uncharged(taken.author, on, today) and @has_draft_to_critique(taken.author) {
     fail Refusal.short_of_credit(missing)
   }
 

@@ -205,9 +205,30 @@ test "a new price leaves past turns alone, and the largest one doesn't overflow"
 
 test "the draft to critique is the latest one with the fewest critiques" {
   var class = class_of_three(Policy {})
-  expect class.draft_to_critique(ana) == draft(2, 1)
+  expect class.draft_to_critique(ana, day(3)) == draft(2, 1)
   _ = class.add_critique(draft(2, 1), :teacher, written("hm", 2))
-  expect class.draft_to_critique(ana) == draft(3, 1)
+  expect class.draft_to_critique(ana, day(3)) == draft(3, 1)
   _ = class.add_draft(2, written("two", 3))
-  expect class.draft_to_critique(ana) == draft(2, 2)
+  expect class.draft_to_critique(ana, day(3)) == draft(2, 2)
+}
+
+test "the critiques that an open turn awaits are feedback on its own draft, until its deadline" {
+  var class = class_of_three(Policy { turn_price: 1 })
+  _ = class.add_critique(draft(3, 1), :student(ben), written("hm", 2))
+  class.take_turn(2, [:teacher, :student(cy)], day(2), day(5))
+  expect class.draft_to_critique(ana, day(5)) == draft(3, 1)
+  expect class.draft_to_critique(ana, day(5), [draft(3, 1)]) == draft(2, 1)
+  expect class.draft_to_critique(ana, day(6)) == draft(2, 1)
+  _ = class.add_draft(2, written("two", 3))
+  expect class.draft_to_critique(ana, day(5), [draft(2, 1), draft(9, 1)]) == draft(2, 2)
+}
+
+test "a draft whose author is away is offered last, and still keeps a turn from being in advance" {
+  var class = class_of_three(Policy { turn_price: 2 })
+  class.mark_away(ben, day(2), day(3))
+  expect class.draft_to_critique(ana, day(3), [draft(3, 1), draft(3, 1)]) == draft(3, 1)
+  expect class.draft_to_critique(ana, day(4)) == draft(2, 1)
+  _ = class.add_critique(draft(3, 1), :student(ana), written("hm", 2))
+  expect class.access(ana, day(3)) == :earn_first(draft(2, 1))
+  expect class.take_turn(1, [:teacher], day(3), day(5)) fails Refusal.short_of_credit(1)
 }
