@@ -40,6 +40,7 @@ type Command =
   | back(names: Names)               // end their absences early
   | undo                             // take back the last entry
   | standing(student: Text?)         // report on the class, or on one student
+  | owed                             // list the critiques that open turns await
   | show(poem: Int)                  // print a poem's drafts, critiques and replies
 
 fn Command.changes_rules(self) -> Bool { self is :rules(rules) and rules != Rules {} }
@@ -226,6 +227,7 @@ fn run(options: Options) -> Text {
       opened = read_book(path)
       report.of_student(opened.class, opened.class.roster.student(name), options.on else today)
     }
+    :owed => report.of_owed(read_book(path).class, options.on else today)
     :show(poem) => report.of_poem(read_book(path).class, poem, options.on else today)
   }
 }

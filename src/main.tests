@@ -845,6 +845,49 @@ test "drafts are dealt out among the students who are here" with scenarios {
   })
 }
 
+test "what's owed includes the teacher's critique, through the deadline" with scenarios {
+  with_four_poets(() => {
+    critique(2, "Ana", 1)
+    _ = output_of("away Cy --on {day(5)} --until {day(8)}")
+    _ = reviewers_of("1 Ben --pick 2", 2, 5)
+    expect output_of("owed --on {day(5)}") == """
+      2026-09-05 Ben: draft 1 of poem 1 ("A" by Ana)
+      2026-09-05 Dee: draft 1 of poem 1 ("A" by Ana)
+      2026-09-05 the teacher: draft 1 of poem 1 ("A" by Ana)
+      """
+    expect output_of("owed --on {day(6)}") == "Nothing is owed."
+    expect output_of("owed") == "Nothing is owed."
+  })
+}
+
+test "what's owed marks those who are away on the deadline, and has the soonest first"
+    with scenarios {
+  with_four_poets(() => {
+    critique(2, "Ana", 1)
+    _ = reviewers_of("1 --pick 2", 2, 5)
+    _ = output_of("away Cy --on {day(4)} --until {day(8)}")
+    expect output_of("owed --on {day(4)}") == """
+      2026-09-05 Ben: draft 1 of poem 1 ("A" by Ana)
+      2026-09-05 Cy (away): draft 1 of poem 1 ("A" by Ana)
+      """
+
+    critique(4, "Ben", 1)
+    critique(2, "Dee", 1)
+    _ = reviewers_of("4 teacher Ana", 1, 5)
+    _ = reviewers_of("2 Dee Cy Ana", 2, 4)
+    critique(1, "Ben", 3)
+    _ = output_of("away Ana --on {day(3)}")
+    expect output_of("owed --on {day(3)}") == """
+      2026-09-04 Dee: draft 1 of poem 2 ("B" by Ben)
+      2026-09-04 Cy (away): draft 1 of poem 2 ("B" by Ben)
+      2026-09-04 Ana: draft 1 of poem 2 ("B" by Ben)
+      2026-09-05 Cy (away): draft 1 of poem 1 ("A" by Ana)
+      2026-09-05 the teacher: draft 1 of poem 4 ("D" by Dee)
+      2026-09-05 Ana: draft 1 of poem 4 ("D" by Dee)
+      """
+  })
+}
+
 table Sharing | arguments: Str {
   enroll      | "enroll Cy Dee"
   critique    | "critique 1 --draft 1 --by Ben Nice --on 2020-09-02"

@@ -1,8 +1,10 @@
 // A plain model of a class of three, written from SPEC.md and NOTES.md. It keeps what was logged,
 // and works out each answer from the dates every time. It calls none of the library's code.
 import ./helpers
+import ./owed { Owed }
 import ./poem { DraftId }
 import ./policy { Policy }
+import ./roster { Critic }
 import ./standing { PoemStanding, Stage, Standing, Task }
 
 // A student. Where a seat is optional, none is the teacher.
@@ -253,6 +255,26 @@ pub fn Model.standing(self, student: Seat, day: Int) -> Standing {
     is_away: @is_away(student, day),
     next: @tasks(student, day).first() else :done,
   }
+}
+
+// `critic_in` says who sits in a seat.
+pub fn Model.owed(self, day: Int, critic_in: fn(Seat?) -> Critic) -> List<Owed> {
+  var lines = List<Owed>()
+  for due in day..=(@turns.map(turn => turn.due).max() else day) {
+    for turn in @turns.filter(turn => turn.due == due) {
+      for seat in @awaited(turn) {
+        is_away = @is_away(seat, due)
+        lines.push(Owed {
+          reviewer: critic_in(seat),
+          draft: turn.draft,
+          due: helpers.day(due),
+          is_away,
+        })
+      }
+    }
+  }
+
+  lines
 }
 
 fn Model.poems_of(self, student: Seat) -> List<Int> {

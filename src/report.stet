@@ -1,6 +1,7 @@
-// The reports that the command prints: the class, one student and one poem.
+// The reports that the command prints: the class, one student, one poem and what's owed.
 import time { Date }
 import unicode
+import ./owed
 import ./poem { Critique, Poem }
 import ./roster { Student }
 import ./standing { Stage, Standing, Task }
@@ -75,6 +76,15 @@ pub fn of_poem(class: Workshop, number: Int, today: Date) -> Text {
   }
 
   lines.join("\n")
+}
+
+pub fn of_owed(class: Workshop, today: Date) -> Text {
+  lines = owed.critiques(class, today).map(one => {
+    mark = if one.is_away { " (away)" } else { "" }
+    "{one.due} {critic_name(class, one.reviewer)}{mark}: {draft_name(class, one.draft)}"
+  })
+
+  if lines.is_empty() { "Nothing is owed." } else { lines.join("\n") }
 }
 
 fn critique_lines(class: Workshop, number: Int, critique: Critique) -> List<Text> {

@@ -3,6 +3,7 @@
 import random
 import ./helpers { ana, ben, cy, day, draft, written }
 import ./model { Model, Seat }
+import ./owed
 import ./pick
 import ./poem { DraftId, Writing }
 import ./policy { Policy, Portfolio }
@@ -197,6 +198,7 @@ fn Term.do_next_task(edit self, student: Seat) {
 fn Term.expect_match(self) {
   // A report can be for a day before some entries, or after every deadline.
   for on in [@model.today, @model.today - 2, @model.today + 5] {
+    expect owed.critiques(@class, day(on)) == @model.owed(on, critic_in)
     standings = standing.of_class(@class, day(on))
     for seat in 0..=2 {
       expect standings[seat] == @model.standing(seat, on)
