@@ -34,6 +34,8 @@ pub fn Attendance.away_on(self, day: Date) -> Set<Student> {
 
 // Whether the student is away on either of these days, or on any between.
 pub fn Attendance.is_away_between(self, student: Student, first: Date, last: Date) -> Bool {
+  claim result == any day: Date { first <= day <= last and was_away(self, student, day) }
+
   @absences.any(absence => {
     absence.student == student and max(first, absence.first) <= min(last, absence.last)
   })

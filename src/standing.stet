@@ -75,11 +75,18 @@ pub fn stage(class: Workshop, number: Int, today: Date) -> Stage {
 
 // Every student's standing, in order of enrollment.
 pub fn of_class(class: Workshop, today: Date) -> List<Standing> {
+  claim never panics
+  claim result.size == class.roster.students().size
+  claim every at, found in result { is_accurate(class, Student(at), found, today) }
+
   dealt(class, class.roster.students(), today).standings
 }
 
 // It's the same as the student's standing in `of_class`.
 pub fn of(class: Workshop, student: Student, today: Date) -> Standing {
+  claim never panics
+  claim is_accurate(class, student, result, today)
+
   alone = after_offers(class, student, today, [])
 
   // Only the draft to critique depends on what the earlier students were told.
@@ -92,6 +99,10 @@ type Deal { standings: List<Standing> = [], offers: List<DraftId> = [] }
 
 // Goes down these students in turn. An offer to one who is away isn't expected to bring a critique.
 fn dealt(class: Workshop, students: [Student], today: Date) -> Deal {
+  claim never panics
+  claim result.standings.size == students.size
+  claim every at, found in result.standings { is_accurate(class, students[at], found, today) }
+
   var deal = Deal {}
   for student in students {
     found = after_offers(class, student, today, deal.offers)
@@ -103,39 +114,8 @@ fn dealt(class: Workshop, students: [Student], today: Date) -> Deal {
 }
 
 fn after_offers(class: Workshop, student: Student, today: Date, offers: [DraftId]) -> Standing {
-  // A portfolio is complete just when it has all that the teacher asked for.
-  claim result.is_complete == has_portfolio(class, student)
-  claim if result.next == :done { result.is_complete }
-
-  // There's always a next task. It's one that the student can do, and a review comes before the
-  // rest.
   claim never panics
-  claim is_doable(class, student, result.next, today)
-  claim every turn in class.turns {
-    if turn.awaited.has(:student(student)) and today <= turn.due {
-      result.next is :review(_, due) and due <= turn.due
-    }
-  }
-
-  claim if result.is_complete { result.next is :done | :review(_, _) }
-
-  // A deadline is missed, and its turn returned, just when it has passed with no critique on time.
-  // It isn't counted against a reviewer who was away that day.
-  claim result.deadlines_missed == class.turns.count(turn => {
-    has_missed(class, turn, :student(student), today)
-      and not was_away(class.attendance, student, turn.due)
-  })
-
-  claim result.is_away == was_away(class.attendance, student, today)
-  claim result.turns_returned
-    == class.turns.count(turn => turn.author == student and was_let_down(class, turn, today))
-
-  // The student has paid for each turn that no reviewer missed, and for no other.
-  claim result.earned == class.ledger.credits.count(credit => credit.reviewer == student)
-  claim result.balance
-    == result.earned - class.turns.sum(turn => {
-      if turn.author == student and not was_let_down(class, turn, today) { turn.price } else { 0 }
-    })
+  claim is_accurate(class, student, result, today)
 
   prove every turn in class.turns {
     is_missed(turn, today) == was_let_down(class, turn, today)
@@ -168,6 +148,29 @@ fn after_offers(class: Workshop, student: Student, today: Date, offers: [DraftId
   next =
     owed_review(class, student, today) else own_work(class, student, poems, lacks, today, offers)
 
+  prove (not lacks.poems and not lacks.turns) == has_portfolio(class, student)
+  prove is_doable(class, student, next, today)
+  prove every turn in class.turns {
+    if turn.awaited.has(:student(student)) and today <= turn.due {
+      next is :review(_, due) and due <= turn.due
+    }
+  }
+
+  prove returned.count(turn => turn.author == student)
+    == class.turns.count(turn => turn.author == student and was_let_down(class, turn, today))
+  prove returned.count(turn => {
+    turn.awaited.has(:student(student)) and not class.is_excused(turn, :student(student))
+  })
+    == class.turns.count(turn => {
+      has_missed(class, turn, :student(student), today)
+        and not was_away(class.attendance, student, turn.due)
+    })
+
+  prove class.balance(student, today)
+    == class.ledger.earned_by(student) - class.turns.sum(turn => {
+      if turn.author == student and not was_let_down(class, turn, today) { turn.price } else { 0 }
+    })
+
   Standing {
     earned: class.ledger.earned_by(student),
     balance: class.balance(student, today),
@@ -182,6 +185,36 @@ fn after_offers(class: Workshop, student: Student, today: Date, offers: [DraftId
     is_away: class.attendance.is_away(student, today),
     next,
   }
+}
+
+// What holds of a student's standing, whatever was offered to the others.
+spec fn is_accurate(class: Workshop, student: Student, found: Standing, today: Date) -> Bool {
+  // A portfolio is complete just when it has all that the teacher asked for.
+  found.is_complete == has_portfolio(class, student)
+    and (if found.next == :done { found.is_complete })
+    // The next task is one that the student can do, and a review comes before the rest.
+    and is_doable(class, student, found.next, today)
+    and (every turn in class.turns {
+      if turn.awaited.has(:student(student)) and today <= turn.due {
+        found.next is :review(_, due) and due <= turn.due
+      }
+    })
+    and (if found.is_complete { found.next is :done | :review(_, _) })
+    // A deadline is missed, and its turn returned, just when it has passed with no critique on
+    // time. It isn't counted against a reviewer who was away that day.
+    and found.deadlines_missed == class.turns.count(turn => {
+      has_missed(class, turn, :student(student), today)
+        and not was_away(class.attendance, student, turn.due)
+    })
+    and found.turns_returned
+      == class.turns.count(turn => turn.author == student and was_let_down(class, turn, today))
+    and found.is_away == was_away(class.attendance, student, today)
+    // The student has paid for each turn that no reviewer missed, and for no other.
+    and found.earned == class.ledger.credits.count(credit => credit.reviewer == student)
+    and found.balance
+      == found.earned - class.turns.sum(turn => {
+        if turn.author == student and not was_let_down(class, turn, today) { turn.price } else { 0 }
+      })
 }
 
 spec fn has_portfolio(class: Workshop, student: Student) -> Bool {

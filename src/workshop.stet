@@ -104,6 +104,7 @@ pub fn Workshop.enroll(edit self, name: Str) -> Student { @roster.enroll(name) }
 pub fn Workshop.mark_away(edit self, student: Student, on: Date, until: Date) {
   require @roster.has(student)
 
+  claim fails == (until < on)
   claim if fails { identical(self, old self) }
   claim if succeeds {
     every day: Date {
@@ -335,13 +336,35 @@ pub fn Workshop.draft_to_critique(
   offers: [DraftId] = [],
 ) -> DraftId? {
   claim (result is not none) == can_earn(self, student)
-  claim if result is some(offered) { would_earn(self, student, offered) }
+  claim if result is some(offered) { would_earn(self, student, offered) and @is_latest(offered) }
 
-  feedback = @expected_feedback(today, offers)
+  // No other that would earn a credit has a better claim to it.
+  claim if result is some(offered) {
+    every at, other in @poems {
+      draft = DraftId { poem: at + 1, number: other.drafts.size }
+      if would_earn(self, student, draft) { is_offered_first(self, offered, draft, today, offers) }
+    }
+  }
+
+  counts = @expected_feedback(today, offers)
   absent = @attendance.away_on(today)
   var choice: DraftId? = none, best: (Bool, i128) = (false, 0)
   for at, poem in @poems {
-    rank = (absent.has(poem.author), feedback[at])
+    invariant if choice is some(chosen) {
+      would_earn(self, student, chosen)
+        and @is_latest(chosen)
+        and chosen.poem <= at
+        and best == (absent.has(@poems[chosen.poem - 1].author), counts[chosen.poem - 1])
+    }
+
+    invariant every seen in 0..at {
+      draft = DraftId { poem: seen + 1, number: @poems[seen].drafts.size }
+      if would_earn(self, student, draft) {
+        choice is some(chosen) and is_offered_first(self, chosen, draft, today, offers)
+      }
+    }
+
+    rank = (absent.has(poem.author), counts[at])
     if choice is not none and rank >= best { continue }
 
     draft = DraftId { poem: at + 1, number: poem.drafts.size }
@@ -357,6 +380,11 @@ pub fn Workshop.draft_to_critique(
 
 // For each poem, how many critiques its latest draft has, is awaiting or was just offered for.
 fn Workshop.expected_feedback(self, today: Date, offers: [DraftId]) -> List<i128> {
+  claim result.size == @poems.size
+  claim every at, poem in @poems {
+    result[at] == feedback(self, DraftId { poem: at + 1, number: poem.drafts.size }, today, offers)
+  }
+
   var counts = @poems.map(poem => {
     i128(poem.critiques.count(critique => critique.draft == poem.drafts.size))
   })
@@ -372,6 +400,36 @@ fn Workshop.expected_feedback(self, today: Date, offers: [DraftId]) -> List<i128
   }
 
   counts
+}
+
+spec fn feedback(class: Workshop, draft: DraftId, today: Date, offers: [DraftId]) -> Int {
+  addressed = class.poems.get(draft.poem - 1) else return 0
+  addressed.critiques.count(critique => critique.draft == draft.number)
+    + class.turns.sum(taken => if taken.draft == draft and today <= taken.due {
+      taken.awaited.size
+    } else {
+      0
+    })
+    + offers.count(offer => offer == draft)
+}
+
+// A draft whose author is here comes first, then the one with less feedback, then the lower number.
+spec fn is_offered_first(
+  class: Workshop,
+  one: DraftId,
+  other: DraftId,
+  today: Date,
+  offers: [DraftId],
+) -> Bool {
+  one_poem = class.poems.get(one.poem - 1) else return false
+  other_poem = class.poems.get(other.poem - 1) else return false
+  is_other_away = attendance.was_away(class.attendance, other_poem.author, today)
+  if attendance.was_away(class.attendance, one_poem.author, today) != is_other_away {
+    return is_other_away
+  }
+
+  lead = feedback(class, other, today, offers) - feedback(class, one, today, offers)
+  lead > 0 or (lead == 0 and one.poem <= other.poem)
 }
 
 fn Workshop.is_latest(self, draft: DraftId) -> Bool {
