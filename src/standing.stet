@@ -148,6 +148,7 @@ fn after_offers(class: Workshop, student: Student, today: Date, offers: [DraftId
   next =
     owed_review(class, student, today) else own_work(class, student, poems, lacks, today, offers)
 
+  // `is_accurate` is slow to prove all at once.
   prove (not lacks.poems and not lacks.turns) == has_portfolio(class, student)
   prove is_doable(class, student, next, today)
   prove every turn in class.turns {
