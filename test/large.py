@@ -1,6 +1,7 @@
 #!/usr/bin/env python3
 # Runs each command on a book far larger than a real class's year: 40 students, 1,000 poems of three
-# drafts each, 9,000 critiques with replies, and 1,000 turns.
+# drafts each, 9,000 critiques with replies, and 1,000 turns. Then it adds 4,000 absences.
+import datetime
 import json
 import os
 import subprocess
@@ -55,6 +56,7 @@ with open("workshop.json", "w") as book:
 rows = run("standing").splitlines()[1:]
 assert [row.split()[2:6] for row in rows] == [["225", "25/2", "25/3", "25"]] * STUDENTS, rows
 assert "175 to spend" in run("standing", name(0), "--on", DAY)
+assert len(run("owed", "--on", DAY).splitlines()) == POEMS
 assert run("show", "1000").count("a revision") == 2
 assert "100 credits" in run("rules")
 assert "Enrolled Ana" in run("enroll", "Ana")
@@ -72,3 +74,27 @@ with open("workshop.json") as book:
 with open("workshop.json", "w") as book:
     json.dump({**saved, "older_entries": 0}, book)
 assert len(run("standing").splitlines()) == STUDENTS + 2
+
+# Every student is away on the deadline, and on 99 other days.
+days = [str(datetime.date.fromisoformat(DAY) + datetime.timedelta(2 * n)) for n in range(100)]
+absences = [{"kind": "away", "student": name(n), "on": on, "until": on} for on in days for n in range(STUDENTS)]
+with open("workshop.json", "w") as book:
+    json.dump({**saved, "older_entries": 0, "entries": saved["entries"] + absences}, book)
+assert [row.split()[5] for row in run("standing").splitlines()[1:-1]] == ["0"] * STUDENTS
+assert run("owed", "--on", DAY).count("(away)") == POEMS
+assert "Student 1 was away" in run("show", "1000")
+everyone = [name(n) for n in range(STUDENTS)]
+assert run("away", *everyone, "--until", "9999-12-31").count("as away") == STUDENTS
+assert run("back", *everyone[1:]).count("as back") == STUDENTS - 1
+
+# Student 2 wrote it, and Student 0 is still away.
+picked = run("turn", "2", "--pick", "1000", "--due", "9999-12-31").split(" from ")[1]
+assert sorted(picked.strip(".\n").split(", ")) == sorted([name(1), *everyone[3:], "Ana", "the teacher"])
+assert "Took back a turn" in run("undo")
+
+# Now everyone needs a turn that they can't pay for. Ana's latest draft has no critiques, so it's
+# offered until it's level with the others' three. Poem 1 has had a fourth.
+run("rules", "--turn-price", "1000", "--turns", "1000", "--poems", "1")
+tasks = [row[row.index("Critique"):] for row in run("standing").splitlines()[2:]]
+assert [int(task.split()[5]) for task in tasks] == [1001] * 3 + list(range(2, 39)), tasks
+assert run("standing", "Ana").endswith(f"Next: {tasks[-1]}\n")
