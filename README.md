@@ -4,8 +4,9 @@ A library and a small command for a poetry class in which students earn feedback
 teacher logs drafts, critiques, replies and turns, and every student gets a standing and a next task.
 
 - Critiquing a classmate's draft earns a **credit**, up to a limit for each classmate.
-- Credits buy a **turn**, in which reviewers named by the teacher owe a critique by a deadline. If
-  one misses it, the turn is returned. A student with nothing to critique may take a turn in advance.
+- Credits buy a **turn**, in which reviewers owe a critique by a deadline. If one misses it, the turn
+  is returned. A student with nothing to critique may take a turn in advance.
+- The teacher names the reviewers, or has them **picked** from the students who aren't **away**.
 - A new draft is a **revision** if it follows a critique. A poem is finished once it has enough
   revisions and replies, and a **portfolio** once it has enough finished poems and turns.
 
@@ -42,6 +43,28 @@ be logged before or after its critiques. The teacher critiques and reviews under
 shows or changes the rules, which have no dates, `poetry undo` takes back the last entry, and
 `--help` lists every option.
 
+To share out the feedback, carry on with:
+
+```sh
+poetry enroll Dee
+poetry away Cy --until 2026-09-12 --on 2026-09-07
+poetry turn 2 --pick 2 --due 2026-09-10 --on 2026-09-07
+poetry away Ana --on 2026-09-10
+poetry owed --on 2026-09-08
+```
+
+Cy is away, so isn't picked. Dee comes first, since Ana already has her credit for that draft. Ana's
+absence was logged too late to change that, but she won't be blamed for the deadline:
+
+```text
+2026-09-10 Dee: draft 1 of poem 2 ("The Bus" by Ben)
+2026-09-10 Ana (away): draft 1 of poem 2 ("The Bus" by Ben)
+```
+
+`--pick` adds to any reviewers that you name, and the teacher fills in if there are too few.
+`poetry back Cy` ends an absence early. The standing marks who is away, and deals out the drafts to
+critique for credit, so that those with the least feedback get it first. NOTES.md has both orders.
+
 These never make a draft different: line endings, blank lines before its first line, space at the
 end of a line or of the poem, how an accent is stored, and U+200B or U+FEFF anywhere. A draft of
 nothing else is blank. Any other change counts, however slight: an indent, a capital, a look-alike
@@ -57,8 +80,10 @@ won't log an entry on a future date, but it still reads a book that has one.
 ## The library
 
 It reads no file and no clock. `Workshop` in src/workshop.stet takes every change, `standing.of`
-gives a student's standing, and `Book` in src/book.stet adds saving and undo. When you backdate a
-turn, pass today's date as `logged`. From a module in src/:
+gives a student's standing and `standing.of_class` everyone's, `pick.reviewers` chooses the reviewers
+for `take_turn`, and `owed.critiques` lists what's owed. `Book` in src/book.stet adds saving and undo,
+and its `log_picked` picks and logs in one call. When you backdate a turn, pass today's date as
+`logged`. From a module in src/:
 
 ```stet
 import time { Date }
@@ -89,16 +114,26 @@ Proved of the library, for every input and any order of logging:
   poem on or before its date. It does count if it's the first new text after a critique, and that
   critique never makes a second revision.
 - No new entry gives two of a student's poems the same text, in a class that had no such pair.
-- A reviewer is marked as having missed a deadline just when it has passed and they have no critique
-  that was on time. One that's dated the turn's first day is on time though it was logged first,
-  unless it answered an earlier turn. A reviewer's answer is their first on-time critique.
+- A standing counts a deadline as missed just when it has passed, the reviewer has no critique that
+  was on time, and they weren't away that day. A critique from the turn's first day is on time though
+  it was logged first, unless it answered an earlier turn. A reviewer's answer is their first on-time
+  critique.
+- An absence covers all of its days. A return is refused just when the student isn't away that day,
+  and afterward they aren't. Neither changes anybody's credit, and no other entry changes who's away.
+- Nobody is picked for their own poem, twice, or for a turn with a day on which they're logged as
+  away. The named reviewers come first, and the rest are picked in the order that NOTES.md gives.
+  There are as many as were asked for, or else everyone who's free and the teacher.
+- Given the offers made so far, the draft that's chosen for credit is the first in NOTES.md's order.
+  Carrying those offers down the class is only tested.
+- What's owed has every critique that an open turn awaits and no other, by deadline, and marks just
+  those who are away on it.
 - No new entry lets one critique answer two turns, or has two turns open on a draft at once, in a
   class that had no such pair.
 - A turn goes to the last draft that's dated on or before its day. It's refused as too early only if
   there's none.
-- A turn is returned just when one of its reviewers missed the deadline. A student's credit is what
-  they've earned, less the price of each turn that wasn't returned. A critique that's late for a
-  turn doesn't change it.
+- A turn is returned just when one of its reviewers, away or not, had no critique by the deadline
+  that was on time. A student's credit is what they've earned, less the price of each turn that
+  wasn't returned. A critique that's late for a turn doesn't change it.
 - A student gets a new turn only with the credit for it, or when no classmate's latest draft could
   earn them any. In either case they aren't refused for lack of credit. Nor are they told that the
   draft is in workshop, unless another turn on that poem shares a day with theirs.
@@ -108,9 +143,9 @@ Proved of the library, for every input and any order of logging:
 - Every student has a next task, and the review that's due soonest comes first. A reply is for an
   unanswered critique, a revision has feedback to follow, a critique for credit earns one, a turn
   needs no more credit, and a wait is for an open turn.
-- No change to a workshop takes away a credit, alters a turn's terms, or loses a draft, a critique
-  or a reply. A refused entry changes nothing in the book, and an accepted one is never counted among
-  an earlier version's.
+- No change to a workshop takes away a credit, alters a turn's reviewers or other terms, or loses a
+  draft, a critique or a reply. A refused entry changes nothing in the book, and an accepted one is
+  never counted among an earlier version's.
 
 The rule about credit for a turn has one exception. So that older books stay readable, a turn that an
 earlier version saved may be short of credit, or free, in the cases that NOTES.md gives. It's proved
@@ -122,6 +157,9 @@ Only tested:
 - Which other entries are accepted or refused. Also the rest of the order of tasks, which stage a poem
   is given, and counting replies. These are compared with a plain model on generated terms, with
   backdated entries and repeated texts.
+- That one student's standing has the same task as the class's, and that what's owed has no repeats
+  and breaks ties in the right order. These are compared with that model too.
+- That picked reviewers are saved, and read back as the same people.
 - That logging a draft's turns and critiques in another order changes no standing, so long as each
   turn is accepted and the turns of one day keep their order.
 - That earlier versions' books still open, and that no later entry gets their excuses.
@@ -133,9 +171,9 @@ Only tested:
   piped text reaches the book whole.
 - Matching names to students, and all that the command reads and prints.
 - That the book survives a crash, a power loss, a failing disk and two runs at once.
-- Speed: each command takes about 0.2 s with 40 students, 3,000 drafts and 9,000 critiques. It takes
-  up to 4 s at that size if hundreds of turns were taken in advance, and 2 s if one draft has 300
-  turns on one day, as measured by hand.
+- Speed: each command takes about 0.2 s with 40 students, 3,000 drafts, 9,000 critiques and 4,000
+  absences. It takes up to 4 s at that size if hundreds of turns were taken in advance, and 2 s if
+  one draft has 300 turns on one day, as measured by hand.
 
 Checked at run time: a saved book is replayed through the same rules each time that it's read. Only
 an earlier version's entries have that exception, and may keep the overlapping turns, repeated texts

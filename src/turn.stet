@@ -1,4 +1,4 @@
-// One workshop turn: reviewers whom the teacher names have until a deadline to critique one draft.
+// One workshop turn: its reviewers have until a deadline to critique one draft.
 import time { Date }
 import ./poem { Critique, DraftId }
 import ./policy { Count, Positive }
