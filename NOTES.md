@@ -1,9 +1,13 @@
 # Notes
 
 ## Open questions about the spec
-- **Should `owed --on` a past day show what was owed back then?** For now it's like the other
-  reports, whose `--on` hides no later entry. So it lists a turn that opened after that day, and
-  leaves out a critique that has come in on time since. Dealing out drafts counts turns the same way.
+- **Should a returned turn be extended if its author has spent the credit that came back?** The
+  ticket doesn't list that as a refusal, but one credit would buy two turns, against rule 5. For now
+  it's refused until the author has the turn's price again, or nothing to critique. The other choice
+  is to let them owe it.
+- **Should a backdated extension be able to run into the draft's next turn?** The ticket doesn't list
+  that either, but the draft would have two open turns, and one critique could answer both (rule 5)
+  or stop being on time for the second (rule 13). For now it's refused as already in workshop.
 
 ## Rules that must always hold
 1. I earn credit at most once for a classmate's draft, and never for my own.
@@ -21,6 +25,8 @@
     while I was away.
 11. Once picked, a turn's reviewers never change.
 12. Logging an absence changes nobody's credit.
+13. An extension never makes my on-time critique late.
+14. An extension never changes who a turn's reviewers are.
 
 ## Other rules
 - The limit between two friends is a number that the teacher sets, for the whole term and for each
@@ -61,6 +67,18 @@
 - A draft has one open turn at a time. That goes by the dates: a turn is open until its deadline, or
   until its last reviewer answers. So the critiques that ended one turn early have to be logged
   before a turn that follows within its deadline.
+- An extension moves the deadline of the poem's last turn that opened on or before its day, on any
+  draft, of those logged so far. Of two from one day, that's the one logged later. It's refused if
+  there's none, if the turn is held (even by a critique dated after the extension), or if the new
+  deadline isn't after the turn's or is before the extension's day.
+- An extended turn keeps its draft, reviewers and price, whoever is away, and counts once. Every rule
+  and report goes by its newest deadline alone, and `show` adds the first.
+- An extension is refused as already in workshop if the turn would still be open when a later one on
+  its draft opened, or would gain a critique that answers another turn.
+- Extending a turn that was returned by the extension's day takes the credit that a new turn would on
+  that day, at the turn's own price. An extension that's backdated to when the turn was open takes
+  today's credit, but only if it undoes the return as of today, or of a day when the author took
+  another turn. Either way, an author with nothing to critique may owe it.
 - Only what an earlier version saved is excused from a rule. The book records how many entries that
   was when this version first adds or undoes one. Any later entry that the class would refuse makes
   the book unreadable. A file without that count is taken to be all an earlier version's.
@@ -93,7 +111,8 @@
 - A backdated turn is paid for with the credit logged so far. That includes what has come back from
   returned turns, except from one that was open on the backdated day.
 - A report's `--on` only sets the day for judging deadlines and who is away, and doesn't hide later
-  entries.
+  entries. So `owed` for a past day lists a turn that opened after it, and leaves out a critique that
+  has come in on time since.
 - A new price or limit applies from then on. A new portfolio requirement applies to all work.
 - Rules have no dates, so a backdated turn pays the price in force when it's logged. A change of rules
   with `--on` is a wrong command line. `init`, `enroll`, `undo` and showing the rules ignore `--on`.
