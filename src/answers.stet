@@ -88,6 +88,21 @@ internal fn first_clash(new: Turn, turns: [Turn], critiques: [Critique]) -> read
   turns.first_where(other => other.overlaps(new, critiques) or other.shares_answer(new))
 }
 
+// The first turn that `taken` would run into once it's `extended`, or take an answer from. In an
+// older book it may already overlap an earlier one, which is no reason to refuse it more time.
+internal fn first_in_the_way(
+  taken: Turn,
+  extended: Turn,
+  turns: [Turn],
+  critiques: [Critique],
+) -> read Turn? {
+  turns.first_where(other => {
+    other.draft == taken.draft
+      and ((extended.comes_before(other) and extended.overlaps(other, critiques))
+        or other.answers.any(at => extended.answers.has(at) and not taken.answers.has(at)))
+  })
+}
+
 pub spec fn is_numbered(turns: [Turn]) -> Bool {
   every at, taken in turns { taken.position == at }
 }

@@ -94,12 +94,7 @@ pub fn Model.take_turn(edit self, poem: Int, reviewers: [Seat?], day: Int, due: 
   by_then = @drafts.filter(draft => draft.id.poem == poem and draft.when.0 <= day)
   draft = by_then.last()?.id else return false
   turn = Turn { draft, reviewers, when: @when(day), due, price: @policy.turn_price }
-  overlaps = @turns.any(other => {
-    other.draft == draft and other.when < @end_of(turn) and turn.when < @end_of(other)
-  })
-
-  shares = @turns.any(other => @answers(other).any(answer => @answers(turn).has(answer)))
-  if overlaps or shares or reviewers.has(@author(draft)) { return false }
+  if @turns.any(other => @clash(turn, other)) or reviewers.has(@author(draft)) { return false }
 
   // It's paid for out of today's credit, less what has come back from turns that were open that
   // day.
@@ -114,6 +109,23 @@ pub fn Model.take_turn(edit self, poem: Int, reviewers: [Seat?], day: Int, due: 
   if is_short and not @drafts_that_earn(author).is_empty() { return false }
   @turns.push(turn)
   true
+}
+
+pub fn Model.extend_turn(edit self, poem: Int, day: Int, due: Int) -> Bool {
+  by_then = @turns.filter(turn => turn.draft.poem == poem and turn.when.0 <= day)
+  turn = by_then.max_by(one => one.when) else return false
+  if @awaited(turn).is_empty() or due <= turn.due or due < day { return false }
+
+  longer = Turn { ..turn, due }
+  if @turns.any(other => other != turn and @clash(longer, other)) { return false }
+  @turns = @turns.map(other => if other == turn { longer } else { other })
+  true
+}
+
+// Whether two turns would be open on a draft at once, or share an answer.
+fn Model.clash(self, turn: Turn, other: Turn) -> Bool {
+  (other.draft == turn.draft and other.when < @end_of(turn) and turn.when < @end_of(other))
+    or @answers(other).any(answer => @answers(turn).has(answer))
 }
 
 // The reviewers of a turn with `count` more than those named, or none if it has no draft.

@@ -19,6 +19,10 @@ pub type Refusal =
   | deadline_passed
   | already_in_workshop(Date)
   | short_of_credit(i128)
+  | no_turn_by(Date)
+  | already_held
+  | deadline_not_later(Date)
+  | deadline_before_extension
   | teacher_away
   | absence_ends_early
   | not_away(name: Text, on: Date)
@@ -47,6 +51,10 @@ pub Refusal is Shown {
       :deadline_passed => "the deadline can't come before the turn"
       :already_in_workshop(due) => "that draft is already in workshop, until {due}"
       :short_of_credit(missing) => "the author is {missing} short of the critiques that buy a turn"
+      :no_turn_by(date) => "that poem has no turn that opened on or before {date}"
+      :already_held => "that turn has already been held"
+      :deadline_not_later(due) => "the new deadline has to come after {due}"
+      :deadline_before_extension => "the new deadline can't come before the extension"
       :teacher_away => "the teacher can't be away"
       :absence_ends_early => "an absence can't end before it begins"
       :not_away(name, on) => "{name} isn't away on {on}"

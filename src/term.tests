@@ -16,6 +16,9 @@ type Few = Int where 0 <= it <= 2
 // How many days an entry is backdated.
 type Ago = Int where 0 <= it <= 4
 
+// How many days after an extension its deadline is.
+type Notice = Int where -1 <= it <= 6
+
 // There are only a few texts, so that the same one is often handed in again.
 type Verse = sea | bus | rain
 
@@ -46,6 +49,7 @@ type Step =
   | reply(poem: u8, back: Few, ago: Ago)
   | turn(poem: u8, first: Seat?, second: Seat?, ago: Ago, days: Ago)
   | pick(poem: u8, named: Named, more: Few, ago: Ago, days: Ago)
+  | extend(poem: u8, ago: Ago, days: Notice)
   | away(student: Seat, ago: Ago, until_ago: Ago, is_long: Bool)
   | back(student: Seat, ago: Ago)
   | set_rules(Rules)
@@ -131,6 +135,11 @@ fn Term.pick(edit self, poem: Int, named: [Seat?], count: Int, on: Int, due: Int
   @turn(poem, seats, on, due)
 }
 
+fn Term.extend(edit self, poem: Int, on: Int, due: Int) {
+  is_allowed = @model.extend_turn(poem, on, due)
+  @expect_change(is_allowed, (edit class) => { _ = class.extend_turn(poem, day(on), day(due)) })
+}
+
 fn Term.take_step(edit self, step: Step) {
   today = @model.today
   match step {
@@ -159,6 +168,7 @@ fn Term.take_step(edit self, step: Step) {
       seats: List<Seat?> = if named is :one(seat) { [seat] } else { [] }
       @pick(@poem(which), seats, more + 1, today - ago, today - ago + days)
     }
+    :extend(pick, ago, days) => @extend(@poem(pick), today - ago, today - ago + days)
     :away(student, ago, until_ago, is_long) => {
       on = today - ago
       until = today - until_ago + if is_long { 5 } else { 0 }
@@ -207,6 +217,7 @@ fn Term.expect_match(self) {
   }
 
   expect @class.turns.map(turn => turn.draft) == @model.turns.map(turn => turn.draft)
+  expect @class.turns.map(turn => turn.due) == @model.turns.map(turn => day(turn.due))
   expect @class.turns.map(turn => turn.awaited)
     == @model.turns.map(turn => @model.awaited(turn).map(seat => critic_in(seat)))
   for at, poem in @class.poems {
@@ -224,8 +235,11 @@ test "standings, turns and revisions match a plain model" (steps: List<Step>, ru
   }
 }
 
-// One draft's turns and critiques, on so few days that they often share one.
-type Paper = turn(ago: Few, days: Few, has_teacher: Bool) | critique(ago: Few, is_by_teacher: Bool)
+// One draft's turns, critiques and extensions, on so few days that they often share one.
+type Paper =
+  | turn(ago: Few, days: Few, has_teacher: Bool)
+  | critique(ago: Few, is_by_teacher: Bool)
+  | extend(ago: Few, days: Few)
 
 test "a lesson that's logged in any order matches the model" (papers: List<Paper>) {
   // Ana has nothing left to critique, so she's never refused for credit.
@@ -236,6 +250,7 @@ test "a lesson that's logged in any order matches the model" (papers: List<Paper
     term.take_step(match paper {
       :turn(ago, days, has_teacher) => :turn(0, 1, if has_teacher { none } else { 1 }, ago, days)
       :critique(ago, is_by_teacher) => :critique(0, 0, if is_by_teacher { none } else { 1 }, ago)
+      :extend(ago, days) => :extend(0, ago, days)
     })
 
     term.expect_match()

@@ -16,6 +16,8 @@ pub type Turn {
   pub readonly earlier_critiques: Size,
   // The last day on which a critique is on time.
   pub readonly due: Date,
+  // The deadline that it opened with, which is before `due` if it has been extended.
+  pub readonly first_due: Date,
   // In credits. It's kept here so that a change of policy doesn't reprice past turns.
   pub readonly price: Count,
   pub readonly reviewers: List<Critic>,
@@ -24,7 +26,7 @@ pub type Turn {
   // Each of the others' first critique that was on time, as a position among the poem's.
   pub readonly answers: List<Size> = [],
 }
-  claim @opened <= @due
+  claim @opened <= @first_due <= @due
 
 pub type Status =
   | open      // It's waiting for a reviewer, and the deadline hasn't passed.
@@ -54,6 +56,7 @@ pub fn Turn.new(
     opened,
     earlier_critiques,
     due,
+    first_due: due,
     price,
     reviewers: copy reviewers,
     awaited: copy reviewers,
@@ -86,6 +89,13 @@ pub fn Turn.answered(self, turns: [Turn], critiques: [Critique]) -> Turn {
   }
 
   Turn { ..self, answers, awaited }
+}
+
+// This turn with a later deadline, by which a critique that was late may be on time.
+pub fn Turn.extended(self, due: Date, turns: [Turn], critiques: [Critique]) -> Turn {
+  if @awaited.is_empty() { fail Refusal.already_held }
+  if due <= @due { fail Refusal.deadline_not_later(@due) }
+  Turn { ..self, due }.answered(turns, critiques)
 }
 
 fn Turn.answer_from(self, reviewer: Critic, turns: [Turn], critiques: [Critique]) -> Size? {
@@ -235,4 +245,9 @@ pub spec fn is_settled(turn: Turn, turns: [Turn], critiques: [Critique]) -> Bool
 
 pub spec fn has_same_terms(before: Turn, after: Turn) -> Bool {
   after == Turn { ..before, awaited: after.awaited, answers: after.answers }
+}
+
+// Whether the terms are the same, except that the deadline may be later.
+pub spec fn keeps_terms(before: Turn, after: Turn) -> Bool {
+  before.due <= after.due and has_same_terms(Turn { ..before, due: after.due }, after)
 }

@@ -39,8 +39,12 @@ pub type Workshop {
         <= max(@policy.pair_limit, credit.between(old @ledger.credits, reviewer, author))
     }
   }
-  // No change takes away a credit, alters a turn's terms, or loses a draft, a critique or a reply.
+  // No change takes away a credit, or loses a draft, a critique or a reply. None alters a turn's
+  // terms, except that an extension makes its deadline later.
   claim every method { keeps_history(old self, self) }
+  claim every method except [extend_turn] {
+    every at, taken in old @turns { @turns.get(at)?.due == taken.due }
+  }
   // No new entry lets one critique answer two turns, or has two open on a draft at once.
   claim every method except [restore_turn] {
     if has_separate_turns(old self) { has_separate_turns(self) }
@@ -74,7 +78,7 @@ spec fn keeps_history(before: Workshop, after: Workshop) -> Bool {
     and after.turns.size >= before.turns.size
     and after.poems.size >= before.poems.size
     and (every at, credit in before.ledger.credits { after.ledger.credits[at] == credit })
-    and (every at, taken in before.turns { turn.has_same_terms(taken, after.turns[at]) })
+    and (every at, taken in before.turns { turn.keeps_terms(taken, after.turns[at]) })
     and (every at, earlier in before.poems { poem.keeps_history(earlier, after.poems[at]) })
 }
 
@@ -605,6 +609,34 @@ pub fn Workshop.take_turn(
   }
 
   @turns.push(taken)
+}
+
+// Moves the deadline of the poem's last turn that opened `on` that day or earlier, and returns its
+// position in `turns`.
+pub fn Workshop.extend_turn(edit self, poem: Int, on: Date, due: Date) -> Size {
+  critiques = @poem(poem).critiques
+  at = @last_turn(poem, on) else fail Refusal.no_turn_by(on)
+  extended = @turns[at].extended(due, @turns, critiques)
+  if due < on { fail Refusal.deadline_before_extension }
+
+  // One critique could otherwise answer two turns, or stop being on time for the later.
+  if answers.first_in_the_way(@turns[at], extended, @turns, critiques) is some(other) {
+    fail Refusal.already_in_workshop(other.due)
+  }
+
+  @turns[at] = extended
+  at
+}
+
+// Of two turns from one day, the last is the one that was logged later.
+fn Workshop.last_turn(self, poem: Int, on: Date) -> Size? {
+  var last: Size? = none
+  for at, taken in @turns {
+    if taken.draft.poem != poem or on < taken.opened { continue }
+    if last is not some(other) or @turns[other].opened <= taken.opened { last = at }
+  }
+
+  last
 }
 
 // Keeps a saved turn that `take_turn` refuses, but that an earlier version of this program

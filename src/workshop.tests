@@ -203,6 +203,55 @@ test "a new price leaves past turns alone, and the largest one doesn't overflow"
   expect class.balance(ana, day(2)) == -2 * i128(Int.max_value())
 }
 
+test "an extension goes to the poem's last turn by its day, on whichever draft" {
+  var class = class_with_credit()
+  class.set_policy(Policy { pair_limit: 1 })
+  class.take_turn(1, [:teacher], day(12), day(12))
+  class.take_turn(1, [:teacher], day(2), day(3))
+  _ = class.add_draft(1, written("two", 12))
+  class.take_turn(1, [:teacher], day(12), day(12))
+  _ = class.add_draft(1, written("three", 13))
+
+  (on, at) = each((2, 1), (9, 1), (12, 2), (14, 2))
+  expect class.extend_turn(1, day(on), day(on + 2)) == at
+  expect class.turns.filter(taken => taken.due != taken.first_due) == [class.turns[at]]
+  expect class.turns[at].due == day(on + 2)
+}
+
+test "an extension needs a turn that isn't held, and a later deadline that hasn't passed" {
+  var class = class_with_credit()
+  class.take_turn(1, [:teacher], day(2), day(5))
+  expect class.extend_turn(4, day(4), day(9)) fails :no_such_poem(4)
+  expect class.extend_turn(2, day(4), day(9)) fails :no_turn_by(day(4))
+  expect class.extend_turn(1, day(1), day(9)) fails :no_turn_by(day(1))
+  expect class.extend_turn(1, day(4), day(each(4, 5))) fails :deadline_not_later(day(5))
+  expect class.extend_turn(1, day(8), day(7)) fails :deadline_before_extension
+  _ = class.add_critique(draft(1, 1), :teacher, written("hm", 5))
+  expect class.extend_turn(1, day(4), day(9)) fails :already_held
+}
+
+test "a backdated extension can't keep a turn open into the draft's next" {
+  var class = class_with_credit()
+  class.take_turn(1, [:student(ben)], day(2), day(5))
+  class.take_turn(1, [:student(each(ben, cy))], day(8), day(12))
+  expect class.extend_turn(1, day(6), day(8)) fails :already_in_workshop(day(12))
+  _ = class.extend_turn(1, day(6), day(6))
+
+  // Once Ben's critique is on time, the first turn was over before the second opened.
+  _ = class.add_critique(draft(1, 1), :student(ben), written("late", 7))
+  _ = class.extend_turn(1, day(6), day(900_000))
+  expect class.turns.map(taken => taken.status(day(8))) == [:held, :open]
+}
+
+test "a backdated extension can't take the critique that was on time for the next turn" {
+  var class = class_with_credit()
+  class.take_turn(1, [:student(ben)], day(2), day(5))
+  _ = class.add_critique(draft(1, 1), :student(ben), written("hm", each(7, 8)))
+  class.take_turn(1, [:student(ben)], day(7), day(12))
+  expect class.extend_turn(1, day(6), day(9)) fails :already_in_workshop(day(12))
+  expect class.turns.map(taken => taken.status(day(13))) == [:returned, :held]
+}
+
 test "the draft to critique is the latest one with the fewest critiques" {
   var class = class_of_three(Policy {})
   expect class.draft_to_critique(ana, day(3)) == draft(2, 1)
