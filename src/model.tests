@@ -95,20 +95,23 @@ pub fn Model.take_turn(edit self, poem: Int, reviewers: [Seat?], day: Int, due: 
   draft = by_then.last()?.id else return false
   turn = Turn { draft, reviewers, when: @when(day), due, price: @policy.turn_price }
   if @turns.any(other => @clash(turn, other)) or reviewers.has(@author(draft)) { return false }
+  if not @can_pay(turn, day) { return false }
+  @turns.push(turn)
+  true
+}
 
-  // It's paid for out of today's credit, less what has come back from turns that were open that
-  // day.
-  author = @author(draft)
+// A turn is paid for out of today's credit, less what has come back from turns that were open on
+// the day of paying.
+fn Model.can_pay(self, turn: Turn, day: Int) -> Bool {
+  author = @author(turn.draft)
   tied_up = @turns.filter(other => {
     @author(other.draft) == author
       and @is_returned(other, @today)
       and other.when.0 <= day <= other.due
   })
 
-  is_short = @balance(author, @today) - tied_up.sum(other => other.price) < turn.price
-  if is_short and not @drafts_that_earn(author).is_empty() { return false }
-  @turns.push(turn)
-  true
+  @balance(author, @today) - tied_up.sum(other => other.price) >= turn.price
+    or @drafts_that_earn(author).is_empty()
 }
 
 pub fn Model.extend_turn(edit self, poem: Int, day: Int, due: Int) -> Bool {
@@ -118,6 +121,17 @@ pub fn Model.extend_turn(edit self, poem: Int, day: Int, due: Int) -> Bool {
 
   longer = Turn { ..turn, due }
   if @turns.any(other => other != turn and @clash(longer, other)) { return false }
+
+  if @is_returned(turn, day) {
+    if not @can_pay(turn, day) { return false }
+  } else {
+    own = @turns.filter(other => @author(other.draft) == @author(turn.draft))
+    for since in own.map(other => other.when.0) + [@today] {
+      is_undone = @is_returned(turn, since) and not @is_returned(longer, since)
+      if is_undone and not @can_pay(turn, @today) { return false }
+    }
+  }
+
   @turns = @turns.map(other => if other == turn { longer } else { other })
   true
 }

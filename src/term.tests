@@ -137,7 +137,10 @@ fn Term.pick(edit self, poem: Int, named: [Seat?], count: Int, on: Int, due: Int
 
 fn Term.extend(edit self, poem: Int, on: Int, due: Int) {
   is_allowed = @model.extend_turn(poem, on, due)
-  @expect_change(is_allowed, (edit class) => { _ = class.extend_turn(poem, day(on), day(due)) })
+  today = day(@model.today)
+  @expect_change(is_allowed, (edit class) => {
+    _ = class.extend_turn(poem, day(on), day(due), today)
+  })
 }
 
 fn Term.take_step(edit self, step: Step) {
@@ -251,6 +254,38 @@ test "a lesson that's logged in any order matches the model" (papers: List<Paper
       :turn(ago, days, has_teacher) => :turn(0, 1, if has_teacher { none } else { 1 }, ago, days)
       :critique(ago, is_by_teacher) => :critique(0, 0, if is_by_teacher { none } else { 1 }, ago)
       :extend(ago, days) => :extend(0, ago, days)
+    })
+
+    term.expect_match()
+  }
+}
+
+// What can happen to Ana's two poems, whose turns have the teacher as their reviewer.
+type Spending =
+  | next_day
+  | turn(ago: Few, days: Few)
+  | critique(ago: Few)
+  | extend(ago: Few, days: Ago)
+
+test "turns and extensions that compete for credit match the model" (
+  steps: List<(Bool, Spending)>,
+  has_two_credits: Bool,
+) {
+  // Ana could always earn another.
+  var term = Term.new(Policy { turn_price: 1 })
+  term.write(0, "fog", 1)
+  term.redraft(2, "two", 1)
+  term.critique(draft(2, 1), 0, 1)
+  if has_two_credits { term.critique(draft(3, 1), 0, 1) }
+  term.turn(1, [none], 2, 2)
+
+  for (is_first, spending) in steps {
+    poem: u8 = if is_first { 0 } else { 3 }
+    term.take_step(match spending {
+      :next_day => :next_day
+      :turn(ago, days) => :turn(poem, none, none, ago, days)
+      :critique(ago) => :critique(poem, 0, none, ago)
+      :extend(ago, days) => :extend(poem, ago, days)
     })
 
     term.expect_match()

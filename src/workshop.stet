@@ -612,8 +612,15 @@ pub fn Workshop.take_turn(
 }
 
 // Moves the deadline of the poem's last turn that opened `on` that day or earlier, and returns its
-// position in `turns`.
-pub fn Workshop.extend_turn(edit self, poem: Int, on: Date, due: Date) -> Size {
+// position in `turns`. For an extension that's backdated, `logged` is the day that it's being
+// logged.
+pub fn Workshop.extend_turn(
+  edit self,
+  poem: Int,
+  on: Date,
+  due: Date,
+  logged: Date? = none,
+) -> Size {
   critiques = @poem(poem).critiques
   at = @last_turn(poem, on) else fail Refusal.no_turn_by(on)
   extended = @turns[at].extended(due, @turns, critiques)
@@ -624,8 +631,34 @@ pub fn Workshop.extend_turn(edit self, poem: Int, on: Date, due: Date) -> Size {
     fail Refusal.already_in_workshop(other.due)
   }
 
+  // The author may have spent the credit that came back, and it mustn't buy two turns.
+  missing = @missing_to_extend(@turns[at], extended, on, max(on, logged else on))
+  if missing > 0 and @has_draft_to_critique(extended.author) {
+    fail Refusal.short_of_credit(missing)
+  }
+
   @turns[at] = extended
   at
+}
+
+// The credit that the author lacks for an extension that's dated `on` and logged `today`. It only
+// takes any if it undoes the turn's return, as of one of those days or of another turn of theirs.
+fn Workshop.missing_to_extend(self, taken: Turn, extended: Turn, on: Date, today: Date) -> i128 {
+  undoes_return = is_charged_again(taken, extended, on)
+    or is_charged_again(taken, extended, today)
+    or @turns.any(other => {
+      other.author == taken.author and is_charged_again(taken, extended, other.opened)
+    })
+
+  if not undoes_return { return 0 }
+
+  // If the turn was still open on the extension's day, what matters is what has been spent since.
+  day = if taken.due < on { on } else { today }
+  taken.price - taken.cost(day) - @credit_for_turn(taken.author, day, today)
+}
+
+fn is_charged_again(taken: Turn, extended: Turn, day: Date) -> Bool {
+  taken.cost(day) < extended.cost(day)
 }
 
 // Of two turns from one day, the last is the one that was logged later.

@@ -252,6 +252,56 @@ test "a backdated extension can't take the critique that was on time for the nex
   expect class.turns.map(taken => taken.status(day(13))) == [:returned, :held]
 }
 
+// Ana's one credit bought a turn on poem 1, from day 2 through day 5. She also wrote poem 4, and
+// could still critique Cy's.
+fn class_with_one_turn() -> Workshop {
+  var class = class_of_three(Policy { turn_price: 1 })
+  _ = class.add_poem(ana, "Fog", written("fog", 1))
+  _ = class.add_critique(draft(2, 1), :student(ana), written("hm", 1))
+  class.take_turn(1, [:teacher], day(2), day(5))
+  class
+}
+
+test "credit that came back and was spent doesn't pay for an extension, even a backdated one" {
+  var class = class_with_one_turn()
+  class.take_turn(4, [:teacher], day(6), day(9))
+  _ = class.add_critique(draft(4, 1), :teacher, written("hm", 6))
+  on = day(each(4, 7))
+  logged: Date? = each(none, day(7), day(30))
+  expect class.extend_turn(1, on, day(9), logged) fails :short_of_credit(1)
+
+  _ = class.add_draft(2, written("two", 7))
+  _ = class.add_critique(draft(2, 2), :student(ana), written("hm", 7))
+  _ = class.extend_turn(1, on, day(9), logged)
+  expect class.balance(ana, day(7)) == 0
+}
+
+test "one credit extends only one of the two returned turns that it bought" {
+  var class = class_with_one_turn()
+  class.take_turn(4, [:teacher], day(6), day(7))
+  (first, second) = each((1, 4), (4, 1))
+  _ = class.extend_turn(first, day(8), day(12), day(30))
+  expect class.extend_turn(second, day(8), day(12), day(30)) fails :short_of_credit(1)
+}
+
+test "an author with nothing to critique may owe for an extension" {
+  var class = class_with_one_turn()
+  _ = class.add_critique(draft(3, 1), :student(ana), written("hm", 6))
+  class.set_policy(Policy { turn_price: 2 })
+  class.take_turn(4, [:teacher], day(6), day(9))
+  _ = class.extend_turn(1, day(7), day(9))
+  expect class.balance(ana, day(7)) == -1
+}
+
+test "an open turn that was taken in advance can be extended, though there's now a draft to critique" {
+  var class = class_with_credit()
+  class.set_policy(Policy { turn_price: 3 })
+  class.take_turn(1, [:teacher], day(2), day(5))
+  _ = class.add_draft(2, written("two", 3))
+  _ = class.extend_turn(1, day(5), day(9), day(each(5, 30)))
+  expect class.balance(ana, day(9)) == -1
+}
+
 test "the draft to critique is the latest one with the fewest critiques" {
   var class = class_of_three(Policy {})
   expect class.draft_to_critique(ana, day(3)) == draft(2, 1)
