@@ -21,6 +21,7 @@ pub type Entry =
   | turn(TurnEntry)
   | away(AwayEntry)
   | back(BackEntry)
+  | extension(ExtensionEntry)
 
 pub data StudentEntry { name: Text }
 pub data PoemEntry { author: Text, title: Text, draft: Writing }
@@ -39,6 +40,9 @@ pub data TurnEntry {
   logged: Date? = none,
 }
 
+// `logged` is as for a turn.
+pub data ExtensionEntry { poem: Int, on: Date, due: Date, logged: Date? = none }
+
 pub Entry is Json { tag = :member("kind") }
 
 // What an entry added to the class.
@@ -51,6 +55,7 @@ pub type Outcome =
   | turn(at: Size, credit_left: i128)  // `at` is a position in the workshop's turns
   | away(student: Student, on: Date, until: Date)
   | back(student: Student, on: Date)
+  | extension(at: Size)
 
 data Saved {
   first_rules: Policy,
@@ -185,6 +190,7 @@ fn apply(edit class: Workshop, entry: Entry) -> Outcome {
       class.mark_back(student, new.on)
       :back(student, new.on)
     }
+    :extension(new) => :extension(class.extend_turn(new.poem, new.on, new.due, new.logged))
   }
 }
 

@@ -18,6 +18,7 @@ fn sample() -> Book {
     :draft(DraftEntry { poem: 1, draft: written("two", 4) }),
     :away(AwayEntry { student: "Ben", on: day(4), until: day(9) }),
     :back(BackEntry { student: "Ben", on: day(6) }),
+    :extension(ExtensionEntry { poem: 1, on: day(5), due: day(7), logged: day(6) }),
   ]
 
   for entry in entries { _ = book.log(entry) }
@@ -40,7 +41,7 @@ test "undo takes back an entry and all that came of it" {
   expect book.undo() == critique_by("teacher")
   expect book == sample()
 
-  for _ in 0..5 { _ = book.undo() }
+  for _ in 0..6 { _ = book.undo() }
   expect book.class.ledger.earned_by(ben) == 0
 }
 
@@ -207,6 +208,13 @@ test "an older book is still read if a turn that was free turns out to have its 
   expect book.class.balance(ana, day(6)) == -1
 }
 
+test "an overlapping turn from the first version can be extended, but not to the other's answer" {
+  var book = read_saved([turn_by_ben(2, 10), critique_on(1, "Ben", 8), turn_by_ben(3, 5)])
+  extension = ExtensionEntry { poem: 1, on: day(5), due: day(8) }
+  expect book.log(:extension(extension)) fails :already_in_workshop(day(10))
+  expect book.log(:extension(ExtensionEntry { ..extension, due: day(7) })) == :extension(1)
+}
+
 // A day's papers on Ana's first draft: a critique of Ben's, and then a turn of some days for him.
 // They're logged on day 5.
 type Papers { on: Int where 1 <= it <= 5, has_critique: Bool, turn_days: Few? }
@@ -332,6 +340,7 @@ type Jotting =
   | turn(poem: Small, reviewer: Person, on: Day, due: Day, logged: Day?)
   | away(student: Person, on: Day, until: Day)
   | back(student: Person, on: Day)
+  | extension(poem: Small, on: Day, due: Day, logged: Day?)
 
 fn Jotting.entry(self) -> Entry {
   match self {
@@ -355,6 +364,12 @@ fn Jotting.entry(self) -> Entry {
     :away(student, on, until) =>
       :away(AwayEntry { student: student.name, on: day(on), until: day(until) })
     :back(student, on) => :back(BackEntry { student: student.name, on: day(on) })
+    :extension(poem, on, due, logged) => :extension(ExtensionEntry {
+      poem,
+      on: day(on),
+      due: day(due),
+      logged: logged.map(number => day(number)),
+    })
   }
 }
 

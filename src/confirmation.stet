@@ -20,6 +20,8 @@ pub fn of(class: Workshop, outcome: Outcome) -> Text {
       "Logged {student_name(class, student)} as away {days}."
     }
     :back(student, on) => "Logged {student_name(class, student)} as back on {on}."
+    :extension(at) =>
+      "Extended the turn on {draft_name(class, class.turns[at].draft)} to {class.turns[at].due}."
   }
 }
 
@@ -77,6 +79,7 @@ pub fn undone(entry: Entry) -> Text {
     :turn(taken) => "a turn on poem {taken.poem}"
     :away(absence) => "an absence of {absence.student}"
     :back(arrival) => "the return of {arrival.student}"
+    :extension(extension) => "an extension of a turn on poem {extension.poem}"
   }
 
   "Took back {safe(what)}."

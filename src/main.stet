@@ -6,8 +6,8 @@ import system
 import time { Date }
 import zone
 import ./book {
-  AwayEntry, BackEntry, Book, CritiqueEntry, DraftEntry, Entry, PoemEntry, ReplyEntry, StudentEntry,
-  TurnEntry,
+  AwayEntry, BackEntry, Book, CritiqueEntry, DraftEntry, Entry, ExtensionEntry, PoemEntry,
+  ReplyEntry, StudentEntry, TurnEntry,
 }
 import ./confirmation
 import ./poem { DraftId, Writing }
@@ -36,12 +36,13 @@ type Command =
   | reply(poem: Int, text: Text, ReplyOptions)             // log a reply (- for standard input)
   // give a poem a turn, on the draft of that day
   | turn(poem: Int, reviewers: List<Text>, TurnOptions)
-  | away(names: Names, AwayOptions)  // log students as away
-  | back(names: Names)               // end their absences early
-  | undo                             // take back the last entry
-  | standing(student: Text?)         // report on the class, or on one student
-  | owed                             // list the critiques that open turns await
-  | show(poem: Int)                  // print a poem's drafts, critiques and replies
+  | extend(poem: Int, ExtendOptions)  // give a poem's last turn a later deadline
+  | away(names: Names, AwayOptions)   // log students as away
+  | back(names: Names)                // end their absences early
+  | undo                              // take back the last entry
+  | standing(student: Text?)          // report on the class, or on one student
+  | owed                              // list the critiques that open turns await
+  | show(poem: Int)                   // print a poem's drafts, critiques and replies
 
 fn Command.changes_rules(self) -> Bool { self is :rules(rules) and rules != Rules {} }
 
@@ -74,6 +75,10 @@ data TurnOptions {
   pick: Positive?,  // how many reviewers to pick, after any that are named
 }
 
+data ExtendOptions {
+  due: Date,  // the new last day for the reviewers' critiques
+}
+
 data AwayOptions {
   until: Date?,  // the last day away (default: the first)
 }
@@ -81,6 +86,7 @@ data AwayOptions {
 Options is cli.Cli { on as "--on DATE", command as "COMMAND" }
 CritiqueOptions is cli.Cli { by as "--by NAME" }
 TurnOptions is cli.Cli { due as "--due DATE" }
+ExtendOptions is cli.Cli { due as "--due DATE" }
 AwayOptions is cli.Cli { until as "--until DATE" }
 
 // Why a run stopped, other than for a refused entry or a failed file operation.
@@ -173,6 +179,11 @@ fn entry_date(on: Date?, today: Date) -> Date {
   date
 }
 
+// Only a backdated entry records the day that it was logged.
+fn logged_date(on: Date, today: Date) -> Date? {
+  if on < today { today } else { none }
+}
+
 // Returns what to print.
 fn run(options: Options) -> Text {
   path: Path = options.book?.path() else "workshop.json"
@@ -204,13 +215,17 @@ fn run(options: Options) -> Text {
     }
     :turn(poem, reviewers, about) => {
       on = entry_date(options.on, today)
-      logged: Date? = if on < today { today } else { none }
-      entry = TurnEntry { poem, reviewers, on, due: about.due, logged }
+      entry = TurnEntry { poem, reviewers, on, due: about.due, logged: logged_date(on, today) }
       count = about.pick else return log(path, [:turn(entry)])
       change_book(path, (edit opened) => {
         outcome = opened.log_picked(entry, count)
         confirmation.of(opened.class, outcome)
       })
+    }
+    :extend(poem, about) => {
+      on = entry_date(options.on, today)
+      entry = ExtensionEntry { poem, on, due: about.due, logged: logged_date(on, today) }
+      log(path, [:extension(entry)])
     }
     :away(names, about) => {
       on = entry_date(options.on, today)

@@ -401,8 +401,8 @@ fn turn_states() -> List<Text> {
 // From the class's standing.
 data Row { credit: Int, turns: Int, missed: Int }
 
-fn row_of(student: Str) -> Row {
-  report = output_of("standing")
+fn row_of(student: Str, on: Int? = none) -> Row {
+  report = output_of(if on is some(number) { "standing --on {day(number)}" } else { "standing" })
   line = report.lines().first_where(line => line.starts_with(student)) else panic("it has a row")
   numbers = line.words().list().filter_map(word => word.cut('/').0.to_int())
   Row { credit: numbers[0], turns: numbers[1], missed: numbers[3] }
@@ -888,6 +888,149 @@ test "what's owed marks those who are away on the deadline, and has the soonest 
   })
 }
 
+// Ana's one credit bought a turn on poem 1, from the 2nd through the 5th. Ben answered on the 3rd,
+// and Cy hasn't.
+fn with_turn_awaiting_cy(scene: fn()) {
+  with_four_poets(() => {
+    critique(2, "Ana", 1)
+    _ = reviewers_of("1 Ben Cy", 2, 5)
+    critique(1, "Ben", 3)
+    scene()
+  })
+}
+
+// The command for an extension.
+fn extension(on: Int, due: Int, poem: Int = 1) -> Text {
+  "extend {poem} --on {day(on)} --due {day(due)}"
+}
+
+test "an extended turn stays on its draft, and is held if the new deadline is met" with scenarios {
+  with_turn_awaiting_cy(() => {
+    _ = output_of("revise 1 - --on {day(4)}", "again")
+    expect output_of(extension(4, 9))
+      == `Extended the turn on draft 1 of poem 1 ("A" by Ana) to 2026-09-09.`
+    expect output_of("owed --on {day(7)}") == `2026-09-09 Cy: draft 1 of poem 1 ("A" by Ana)`
+    heading = "Turn of 2026-09-02, due 2026-09-09 (extended from 2026-09-05)"
+    expect output_of("show 1 --on {day(7)}").contains("\n  {heading}: waiting for Cy\n")
+
+    critique(1, "Cy", 9)
+    expect output_of("show 1").contains("\n  {heading}: held with Ben, Cy\n")
+    expect row_of("Ana") == Row { credit: 0, turns: 1, missed: 0 }
+    expect row_of("Cy").missed == 0
+  })
+}
+
+test "a returned turn is open again once it's extended, until that's missed or undone"
+    with scenarios {
+  with_turn_awaiting_cy(() => {
+    at_first = output_of("standing --on {day(7)}")
+    expect row_of("Ana", 7).credit == 1 and row_of("Cy", 7).missed == 1
+
+    _ = output_of(extension(7, 9))
+    expect row_of("Ana", 7) == Row { credit: 0, turns: 1, missed: 0 }
+    expect row_of("Cy", 7).missed == 0
+    expect tasks_on(7)[2] == `Critique draft 1 of poem 1 ("A" by Ana) by 2026-09-09.`
+    expect row_of("Ana", 10).credit == 1 and row_of("Cy", 10).missed == 1
+
+    expect output_of("undo") == "Took back an extension of a turn on poem 1."
+    expect output_of("standing --on {day(7)}") == at_first
+  })
+}
+
+test "an extension makes a late critique on time" with scenarios {
+  with_turn_awaiting_cy(() => {
+    critique(1, "Cy", 7)
+    expect row_of("Cy") == Row { credit: 1, turns: 0, missed: 1 }
+    _ = output_of(extension(8, 8))
+    expect turn_states() == ["held with Ben, Cy"]
+    expect row_of("Ana").credit == 0
+    expect row_of("Cy") == Row { credit: 1, turns: 0, missed: 0 }
+  })
+}
+
+test "being away on the old deadline is no excuse for the new one" with scenarios {
+  with_turn_awaiting_cy(() => {
+    _ = output_of("away Cy --on {day(5)}")
+    _ = output_of(extension(6, 9))
+    expect row_of("Cy").missed == 1
+  })
+}
+
+test "a turn can be extended to a day when a reviewer is away, who is then excused" with scenarios {
+  with_turn_awaiting_cy(() => {
+    _ = output_of("away Cy --on {day(6)} --until {day(12)}")
+    _ = output_of(extension(6, 9))
+    expect output_of("owed --on {day(7)}") == `2026-09-09 Cy (away): draft 1 of poem 1 ("A" by Ana)`
+    expect row_of("Cy").missed == 0
+    expect turn_states() == ["returned, as Cy was away"]
+  })
+}
+
+test "a turn that's extended twice shows its first deadline, and each can be undone"
+    with scenarios {
+  with_turn_awaiting_cy(() => {
+    _ = output_of(extension(4, 9))
+    _ = output_of(extension(8, 12))
+    expect output_of("show 1").contains("due 2026-09-12 (extended from 2026-09-05)")
+    _ = output_of("undo")
+    expect output_of("show 1").contains("due 2026-09-09 (extended from 2026-09-05)")
+    _ = output_of("undo")
+    expect not output_of("show 1").contains("extended")
+  })
+}
+
+test "an extended turn keeps its price" with scenarios {
+  with_turn_awaiting_cy(() => {
+    _ = output_of("rules --turn-price 3")
+    _ = output_of(extension(7, 9))
+    expect row_of("Ana", 7).credit == 0 and row_of("Ana", 10).credit == 1
+  })
+}
+
+test "an extension that's refused says why, and saves nothing" with scenarios {
+  with_turn_awaiting_cy(() => {
+    no_turn = "that poem has no turn that opened on or before"
+    expect_failure(extension(4, 9, poem: 2), 1, "{no_turn} 2026-09-04")
+    expect_failure(extension(4, 9, poem: 9), 1, "there's no poem 9")
+    expect_failure(extension(1, 9), 1, "{no_turn} 2026-09-01")
+    expect_failure(extension(4, 5), 1, "the new deadline has to come after 2026-09-05")
+    expect_failure(extension(8, 7), 1, "the new deadline can't come before the extension")
+    expect_failure(extension(31, 39), 2, "2026-10-01 hasn't come yet")
+    before = saved_book()
+    expect run_command("extend 1").exit_code == 2 and saved_book() == before
+
+    critique(1, "Cy", 4)
+    expect_failure(extension(4, 9), 1, "that turn has already been held")
+  })
+}
+
+test "an extension can't overlap the next turn, or use the credit that bought it" with scenarios {
+  (poem, on, reason) = each(
+    (1, 5, "that draft is already in workshop, until 2026-10-05"),
+    (5, 5, "the author is 1 short of the critiques that buy a turn"),
+    (5, 30, "the author is 1 short of the critiques that buy a turn"),
+  )
+  with_turn_awaiting_cy(() => {
+    _ = output_of("poem Ana E - --on {day(1)}", "new")
+    _ = reviewers_of("{poem} Dee", 7, 35)
+    expect_failure(extension(on, 32), 1, reason)
+  })
+}
+
+test "a backdated extension goes by what has been spent when it's logged" with scenarios {
+  with_turn_awaiting_cy(() => {
+    // The credit came back, and bought a turn that's dated before the first.
+    _ = output_of("poem Ana E - --on {day(1)}", "new")
+    _ = reviewers_of("5 Dee", 1, 1)
+    critique(5, "Dee", 1)
+    expect_failure(extension(4, 30), 1, "the author is 1 short of the critiques that buy a turn")
+
+    // This one has been missed too, so it costs nothing.
+    _ = output_of(extension(4, 29))
+    expect row_of("Ana") == Row { credit: 0, turns: 2, missed: 0 }
+  })
+}
+
 table Sharing | arguments: Str {
   enroll      | "enroll Cy Dee"
   critique    | "critique 1 --draft 1 --by Ben Nice --on 2020-09-02"
@@ -909,6 +1052,11 @@ test "reviewers are picked from the book as it is when the turn is saved" with s
     critique(1, "Ben", 1)
     check_concurrent("turn 1 --pick 1 --on {day(2)} --due {day(5)}", other)
   })
+}
+
+test "an extension and another command at once act as if one ran after the other" with scenarios {
+  other = each(extension(7, 12), "turn 1 Dee --on {day(8)} --due {day(12)}")
+  with_turn_awaiting_cy(() => check_concurrent(extension(7, 9), other))
 }
 
 test "after a kill, a power loss or a failing disk, an entry is all there or not at all"

@@ -65,7 +65,7 @@ pub fn of_poem(class: Workshop, number: Int, today: Date) -> Text {
     for taken in class.turns {
       if taken.draft.poem == number and taken.draft.number == at + 1 {
         lines.push(
-          "  Turn of {taken.opened}, due {taken.due}: {describe_turn(class, taken, today)}"
+          "  Turn of {taken.opened}, due {describe_deadline(taken)}: {describe_turn(class, taken, today)}"
         )
       }
     }
@@ -109,6 +109,11 @@ fn critique_lines(class: Workshop, number: Int, critique: Critique) -> List<Text
 // The margin on every line keeps a student's text from passing for a line of the report.
 fn quoted(text: Str, margin: Str) -> Text {
   text.lines().map(line => Text("{margin}{safe(line)}".trim_end())).join("\n")
+}
+
+fn describe_deadline(taken: Turn) -> Text {
+  if taken.due == taken.first_due { return "{taken.due}" }
+  "{taken.due} (extended from {taken.first_due})"
 }
 
 fn describe_turn(class: Workshop, taken: Turn, today: Date) -> Text {
