@@ -1,6 +1,7 @@
 #!/usr/bin/env python3
 # Runs each command on a book far larger than a real class's year: 40 students, 1,000 poems of three
-# drafts each, 9,000 critiques with replies, and 1,000 turns. Then it adds 4,000 absences.
+# drafts each, 9,000 critiques with replies, and 1,000 turns. Then it adds 4,000 absences, and
+# 3,000 extensions.
 import datetime
 import json
 import os
@@ -98,3 +99,14 @@ run("rules", "--turn-price", "1000", "--turns", "1000", "--poems", "1")
 tasks = [row[row.index("Critique"):] for row in run("standing").splitlines()[2:]]
 assert [int(task.split()[5]) for task in tasks] == [1001] * 3 + list(range(2, 39)), tasks
 assert run("standing", "Ana").endswith(f"Next: {tasks[-1]}\n")
+
+# Every turn is extended three times, the last time to a day when nobody is away.
+dues = [days[1], days[2], "2020-09-06"]
+extensions = [{"kind": "extension", "poem": n + 1, "on": due, "due": due} for due in dues for n in range(POEMS)]
+with open("workshop.json", "w") as book:
+    json.dump({**saved, "older_entries": 0, "entries": saved["entries"] + absences + extensions}, book)
+assert [row.split()[5] for row in run("standing").splitlines()[1:-1]] == ["25"] * STUDENTS
+assert run("owed", "--on", dues[-1]).count(dues[-1]) == POEMS
+assert "to 9999-12-31" in run("extend", "1000", "--due", "9999-12-31")
+assert f"due 9999-12-31 (extended from {DAY})" in run("show", "1000")
+assert "Took back an extension" in run("undo")
