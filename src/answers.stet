@@ -5,7 +5,7 @@ part proofs/answers
 import ./poem { Critique, DraftId, Poem }
 import ./turn {
   Turn, has_same_terms, is_answer, is_earlier, is_first_on_time, is_no_later, is_on_time,
-  is_settled, is_spent, was_on_time,
+  is_settled, is_spent, keeps_terms, was_on_time,
 }
 import ./roster { Critic }
 
@@ -96,6 +96,10 @@ internal fn first_in_the_way(
   turns: [Turn],
   critiques: [Critique],
 ) -> read Turn? {
+  claim if result is none {
+    every other in turns { leaves_alone(taken, extended, other, critiques) }
+  }
+
   turns.first_where(other => {
     other.draft == taken.draft
       and ((extended.comes_before(other) and extended.overlaps(other, critiques))
@@ -131,4 +135,14 @@ spec fn is_over_before(taken: Turn, later: Turn, critiques: [Critique]) -> Bool 
         and critique.comment.on <= later.opened
         and if critique.comment.on == later.opened { answer < later.earlier_critiques }
     })
+}
+
+// Whether an extension ends before another turn that's later, and gains none of its answers.
+pub spec fn leaves_alone(taken: Turn, extended: Turn, other: Turn, critiques: [Critique]) -> Bool {
+  if other.draft == taken.draft {
+    (if is_earlier(extended, other) { is_over_before(extended, other, critiques) })
+      and every answer in other.answers {
+        if is_answer(extended, answer) { is_answer(taken, answer) }
+      }
+  }
 }

@@ -93,6 +93,11 @@ pub fn Turn.answered(self, turns: [Turn], critiques: [Critique]) -> Turn {
 
 // This turn with a later deadline, by which a critique that was late may be on time.
 pub fn Turn.extended(self, due: Date, turns: [Turn], critiques: [Critique]) -> Turn {
+  claim succeeds == (@awaited.size > 0 and @due < due)
+  claim if succeeds {
+    result.due == due and keeps_terms(self, result) and is_settled(result, turns, critiques)
+  }
+
   if @awaited.is_empty() { fail Refusal.already_held }
   if due <= @due { fail Refusal.deadline_not_later(@due) }
   Turn { ..self, due }.answered(turns, critiques)

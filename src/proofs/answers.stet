@@ -233,3 +233,115 @@ pub proof fn after_new_turn(taken: Turn, turns: [Turn], critiques: [Critique], n
 
   claim is_settled(taken, turns + [new], critiques)
 }
+
+// Whether the second list is the first, after the turn at this position has been extended.
+pub spec fn is_extension(
+  turns: [Turn],
+  critiques: [Critique],
+  new_turns: [Turn],
+  position: Int,
+) -> Bool {
+  is_numbered(turns)
+    and new_turns.size == turns.size
+    and 0 <= position < turns.size
+    and keeps_terms(turns[position], new_turns[position])
+    and is_settled(new_turns[position], turns, critiques)
+    and every at, other in turns {
+      (if at != position { new_turns[at] == other })
+        and (if other.draft == turns[position].draft { is_settled(other, turns, critiques) })
+        and leaves_alone(turns[position], new_turns[position], other, critiques)
+    }
+}
+
+// An extended turn keeps its answers, and only gains those that were late.
+proof fn answers_after_extension(
+  taken: Turn,
+  extended: Turn,
+  turns: [Turn],
+  critiques: [Critique],
+) {
+  require keeps_terms(taken, extended)
+  require is_settled(taken, turns, critiques) and is_settled(extended, turns, critiques)
+
+  claim every answer in taken.answers { is_answer(extended, answer) }
+  claim every answer in extended.answers {
+    is_answer(taken, answer)
+      or (critiques.get(answer) is some(late) and taken.due < late.comment.on)
+  }
+
+  prove every at, critique in critiques {
+    is_on_time(taken, turns, critiques, at)
+      == (is_on_time(extended, turns, critiques, at) and critique.comment.on <= taken.due)
+  }
+}
+
+// If a critique that the turn gains was on time for a later one, it would have been its answer.
+proof fn on_time_after_extension(
+  turns: [Turn],
+  critiques: [Critique],
+  new_turns: [Turn],
+  position: Int,
+  other_at: Int,
+) {
+  require is_extension(turns, critiques, new_turns, position)
+  require 0 <= other_at < turns.size
+
+  claim every at: Int {
+    is_on_time(new_turns[other_at], new_turns, critiques, at)
+      == is_on_time(new_turns[other_at], turns, critiques, at)
+  }
+
+  taken = turns[position]
+  extended = new_turns[position]
+  other = new_turns[other_at]
+  answers_after_extension(taken, extended, turns, critiques)
+  prove every at: Int {
+    is_spent(other, new_turns, at)
+      == (is_spent(other, turns, at) or (is_earlier(extended, other) and is_answer(extended, at)))
+  }
+
+  prove every answer in other.answers {
+    if is_earlier(extended, other) { is_first_on_time(other, turns, critiques, answer) }
+  }
+
+  prove every at in extended.answers {
+    if is_earlier(extended, other)
+        and not is_answer(taken, at)
+        and not other.opens_before(at, critiques[at]) {
+      not is_on_time(other, turns, critiques, at)
+    }
+  }
+}
+
+pub proof fn after_extension(
+  turns: [Turn],
+  critiques: [Critique],
+  new_turns: [Turn],
+  position: Int,
+) {
+  require is_extension(turns, critiques, new_turns, position)
+
+  claim every other_at, other in turns {
+    every at in 0..critiques.size {
+      if is_on_time(other, turns, critiques, at) {
+        is_on_time(new_turns[other_at], new_turns, critiques, at)
+      }
+    }
+  } by {
+    on_time_after_extension(turns, critiques, new_turns, position, other_at)
+  }
+
+  claim every other_at, other in turns {
+    if other.draft == turns[position].draft {
+      is_settled(new_turns[other_at], new_turns, critiques)
+    }
+  } by {
+    on_time_after_extension(turns, critiques, new_turns, position, other_at)
+  }
+
+  claim every other_at, other in turns {
+    if other.draft == turns[position].draft and is_apart(other, turns, critiques) {
+      is_apart(new_turns[other_at], new_turns, critiques)
+    }
+  }
+}
