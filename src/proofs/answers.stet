@@ -295,14 +295,6 @@ proof fn on_time_after_extension(
   extended = new_turns[position]
   other = new_turns[other_at]
   answers_after_extension(taken, extended, turns, critiques)
-  prove every at: Int {
-    is_spent(other, new_turns, at)
-      == (is_spent(other, turns, at) or (is_earlier(extended, other) and is_answer(extended, at)))
-  }
-
-  prove every answer in other.answers {
-    if is_earlier(extended, other) { is_first_on_time(other, turns, critiques, answer) }
-  }
 
   prove every at in extended.answers {
     if is_earlier(extended, other)
