@@ -5,7 +5,8 @@ teacher logs drafts, critiques, replies and turns, and every student gets a stan
 
 - Critiquing a classmate's draft earns a **credit**, up to a limit for each classmate.
 - Credits buy a **turn**, in which reviewers owe a critique by a deadline. If one misses it, the turn
-  is returned. A student with nothing to critique may take a turn in advance.
+  is returned. The teacher can **extend** the deadline. A student with nothing to critique may take a
+  turn in advance.
 - The teacher names the reviewers, or has them **picked** from the students who aren't **away**.
 - A new draft is a **revision** if it follows a critique. A poem is finished once it has enough
   revisions and replies, and a **portfolio** once it has enough finished poems and turns.
@@ -65,6 +66,21 @@ absence was logged too late to change that, but she won't be blamed for the dead
 `poetry back Cy` ends an absence early. The standing marks who is away, and deals out the drafts to
 critique for credit, so that those with the least feedback get it first. NOTES.md has both orders.
 
+To give that turn a few more days, even after it has been returned:
+
+```sh
+poetry extend 2 --due 2026-09-14 --on 2026-09-11
+```
+
+```text
+Extended the turn on draft 1 of poem 2 ("The Bus" by Ben) to 2026-09-14.
+```
+
+That moves the poem's last turn as of the entry's day, unless it's held. It keeps its draft, reviewers
+and price, every report goes by the new deadline, and `show` adds the first one. A returned turn is
+charged again, so it isn't extended while its author lacks the credit and could earn some. Nor can a
+backdated extension run into the draft's next turn.
+
 These never make a draft different: line endings, blank lines before its first line, space at the
 end of a line or of the poem, how an accent is stored, and U+200B or U+FEFF anywhere. A draft of
 nothing else is blank. Any other change counts, however slight: an indent, a capital, a look-alike
@@ -82,8 +98,8 @@ won't log an entry on a future date, but it still reads a book that has one.
 It reads no file and no clock. `Workshop` in src/workshop.stet takes every change, `standing.of`
 gives a student's standing and `standing.of_class` everyone's, `pick.reviewers` chooses the reviewers
 for `take_turn`, and `owed.critiques` lists what's owed. `Book` in src/book.stet adds saving and undo,
-and its `log_picked` picks and logs in one call. When you backdate a turn, pass today's date as
-`logged`. From a module in src/:
+and its `log_picked` picks and logs in one call. When you backdate `take_turn` or `extend_turn`, pass
+today's date as `logged`. From a module in src/:
 
 ```stet
 import time { Date }
@@ -133,19 +149,26 @@ Proved of the library, for every input and any order of logging:
   there's none.
 - A turn is returned just when one of its reviewers, away or not, had no critique by the deadline
   that was on time. A student's credit is what they've earned, less the price of each turn that
-  wasn't returned. A critique that's late for a turn doesn't change it.
+  wasn't returned. Logging a critique that's late for a turn doesn't change it.
 - A student gets a new turn only with the credit for it, or when no classmate's latest draft could
   earn them any. In either case they aren't refused for lack of credit. Nor are they told that the
   draft is in workshop, unless another turn on that poem shares a day with theirs.
 - A returned turn holds back no credit from a backdated one, unless it was open on that day. This
   relies on being told the day of logging, and that the command tells it is only tested.
+- An extension moves the deadline of the poem's last turn as of its day, and changes no other turn.
+  It's accepted only if that turn isn't held, and the new deadline is later and isn't before that
+  day. Then it's only refused as already in workshop or for lack of credit, and exactly when is only
+  tested.
+- An extension makes nobody's on-time critique late, for any turn, and changes no turn's reviewers.
+- An extension puts nobody who has something to critique in debt, or deeper in it, as of the day that
+  it's logged. Nor does it as of its own day, leaving out later turns that have since been returned.
 - A portfolio is complete just when it has the poems and turns that the teacher asked for.
 - Every student has a next task, and the review that's due soonest comes first. A reply is for an
   unanswered critique, a revision has feedback to follow, a critique for credit earns one, a turn
   needs no more credit, and a wait is for an open turn.
-- No change to a workshop takes away a credit, alters a turn's reviewers or other terms, or loses a
-  draft, a critique or a reply. A refused entry changes nothing in the book, and an accepted one is
-  never counted among an earlier version's.
+- No change to a workshop takes away a credit, or loses a draft, a critique or a reply. None alters a
+  turn's reviewers or other terms, except that an extension makes its deadline later. A refused entry
+  changes nothing in the book, and an accepted one is never counted among an earlier version's.
 
 The rule about credit for a turn has one exception. So that older books stay readable, a turn that an
 earlier version saved may be short of credit, or free, in the cases that NOTES.md gives. It's proved
@@ -171,13 +194,13 @@ Only tested:
   piped text reaches the book whole.
 - Matching names to students, and all that the command reads and prints.
 - That the book survives a crash, a power loss, a failing disk and two runs at once.
-- Speed: each command takes about 0.2 s with 40 students, 3,000 drafts, 9,000 critiques and 4,000
-  absences. It takes up to 4 s at that size if hundreds of turns were taken in advance, and 2 s if
-  one draft has 300 turns on one day, as measured by hand.
+- Speed: each command takes about 0.2 s with 40 students, 3,000 drafts, 9,000 critiques, 4,000
+  absences and 3,000 extensions. It takes up to 4 s at that size if hundreds of turns were taken in
+  advance, and 2 s if one draft has 300 turns on one day, as measured by hand.
 
 Checked at run time: a saved book is replayed through the same rules each time that it's read. Only
 an earlier version's entries have that exception, and may keep the overlapping turns, repeated texts
 and invisible drafts that it accepted. A `Student` passed to a change has to be on that class's
 roster.
 
-NOTES.md has one open question, and the smaller rules.
+NOTES.md has two open questions, and the smaller rules.
