@@ -244,7 +244,10 @@ type Paper =
   | critique(ago: Few, is_by_teacher: Bool)
   | extend(ago: Few, days: Few)
 
-test "a lesson that's logged in any order matches the model" (papers: List<Paper>) {
+// The model works everything out afresh after each, which is too slow for hundreds on one draft.
+type Lesson = List<Paper> where it.size <= 120
+
+test "a lesson that's logged in any order matches the model" (papers: Lesson) {
   // Ana has nothing left to critique, so she's never refused for credit.
   var term = Term.new(Policy {})
   for poem in [2, 3] { term.critique(draft(poem, 1), 0, 1) }
@@ -267,8 +270,11 @@ type Spending =
   | critique(ago: Few)
   | extend(ago: Few, days: Ago)
 
+// Each is for the first poem or the other. They're limited as a Lesson is.
+type Spendings = List<(Bool, Spending)> where it.size <= 120
+
 test "turns and extensions that compete for credit match the model" (
-  steps: List<(Bool, Spending)>,
+  steps: Spendings,
   has_two_credits: Bool,
 ) {
   // Ana could always earn another.
