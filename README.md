@@ -121,59 +121,85 @@ pub fn first_day(on: Date) -> Task {
 
 ## What's proved, and what isn't
 
-Proved of the library, for every input and any order of logging:
+These are proved of the library, for every input and any order of logging. Their limits come after.
+
+Credit:
 
 - Nobody has credit for their own draft, or twice for one draft, and each credit is for a critique
-  that was logged. Any other critique that a student logs earns one, if they're under the limit.
+  that was logged. Any other critique by a student earns one, if they're under the limit.
 - Nobody's credit from one classmate rises above the teacher's limit.
-- A draft counts as a revision only if someone else critiqued an earlier, different draft of that
-  poem on or before its date. It does count if it's the first new text after a critique, and that
-  critique never makes a second revision.
-- No new entry gives two of a student's poems the same text, in a class that had no such pair.
-- A standing counts a deadline as missed just when it has passed, the reviewer has no critique that
-  was on time, and they weren't away that day. A critique from the turn's first day is on time though
-  it was logged first, unless it answered an earlier turn. A reviewer's answer is their first on-time
-  critique.
-- An absence covers all of its days. A return is refused just when the student isn't away that day,
-  and afterward they aren't. Neither changes anybody's credit, and no other entry changes who's away.
+- A student's credit is what they've earned, less the price of each turn that wasn't returned.
+- A student gets a new turn only with the credit for it, or when they have nothing to critique, which
+  means that no classmate's latest draft would earn them a credit. In either case they aren't refused
+  for lack of credit.
+- A backdated turn can use the credit from any returned turn that wasn't open on its day.
+
+Turns and deadlines:
+
+- A turn goes to the last draft that's dated on or before its day. It's refused as too early only if
+  there's none, and as already in workshop only if another turn on that poem shares a day with it.
+- A reviewer's critique of the turn's draft is on time from the turn's first day through its deadline.
+  That's so even if it was logged before the turn, unless it answered an earlier one. A reviewer's
+  answer is their first on-time critique.
+- A turn is returned just when its deadline has passed and a reviewer, away or not, wasn't on time. A
+  late critique doesn't change that.
+- A standing counts a deadline as missed just when it has passed, the reviewer wasn't on time, and
+  they weren't away that day.
+- One critique never answers two turns, and a draft never has two turns open at once.
+- What's owed has every critique that an open turn awaits and no other, by deadline, and marks just
+  those who are away on it.
+
+Extensions:
+
+- An extension moves the deadline of the poem's last turn as of its day, and changes no other turn.
+- It needs a turn that isn't held, and a later deadline that isn't before the extension's own day.
+  Given those, it can only be refused as already in workshop or for lack of credit. Exactly when those
+  two refusals happen is only tested.
+- It makes nobody's on-time critique late, for any turn, and changes no turn's reviewers.
+- On the day that it's logged, it adds no debt for anyone who has something to critique. Nor does it
+  on the day that it's dated, leaving out later turns that have since been returned.
+
+Absences and picking:
+
+- An absence covers all of its days. `back` is refused just when the student isn't away that day, and
+  afterward they aren't. Neither changes anybody's credit, and no other entry changes who's away.
 - Nobody is picked for their own poem, twice, or for a turn with a day on which they're logged as
   away. The named reviewers come first, and the rest are picked in the order that NOTES.md gives.
   There are as many as were asked for, or else everyone who's free and the teacher.
-- Given the offers made so far, the draft that's chosen for credit is the first in NOTES.md's order.
-  Carrying those offers down the class is only tested.
-- What's owed has every critique that an open turn awaits and no other, by deadline, and marks just
-  those who are away on it.
-- No new entry lets one critique answer two turns, or has two turns open on a draft at once, in a
-  class that had no such pair.
-- A turn goes to the last draft that's dated on or before its day. It's refused as too early only if
-  there's none.
-- A turn is returned just when one of its reviewers, away or not, had no critique by the deadline
-  that was on time. A student's credit is what they've earned, less the price of each turn that
-  wasn't returned. Logging a critique that's late for a turn doesn't change it.
-- A student gets a new turn only with the credit for it, or when no classmate's latest draft could
-  earn them any. In either case they aren't refused for lack of credit. Nor are they told that the
-  draft is in workshop, unless another turn on that poem shares a day with theirs.
-- A returned turn holds back no credit from a backdated one, unless it was open on that day. This
-  relies on being told the day of logging, and that the command tells it is only tested.
-- An extension moves the deadline of the poem's last turn as of its day, and changes no other turn.
-  It's accepted only if that turn isn't held, and the new deadline is later and isn't before that
-  day. Then it's only refused as already in workshop or for lack of credit, and exactly when is only
-  tested.
-- An extension makes nobody's on-time critique late, for any turn, and changes no turn's reviewers.
-- An extension puts nobody who has something to critique in debt, or deeper in it, as of the day that
-  it's logged. Nor does it as of its own day, leaving out later turns that have since been returned.
-- A portfolio is complete just when it has the poems and turns that the teacher asked for.
-- Every student has a next task, and the review that's due soonest comes first. A reply is for an
-  unanswered critique, a revision has feedback to follow, a critique for credit earns one, a turn
-  needs no more credit, and a wait is for an open turn.
-- No change to a workshop takes away a credit, or loses a draft, a critique or a reply. None alters a
-  turn's reviewers or other terms, except that an extension makes its deadline later. A refused entry
-  changes nothing in the book, and an accepted one is never counted among an earlier version's.
 
-The rule about credit for a turn has one exception. So that older books stay readable, a turn that an
-earlier version saved may be short of credit, or free, in the cases that NOTES.md gives. It's proved
-that this takes two turns on one of its author's drafts, or a turn of theirs with a first-day
-critique that was logged before it. How much is excused is only tested.
+Poems and tasks:
+
+- A draft counts as a revision only if someone else critiqued an earlier, different draft of that
+  poem on or before its date. It does count if it's the first new text after a critique, and that
+  critique never makes a second revision.
+- No two of a student's poems have the same text.
+- A portfolio is complete just when it has the finished poems and the turns that the teacher asked
+  for. A returned turn counts.
+- Every student has a next task, and the review that's due soonest comes first. The task can be done:
+  a reply is to an unanswered critique, a revision has feedback to follow, a critique for credit earns
+  one, a turn needs no more credit, and a wait is for an open turn.
+- `Workshop.draft_to_critique` chooses the first draft in NOTES.md's order, given the offers made so
+  far. That a standing shows that draft, after the offers to earlier students, is only tested.
+
+What's been logged:
+
+- No entry takes away a credit that was earned, or loses a draft, a critique or a reply. None alters a
+  turn's reviewers or other terms, except that an extension makes its deadline later.
+- A refused entry changes nothing in the book.
+
+The limits of those proofs:
+
+- Credit is checked when a turn or an extension is logged, so an author can still end up in debt. A
+  returned turn is charged again if its missing critiques are then logged with on-time dates, and a
+  backdated extension makes more dates on time.
+- The credit for a backdated turn or extension relies on the library being told the day of logging.
+  That the command tells it is only tested.
+- An earlier version's entries may have overlapping turns or repeated texts. In a book that has
+  either, the rule against it isn't proved for later entries.
+- A turn that an earlier version saved may be short of credit, or free, in the cases that NOTES.md
+  gives. It's proved that its author must have two turns on one draft, or a turn that was logged after
+  a critique from its first day. It's also proved that a new entry is never counted as an earlier
+  version's. How much is excused is only tested.
 
 Only tested:
 
@@ -196,11 +222,12 @@ Only tested:
 - That the book survives a crash, a power loss, a failing disk and two runs at once.
 - Speed: each command takes about 0.2 s with 40 students, 3,000 drafts, 9,000 critiques, 4,000
   absences and 3,000 extensions. It takes up to 4 s at that size if hundreds of turns were taken in
-  advance, and 2 s if one draft has 300 turns on one day, as measured by hand.
+  advance, 13 to 29 s if 1,000 such turns were each extended three times, and 2 s if one draft has
+  300 turns on one day, as measured by hand.
 
 Checked at run time: a saved book is replayed through the same rules each time that it's read. Only
 an earlier version's entries have that exception, and may keep the overlapping turns, repeated texts
 and invisible drafts that it accepted. A `Student` passed to a change has to be on that class's
 roster.
 
-NOTES.md has two open questions, and the smaller rules.
+NOTES.md has two open questions, and the smaller rules. REVIEWS.md has what the last review found.
