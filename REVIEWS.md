@@ -56,3 +56,67 @@ The first four start from the ticket's setup. Dates are in September 2026, logge
    drafts, 9,000 critiques and 1,000 such turns, `standing` takes 3.5 s, and 13 s once each has been
    extended three times. With a pair limit of 5, that's 6 s and 29 s. With 30 students and 240 such
    turns, each extended once, it takes 0.3 s, so a real class is unlikely to notice.
+
+## 2027-01-07, a second review of the same code
+
+### Tried
+This one looked outside extensions. The bug and the seven points above are still open.
+- 3,000 random books, each written by one to three of the four builds from before absences, with
+  overlapping turns and repeated texts. Every one still opened, and could be added to and undone.
+- 400 random classes that followed their printed tasks, through absences and changes of the limit.
+  All 15,303 tasks could be done, and every portfolio was finished. Earned credit, revisions, 3,678
+  picks and 8,539 offered drafts agreed with a separate model.
+- Turns, revisions and critiques logged in different orders. Names in other alphabets, other
+  encodings, text that looks like an option, time zones and a draft of a million lines (0.4 s).
+- Earlier builds on a newer book, which they refuse and leave alone.
+- The library from a caller: README.md's example, an empty class, odd picks, and saving and undoing
+  with generated names and text. Nothing panicked or was lost.
+
+### Bug (minor): a name with ı or İ doesn't match in another case
+```sh
+poetry init
+poetry enroll Aydın İpek
+echo a | poetry poem Aydın A -
+poetry critique 1 --draft 1 --by ipek x
+poetry standing AYDIN
+poetry enroll AYDIN
+poetry critique 1 --draft 1 --by AYDIN x
+```
+**The right answer:** İpek's critique is logged and Aydın's standing is shown. The last two commands
+are refused, as the name is taken and the poem is his own. NOTES.md says "Names match whatever their
+case", and those are the usual lower case and capitals of these Turkish names.
+
+**What it did:** exit 1, with "nobody named ipek is enrolled", and the same for AYDIN. Then it printed
+"Enrolled AYDIN." and "AYDIN earns a credit", for Aydın's poem. Strauß, Οδυσσεύς, Zoë and Анна all
+match their capitals.
+
+### For the owner to decide
+Points 9 to 14 start from the ticket's setup of the 1st, before its turn. Dates are in September 2026,
+logged in the order given. Turns and critiques are of poem 1.
+
+8. **A portfolio can be finished without critiquing anybody.** Under the default rules, Ana hands in
+   first and takes both her turns in advance. Then Ben hands in, and critiques her three poems, and
+   she replies and revises. Her standing has "0 earned, 4 owed" and "Nothing. The portfolio is
+   finished." No task asks her to pay. In the random classes, of 1 to 5, 219 of 1,179 ended in debt.
+9. **A revision that's logged after a turn can leave its reviewer blamed.** A turn with Ben is dated
+   the 3rd and due the 5th, Ana's draft 2 is dated the 2nd, and Ben critiques draft 2 on the 4th. It's
+   "returned, as Ben missed it". With the first two swapped, it's held. NOTES.md says that a turn stays
+   on its draft, but nothing warns the teacher. He's also blamed if she revises during the turn and
+   he critiques only the new draft.
+10. **A missed turn can't be logged after the one that replaced it.** A turn with Cy on the 10th is
+    held. One with Ben, dated the 2nd and due the 5th, is then refused as 1 short, though he never
+    answered and it would cost nothing. So Ana has 1 of her 2 turns. In date order, she has both.
+11. **A deadline can't be shortened.** After a turn with Ben on the 2nd with the slip
+    `--due 2062-09-05`, that draft can't have another until he answers, and Ana's credit stays spent,
+    even if he's away for good. Taking it back means undoing every entry since.
+12. **A returned turn may not buy its replacement.** Ben misses a turn that's due the 5th, and the price
+    goes up to 2. Ana's turn of the 6th is refused as 1 short. That follows the rule on new prices,
+    though she might say that his missed deadline cost her a turn.
+13. **A critique that's logged twice can make two revisions.** On the 2nd, Ben critiques draft 1, Ana
+    revises, and the same critique is logged again. Her draft of the 3rd "counts as a revision" too.
+    The other way about, a revision that's logged before its critique of the same day doesn't count.
+14. **A repeated option drops the first.** `critique 1 --draft 1 --by Ben --by Cy x` logs only Cy's.
+15. **Some ordinary text is shown as �,** though the book has it whole: the right-to-left mark U+200F
+    in a Hebrew poem, and a lone CR or U+2028 between a critique's lines.
+16. **A critique is checked less on the command line than when it's piped.** One of U+200B alone, or
+    one that isn't UTF-8, is logged and earns a credit.
