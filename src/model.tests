@@ -246,6 +246,16 @@ fn Model.is_returned(self, turn: Turn, day: Int) -> Bool {
   day > turn.due and not @awaited(turn).is_empty()
 }
 
+fn Model.blames(self, returned: Turn, student: Seat) -> Bool {
+  in_time = @critiques_of(returned.draft.poem).filter(critique => {
+    critique.critic == student and returned.when.0 <= critique.when.0 <= returned.due
+  })
+
+  @awaited(returned).has(student)
+    and not @is_away(student, returned.due)
+    and in_time.all(critique => critique.draft.number <= returned.draft.number)
+}
+
 fn Model.balance(self, student: Seat, day: Int) -> Int {
   paid = @turns.filter(turn => @author(turn.draft) == student and not @is_returned(turn, day))
   @credits.count(credit => credit.reviewer == student) - paid.sum(turn => turn.price)
@@ -272,9 +282,7 @@ pub fn Model.standing(self, student: Seat, day: Int) -> Standing {
     balance: @balance(student, day),
     turns_taken: @turns_taken(student),
     turns_returned: returned.count(turn => @author(turn.draft) == student),
-    deadlines_missed: returned.count(
-      turn => @awaited(turn).has(student) and not @is_away(student, turn.due)
-    ),
+    deadlines_missed: returned.count(turn => @blames(turn, student)),
     poems: @poems_of(student).map(poem => PoemStanding { poem, stage: @stage(poem, day) }),
     poems_finished: @poems_of(student).count(poem => @is_finished(poem)),
     is_complete: not @lacks_poems(student) and not @lacks_turns(student),

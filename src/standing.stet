@@ -4,7 +4,7 @@ import ./attendance { was_away }
 import ./poem { DraftId, Poem }
 import ./policy { Portfolio }
 import ./roster { Critic, Student }
-import ./turn { Turn, is_missed, was_on_time }
+import ./turn { Turn, is_missed, is_spent, was_on_time }
 import ./workshop { Workshop }
 
 // What a poem needs next.
@@ -202,11 +202,17 @@ spec fn is_accurate(class: Workshop, student: Student, found: Standing, today: D
     })
     and (if found.is_complete { found.next is :done | :review(_, _) })
     // A deadline is missed, and its turn returned, just when it has passed with no critique on
-    // time. It isn't counted against a reviewer who was away that day.
+    // time. It isn't counted against a reviewer who was away that day, or critiqued a later draft.
     and found.deadlines_missed == class.turns.count(turn => {
       has_missed(class, turn, :student(student), today)
         and not was_away(class.attendance, student, turn.due)
+        and not did_later_draft(class, turn, :student(student))
     })
+    // Nobody is blamed for a turn whose author had their feedback in time.
+    and found.deadlines_missed <= class.turns.count(
+      turn => turn.reviewers.has(:student(student))
+        and not gave_feedback(class, turn, :student(student))
+    )
     and found.turns_returned
       == class.turns.count(turn => turn.author == student and was_let_down(class, turn, today))
     and found.is_away == was_away(class.attendance, student, today)
@@ -283,6 +289,27 @@ spec fn has_missed(class: Workshop, turn: Turn, reviewer: Critic, today: Date) -
   turn.reviewers.has(reviewer)
     and turn.due < today
     and not was_on_time(turn, class.turns, poem.critiques, reviewer)
+}
+
+spec fn did_later_draft(class: Workshop, turn: Turn, reviewer: Critic) -> Bool {
+  poem = class.poems.get(turn.draft.poem - 1) else return false
+  any critique in poem.critiques {
+    critique.critic == reviewer
+      and critique.draft > turn.draft.number
+      and turn.opened <= critique.comment.on <= turn.due
+  }
+}
+
+// Whether they critiqued the turn's draft or a later one on one of its days, other than by
+// answering an earlier turn on its draft.
+spec fn gave_feedback(class: Workshop, turn: Turn, reviewer: Critic) -> Bool {
+  poem = class.poems.get(turn.draft.poem - 1) else return false
+  any at, critique in poem.critiques {
+    critique.critic == reviewer
+      and critique.draft >= turn.draft.number
+      and turn.opened <= critique.comment.on <= turn.due
+      and not (critique.draft == turn.draft.number and is_spent(turn, class.turns, at))
+  }
 }
 
 spec fn was_let_down(class: Workshop, turn: Turn, today: Date) -> Bool {

@@ -263,6 +263,32 @@ test "a lesson that's logged in any order matches the model" (papers: Lesson) {
   }
 }
 
+// Ben is the reviewer of one poem's turns, while Ana keeps revising it.
+type Rework =
+  | turn(ago: Few, days: Few)
+  | redraft(text: Verse, ago: Few)
+  | critique(back: Few, ago: Few)
+  | extend(ago: Few, days: Few)
+
+type Reworks = List<Rework> where it.size <= 40
+
+test "turns, revisions and critiques of any draft match the model in any order" (steps: Reworks) {
+  // Ana has nothing left to critique, so she's never refused for credit.
+  var term = Term.new(Policy {})
+  for poem in [2, 3] { term.critique(draft(poem, 1), 0, 1) }
+
+  for step in steps {
+    term.take_step(match step {
+      :turn(ago, days) => :turn(0, 1, 1, ago, days)
+      :redraft(text, ago) => :redraft(0, text, ago)
+      :critique(back, ago) => :critique(0, back, 1, ago)
+      :extend(ago, days) => :extend(0, ago, days)
+    })
+
+    term.expect_match()
+  }
+}
+
 // What can happen to Ana's two poems, whose turns have the teacher as their reviewer.
 type Spending =
   | next_day
