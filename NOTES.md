@@ -18,8 +18,8 @@
    One critique never answers two turns.
 6. I always have a next task, and I can finish my portfolio even if every classmate is absent.
 7. What the teacher has logged is never lost or half saved.
-8. If my critique was on time, I'm never marked as having missed the deadline, whichever was logged
-   first.
+8. If I critiqued the turn's draft or a later one on time, I'm never marked as having missed the
+   deadline, whichever was logged first.
 9. I can't hand in one text as two of my poems.
 10. I'm never picked for days when I'm already logged as away, or blamed for a deadline that fell
     while I was away.
@@ -42,6 +42,11 @@
 - A critique that's late, repeated or over the limit is still feedback. A late one still earns credit.
 - A missed deadline is counted in the reviewer's standing, and has no other penalty. It isn't counted
   if they were away on that very day, whenever the absence was logged. The turn is still returned.
+- Nor is it counted if they critiqued a later draft of that poem from the turn's day through its
+  deadline, even if that critique answers another turn. It doesn't answer this one, which still
+  awaits them and is still returned.
+- `show` gives a returned turn's reasons in this order: who missed it, who was away, and who critiqued
+  a later draft. Someone who did that and was away is given only as away.
 - An absence is for the entry's day, or through `--until`, which may be in the future but not before
   that day. Absences may overlap. The teacher can't be away, and an away student can do everything.
 - `back` ends, on the day before its own, each absence logged so far that covers its day. One that
@@ -56,8 +61,8 @@
   first, then the turn's order of reviewers. Its "(away)" goes by the deadline, and a standing's by
   the report's day.
 - A critique is on time from the day of the turn through the day that it's due, and has to address
-  the turn's own draft. One from the first day is on time though it was logged before the turn,
-  unless it answered an earlier turn. A turn that's held at once is paid for like any other.
+  the turn's own draft to answer it. One from the first day is on time though it was logged before the
+  turn, unless it answered an earlier turn. A turn that's held at once is paid for like any other.
 - A reviewer's answer is their first on-time critique, going by the dates. So a backdated critique can
   take the place of one turn's answer, and leave that one free to answer the next turn.
 - A turn that's backdated so as to share an answer with another is refused as already in workshop,

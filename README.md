@@ -5,8 +5,8 @@ teacher logs drafts, critiques, replies and turns, and every student gets a stan
 
 - Critiquing a classmate's draft earns a **credit**, up to a limit for each classmate.
 - Credits buy a **turn**, in which reviewers owe a critique by a deadline. If one misses it, the turn
-  is returned. The teacher can **extend** the deadline. A student with nothing to critique may take a
-  turn in advance.
+  is returned. It's also returned if one critiques a later draft instead, but they aren't blamed. The
+  teacher can **extend** the deadline. A student with nothing to critique may take a turn in advance.
 - The teacher names the reviewers, or has them **picked** from the students who aren't **away**.
 - A new draft is a **revision** if it follows a critique. A poem is finished once it has enough
   revisions and replies, and a **portfolio** once it has enough finished poems and turns.
@@ -143,8 +143,8 @@ Turns and deadlines:
   answer is their first on-time critique.
 - A turn is returned just when its deadline has passed and a reviewer, away or not, wasn't on time. A
   late critique doesn't change that.
-- A standing counts a deadline as missed just when it has passed, the reviewer wasn't on time, and
-  they weren't away that day.
+- A standing counts a deadline as missed just when it has passed, the reviewer wasn't on time, they
+  weren't away that day, and they critiqued no later draft of the poem on any of the turn's days.
 - One critique never answers two turns, and a draft never has two turns open at once.
 - What's owed has every critique that an open turn awaits and no other, by deadline, and marks just
   those who are away on it.

@@ -36,7 +36,7 @@ pub fn critiques(class: Workshop, today: Date) -> List<Owed> {
   for taken in class.turns {
     if taken.status(today) != :open { continue }
     for reviewer in taken.awaited {
-      is_away = class.is_excused(taken, reviewer)
+      is_away = class.is_away_on_deadline(taken, reviewer)
       all.push(Owed { reviewer, draft: taken.draft, due: taken.due, is_away })
     }
   }

@@ -125,12 +125,17 @@ fn describe_turn(class: Workshop, taken: Turn, today: Date) -> Text {
 }
 
 fn why_returned(class: Workshop, taken: Turn) -> Text {
-  missed = taken.awaited.filter(reviewer => not class.is_excused(taken, reviewer))
-  away = taken.awaited.filter(reviewer => class.is_excused(taken, reviewer))
+  missed = taken.awaited.filter(reviewer => class.lapse(taken, reviewer) == :missed)
+  away = taken.awaited.filter(reviewer => class.lapse(taken, reviewer) == :away)
+  later = taken.awaited.filter(reviewer => class.lapse(taken, reviewer) == :did_later_draft)
   var reasons = List<Text>()
   if not missed.is_empty() { reasons.push("{critic_names(class, missed)} missed it") }
   if not away.is_empty() {
     reasons.push("{critic_names(class, away)} {if away.size == 1 { "was" } else { "were" }} away")
+  }
+
+  if not later.is_empty() {
+    reasons.push("{critic_names(class, later)} critiqued a later draft")
   }
 
   reasons.join(" and ")

@@ -160,11 +160,12 @@ fn after_offers(class: Workshop, student: Student, today: Date, offers: [DraftId
   prove returned.count(turn => turn.author == student)
     == class.turns.count(turn => turn.author == student and was_let_down(class, turn, today))
   prove returned.count(turn => {
-    turn.awaited.has(:student(student)) and not class.is_excused(turn, :student(student))
+    turn.awaited.has(:student(student)) and class.lapse(turn, :student(student)) == :missed
   })
     == class.turns.count(turn => {
       has_missed(class, turn, :student(student), today)
         and not was_away(class.attendance, student, turn.due)
+        and not did_later_draft(class, turn, :student(student))
     })
 
   prove class.balance(student, today)
@@ -178,7 +179,7 @@ fn after_offers(class: Workshop, student: Student, today: Date, offers: [DraftId
     turns_taken,
     turns_returned: returned.count(turn => turn.author == student),
     deadlines_missed: returned.count(turn => {
-      turn.awaited.has(:student(student)) and not class.is_excused(turn, :student(student))
+      turn.awaited.has(:student(student)) and class.lapse(turn, :student(student)) == :missed
     }),
     poems,
     poems_finished,

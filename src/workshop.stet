@@ -134,9 +134,25 @@ pub fn Workshop.mark_back(edit self, student: Student, on: Date) {
   @attendance.end(student, on)
 }
 
-// Whether this reviewer is away on the turn's deadline, and so can't be blamed for missing it.
-pub fn Workshop.is_excused(self, taken: Turn, reviewer: Critic) -> Bool {
+pub fn Workshop.is_away_on_deadline(self, taken: Turn, reviewer: Critic) -> Bool {
   reviewer is :student(student) and @attendance.is_away(student, taken.due)
+}
+
+// What's said of a reviewer who didn't answer a turn by its deadline. Only `missed` is counted.
+pub type Lapse = missed | away | did_later_draft
+
+pub fn Workshop.lapse(self, taken: Turn, reviewer: Critic) -> Lapse {
+  require 1 <= taken.draft.poem <= @poems.size
+
+  if @is_away_on_deadline(taken, reviewer) { return :away }
+
+  did_later_draft = @poems[taken.draft.poem - 1].critiques.any(critique => {
+    critique.critic == reviewer
+      and critique.draft > taken.draft.number
+      and taken.opened <= critique.comment.on <= taken.due
+  })
+
+  if did_later_draft { :did_later_draft } else { :missed }
 }
 
 // Whether everyone has earned the same, and has the same to spend on any day.
