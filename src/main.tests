@@ -349,13 +349,24 @@ test "a poem's history has each critique under the draft that it addressed" with
   })
 }
 
-// It's noon on 30 September 2026, and a turn costs 1. On the 1st, Ana, Ben and Cy handed in poems
-// 1, 2 and 3, and Ana critiqued Ben's. That's 7 entries.
-fn with_september(scene: fn()) {
+// It's noon on 30 September 2026, and these students have been enrolled in a new book.
+fn with_new_book(rules: Str, names: Str, scene: fn()) {
   scenarios.run(main, autostart: false, () => {
     move_clock(day(30).start_of_day() + 12h - Clock.now())
-    _ = output_of("init --turn-price 1")
-    _ = output_of("enroll Ana Ben Cy")
+    _ = output_of("init {rules}")
+    _ = output_of("enroll {names}")
+    scene()
+  })
+}
+
+fn hand_in(author: Str, title: Str, on: Int) {
+  _ = output_of("poem {author} {title} - --on {day(on)}", "{title}, by {author}")
+}
+
+// A turn costs 1. On the 1st, Ana, Ben and Cy handed in poems 1, 2 and 3, and Ana critiqued Ben's.
+// That's 7 entries.
+fn with_september(scene: fn()) {
+  with_new_book("--turn-price 1", "Ana Ben Cy", () => {
     for (author, text) in [("Ana", "sea"), ("Ben", "bus"), ("Cy", "rain")] {
       _ = output_of("poem {author} Untitled - --on {day(1)}", text)
     }
@@ -598,15 +609,11 @@ test "a pasted entry from the future locks nobody out, in a new book or an older
   })
 }
 
-// It's noon on 30 September 2026, and a turn costs 1. On the 1st, Ana, Ben, Cy and Dee handed in
-// poems 1 to 4.
+// A turn costs 1. On the 1st, Ana, Ben, Cy and Dee handed in poems 1 to 4.
 fn with_four_poets(scene: fn()) {
-  scenarios.run(main, autostart: false, () => {
-    move_clock(day(30).start_of_day() + 12h - Clock.now())
-    _ = output_of("init --turn-price 1")
-    _ = output_of("enroll Ana Ben Cy Dee")
+  with_new_book("--turn-price 1", "Ana Ben Cy Dee", () => {
     for (author, title) in [("Ana", "A"), ("Ben", "B"), ("Cy", "C"), ("Dee", "D")] {
-      _ = output_of("poem {author} {title} - --on {day(1)}", "by {author}")
+      hand_in(author, title, 1)
     }
 
     scene()
@@ -1096,6 +1103,47 @@ test "a revision that's logged after a turn leaves its reviewer blamed only if t
     critique(1, "Ben", on, draft: number)
     expect row_of("Ben").missed == missed
     expect row_of("Ana").credit == 1
+  })
+}
+
+test "a student who finished on turns in advance is told to critique whenever she can"
+    with scenarios {
+  with_new_book("", "Ana Ben", () => {
+    for title in ["A", "B", "C"] { hand_in("Ana", title, 1) }
+    for poem in [1, 2] { _ = reviewers_of("{poem} Ben", 1, 5) }
+    hand_in("Ben", "D", 2)
+    for poem in 1..=3 {
+      critique(poem, "Ben", 3)
+      _ = output_of("reply {poem} --critique 1 Thanks --on {day(4)}")
+      revise(poem, 4)
+    }
+
+    expect output_of("standing Ana")
+      .starts_with("Ana: portfolio finished\nCredit: 0 earned, 4 owed")
+    expect tasks_on(30)[0] == `Critique draft 1 of poem 4 ("D" by Ben) for credit.`
+    critique(4, "Ana", 5)
+    expect row_of("Ana").credit == -3
+    expect tasks_on(30)[0] == "Nothing. The portfolio is finished."
+    revise(4, 6)
+    expect tasks_on(30)[0] == `Critique draft 2 of poem 4 ("D" by Ben) for credit.`
+  })
+}
+
+test "a draft that pays off a turn is dealt out like any other" with scenarios {
+  with_new_book("--turn-price 1 --poems 1 --turns 1", "Ana Ben Cy", () => {
+    hand_in("Ana", "A", 1)
+    _ = reviewers_of("1 teacher", 1, 5)
+    critique(1, "teacher", 2)
+    _ = output_of("reply 1 --critique 1 Thanks --on {day(2)}")
+    revise(1, 2)
+    hand_in("Ben", "B", 2)
+    hand_in("Cy", "C", 2)
+    revised = `Critique draft 2 of poem 1 ("A" by Ana) for credit.`
+    expect tasks_on(30) == [offer_of(2), revised, revised]
+
+    critique(2, "Ana", 3)
+    expect row_of("Ana").credit == 0
+    expect tasks_on(30)[0] == "Nothing. The portfolio is finished."
   })
 }
 
