@@ -396,11 +396,18 @@ fn Model.tasks(self, student: Seat, day: Int) -> List<Task> {
     if @stage(poem, day) is :in_workshop(due) { tasks.push(:wait(poem, due)) }
   }
 
+  if @balance(student, day) < 0 and not @drafts_that_earn(student).is_empty() {
+    tasks.push(@offer(student, day))
+  }
+
   tasks
 }
 
 fn Model.toward_turn(self, student: Seat, poem: Int, day: Int) -> Task {
-  if not @must_earn(student, day) { return :take_turn(poem) }
+  if @must_earn(student, day) { @offer(student, day) } else { :take_turn(poem) }
+}
+
+fn Model.offer(self, student: Seat, day: Int) -> Task {
   var drafts = @drafts_that_earn(student)
   drafts = fewest(drafts, draft => if @is_away(@author(draft), day) { 1 } else { 0 })
   var offers = List<Task>()

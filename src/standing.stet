@@ -201,7 +201,12 @@ spec fn is_accurate(class: Workshop, student: Student, found: Standing, today: D
         found.next is :review(_, due) and due <= turn.due
       }
     })
-    and (if found.is_complete { found.next is :done | :review(_, _) })
+    // Nobody is told that there's nothing to do while they owe credit and could earn some. That and
+    // a review are all that's asked of someone whose portfolio is complete.
+    and (if found.next == :done { not (found.balance < 0 and workshop.can_earn(class, student)) })
+    and (if found.is_complete {
+      found.next is :done | :review(_, _) or (found.next is :earn_credit(_) and found.balance < 0)
+    })
     // A deadline is missed, and its turn returned, just when it has passed with no critique on
     // time. It isn't counted against a reviewer who was away that day, or critiqued a later draft.
     and found.deadlines_missed == class.turns.count(turn => {

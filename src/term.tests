@@ -324,6 +324,42 @@ test "turns and extensions that compete for credit match the model" (
   }
 }
 
+// What can happen to a student's first poem, once they have had nothing to critique. A new draft
+// gives their classmates something.
+type Advance =
+  | next_day
+  | turn(ago: Few, days: Few)
+  | answer(ago: Few)
+  | extend(ago: Few, days: Ago)
+  | redraft(text: Verse)
+  | follow_task
+
+type Advances = List<(Seat, Advance)> where it.size <= 40
+
+test "turns in advance, and paying them off, match the model" (steps: Advances, price: Few) {
+  // Everyone has critiqued both classmates, and a portfolio needs nothing but one turn.
+  portfolio = Portfolio { poems: 1, revisions: 0, replies: 0, turns: 1 }
+  var term = Term.new(Policy { turn_price: price + 2, portfolio })
+  for seat in 0..=2 {
+    for poem in 1..=3 { term.critique(draft(poem, 1), seat, 1) }
+  }
+
+  term.turn(1, [none], 2, 2)
+  for (seat, advance) in steps {
+    poem = u8(seat)
+    term.take_step(match advance {
+      :next_day => :next_day
+      :turn(ago, days) => :turn(poem, none, none, ago, days)
+      :answer(ago) => :critique(poem, 0, none, ago)
+      :extend(ago, days) => :extend(poem, ago, days)
+      :redraft(text) => :redraft(poem, text, 0)
+      :follow_task => :follow_tasks(seat, 0)
+    })
+
+    term.expect_match()
+  }
+}
+
 // What can happen to one draft. Turns open on even days. A critique comes on one of those, or on
 // the day after.
 type Event =

@@ -467,7 +467,7 @@ fn Workshop.has_draft_to_critique(self, student: Student) -> Bool {
 }
 
 // Whether some classmate's latest draft would earn this student a credit.
-spec fn can_earn(class: Workshop, student: Student) -> Bool {
+pub spec fn can_earn(class: Workshop, student: Student) -> Bool {
   any at, poem in class.poems {
     poem.author != student
       and credit.between(class.ledger.credits, student, poem.author) < class.policy.pair_limit
