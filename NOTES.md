@@ -27,6 +27,7 @@
 12. Logging an absence changes nobody's credit.
 13. An extension never makes my on-time critique late.
 14. An extension never changes who a turn's reviewers are.
+15. I'm never told that I have nothing to do while I owe credit and have something to critique.
 
 ## Other rules
 - The limit between two friends is a number that the teacher sets, for the whole term and for each
@@ -127,8 +128,9 @@
 - The next task is the first that applies: the review that's due soonest; a reply or a revision; a
   turn for a poem that needs feedback, or a critique to pay for it; a new poem; a turn that the
   portfolio lacks, or a new poem for it if turns are all that's lacking and every poem is in one;
-  waiting for feedback. Among poems, the first logged comes first, and a poem's reply comes before
-  its revision.
+  waiting for feedback; a critique for credit, if they owe some on the report's day. Among poems, the
+  first logged comes first, and a poem's reply comes before its revision.
+- A portfolio counts as finished even if its student owes credit.
 - Drafts are dealt out in order of enrollment, to the students whose next task is to critique for
   credit. Each gets the latest draft with the least feedback, of those that would earn them a credit.
   That counts its critiques, those that its open turns await (even from someone who is away), and the

@@ -6,7 +6,8 @@ teacher logs drafts, critiques, replies and turns, and every student gets a stan
 - Critiquing a classmate's draft earns a **credit**, up to a limit for each classmate.
 - Credits buy a **turn**, in which reviewers owe a critique by a deadline. If one misses it, the turn
   is returned. It's also returned if one critiques a later draft instead, but they aren't blamed. The
-  teacher can **extend** the deadline. A student with nothing to critique may take a turn in advance.
+  teacher can **extend** the deadline. A student with nothing to critique may take a turn in advance,
+  and is asked to pay for it even after their portfolio is finished.
 - The teacher names the reviewers, or has them **picked** from the students who aren't **away**.
 - A new draft is a **revision** if it follows a critique. A poem is finished once it has enough
   revisions and replies, and a **portfolio** once it has enough finished poems and turns.
@@ -178,6 +179,8 @@ Poems and tasks:
 - Every student has a next task, and the review that's due soonest comes first. The task can be done:
   a reply is to an unanswered critique, a revision has feedback to follow, a critique for credit earns
   one, a turn needs no more credit, and a wait is for an open turn.
+- Nobody's task is "Nothing" while they owe credit and have something to critique. With a complete
+  portfolio, the only other tasks are a review and, for someone who owes, a critique for credit.
 - `Workshop.draft_to_critique` chooses the first draft in NOTES.md's order, given the offers made so
   far. That a standing shows that draft, after the offers to earlier students, is only tested.
 

@@ -203,7 +203,9 @@ spec fn is_accurate(class: Workshop, student: Student, found: Standing, today: D
     })
     // Nobody is told that there's nothing to do while they owe credit and could earn some. That and
     // a review are all that's asked of someone whose portfolio is complete.
-    and (if found.next == :done { not (found.balance < 0 and workshop.can_earn(class, student)) })
+    and (if found.next == :done {
+      not (found.balance < 0 and workshop.can_earn(class, student))
+    })
     and (if found.is_complete {
       found.next is :done | :review(_, _) or (found.next is :earn_credit(_) and found.balance < 0)
     })
@@ -380,7 +382,7 @@ fn own_work(
 
   // A new poem can have a turn without waiting for those that are open.
   if not lacks.poems {
-    return if lacks.turns { :write_poem } else { :done }
+    return if lacks.turns { :write_poem } else { after_portfolio(class, student, today, offers) }
   }
 
   for waiting in poems {
@@ -407,4 +409,10 @@ fn toward_turn(
     :paid | :in_advance => :take_turn(poem)
     :earn_first(draft) => :earn_credit(draft)
   }
+}
+
+// A portfolio can be finished on turns that haven't been paid for.
+fn after_portfolio(class: Workshop, student: Student, today: Date, offers: [DraftId]) -> Task {
+  if class.balance(student, today) >= 0 { return :done }
+  :earn_credit(class.draft_to_critique(student, today, offers) else return :done)
 }
