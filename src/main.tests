@@ -1147,6 +1147,45 @@ test "a draft that pays off a turn is dealt out like any other" with scenarios {
   })
 }
 
+// Ana took a turn in advance, from the 2nd through the 5th. Ben is its reviewer, and handed in a
+// poem on the 3rd.
+fn with_turn_in_advance(scene: fn()) {
+  with_new_book("", "Ana Ben", () => {
+    hand_in("Ana", "A", 1)
+    _ = output_of(turn_by_ben(2, 5))
+    hand_in("Ben", "B", 3)
+    scene()
+  })
+}
+
+test "a returned turn that was in advance can be extended, and is owed for again" with scenarios {
+  with_turn_in_advance(() => {
+    _ = output_of(extension(6, 9))
+    expect row_of("Ana", 6) == Row { credit: -2, turns: 1, missed: 0 }
+    expect row_of("Ben", 6).missed == 0
+    expect row_of("Ana", 10).credit == 0 and row_of("Ben", 10).missed == 1
+  })
+}
+
+test "a backdated extension can hold a turn that was in advance" with scenarios {
+  with_turn_in_advance(() => {
+    critique(1, "Ben", 7)
+    _ = output_of(extension(4, 9))
+    expect turn_states() == ["held with Ben"]
+    expect row_of("Ana").credit == -2 and row_of("Ben").missed == 0
+  })
+}
+
+test "a turn that was paid for still isn't extended once its credit is spent again" with scenarios {
+  with_four_poets(() => {
+    critique(2, "Ana", 1)
+    _ = output_of(turn_by_ben(2, 5))
+    hand_in("Ana", "E", 6)
+    _ = reviewers_of("5 Cy", 6, 10)
+    expect_failure(extension(7, 9), 1, "the author is 1 short of the critiques that buy a turn")
+  })
+}
+
 table Sharing | arguments: Str {
   enroll      | "enroll Cy Dee"
   critique    | "critique 1 --draft 1 --by Ben Nice --on 2020-09-02"
