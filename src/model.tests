@@ -15,7 +15,16 @@ pub type When = (Int, Int)
 
 pub data Draft { id: DraftId, text: Text, when: When }
 pub data Critique { draft: DraftId, critic: Seat?, when: When, has_reply: Bool = false }
-pub data Turn { draft: DraftId, reviewers: List<Seat?>, when: When, due: Int, price: Int }
+
+pub data Turn {
+  draft: DraftId,
+  reviewers: List<Seat?>,
+  when: When,
+  due: Int,
+  price: Int,
+  is_in_advance: Bool = false,
+}
+
 data Credit { reviewer: Seat, draft: DraftId }
 
 // `backs` has the days of the student's returns that were logged after it.
@@ -96,13 +105,17 @@ pub fn Model.take_turn(edit self, poem: Int, reviewers: [Seat?], day: Int, due: 
   turn = Turn { draft, reviewers, when: @when(day), due, price: @policy.turn_price }
   if @turns.any(other => @clash(turn, other)) or reviewers.has(@author(draft)) { return false }
   if not @can_pay(turn, day) { return false }
-  @turns.push(turn)
+  @turns.push(Turn { ..turn, is_in_advance: not @has_credit(turn, day) })
   true
+}
+
+fn Model.can_pay(self, turn: Turn, day: Int) -> Bool {
+  turn.is_in_advance or @has_credit(turn, day) or @drafts_that_earn(@author(turn.draft)).is_empty()
 }
 
 // A turn is paid for out of today's credit, less what has come back from turns that were open on
 // the day of paying.
-fn Model.can_pay(self, turn: Turn, day: Int) -> Bool {
+fn Model.has_credit(self, turn: Turn, day: Int) -> Bool {
   author = @author(turn.draft)
   tied_up = @turns.filter(other => {
     @author(other.draft) == author
@@ -111,7 +124,6 @@ fn Model.can_pay(self, turn: Turn, day: Int) -> Bool {
   })
 
   @balance(author, @today) - tied_up.sum(other => other.price) >= turn.price
-    or @drafts_that_earn(author).is_empty()
 }
 
 pub fn Model.extend_turn(edit self, poem: Int, day: Int, due: Int) -> Bool {

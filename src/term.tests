@@ -221,6 +221,8 @@ fn Term.expect_match(self) {
 
   expect @class.turns.map(turn => turn.draft) == @model.turns.map(turn => turn.draft)
   expect @class.turns.map(turn => turn.due) == @model.turns.map(turn => day(turn.due))
+  expect @class.turns.map(turn => turn.is_in_advance)
+    == @model.turns.map(turn => turn.is_in_advance)
   expect @class.turns.map(turn => turn.awaited)
     == @model.turns.map(turn => @model.awaited(turn).map(seat => critic_in(seat)))
   for at, poem in @class.poems {

@@ -20,6 +20,8 @@ pub type Turn {
   pub readonly first_due: Date,
   // In credits. It's kept here so that a change of policy doesn't reprice past turns.
   pub readonly price: Count,
+  // Whether its author was short of that price when it was logged, with nothing to critique.
+  pub readonly is_in_advance: Bool,
   pub readonly reviewers: List<Critic>,
   // The reviewers with no critique that was on time. A late one doesn't take them off this list.
   pub readonly awaited: List<Critic>,
@@ -43,6 +45,7 @@ pub fn Turn.new(
   price: Positive,
   position: Size = 0,
   earlier_critiques: Size = 0,
+  is_in_advance: Bool = false,
 ) -> Turn {
   if reviewers.is_empty() { fail Refusal.no_reviewers }
   if reviewers.has(:student(author)) { fail Refusal.own_poem }
@@ -58,6 +61,7 @@ pub fn Turn.new(
     due,
     first_due: due,
     price,
+    is_in_advance,
     reviewers: copy reviewers,
     awaited: copy reviewers,
   }

@@ -549,6 +549,12 @@ pub fn Workshop.take_turn(
   claim if succeeds { not is_short }
   claim if fails Refusal.short_of_credit(_) { is_short }
 
+  // It's in advance just when they're short, and get it anyway.
+  claim if succeeds {
+    @turns[before.turns.size].is_in_advance
+      == (spendable(before, author, on, logged else on) < price)
+  }
+
   // So it's enough to have had the credit on its day, and backdating gains none that they lack now.
   claim if fails Refusal.short_of_credit(_) { must_earn(before, author, on) }
   claim if succeeds { not must_earn(before, author, max(on, logged else on)) }
@@ -608,15 +614,14 @@ pub fn Workshop.take_turn(
     }
   }
 
-  taken = @new_turn(poem, reviewers, on, due)
+  (taken, missing) = @new_turn(poem, reviewers, on, due, logged else on)
 
   // One critique could otherwise answer two turns, and the author would pay twice for it.
   if answers.first_clash(taken, @turns, @poems[poem - 1].critiques) is some(other) {
     fail Refusal.already_in_workshop(other.due)
   }
 
-  missing = taken.price - @credit_for_turn(taken.author, on, logged else on)
-  if missing > 0 and @has_draft_to_critique(taken.author) { fail Refusal.short_of_credit(missing) }
+  if missing > 0 and not taken.is_in_advance { fail Refusal.short_of_credit(missing) }
 
   prove every other in @turns + [taken] {
     turn.is_settled(other, @turns + [taken], @poems[other.draft.poem - 1].critiques)
@@ -690,10 +695,12 @@ pub fn Workshop.extend_turn(
     }
   }
 
-  // A turn that can't have been returned, or whose author can pay, isn't refused for credit.
+  // A turn isn't refused for credit if it was in advance, or can't have been returned, or if its
+  // author can pay.
   claim if fails Refusal.short_of_credit(_) {
     any position, taken in before.turns {
       is_last_turn(before, position, poem, on)
+        and not taken.is_in_advance
         and (taken.due < today or any other in before.turns { taken.due < other.opened })
         and spendable(before, taken.author, on, today) < taken.price
         and can_earn(before, taken.author)
@@ -847,7 +854,8 @@ internal fn Workshop.restore_turn(
     any other in before.turns { other.draft == @turns[before.turns.size].draft }
   }
 
-  var taken = @new_turn(poem, reviewers, on, due)
+  today = logged else on
+  var (taken, missing) = @new_turn(poem, reviewers, on, due, today)
 
   // Earlier versions only gave a turn to the latest draft.
   latest = @poem(poem).latest()
@@ -859,9 +867,7 @@ internal fn Workshop.restore_turn(
     fail Refusal.already_in_workshop(open.due)
   }
 
-  today = logged else on
-  missing = taken.price - @credit_for_turn(taken.author, on, today)
-  if missing > @once_uncharged(taken.author, on, today) and @has_draft_to_critique(taken.author) {
+  if missing > @once_uncharged(taken.author, on, today) and not taken.is_in_advance {
     fail Refusal.short_of_credit(missing)
   }
 
@@ -919,13 +925,31 @@ fn Workshop.once_uncharged(self, author: Student, on: Date, today: Date) -> i128
   total
 }
 
-fn Workshop.new_turn(self, poem: Int, reviewers: [Critic], on: Date, due: Date) -> Turn {
+// Returns a turn that's dated `on` and logged `today`, and the credit that its author lacks for it.
+fn Workshop.new_turn(
+  self,
+  poem: Int,
+  reviewers: [Critic],
+  on: Date,
+  due: Date,
+  today: Date,
+) -> (Turn, i128) {
   chosen = @poem(poem)
   draft = DraftId { poem, number: chosen.number_on(on) }
   price = @policy.turn_price
-  taken =
-    Turn.new(chosen.author, draft, reviewers, on, due, price, @turns.size, chosen.critiques.size)
+  missing = price - @credit_for_turn(chosen.author, on, today)
+  taken = Turn.new(
+    chosen.author,
+    draft,
+    reviewers,
+    on,
+    due,
+    price,
+    position: @turns.size,
+    earlier_critiques: chosen.critiques.size,
+    is_in_advance: missing > 0 and not @has_draft_to_critique(chosen.author),
+  )
 
   // The teacher may have logged its critiques first.
-  taken.answered(@turns, chosen.critiques)
+  (taken.answered(@turns, chosen.critiques), missing)
 }
