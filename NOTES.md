@@ -1,13 +1,7 @@
 # Notes
 
 ## Open questions about the spec
-- **Should a returned turn be extended if its author has spent the credit that came back?** The
-  ticket doesn't list that as a refusal, but one credit would buy two turns, against rule 5. For now
-  it's refused until the author has the turn's price again, or nothing to critique. The other choice
-  is to let them owe it.
-- **Should a backdated extension be able to run into the draft's next turn?** The ticket doesn't list
-  that either, but the draft would have two open turns, and one critique could answer both (rule 5)
-  or stop being on time for the second (rule 13). For now it's refused as already in workshop.
+None.
 
 ## Rules that must always hold
 1. I earn credit at most once for a classmate's draft, and never for my own.
@@ -85,6 +79,9 @@
   that day, at the turn's own price. An extension that's backdated to when the turn was open takes
   today's credit, but only if it undoes the return as of today, or of a day when the author took
   another turn. Either way, an author with nothing to critique may owe it.
+  One who lacks it and has something to critique is refused, so that one credit doesn't buy two turns.
+- That refusal never applies to a turn that was in advance when it was logged, even for just part of
+  its price, and whatever its author has earned or spent since. They owe for it again.
 - Only what an earlier version saved is excused from a rule. The book records how many entries that
   was when this version first adds or undoes one. Any later entry that the class would refuse makes
   the book unreadable. A file without that count is taken to be all an earlier version's.

@@ -79,8 +79,9 @@ Extended the turn on draft 1 of poem 2 ("The Bus" by Ben) to 2026-09-14.
 
 That moves the poem's last turn as of the entry's day, unless it's held. It keeps its draft, reviewers
 and price, every report goes by the new deadline, and `show` adds the first one. A returned turn is
-charged again, so it isn't extended while its author lacks the credit and could earn some. Nor can a
-backdated extension run into the draft's next turn.
+charged again, so it isn't extended while its author lacks the credit and could earn some, unless it
+was taken in advance. Then they just owe for it again. A backdated extension can't run into the
+draft's next turn.
 
 These never make a draft different: line endings, blank lines before its first line, space at the
 end of a line or of the poem, how an accent is stored, and U+200B or U+FEFF anywhere. A draft of
@@ -154,11 +155,13 @@ Extensions:
 
 - An extension moves the deadline of the poem's last turn as of its day, and changes no other turn.
 - It needs a turn that isn't held, and a later deadline that isn't before the extension's own day.
-  Given those, it can only be refused as already in workshop or for lack of credit. Exactly when those
-  two refusals happen is only tested.
+  Given those, it can only be refused as already in workshop or for lack of credit, and never for
+  credit if the turn was in advance when it was logged. The rest of when those two refusals happen is
+  only tested.
 - It makes nobody's on-time critique late, for any turn, and changes no turn's reviewers.
-- On the day that it's logged, it adds no debt for anyone who has something to critique. Nor does it
-  on the day that it's dated, leaving out later turns that have since been returned.
+- On the day that it's logged, it adds no debt for anyone who has something to critique, unless it's
+  their own turn in advance. Nor does it on the day that it's dated, leaving out later turns that have
+  since been returned.
 
 Absences and picking:
 
@@ -233,4 +236,4 @@ an earlier version's entries have that exception, and may keep the overlapping t
 and invisible drafts that it accepted. A `Student` passed to a change has to be on that class's
 roster.
 
-NOTES.md has two open questions, and the smaller rules. REVIEWS.md has what the last review found.
+NOTES.md has the smaller rules. REVIEWS.md has what the last review found.

@@ -676,10 +676,13 @@ pub fn Workshop.extend_turn(
   // Nobody becomes a reviewer, or stops being one.
   claim every position, taken in before.turns { @turns[position].reviewers == taken.reviewers }
 
-  // It puts nobody in debt, or deeper in it, while they have something to critique. That holds on
-  // its own day too, leaving out later turns that have since been returned.
+  // It puts nobody in debt, or deeper in it, while they have something to critique, unless it's
+  // their own turn in advance. That holds on its own day too, leaving out later turns that have
+  // since been returned.
   claim every student: Student {
-    if can_earn(before, student) {
+    owes_again =
+      succeeds and before.turns[result].is_in_advance and before.turns[result].author == student
+    if can_earn(before, student) and not owes_again {
       unspent(self, student, today) >= min(0, unspent(before, student, today))
         and spendable(self, student, on, today) >= min(0, spendable(before, student, on, today))
     }
@@ -717,9 +720,10 @@ pub fn Workshop.extend_turn(
     fail Refusal.already_in_workshop(other.due)
   }
 
-  // The author may have spent the credit that came back, and it mustn't buy two turns.
+  // The author may have spent the credit that came back, and it mustn't buy two turns. A turn in
+  // advance was allowed without the credit, and is just owed for again.
   missing = @missing_to_extend(@turns[at], extended, on, max(on, logged else on))
-  if missing > 0 and @has_draft_to_critique(extended.author) {
+  if missing > 0 and not extended.is_in_advance and @has_draft_to_critique(extended.author) {
     fail Refusal.short_of_credit(missing)
   }
 
