@@ -1,3 +1,4 @@
+import unicode
 import ./helpers { ana, ben, day, draft, written }
 
 fn critique_by(name: Str) -> Entry {
@@ -433,4 +434,60 @@ test "an entry that takes the place of an older one isn't excused" {
   _ = book.undo()
   _ = book.log(critique_by("Ben"))
   expect Book.decode(with_pasted(book, again)) fails BadEntry { number: 5, .. }
+}
+
+// Earlier versions told all of these apart, except by case and by space at the ends.
+table Spelling   | text: Str {
+  dotless        | "Aydın"
+  dotless_padded | " aydın"
+  capitals       | "AYDIN"
+  lower          | "aydin"
+  dotted         | "aydİn"
+  marked         | "\u{feff}Aydın"
+  teacher        | "Teacher"
+  teacher_split  | "tea\u{200b}cher"
+  the_teacher    | "the teacher"
+  unseen         | "\u{200b}"
+  unseen_too     | "\u{feff}"
+  empty          | " "
+}
+
+fn enrollment(name: Str) -> Entry { :student(StudentEntry { name }) }
+
+type Spellings = List<Spelling> where it.size <= 20
+
+test "whatever names an earlier version enrolled are still read, and find the same students" (
+  spellings: Spellings,
+  older_entries: Size?,
+) {
+  // That version's students, by their keys. Each spelling that finds one hands in a poem.
+  var keys = List<Text>(), entries = List<Entry>(), authors = List<Student>()
+  for spelling in spellings {
+    key = unicode.name_key(spelling.text)
+    if key == "" or key == "teacher" { continue }
+    if not keys.has(key) { entries.push(enrollment(spelling.text)) }
+    keys.push_unique(key)
+    authors.push(Student(keys.find(key) else panic("it's enrolled")))
+    text = written("{authors.size}", 1)
+    entries.push(:poem(PoemEntry { author: spelling.text, title: "Untitled", draft: text }))
+  }
+
+  var book = Book.decode(json.encode(Saved { first_rules: Policy {}, older_entries, entries }))
+  expect book.class.poems.map(poem => poem.author) == authors
+
+  _ = book.log(enrollment("Ana"))
+  book = Book.decode(book.encode())
+  roster = book.class.roster
+  expect roster.students().size == keys.size + 1 and roster.critic("teacher") == :teacher
+  for spelling in Spelling.all {
+    at = keys.find(unicode.name_key(spelling.text)) else continue
+    expect roster.student(spelling.text) == Student(at)
+    expect roster.critic(spelling.text) == :student(Student(at))
+    expect roster.critic(roster.saved_name(:student(Student(at)))) == :student(Student(at))
+  }
+
+  for _ in 0..=entries.size {
+    _ = book.undo()
+    expect Book.decode(book.encode()) == book
+  }
 }
