@@ -22,6 +22,7 @@ None.
 13. An extension never makes my on-time critique late.
 14. An extension never changes who a turn's reviewers are.
 15. I'm never told that I have nothing to do while I owe credit and have something to critique.
+16. No two names that match can be newly enrolled as two students.
 
 ## Other rules
 - The limit between two friends is a number that the teacher sets, for the whole term and for each
@@ -83,8 +84,9 @@ None.
 - That refusal never applies to a turn that was in advance when it was logged, even for just part of
   its price, and whatever its author has earned or spent since. They owe for it again.
 - Only what an earlier version saved is excused from a rule. The book records how many entries that
-  was when this version first adds or undoes one. Any later entry that the class would refuse makes
-  the book unreadable. A file without that count is taken to be all an earlier version's.
+  was when this version first adds or undoes one, with a second count for the rule on names. Any later
+  entry that the class would refuse makes the book unreadable. A file that lacks a count is taken to
+  be all from before that count's rules.
 - An older book is still read if it has a turn that would now be refused. One from the first version
   that overlaps a held turn is kept, and is free if a critique had already answered it. One that
   takes a later turn's answer is kept, and the later turn needs another. One that was bought with
@@ -121,7 +123,10 @@ None.
   with `--on` is a wrong command line. `init`, `enroll`, `undo` and showing the rules ignore `--on`.
 - The defaults are 2 credits for a turn, 3 from one classmate, and a portfolio of 2 turns and 3
   poems, each with 1 revision and 1 reply.
-- Names match whatever their case, and no student can be named "teacher".
+- No student can enroll as "teacher" or "the teacher". Only "teacher" names the teacher in a command.
+- An older book keeps each student whose name would now be refused, and each spelling that found them
+  still does. Any other spelling is tried again without U+200B and U+FEFF, and then finds the first
+  enrolled whose name matches. But a blank one finds nobody, and a match for "teacher" is the teacher.
 - The next task is the first that applies: the review that's due soonest; a reply or a revision; a
   turn for a poem that needs feedback, or a critique to pay for it; a new poem; a turn that the
   portfolio lacks, or a new poem for it if turns are all that's lacking and every poem is in one;

@@ -88,6 +88,11 @@ end of a line or of the poem, how an accent is stored, and U+200B or U+FEFF anyw
 nothing else is blank. Any other change counts, however slight: an indent, a capital, a look-alike
 letter or another invisible character. Whether it's a real revision is for the teacher to judge.
 
+These never make a name different: case, space at either end, how an accent is stored, and U+200B or
+U+FEFF anywhere. A name of nothing else is blank. I, i, İ and ı are one letter, so "AYDIN" finds Aydın,
+but "Sıla" and "Sila" are one name too. Accents count, and other look-alike characters still make
+different names.
+
 The class is kept in workshop.json, or in the file that `--book` names. The exit code is 1 if the
 class refuses a command, and 2 for a wrong command line or a file that can't be used. That
 includes a book that was edited to have an entry that the class would refuse, and the message names
@@ -192,6 +197,8 @@ What's been logged:
 - No entry takes away a credit that was earned, or loses a draft, a critique or a reply. None alters a
   turn's reviewers or other terms, except that an extension makes its deadline later.
 - A refused entry changes nothing in the book.
+- A newly enrolled name matches no other student's, even in an older book. Which names match is only
+  tested.
 
 The limits of those proofs:
 
@@ -217,7 +224,8 @@ Only tested:
 - That picked reviewers are saved, and read back as the same people.
 - That logging a draft's turns and critiques in another order changes no standing, so long as each
   turn is accepted and the turns of one day keep their order.
-- That earlier versions' books still open, and that no later entry gets their excuses.
+- That earlier versions' books still open, that each spelling still finds the same student there, and
+  that no later entry gets their excuses.
 - That following the next tasks finishes a portfolio with every classmate absent and each new turn
   returned, as long as the teacher gives the feedback.
 - That a saved book reads back as the same class, and that undo restores the one before.
@@ -232,8 +240,8 @@ Only tested:
   300 turns on one day, as measured by hand.
 
 Checked at run time: a saved book is replayed through the same rules each time that it's read. Only
-an earlier version's entries have that exception, and may keep the overlapping turns, repeated texts
-and invisible drafts that it accepted. A `Student` passed to a change has to be on that class's
-roster.
+an earlier version's entries have that exception, and may keep the overlapping turns, repeated texts,
+invisible drafts and now-refused names that it accepted. A `Student` passed to a change has to be on
+that class's roster.
 
 NOTES.md has the smaller rules. REVIEWS.md has what the last review found.

@@ -7,5 +7,5 @@ limits src/main.stet
   only src/main may use files
   // The excuses for older books aren't for the library's users, whose modules are in src/ too.
   only src/book may use src/workshop.Workshop.restore_poem, src/workshop.Workshop.restore_draft
-  only src/book may use src/workshop.Workshop.restore_turn
-  only src/workshop may use src/turn.Turn.waive_price
+  only src/book may use src/workshop.Workshop.restore_turn, src/workshop.Workshop.restore_student
+  only src/workshop may use src/turn.Turn.waive_price, src/roster.Roster.restore

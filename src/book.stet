@@ -61,12 +61,24 @@ data Saved {
   first_rules: Policy,
   // How many entries, from the first, an earlier version saved. Those versions leave it out.
   older_entries: Size? = none,
+  // The same for the rule on names, which became stricter later. It only excuses enrollments.
+  older_name_entries: Size? = none,
   entries: List<Entry> = [],
 }
 
 Saved is Json { is_saved = true }
 
 fn Saved.older_count(self) -> Size { min(@older_entries else @entries.size, @entries.size) }
+
+fn Saved.older_name_count(self) -> Size {
+  min(@older_name_entries else @entries.size, @entries.size)
+}
+
+// Records which entries are the older ones, so that no entry that's added can pass for one.
+fn Saved.mark_older(edit self) {
+  @older_entries = @older_count()
+  @older_name_entries = @older_name_count()
+}
 
 pub type Book { saved: Saved, pub readonly class: Workshop }
 
@@ -78,7 +90,8 @@ pub BadEntry is Shown {
 }
 
 pub fn Book.new(policy: Policy) -> Book {
-  Book { saved: Saved { first_rules: policy, older_entries: 0 }, class: Workshop.new(policy) }
+  saved = Saved { first_rules: policy, older_entries: 0, older_name_entries: 0 }
+  Book { saved, class: Workshop.new(policy) }
 }
 
 pub fn Book.decode(bytes: [u8]) -> Book {
@@ -96,9 +109,10 @@ pub fn Book.log(edit self, take entry: Entry) -> Outcome {
 
   // It never passes for an older entry, and those stay as they were.
   claim if succeeds { @saved.older_count() == (old @saved).older_count() }
+  claim if succeeds { @saved.older_name_count() == (old @saved).older_name_count() }
 
   outcome = apply(edit @class, entry)
-  @saved.older_entries = @saved.older_count()
+  @saved.mark_older()
   @saved.entries.push(entry)
   outcome
 }
@@ -117,7 +131,7 @@ pub fn Book.log_picked(edit self, turn: TurnEntry, count: Positive) -> Outcome {
 // Takes back the last entry, and returns it.
 pub fn Book.undo(edit self) -> Entry {
   entry = @saved.entries.pop() else fail Refusal.nothing_to_undo
-  @saved.older_entries = @saved.older_count()
+  @saved.mark_older()
   @class = replay(@saved) catch e { panic("it was accepted before: {e}") }
 
   entry
@@ -127,7 +141,9 @@ fn replay(saved: Saved) -> Workshop {
   var class = Workshop.new(saved.first_rules)
   for at, entry in saved.entries {
     _ = apply(edit class, entry) catch reason {
-      if at >= saved.older_count() { fail BadEntry { number: at + 1, reason } }
+      is_older =
+        at < saved.older_count() or (entry is :student(_) and at < saved.older_name_count())
+      if not is_older { fail BadEntry { number: at + 1, reason } }
       restore(edit class, entry, reason) catch _ { fail BadEntry { number: at + 1, reason } }
     }
   }
@@ -138,6 +154,7 @@ fn replay(saved: Saved) -> Workshop {
 // Some rules have become stricter, and a book from before has to stay readable.
 fn restore(edit class: Workshop, entry: Entry, reason: Refusal) {
   match entry {
+    :student(saved) => class.restore_student(saved.name)
     :poem(saved) => class.restore_poem(class.roster.student(saved.author), saved.title, saved.draft)
     :draft(saved) => class.restore_draft(saved.poem, saved.draft)
     :turn(saved) => {

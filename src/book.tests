@@ -333,6 +333,7 @@ type Person = ana | ben | teacher
 
 // An entry with few enough values that it's often accepted.
 type Jotting =
+  | student(Spelling)
   | rules(price: Small, limit: Small)
   | poem(author: Person, text: Small, on: Day)
   | draft(poem: Small, text: Small, on: Day)
@@ -345,6 +346,7 @@ type Jotting =
 
 fn Jotting.entry(self) -> Entry {
   match self {
+    :student(spelling) => enrollment(spelling.text)
     :rules(price, limit) => :rules(Policy { turn_price: price, pair_limit: limit })
     :poem(author, text, on) =>
       :poem(PoemEntry { author: author.name, title: "Untitled", draft: written("{text}", on) })
@@ -387,7 +389,8 @@ test "whatever is logged reads back the same, and can be undone" (jottings: List
     _ = book.undo()
 
     // It goes on saying which entries were the older ones.
-    expect book == Book { ..before, saved: Saved { ..before.saved, older_entries: 3 } }
+    saved = Saved { ..before.saved, older_entries: 3, older_name_entries: 3 }
+    expect book == Book { ..before, saved }
   }
 }
 
@@ -490,4 +493,32 @@ test "whatever names an earlier version enrolled are still read, and find the sa
     _ = book.undo()
     expect Book.decode(book.encode()) == book
   }
+}
+
+// Reads a file from the last version, which counted its older entries but not its older names.
+fn read_recent(entries: [Entry]) -> Book {
+  Book.decode(json.encode(Saved { first_rules: Policy {}, older_entries: 0, entries }))
+}
+
+test "the last version's book is excused the names that it accepted, and nothing else" {
+  names = [enrollment("Aydın"), enrollment("AYDIN")]
+  var book = read_recent(names)
+  expect book.log(book.undo()) fails :name_taken("AYDIN")
+  expect Book.decode(with_pasted(book, names[1])) fails BadEntry { number: 2, .. }
+
+  never_accepted = each("aydın", " ", "Teacher")
+  expect read_recent([names[0], enrollment(never_accepted)]) fails BadEntry { number: 2, .. }
+  poem = Entry.poem(PoemEntry { author: "Aydın", title: "Ebb", draft: written("one", 1) })
+  expect read_recent([names[0], poem, poem]) fails BadEntry { number: 3, .. }
+}
+
+test "in an older book, a new spelling finds its closest match, unless it's blank or the teacher's" {
+  names = ["Aydın", "AYDIN", "\u{200b}", "teacher\u{200b}", "the teacher"]
+  roster = read_recent(names.map(name => enrollment(name))).class.roster
+  expect roster.student("aydİn") == Student(0)
+  expect roster.student("\u{feff}AYDIN") == Student(1)
+  expect roster.student("\u{feff}the teacher") == Student(4)
+  expect roster.critic("\u{feff}teacher") == :teacher
+  nobody = each("", "\u{feff}", "teacher")
+  expect roster.student(nobody) fails :no_such_student(nobody)
 }

@@ -1207,6 +1207,40 @@ test "nobody enrolls under a name that looks like another, like none or like the
   with_new_book("", "Aydın İpek Ana", () => expect_failure("enroll '{name}'", 1, reason))
 }
 
+// As the last version saved it.
+const book_with_doubled_names = """
+  \{"first_rules":\{"turn_price":2,"pair_limit":3,
+  "portfolio":\{"poems":3,"revisions":1,"replies":1,"turns":2}},"older_entries":0,"entries":[
+  \{"kind":"student","name":"Aydın"},\{"kind":"student","name":"AYDIN"},
+  \{"kind":"student","name":"the teacher"},\{"kind":"student","name":"\u{200b}"},
+  \{"kind":"poem","author":"Aydın","title":"A","draft":\{"text":"a","on":"2026-09-01"}},
+  \{"kind":"critique","draft":\{"poem":1,"number":1},"by":"AYDIN",
+  "comment":\{"text":"Hm","on":"2026-09-02"}}]}
+  """
+
+test "a book with names that would now be refused keeps its students and their credit"
+    with scenarios {
+  with_new_book("", "Ana", () => {
+    write_file("workshop.json", book_with_doubled_names)
+    at_first = """
+      Student      Credit  Turns  Poems  Missed  Next
+      Aydın             0    0/2    0/3       0  Reply to critique 1 of poem 1 ("A" by Aydın).
+      AYDIN             1    0/2    0/3       0  Write a new poem.
+      the teacher       0    0/2    0/3       0  Write a new poem.
+      \u{200b}                  0    0/2    0/3       0  Write a new poem.
+      """
+    expect output_of("standing") == at_first
+    expect output_of("standing AYDIN").contains("Credit: 1 earned")
+    expect output_of("standing Aydın").contains("Credit: 0 earned")
+
+    critique(1, "'the teacher'", 3)
+    expect row_of("the teacher").credit == 1
+    _ = output_of("undo")
+    expect output_of("standing") == at_first
+    expect_failure("enroll aydİn", 1, "the name aydİn is taken")
+  })
+}
+
 table Sharing | arguments: Str {
   enroll      | "enroll Cy Dee"
   critique    | "critique 1 --draft 1 --by Ben Nice --on 2020-09-02"

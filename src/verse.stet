@@ -7,7 +7,7 @@ import unicode
 // are the poet's, and stay.
 pub fn tidy(text: Str) -> Text {
   // These go first, since one could split a CR LF or hide the space before it.
-  visible = text.replace("\u{200b}", "").replace("\u{feff}", "")
+  visible = without_zero_width(text)
   var lines = List<Str>()
   for part in visible.split('\n') {
     // Trimming first keeps the CR of a CR LF from ending a line of its own.
@@ -15,6 +15,11 @@ pub fn tidy(text: Str) -> Text {
   }
 
   unicode.nfc(lines.join("\n").trim_chars("\n"))
+}
+
+// Text that's pasted often has U+200B or U+FEFF in it, which can't be seen.
+pub fn without_zero_width(text: Str) -> Text {
+  text.replace("\u{200b}", "").replace("\u{feff}", "")
 }
 
 // The line endings that Unicode has besides LF.

@@ -104,6 +104,9 @@ pub fn Workshop.set_policy(edit self, policy: Policy) { @policy = policy }
 
 pub fn Workshop.enroll(edit self, name: Str) -> Student { @roster.enroll(name) }
 
+// Keeps a saved student whose name is now taken or blank. This is only for reading a book.
+internal fn Workshop.restore_student(edit self, name: Str) { @roster.restore(name) }
+
 // The student is away on both days, and those between.
 pub fn Workshop.mark_away(edit self, student: Student, on: Date, until: Date) {
   require @roster.has(student)
