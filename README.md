@@ -235,9 +235,8 @@ Only tested:
 - Matching names to students, and all that the command reads and prints.
 - That the book survives a crash, a power loss, a failing disk and two runs at once.
 - Speed: each command takes about 0.2 s with 40 students, 3,000 drafts, 9,000 critiques, 4,000
-  absences and 3,000 extensions. It takes up to 4 s at that size if hundreds of turns were taken in
-  advance, 13 to 29 s if 1,000 such turns were each extended three times, and 2 s if one draft has
-  300 turns on one day, as measured by hand.
+  absences and 3,000 extensions. It takes about 4 s at that size if 1,000 turns were taken in
+  advance, extended or not, and 2 s if one draft has 300 turns on one day, as measured by hand.
 
 Checked at run time: a saved book is replayed through the same rules each time that it's read. Only
 an earlier version's entries have that exception, and may keep the overlapping turns, repeated texts,

@@ -15,8 +15,8 @@ def name(number):
     return f"Student {number % STUDENTS}"
 
 
-def writing(text):
-    return {"text": text, "on": DAY}
+def writing(text, on=DAY):
+    return {"text": text, "on": on}
 
 
 def entries():
@@ -110,3 +110,32 @@ assert run("owed", "--on", dues[-1]).count(dues[-1]) == POEMS
 assert "to 9999-12-31" in run("extend", "1000", "--due", "9999-12-31")
 assert f"due 9999-12-31 (extended from {DAY})" in run("show", "1000")
 assert "Took back an extension" in run("undo")
+
+
+# Everyone reaches a limit of one credit from each classmate, and takes 25 turns in advance. Each
+# turn's reviewer critiques a later draft. Then the limit is raised, and the turns are extended.
+def in_advance():
+    def critique(poem, number, by, on):
+        return {"kind": "critique", "draft": {"poem": poem, "number": number}, "by": by, "comment": writing("Hm.", on)}
+
+    yield from (entry for entry in entries() if entry["kind"] != "turn")
+    for poem in range(1, STUDENTS + 1):
+        yield from (critique(poem, 3, name(poem + seat), DAY) for seat in range(1, STUDENTS))
+    for poem in range(1, POEMS + 1):
+        yield {"kind": "turn", "poem": poem, "reviewers": [name(poem + 10)], "on": days[1], "due": days[1]}
+        yield {"kind": "draft", "poem": poem, "draft": writing(f"Poem {poem}, draft 4", days[1])}
+        yield critique(poem, 4, name(poem + 10), days[1])
+    yield {"kind": "rules", "turn_price": 100, "pair_limit": 100}
+    yield from extensions[-POEMS:]
+
+
+# It also has two students whose names now match.
+doubled = [{"kind": "student", "name": spelling} for spelling in ("Aydın", "AYDIN")]
+with open("workshop.json", "w") as book:
+    rules = {"turn_price": 100, "pair_limit": 1}
+    json.dump({"first_rules": rules, "older_entries": 0, "entries": [*in_advance(), *doubled]}, book)
+assert [row.split()[2:6] for row in run("standing").splitlines()[1:-2]] == [["39", "25/2", "25/3", "0"]] * STUDENTS
+assert "returned, as Student 10 critiqued a later draft" in run("show", "1000")
+assert "to 9999-12-31" in run("extend", "1000", "--due", "9999-12-31")
+report = run("standing", "\ufeffSTUDENT 0")
+assert "portfolio finished" in report and "61 owed" in report and report.endswith(" for credit.\n"), report
