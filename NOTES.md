@@ -79,8 +79,8 @@ None.
 - Extending a turn that was returned by the extension's day takes the credit that a new turn would on
   that day, at the turn's own price. An extension that's backdated to when the turn was open takes
   today's credit, but only if it undoes the return as of today, or of a day when the author took
-  another turn. Either way, an author with nothing to critique may owe it.
-  One who lacks it and has something to critique is refused, so that one credit doesn't buy two turns.
+  another turn. Either way, an author who lacks it is refused, so that one credit doesn't buy two
+  turns, unless they have nothing to critique. Then they owe it.
 - That refusal never applies to a turn that was in advance when it was logged, even for just part of
   its price, and whatever its author has earned or spent since. They owe for it again.
 - Only what an earlier version saved is excused from a rule. The book records how many entries that
@@ -90,7 +90,8 @@ None.
 - An older book is still read if it has a turn that would now be refused. One from the first version
   that overlaps a held turn is kept, and is free if a critique had already answered it. One that
   takes a later turn's answer is kept, and the later turn needs another. One that was bought with
-  credit returned or waived by mistake is kept, and its author owes for it.
+  credit returned or waived by mistake is kept, and its author owes for it. It only counts as in
+  advance if they had nothing to critique.
 - With every classmate absent, a poem's feedback has to come from the teacher. Until it does, each
   returned turn is followed by the task of taking another.
 - A turn counts toward the portfolio as soon as it's taken, and still does if it's returned. So one

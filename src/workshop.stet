@@ -856,6 +856,13 @@ internal fn Workshop.restore_turn(
     has_doubtful_turn(before, author)
   }
 
+  // It's in advance just when a new turn would be, so credit that was excused doesn't make it so.
+  claim if succeeds {
+    @turns[before.turns.size].is_in_advance
+      == (spendable(before, author, on, logged else on) < before.policy.turn_price
+        and not can_earn(before, author))
+  }
+
   // A turn is only free if its draft has had another.
   claim if succeeds and @turns[before.turns.size].price != before.policy.turn_price {
     any other in before.turns { other.draft == @turns[before.turns.size].draft }
