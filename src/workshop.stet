@@ -731,6 +731,8 @@ pub fn Workshop.extend_turn(
   }
 
   @turns[at] = extended
+
+  // Only the author's credit changes, and just by the change in this turn's cost.
   spec former = before.turns[at]
   prove every student: Student, day: Date {
     unspent(self, student, day)
@@ -738,6 +740,7 @@ pub fn Workshop.extend_turn(
         + if student == former.author { former.cost(day) - @turns[at].cost(day) } else { 0 }
   }
 
+  // The same goes for what they had to spend on the extension's day.
   prove every student: Student {
     spendable(self, student, on, today)
       == spendable(before, student, on, today)

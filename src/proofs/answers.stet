@@ -213,14 +213,6 @@ pub proof fn without_new_critiques(turns: [Turn], poems: [Poem], new_poems: [Poe
       and if is_apart(taken, turns, poems[at].critiques) {
         is_apart(taken, turns, new_poems[at].critiques)
       }
-  } by {
-    is_untouched(
-      taken,
-      turns,
-      poems[taken.draft.poem - 1].critiques,
-      turns,
-      new_poems[taken.draft.poem - 1].critiques,
-    )
   }
 }
 
