@@ -7,16 +7,41 @@ import server/scenarios {
 }
 import ./helpers { day }
 
-// Ana and Ben have each handed in a poem, and one critique buys a turn.
-fn with_class(scene: fn()) {
-  files: List<(Str, [u8])> = [("tide.txt", "The sea\n\tgoes out.\n"), ("bus.txt", "Late again.\n")]
-  scenarios.run(main, autostart: false, files: files, () => {
-    _ = output_of("init --turn-price 1 --poems 1 --turns 1")
-    _ = output_of("enroll Ana Ben")
-    _ = output_of("poem Ana 'Low Tide' tide.txt --on 2020-09-01")
-    _ = output_of("poem Ben Bus bus.txt --on 2020-09-01")
+// It's noon on 30 September 2026, and these students have been enrolled in a new book.
+fn with_new_book(rules: Str, names: Str, scene: fn()) {
+  scenarios.run(main, autostart: false, () => {
+    move_clock(day(30).start_of_day() + 12h - Clock.now())
+    _ = output_of("init {rules}")
+    _ = output_of("enroll {names}")
     scene()
   })
+}
+
+table Poet | title: Str | author: Str | text: Str {
+  ana      | "A"        | "Ana"       | "The sea\n\tgoes out.\n"
+  ben      | "B"        | "Ben"       | "Late again.\n"
+  cy       | "C"        | "Cy"        | "It rains."
+  dee      | "D"        | "Dee"       | "It snows."
+}
+
+// Rules under which a turn costs 1, and a portfolio needs one poem and one turn.
+const small_portfolio = "--turn-price 1 --poems 1 --turns 1"
+
+// A new book with the first `size` poets, who handed in poems 1 to `size` on the 1st.
+fn with_class(size: Int, rules: Str = "--turn-price 1", scene: fn()) {
+  poets = Poet.all[..size]
+  with_new_book(rules, poets.map(poet => poet.author).join(" "), () => {
+    for poet in poets {
+      write_file("poem.txt", poet.text)
+      _ = output_of("poem {poet.author} {poet.title} poem.txt --on {day(1)}")
+    }
+
+    scene()
+  })
+}
+
+fn hand_in(author: Str, title: Str, on: Int) {
+  _ = output_of("poem {author} {title} - --on {day(on)}", "{title}, by {author}")
 }
 
 fn output_of(arguments: Str, input: Str = "") -> Text {
@@ -34,43 +59,45 @@ fn expect_failure(arguments: Str, exit_code: u8, message: Str, input: [u8] = [])
 }
 
 test "each entry is confirmed, with what came of it" with scenarios {
-  with_class(() => {
-    tide = `poem 1 ("Low Tide" by Ana)`
+  with_class(2, small_portfolio, () => {
+    poem = `poem 1 ("A" by Ana)`
     expect output_of("enroll Cy Dee") == "Enrolled Cy.\nEnrolled Dee."
     expect output_of("revise 1 -", "Ebb.")
-      == "Logged draft 2 of {tide}. It isn't a revision, as it follows no new feedback."
+      == "Logged draft 2 of {poem}. It isn't a revision, as it follows no new feedback."
     expect output_of("critique 1 --draft 1 --by ben Nice")
-      == "Logged critique 1, on draft 1 of {tide}. Ben earns a credit."
+      == "Logged critique 1, on draft 1 of {poem}. Ben earns a credit."
     expect output_of("critique 1 --draft 1 --by ben Really")
-      == "Logged critique 2, on draft 1 of {tide}. Ben already has credit for this draft."
+      == "Logged critique 2, on draft 1 of {poem}. Ben already has credit for this draft."
     _ = output_of("rules --pair-limit 1")
     expect output_of("critique 1 --draft 2 --by ben Short")
-      == "Logged critique 3, on draft 2 of {tide}. Ben earns no more credit from this classmate."
+      == "Logged critique 3, on draft 2 of {poem}. Ben earns no more credit from this classmate."
     expect output_of("critique 1 --draft 2 --by teacher Hm")
-      == "Logged critique 4, on draft 2 of {tide}."
-    expect output_of("reply 1 --critique 3 Thanks") == "Logged the reply to critique 3 of {tide}."
-    expect output_of("revise 1 -", "Flow.") == "Logged draft 3 of {tide}. It counts as a revision."
+      == "Logged critique 4, on draft 2 of {poem}."
+    expect output_of("reply 1 --critique 3 Thanks") == "Logged the reply to critique 3 of {poem}."
+    expect output_of("revise 1 -", "Flow.") == "Logged draft 3 of {poem}. It counts as a revision."
     expect output_of("undo") == "Took back a draft of poem 1."
     expect output_of("revise 1 -", "Flow.").starts_with("Logged draft 3")
+    expect output_of("poem Cy 'Low Tide' -", "Mud.")
+      == `Logged draft 1 of poem 3 ("Low Tide" by Cy).`
   })
 }
 
 test "a turn is refused, bought, and then taken in advance" with scenarios {
-  with_class(() => {
-    ask = "turn 1 Ben --due 2020-09-05 --on 2020-09-02"
+  with_class(2, small_portfolio, () => {
+    ask = "turn 1 Ben --due {day(5)} --on {day(2)}"
     expect_failure(ask, 1, "the author is 1 short of the critiques that buy a turn")
-    _ = output_of("critique 2 --draft 1 --by Ana Good --on 2020-09-02")
+    _ = output_of("critique 2 --draft 1 --by Ana Good --on {day(2)}")
     expect output_of(ask)
-      == `Opened a turn on draft 1 of poem 1 ("Low Tide" by Ana), due 2020-09-05 from Ben.`
-    _ = output_of("critique 1 --draft 1 --by Ben Good --on 2020-09-03")
-    expect output_of("turn 1 teacher --due 2020-09-09 --on 2020-09-06").ends_with(
+      == `Opened a turn on draft 1 of poem 1 ("A" by Ana), due 2026-09-05 from Ben.`
+    _ = output_of("critique 1 --draft 1 --by Ben Good --on {day(3)}")
+    expect output_of("turn 1 teacher --due {day(9)} --on {day(6)}").ends_with(
       "the teacher.\nAna has nothing to critique, so takes it in advance and owes 1 credit."
     )
   })
 }
 
 test "a change of rules keeps those that it doesn't name" with scenarios {
-  with_class(() => {
+  with_class(2, small_portfolio, () => {
     expected = """
       A turn costs 1 credit.
       A student can earn up to 3 credits from each classmate.
@@ -86,7 +113,7 @@ test "a change of rules keeps those that it doesn't name" with scenarios {
 }
 
 test "a change of rules can't be given a date" with scenarios {
-  with_class(() => {
+  with_class(2, small_portfolio, () => {
     result = run_command("rules --turn-price 3 --on 2026-09-01")
     expect result.exit_code == 2 and result.stderr.contains("rules have no dates")
     expect output_of("rules").starts_with("A turn costs 1 credit.")
@@ -96,8 +123,8 @@ test "a change of rules can't be given a date" with scenarios {
 test "--on is refused with any rule, even one that stays the same, but not to show them"
     with scenarios {
   rule = each("turn-price", "pair-limit", "poems", "turns", "revisions", "replies")
-  dated = each("--on 2020-09-01 rules", "rules --on 2020-09-01")
-  with_class(() => {
+  dated = each("--on {day(1)} rules", "rules --on {day(1)}")
+  with_class(2, small_portfolio, () => {
     before = saved_book()
     expect run_command("{dated} --{rule} 1").exit_code == 2
     expect saved_book() == before
@@ -106,18 +133,19 @@ test "--on is refused with any rule, even one that stays the same, but not to sh
 }
 
 test "a command that fails says why, and changes nothing" with scenarios {
-  with_class(() => {
+  with_class(2, small_portfolio, () => {
     write_file("same.txt", "\u{feff}The sea \r\n\tgoes out.\r\n\r\n")
+    write_file("new.txt", "Ebb.")
     write_file("latin1.txt", [0xe9])
     expect_failure("enroll Cy ana", 1, "the name ana is taken")
-    expect_failure("poem Zed Hi bus.txt", 1, "nobody named Zed is enrolled")
+    expect_failure("poem Zed Hi new.txt", 1, "nobody named Zed is enrolled")
     expect_failure(
       "critique 1 --draft 1 --by Ana Bravo",
       1,
       "an author can't review their own poem",
     )
     expect_failure("revise 1 same.txt", 1, "that's the same as the poem's latest draft")
-    expect_failure("revise 1 bus.txt --on 9999-01-01", 2, "9999-01-01 hasn't come yet")
+    expect_failure("revise 1 new.txt --on 9999-01-01", 2, "9999-01-01 hasn't come yet")
     expect_failure("revise 1 gone.txt", 2, "\"gone.txt\": no such file or folder")
     expect_failure("revise 1 latin1.txt", 2, "a draft has to be plain UTF-8 text")
     expect_failure("init", 2, "\"workshop.json\": it already exists")
@@ -135,7 +163,7 @@ test "a command that fails says why, and changes nothing" with scenarios {
 
 test "the same poem from another editor isn't a revision" with scenarios {
   again = each("Caf\u{e9}\u{a0}\nshut.\n", "Caf\u{e9}\rshut.\r", "Cafe\u{301}\nshut.\n")
-  with_class(() => {
+  with_class(2, small_portfolio, () => {
     _ = output_of("poem Ana Closing -", "Caf\u{e9}\nshut.\n")
     _ = output_of("critique 3 --draft 1 --by Ben Short")
     write_file("again.txt", again)
@@ -214,7 +242,7 @@ test "a draft is new just when it reads differently, whichever editor saved it" 
   editors: (Editor, Editor),
 ) with scenarios {
   second = changed else first
-  with_class(() => {
+  with_class(2, small_portfolio, () => {
     _ = output_of("poem Ana Ebb -", editors.0.save(poem_around(first)))
     write_file("again.txt", editors.1.save(poem_around(second)))
     if second == first {
@@ -228,7 +256,7 @@ test "a draft is new just when it reads differently, whichever editor saved it" 
 
 test "a draft is blank just when nothing in it can be read" (editor: Editor, line: Line)
     with scenarios {
-  with_class(() => {
+  with_class(2, small_portfolio, () => {
     write_file("draft.txt", editor.save([line.text, ""]))
     for command in ["revise 1 draft.txt", "poem Ben Hush draft.txt"] {
       if line == :blank {
@@ -242,31 +270,31 @@ test "a draft is blank just when nothing in it can be read" (editor: Editor, lin
 
 // Ben misses the deadline of Ana's turn, and she finishes her poem with the teacher's critique.
 fn miss_a_deadline() {
-  _ = output_of("critique 2 --draft 1 --by Ana Good --on 2020-09-02")
-  _ = output_of("turn 1 Ben teacher --due 2020-09-05 --on 2020-09-02")
-  _ = output_of("critique 1 --draft 1 --by teacher 'Which sea?' --on 2020-09-03")
-  _ = output_of("reply 1 --critique 1 'The Baltic.' --on 2020-09-04")
-  _ = output_of("revise 1 - --on 2020-09-04", "The Baltic\n\ngoes out.")
+  _ = output_of("critique 2 --draft 1 --by Ana Good --on {day(2)}")
+  _ = output_of("turn 1 Ben teacher --due {day(5)} --on {day(2)}")
+  _ = output_of("critique 1 --draft 1 --by teacher 'Which sea?' --on {day(3)}")
+  _ = output_of("reply 1 --critique 1 'The Baltic.' --on {day(4)}")
+  _ = output_of("revise 1 - --on {day(4)}", "The Baltic\n\ngoes out.")
 }
 
 test "the class's standing, on a deadline and after it" with scenarios {
-  with_class(() => {
+  with_class(2, small_portfolio, () => {
     miss_a_deadline()
-    expect output_of("standing --on 2020-09-05") == """
+    expect output_of("standing --on {day(5)}") == """
       Student  Credit  Turns  Poems  Missed  Next
       Ana           0    1/1    1/1       0  Nothing. The portfolio is finished.
-      Ben           0    0/1    0/1       0  Critique draft 1 of poem 1 ("Low Tide" by Ana) by 2020-09-05.
+      Ben           0    0/1    0/1       0  Critique draft 1 of poem 1 ("A" by Ana) by 2026-09-05.
       """
     expect output_of("standing") == """
       Student  Credit  Turns  Poems  Missed  Next
       Ana           1    1/1    1/1       0  Nothing. The portfolio is finished.
-      Ben           0    0/1    0/1       1  Reply to critique 1 of poem 2 ("Bus" by Ben).
+      Ben           0    0/1    0/1       1  Reply to critique 1 of poem 2 ("B" by Ben).
       """
   })
 }
 
 test "one student's standing" with scenarios {
-  with_class(() => {
+  with_class(2, small_portfolio, () => {
     miss_a_deadline()
     expect output_of("standing ana") == """
       Ana: portfolio finished
@@ -274,7 +302,7 @@ test "one student's standing" with scenarios {
       Turns: 1 of 1 taken, 1 returned
       Deadlines missed: 0
       Poems: 1 of 1 finished
-        1. "Low Tide": finished (revisions 1/1, replies 1/1)
+        1. "A": finished (revisions 1/1, replies 1/1)
       Next: Nothing. The portfolio is finished.
       """
     expect_failure("standing Zed", 1, "nobody named Zed is enrolled")
@@ -283,96 +311,69 @@ test "one student's standing" with scenarios {
 
 test "a turn that's logged after its critique is held, and reports go by their date"
     with scenarios {
-  with_class(() => {
-    _ = output_of("critique 2 --draft 1 --by Ana Good --on 2020-09-02")
-    _ = output_of("turn 1 teacher --due 2020-09-12 --on 2020-09-10")
-    _ = output_of("critique 1 --draft 1 --by Ben Good --on 2020-09-04")
-    _ = output_of("turn 1 Ben --due 2020-09-05 --on 2020-09-02")
+  with_class(2, small_portfolio, () => {
+    _ = output_of("critique 2 --draft 1 --by Ana Good --on {day(2)}")
+    _ = output_of("turn 1 teacher --due {day(12)} --on {day(10)}")
+    _ = output_of("critique 1 --draft 1 --by Ben Good --on {day(4)}")
+    _ = output_of("turn 1 Ben --due {day(5)} --on {day(2)}")
     expect output_of("standing Ben").contains("Deadlines missed: 0")
     expect output_of("standing Ana").contains("Turns: 2 of 1 taken, 1 returned")
-    expect output_of("standing Ana --on 2020-09-12").contains("Turns: 2 of 1 taken, 0 returned")
-    expect output_of("show 1 --on 2020-09-12").lines().filter(line => line.contains("Turn of")) == [
-      "  Turn of 2020-09-10, due 2020-09-12: waiting for the teacher",
-      "  Turn of 2020-09-02, due 2020-09-05: held with Ben",
+    expect output_of("standing Ana --on {day(12)}").contains("Turns: 2 of 1 taken, 0 returned")
+    expect output_of("show 1 --on {day(12)}").lines().filter(line => line.contains("Turn of")) == [
+      "  Turn of 2026-09-10, due 2026-09-12: waiting for the teacher",
+      "  Turn of 2026-09-02, due 2026-09-05: held with Ben",
     ]
 
     expect_failure(
-      "turn 1 Ben --due 2020-09-06 --on 2020-09-03",
+      "turn 1 Ben --due {day(6)} --on {day(3)}",
       1,
-      "that draft is already in workshop, until 2020-09-05",
+      "that draft is already in workshop, until 2026-09-05",
     )
   })
 }
 
 test "a later turn that was missed doesn't use up the credit for a backdated one" with scenarios {
-  with_class(() => {
-    _ = output_of("poem Ben Rain - --on 2020-09-01", "It rains.")
-    _ = output_of("critique 2 --draft 1 --by Ana Good --on 2020-09-01")
-    _ = output_of("turn 1 Ben --due 2020-09-12 --on 2020-09-10")
+  with_class(2, small_portfolio, () => {
+    _ = output_of("poem Ben Rain - --on {day(1)}", "It rains.")
+    _ = output_of("critique 2 --draft 1 --by Ana Good --on {day(1)}")
+    _ = output_of("turn 1 Ben --due {day(12)} --on {day(10)}")
     expect output_of("standing Ana").contains("1 to spend")
-    backdated = "turn 1 teacher --due 2020-09-04 --on 2020-09-02"
+    backdated = "turn 1 teacher --due {day(4)} --on {day(2)}"
     expect output_of(backdated)
-      == `Opened a turn on draft 1 of poem 1 ("Low Tide" by Ana), due 2020-09-04 from the teacher.`
+      == `Opened a turn on draft 1 of poem 1 ("A" by Ana), due 2026-09-04 from the teacher.`
     expect output_of("undo") == "Took back a turn on poem 1."
 
     // A later turn that's still open does.
-    _ = output_of("turn 1 Ben --due 9999-12-31 --on 2020-09-13")
+    _ = output_of("turn 1 Ben --due 9999-12-31 --on {day(13)}")
     expect_failure(backdated, 1, "the author is 1 short of the critiques that buy a turn")
   })
 }
 
 test "a poem's history has each critique under the draft that it addressed" with scenarios {
-  with_class(() => {
+  with_class(2, small_portfolio, () => {
     miss_a_deadline()
-    _ = output_of("critique 1 --draft 1 --by Ben 'Sorry\n\u{1b}[2J' --on 2020-09-08")
+    _ = output_of("critique 1 --draft 1 --by Ben 'Sorry\n\u{1b}[2J' --on {day(8)}")
     expect output_of("show 1") == """
-      "Low Tide" by Ana: finished (revisions 1/1, replies 1/1)
+      "A" by Ana: finished (revisions 1/1, replies 1/1)
 
-      Draft 1, 2020-09-01
+      Draft 1, 2026-09-01
         | The sea
         |     goes out.
-        Turn of 2020-09-02, due 2020-09-05: returned, as Ben missed it
-        Critique 1 by the teacher, 2020-09-03, followed in draft 2
+        Turn of 2026-09-02, due 2026-09-05: returned, as Ben missed it
+        Critique 1 by the teacher, 2026-09-03, followed in draft 2
           > Which sea?
-          Reply, 2020-09-04
+          Reply, 2026-09-04
             > The Baltic.
-        Critique 2 by Ben, 2020-09-08
+        Critique 2 by Ben, 2026-09-08
           > Sorry
           > \u{fffd}[2J
 
-      Draft 2, 2020-09-04, a revision
+      Draft 2, 2026-09-04, a revision
         | The Baltic
         |
         | goes out.
       """
     expect_failure("show 3", 1, "there's no poem 3")
-  })
-}
-
-// It's noon on 30 September 2026, and these students have been enrolled in a new book.
-fn with_new_book(rules: Str, names: Str, scene: fn()) {
-  scenarios.run(main, autostart: false, () => {
-    move_clock(day(30).start_of_day() + 12h - Clock.now())
-    _ = output_of("init {rules}")
-    _ = output_of("enroll {names}")
-    scene()
-  })
-}
-
-fn hand_in(author: Str, title: Str, on: Int) {
-  _ = output_of("poem {author} {title} - --on {day(on)}", "{title}, by {author}")
-}
-
-// A turn costs 1. On the 1st, Ana, Ben and Cy handed in poems 1, 2 and 3, and Ana critiqued Ben's.
-// That's 7 entries.
-fn with_september(scene: fn()) {
-  with_new_book("--turn-price 1", "Ana Ben Cy", () => {
-    for (author, text) in [("Ana", "sea"), ("Ben", "bus"), ("Cy", "rain")] {
-      _ = output_of("poem {author} Untitled - --on {day(1)}", text)
-    }
-
-    critique(2, "Ana", 1)
-    scene()
   })
 }
 
@@ -388,9 +389,10 @@ fn revise(poem: Int, on: Int) {
 fn turn_by_ben(on: Int, due: Int) -> Text { "turn 1 Ben --on {day(on)} --due {day(due)}" }
 
 test "a blank line at the top or a zero-width space doesn't make a revision" with scenarios {
-  with_september(() => {
+  with_class(3, () => {
+    critique(2, "Ana", 1)
     critique(1, "Ben", 2)
-    for same in ["\nsea", "s\u{200b}ea"] {
+    for same in ["\n{Poet.ana.text}", Poet.ana.text.replace("sea", "s\u{200b}ea")] {
       write_file("same.txt", same)
       expect_failure(
         "revise 1 same.txt --on {day(3)}",
@@ -401,8 +403,8 @@ test "a blank line at the top or a zero-width space doesn't make a revision" wit
 
     write_file("blank.txt", "\u{200b}")
     expect_failure("poem Ana Hush blank.txt --on {day(3)}", 1, "a draft can't be blank")
-    expect output_of("revise 1 - --on {day(3)}", "  sea")
-      == `Logged draft 2 of poem 1 ("Untitled" by Ana). It counts as a revision.`
+    expect output_of("revise 1 - --on {day(3)}", "  {Poet.ana.text}")
+      == `Logged draft 2 of poem 1 ("A" by Ana). It counts as a revision.`
   })
 }
 
@@ -424,7 +426,8 @@ fn row_of(student: Str, on: Int? = none) -> Row {
 }
 
 test "a critique from a turn's first day is on time, though it was logged first" with scenarios {
-  with_september(() => {
+  with_class(3, () => {
+    critique(2, "Ana", 1)
     critique(1, "Ben", 2)
     _ = output_of(turn_by_ben(2, 2))
     expect turn_states() == ["held with Ben"]
@@ -434,7 +437,8 @@ test "a critique from a turn's first day is on time, though it was logged first"
 }
 
 test "a critique that answered one turn doesn't answer the next" with scenarios {
-  with_september(() => {
+  with_class(3, () => {
+    critique(2, "Ana", 1)
     critique(3, "Ana", 1)
     _ = output_of(turn_by_ben(2, 5))
     critique(1, "Ben", 3)
@@ -452,7 +456,8 @@ test "a critique that answered one turn doesn't answer the next" with scenarios 
 }
 
 test "a turn can't be backdated so as to share an answer with another" with scenarios {
-  with_september(() => {
+  with_class(3, () => {
+    critique(2, "Ana", 1)
     critique(3, "Ana", 1)
     critique(1, "Ben", 3)
     _ = output_of(turn_by_ben(3, 4))
@@ -465,7 +470,8 @@ test "a turn can't be backdated so as to share an answer with another" with scen
 test "a backdated turn can spend an open turn's credit only once that one has been returned"
     with scenarios {
   due = each(29, 31, 37)
-  with_september(() => {
+  with_class(3, () => {
+    critique(2, "Ana", 1)
     _ = output_of("poem Ana Fog - --on {day(1)}", "fog")
     _ = output_of(turn_by_ben(30, 31))
     backdated = "turn 4 Ben --on {day(29)} --due {day(due)}"
@@ -482,7 +488,8 @@ test "a backdated turn can spend an open turn's credit only once that one has be
 }
 
 test "a critique or a reply can be piped in" with scenarios {
-  with_september(() => {
+  with_class(3, () => {
+    critique(2, "Ana", 1)
     _ = output_of("critique 1 - --draft 1 --by Ben --on {day(2)}", "Which sea?\nName it.\n")
     _ = output_of("reply 1 - --critique 1 --on {day(3)}", "The Baltic.\n")
     expect output_of("show 1").lines().last_items(5) == [
@@ -524,7 +531,8 @@ test "what's piped in is saved whole, less the final line ending of a critique o
 
   // This only says how the text is encoded.
   mark = if editor.has_mark { "\u{feff}" } else { "" }
-  with_september(() => {
+  with_class(3, () => {
+    critique(2, "Ana", 1)
     _ = output_of(piped.command, "{mark}{text}{last.text}")
     saved = json.parse(saved_book()).at("entries").item(7).at(piped.field).at("text").text()
     expect saved == if piped.noun == "draft" { text + last.text } else { text }
@@ -535,14 +543,16 @@ test "input that's blank or isn't UTF-8 fails alike for every command" (
   piped: Piped,
   editor: Editor,
 ) with scenarios {
-  with_september(() => {
+  with_class(3, () => {
+    critique(2, "Ana", 1)
     expect_failure(piped.command, 1, "a {piped.noun} can't be blank", editor.save([""]))
     expect_failure(piped.command, 2, "a {piped.noun} has to be plain UTF-8 text", [0xe9])
   })
 }
 
 test "a turn can have its real date after the poem was revised" with scenarios {
-  with_september(() => {
+  with_class(3, () => {
+    critique(2, "Ana", 1)
     critique(1, "Ben", 3)
     _ = output_of("revise 1 - --on {day(4)}", "the sea")
     expect_failure(turn_by_ben(0, 5), 1, "that can't come before the draft of 2026-09-01")
@@ -570,12 +580,13 @@ fn resave_as_older() {
 
 table Pasted | entry: Str | reason: Str {
   turn       | `{"kind":"turn","poem":1,"reviewers":["Ben"],"on":"2026-09-03","due":"2026-09-10"}` | "that draft is already in workshop, until 2026-09-10"
-  poem       | `{"kind":"poem","author":"Ana","title":"Untitled","draft":{"text":"sea","on":"2026-09-01"}}` | "that text is already a draft of poem 1"
+  poem       | `{"kind":"poem","author":"Ana","title":"A","draft":{"text":"The sea\n\tgoes out.\n","on":"2026-09-01"}}` | "that text is already a draft of poem 1"
 }
 
 test "a pasted copy of a turn or a poem is only excused in an older book" with scenarios {
   pasted = each(Pasted.all)
-  with_september(() => {
+  with_class(3, () => {
+    critique(2, "Ana", 1)
     critique(3, "Ana", 1)
     _ = output_of(turn_by_ben(2, 10))
     critique(1, "Ben", 5)
@@ -599,7 +610,8 @@ test "a pasted entry from the future locks nobody out, in a new book or an older
     `{"kind":"draft","poem":1,"draft":{"text":"ebb","on":"2026-10-02"}}`,
     `{"kind":"turn","poem":1,"reviewers":["Ben"],"on":"2026-09-03","due":"2026-09-10","logged":"2026-10-02"}`,
   )
-  with_september(() => {
+  with_class(3, () => {
+    critique(2, "Ana", 1)
     paste(`{"kind":"poem","author":"Cy","title":"Fog","draft":{"text":"fog","on":"2026-10-01"}}`)
     _ = output_of("standing")
     paste(pasted)
@@ -609,19 +621,8 @@ test "a pasted entry from the future locks nobody out, in a new book or an older
   })
 }
 
-// A turn costs 1. On the 1st, Ana, Ben, Cy and Dee handed in poems 1 to 4.
-fn with_four_poets(scene: fn()) {
-  with_new_book("--turn-price 1", "Ana Ben Cy Dee", () => {
-    for (author, title) in [("Ana", "A"), ("Ben", "B"), ("Cy", "C"), ("Dee", "D")] {
-      hand_in(author, title, 1)
-    }
-
-    scene()
-  })
-}
-
 test "a poem whose date was changed to next year can be taken back" with scenarios {
-  with_four_poets(() => {
+  with_class(4, () => {
     parts = saved_book().split_text("2026-09-01").map(part => Text(part))
     write_file("workshop.json", parts[..4].join("2026-09-01") + "2027-09-01" + parts[4])
     expect output_of("show 4").contains("Draft 1, 2027-09-01")
@@ -633,7 +634,7 @@ test "a poem whose date was changed to next year can be taken back" with scenari
 }
 
 test "each absence and return is one entry, which can be backdated and undone" with scenarios {
-  with_four_poets(() => {
+  with_class(4, () => {
     expect output_of("away ana") == "Logged Ana as away on 2026-09-30."
     expect output_of("away Ben Cy --on {day(2)} --until {day(8)}") == """
       Logged Ben as away from 2026-09-02 through 2026-09-08.
@@ -651,7 +652,7 @@ test "each absence and return is one entry, which can be backdated and undone" w
 }
 
 test "an absence or a return that's refused saves nothing" with scenarios {
-  with_four_poets(() => {
+  with_class(4, () => {
     expect_failure("away Ben Zed", 1, "nobody named Zed is enrolled")
     expect_failure("away teacher", 1, "the teacher can't be away")
     expect_failure("back Teacher", 1, "the teacher can't be away")
@@ -682,7 +683,7 @@ fn tasks_on(on: Int) -> List<Text> {
 }
 
 test "both standings mark a student who is away on the report's day" with scenarios {
-  with_four_poets(() => {
+  with_class(4, () => {
     _ = output_of("away Ben --on {day(2)} --until {day(3)}")
     for on in 1..=4 {
       expect tasks_on(on).map(task => task.starts_with("(away) Critique"))
@@ -698,7 +699,7 @@ test "a returned turn says who missed it, and who was away on its deadline" with
     ("Dee Cy", "Ben missed it and Cy, Dee were away"),
     ("Ben Cy Dee", "Ben, Cy, Dee were away"),
   )
-  with_four_poets(() => {
+  with_class(4, () => {
     critique(2, "Ana", 1)
     _ = output_of("turn 1 Ben Cy Dee --on {day(2)} --due {day(5)}")
 
@@ -716,7 +717,7 @@ test "a returned turn says who missed it, and who was away on its deadline" with
 }
 
 test "a student who is away can still be named, and do everything" with scenarios {
-  with_four_poets(() => {
+  with_class(4, () => {
     _ = output_of("away Ana Cy --on {day(1)} --until {day(30)}")
     critique(2, "Ana", 1)
     _ = output_of("turn 1 Cy --on {day(2)} --due {day(5)}")
@@ -736,7 +737,7 @@ fn reviewers_of(arguments: Str, on: Int, due: Int) -> Text {
 }
 
 test "those who would earn a credit are picked first, and the usual price applies" with scenarios {
-  with_four_poets(() => {
+  with_class(4, () => {
     critique(2, "Ana", 1)
     critique(1, "Ben", 1)
     expect reviewers_of("1 --pick 3", 2, 5) == "Cy, Dee, Ben"
@@ -757,7 +758,7 @@ test "those who would earn a credit are picked first, and the usual price applie
 }
 
 test "a turn with picked reviewers is refused like any other" with scenarios {
-  with_four_poets(() => {
+  with_class(4, () => {
     critique(2, "Ana", 1)
     rest = "--pick 1 --due {day(5)} --on"
     expect_failure("turn 5 {rest} {day(2)}", 1, "there's no poem 5")
@@ -779,7 +780,7 @@ test "a turn with picked reviewers is refused like any other" with scenarios {
 test "whoever owes the fewest critiques is picked next, and then whoever had the fewest turns"
     with scenarios {
   (first_reviewers, answered_by) = each(("Cy", ""), ("Cy", "Cy"), ("Cy Dee", "Dee"))
-  with_four_poets(() => {
+  with_class(4, () => {
     critique(2, "Ana", 1)
     critique(3, "Ben", 1)
     _ = reviewers_of("1 {first_reviewers}", 2, 5)
@@ -797,7 +798,7 @@ test "nobody is picked who is away on any of the turn's days, and the teacher fi
     ("teacher --pick 3", 5, "the teacher, Ben, Dee"),
     ("Cy --pick 9223372036854775807", 5, "Cy, Ben, Dee, the teacher"),
   )
-  with_four_poets(() => {
+  with_class(4, () => {
     critique(2, "Ana", 1)
     _ = output_of("away Cy --on {day(5)} --until {day(8)}")
     expect reviewers_of("1 {arguments}", 2, due) == expected
@@ -806,7 +807,7 @@ test "nobody is picked who is away on any of the turn's days, and the teacher fi
 
 test "an absence that's logged later excuses a picked reviewer, and doesn't replace them"
     with scenarios {
-  with_four_poets(() => {
+  with_class(4, () => {
     critique(2, "Ana", 1)
     expect reviewers_of("1 --pick 2", 2, 5) == "Ben, Cy"
     expect json.parse(saved_book()).at("entries").item(9).at("reviewers").json() == `["Ben","Cy"]`
@@ -822,7 +823,7 @@ test "an absence that's logged later excuses a picked reviewer, and doesn't repl
 }
 
 test "with every classmate away, a turn gets the teacher alone" with scenarios {
-  with_four_poets(() => {
+  with_class(4, () => {
     critique(2, "Ana", 1)
     _ = output_of("away Ben Cy Dee --on {day(2)} --until {day(30)}")
     expect tasks_on(2)[0] == `Take a turn with poem 1 ("A" by Ana).`
@@ -836,12 +837,12 @@ test "with every classmate away, a turn gets the teacher alone" with scenarios {
 
 // The task of critiquing the first draft of one of the four poets.
 fn offer_of(poem: Int) -> Text {
-  name = [`"A" by Ana`, `"B" by Ben`, `"C" by Cy`, `"D" by Dee`][poem - 1]
-  "Critique draft 1 of poem {poem} ({name}) for credit."
+  poet = Poet.all[poem - 1]
+  "Critique draft 1 of poem {poem} (\"{poet.title}\" by {poet.author}) for credit."
 }
 
 test "drafts are dealt out among the students who are here" with scenarios {
-  with_four_poets(() => {
+  with_class(4, () => {
     at_first = output_of("standing --on {day(1)}")
     expect tasks_on(1) == [2, 1, 4, 3].map(poem => offer_of(poem))
     _ = output_of("away Ben --on {day(1)}")
@@ -857,7 +858,7 @@ test "drafts are dealt out among the students who are here" with scenarios {
 }
 
 test "what's owed includes the teacher's critique, through the deadline" with scenarios {
-  with_four_poets(() => {
+  with_class(4, () => {
     critique(2, "Ana", 1)
     _ = output_of("away Cy --on {day(5)} --until {day(8)}")
     _ = reviewers_of("1 Ben --pick 2", 2, 5)
@@ -873,7 +874,7 @@ test "what's owed includes the teacher's critique, through the deadline" with sc
 
 test "what's owed marks those who are away on the deadline, and has the soonest first"
     with scenarios {
-  with_four_poets(() => {
+  with_class(4, () => {
     critique(2, "Ana", 1)
     _ = reviewers_of("1 --pick 2", 2, 5)
     _ = output_of("away Cy --on {day(4)} --until {day(8)}")
@@ -902,7 +903,7 @@ test "what's owed marks those who are away on the deadline, and has the soonest 
 // Ana's one credit bought a turn on poem 1, from the 2nd through the 5th. Ben answered on the 3rd,
 // and Cy hasn't.
 fn with_turn_awaiting_cy(scene: fn()) {
-  with_four_poets(() => {
+  with_class(4, () => {
     critique(2, "Ana", 1)
     _ = reviewers_of("1 Ben Cy", 2, 5)
     critique(1, "Ben", 3)
@@ -1045,7 +1046,7 @@ test "a backdated extension goes by what has been spent when it's logged" with s
 // Ana's one credit bought a turn on poem 1, from the 2nd through the 5th. Ben answered on the 3rd,
 // and she revised. Cy critiqued her new draft on the 5th, and Dee did on the 6th.
 fn with_revision_during_turn(scene: fn()) {
-  with_four_poets(() => {
+  with_class(4, () => {
     critique(2, "Ana", 1)
     _ = reviewers_of("1 Ben Cy Dee", 2, 5)
     critique(1, "Ben", 3)
@@ -1081,7 +1082,7 @@ test "a reviewer who critiqued a later draft and was away is given only as away"
 }
 
 test "a later draft is the last of the reasons for a return, for the teacher too" with scenarios {
-  with_four_poets(() => {
+  with_class(4, () => {
     critique(2, "Ana", 1)
     _ = reviewers_of("1 teacher Cy Dee", 2, 5)
     revise(1, 3)
@@ -1095,7 +1096,7 @@ test "a later draft is the last of the reasons for a return, for the teacher too
 test "a revision that's logged after a turn leaves its reviewer blamed only if they weren't on time"
     with scenarios {
   (is_turn_first, number, on, missed) = each((true, 2, 4, 0), (true, 2, 2, 1), (false, 1, 4, 1))
-  with_four_poets(() => {
+  with_class(4, () => {
     critique(2, "Ana", 1)
     if not is_turn_first { revise(1, 2) }
     _ = output_of(turn_by_ben(3, 5))
@@ -1177,7 +1178,7 @@ test "a backdated extension can hold a turn that was in advance" with scenarios 
 }
 
 test "a turn that was paid for still isn't extended once its credit is spent again" with scenarios {
-  with_four_poets(() => {
+  with_class(4, () => {
     critique(2, "Ana", 1)
     _ = output_of(turn_by_ben(2, 5))
     hand_in("Ana", "E", 6)
@@ -1243,7 +1244,7 @@ test "a book with names that would now be refused keeps its students and their c
 
 table Sharing | arguments: Str {
   enroll      | "enroll Cy Dee"
-  critique    | "critique 1 --draft 1 --by Ben Nice --on 2020-09-02"
+  critique    | "critique 1 --draft 1 --by Ben Nice --on {day(2)}"
   undo        | "undo"
   standing    | "standing"
 }
@@ -1252,12 +1253,12 @@ test "two commands at once act as if one ran after the other" with scenarios {
   set_time_limit(120s)
   first = each(Sharing.all)
   second = each(Sharing.all)
-  with_class(() => check_concurrent(first.arguments, second.arguments))
+  with_class(2, small_portfolio, () => check_concurrent(first.arguments, second.arguments))
 }
 
 test "reviewers are picked from the book as it is when the turn is saved" with scenarios {
   other = each("away Cy --on {day(2)}", "turn 2 --pick 1 --on {day(2)} --due {day(5)}")
-  with_four_poets(() => {
+  with_class(4, () => {
     critique(2, "Ana", 1)
     critique(1, "Ben", 1)
     check_concurrent("turn 1 --pick 1 --on {day(2)} --due {day(5)}", other)
@@ -1273,9 +1274,12 @@ test "after a kill, a power loss or a failing disk, an entry is all there or not
     with scenarios {
   command = each(
     "enroll Cy Dee",
-    "revise 1 bus.txt --on 2020-09-02",
+    "revise 1 new.txt --on {day(2)}",
     "init --book other.json",
-    "away Ana Ben --on 2020-09-02",
+    "away Ana Ben --on {day(2)}",
   )
-  with_class(() => check_all_or_nothing(command))
+  with_class(2, small_portfolio, () => {
+    write_file("new.txt", "Ebb.")
+    check_all_or_nothing(command)
+  })
 }
