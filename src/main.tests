@@ -40,10 +40,6 @@ fn with_class(size: Int, rules: Str = "--turn-price 1", scene: fn()) {
   })
 }
 
-fn hand_in(author: Str, title: Str, on: Int) {
-  _ = output_of("poem {author} {title} - --on {day(on)}", "{title}, by {author}")
-}
-
 fn output_of(arguments: Str, input: Str = "") -> Text {
   result = run_command(arguments, input: input)
   expect result.stderr == "" and result.exit_code == 0
@@ -56,6 +52,69 @@ fn expect_failure(arguments: Str, exit_code: u8, message: Str, input: [u8] = [])
   expect run_command(arguments, input: input)
     == CommandResult { exit_code, stderr: "poetry: {message}\n" }
   expect read_file("workshop.json") == before
+}
+
+fn saved_book() -> Text { read_file("workshop.json") else panic("there's a book") }
+
+// This and the next few log an entry, which has to be accepted. Days are numbered as for `day`.
+fn hand_in(author: Str, title: Str, on: Int) {
+  _ = output_of("poem {author} {title} - --on {day(on)}", "{title}, by {author}")
+}
+
+fn critique(poem: Int, by: Str, on: Int, draft: Int = 1) {
+  _ = output_of("critique {poem} --draft {draft} --by {by} Hm --on {day(on)}")
+}
+
+fn revise(poem: Int, on: Int) {
+  _ = output_of("revise {poem} - --on {day(on)}", "poem {poem}, as of day {on}")
+}
+
+// It answers the poem's first critique.
+fn reply(poem: Int, on: Int) {
+  _ = output_of("reply {poem} --critique 1 Thanks --on {day(on)}")
+}
+
+// `reviewers` may have names, `--pick` or both.
+fn take_turn(poem: Int, reviewers: Str, on: Int, due: Int) {
+  _ = output_of(turn_command(poem, reviewers, on, due))
+}
+
+fn extend(poem: Int, on: Int, due: Int) { _ = output_of(extend_command(poem, on, due)) }
+
+fn turn_command(poem: Int, reviewers: Str, on: Int, due: Int) -> Text {
+  "turn {poem} {reviewers} --on {day(on)} --due {day(due)}"
+}
+
+fn extend_command(poem: Int, on: Int, due: Int) -> Text {
+  "extend {poem} --on {day(on)} --due {day(due)}"
+}
+
+// How each of poem 1's turns stands, in the order that `show` gives them.
+fn turn_states() -> List<Text> {
+  shown = output_of("show 1")
+  turns = shown.lines().filter(line => line.starts_with("  Turn of"))
+  turns.map(line => Text((line.cut(':').1 else panic("a turn has a state")).trim()))
+}
+
+// From the class's standing.
+data Row { credit: Int, turns: Int, missed: Int }
+
+fn row_of(student: Str, on: Int? = none) -> Row {
+  report = output_of(if on is some(number) { "standing --on {day(number)}" } else { "standing" })
+  line = report.lines().first_where(line => line.starts_with(student)) else panic("it has a row")
+  numbers = line.words().list().filter_map(word => word.cut('/').0.to_int())
+  Row { credit: numbers[0], turns: numbers[1], missed: numbers[3] }
+}
+
+// Each student's next task, from the class's table. Their own standing has to give the same.
+fn tasks_on(on: Int) -> List<Text> {
+  rows = output_of("standing --on {day(on)}").lines().map(line => Text(line))
+  column = rows[0].find_bytes("Next") else panic("the table has that heading")
+  rows[1..].map(row => {
+    task = Text(row[column..])
+    expect output_of("standing {row.cut(' ').0} --on {day(on)}").ends_with("\nNext: {task}")
+    task
+  })
 }
 
 test "each entry is confirmed, with what came of it" with scenarios {
@@ -84,13 +143,13 @@ test "each entry is confirmed, with what came of it" with scenarios {
 
 test "a turn is refused, bought, and then taken in advance" with scenarios {
   with_class(2, small_portfolio, () => {
-    ask = "turn 1 Ben --due {day(5)} --on {day(2)}"
+    ask = turn_command(1, "Ben", 2, 5)
     expect_failure(ask, 1, "the author is 1 short of the critiques that buy a turn")
-    _ = output_of("critique 2 --draft 1 --by Ana Good --on {day(2)}")
+    critique(2, "Ana", 2)
     expect output_of(ask)
       == `Opened a turn on draft 1 of poem 1 ("A" by Ana), due 2026-09-05 from Ben.`
-    _ = output_of("critique 1 --draft 1 --by Ben Good --on {day(3)}")
-    expect output_of("turn 1 teacher --due {day(9)} --on {day(6)}").ends_with(
+    critique(1, "Ben", 3)
+    expect output_of(turn_command(1, "teacher", 6, 9)).ends_with(
       "the teacher.\nAna has nothing to critique, so takes it in advance and owes 1 credit."
     )
   })
@@ -165,7 +224,7 @@ test "the same poem from another editor isn't a revision" with scenarios {
   again = each("Caf\u{e9}\u{a0}\nshut.\n", "Caf\u{e9}\rshut.\r", "Cafe\u{301}\nshut.\n")
   with_class(2, small_portfolio, () => {
     _ = output_of("poem Ana Closing -", "Caf\u{e9}\nshut.\n")
-    _ = output_of("critique 3 --draft 1 --by Ben Short")
+    critique(3, "Ben", 30)
     write_file("again.txt", again)
     expect_failure("revise 3 again.txt", 1, "that's the same as the poem's latest draft")
   })
@@ -270,8 +329,8 @@ test "a draft is blank just when nothing in it can be read" (editor: Editor, lin
 
 // Ben misses the deadline of Ana's turn, and she finishes her poem with the teacher's critique.
 fn miss_a_deadline() {
-  _ = output_of("critique 2 --draft 1 --by Ana Good --on {day(2)}")
-  _ = output_of("turn 1 Ben teacher --due {day(5)} --on {day(2)}")
+  critique(2, "Ana", 2)
+  take_turn(1, "Ben teacher", 2, 5)
   _ = output_of("critique 1 --draft 1 --by teacher 'Which sea?' --on {day(3)}")
   _ = output_of("reply 1 --critique 1 'The Baltic.' --on {day(4)}")
   _ = output_of("revise 1 - --on {day(4)}", "The Baltic\n\ngoes out.")
@@ -312,10 +371,10 @@ test "one student's standing" with scenarios {
 test "a turn that's logged after its critique is held, and reports go by their date"
     with scenarios {
   with_class(2, small_portfolio, () => {
-    _ = output_of("critique 2 --draft 1 --by Ana Good --on {day(2)}")
-    _ = output_of("turn 1 teacher --due {day(12)} --on {day(10)}")
-    _ = output_of("critique 1 --draft 1 --by Ben Good --on {day(4)}")
-    _ = output_of("turn 1 Ben --due {day(5)} --on {day(2)}")
+    critique(2, "Ana", 2)
+    take_turn(1, "teacher", 10, 12)
+    critique(1, "Ben", 4)
+    take_turn(1, "Ben", 2, 5)
     expect output_of("standing Ben").contains("Deadlines missed: 0")
     expect output_of("standing Ana").contains("Turns: 2 of 1 taken, 1 returned")
     expect output_of("standing Ana --on {day(12)}").contains("Turns: 2 of 1 taken, 0 returned")
@@ -325,7 +384,7 @@ test "a turn that's logged after its critique is held, and reports go by their d
     ]
 
     expect_failure(
-      "turn 1 Ben --due {day(6)} --on {day(3)}",
+      turn_command(1, "Ben", 3, 6),
       1,
       "that draft is already in workshop, until 2026-09-05",
     )
@@ -334,11 +393,11 @@ test "a turn that's logged after its critique is held, and reports go by their d
 
 test "a later turn that was missed doesn't use up the credit for a backdated one" with scenarios {
   with_class(2, small_portfolio, () => {
-    _ = output_of("poem Ben Rain - --on {day(1)}", "It rains.")
-    _ = output_of("critique 2 --draft 1 --by Ana Good --on {day(1)}")
-    _ = output_of("turn 1 Ben --due {day(12)} --on {day(10)}")
+    hand_in("Ben", "Rain", 1)
+    critique(2, "Ana", 1)
+    take_turn(1, "Ben", 10, 12)
     expect output_of("standing Ana").contains("1 to spend")
-    backdated = "turn 1 teacher --due {day(4)} --on {day(2)}"
+    backdated = turn_command(1, "teacher", 2, 4)
     expect output_of(backdated)
       == `Opened a turn on draft 1 of poem 1 ("A" by Ana), due 2026-09-04 from the teacher.`
     expect output_of("undo") == "Took back a turn on poem 1."
@@ -377,17 +436,6 @@ test "a poem's history has each critique under the draft that it addressed" with
   })
 }
 
-fn critique(poem: Int, by: Str, on: Int, draft: Int = 1) {
-  _ = output_of("critique {poem} --draft {draft} --by {by} Hm --on {day(on)}")
-}
-
-fn revise(poem: Int, on: Int) {
-  _ = output_of("revise {poem} - --on {day(on)}", "poem {poem}, as of day {on}")
-}
-
-// The command for a turn on poem 1, with Ben as its reviewer.
-fn turn_by_ben(on: Int, due: Int) -> Text { "turn 1 Ben --on {day(on)} --due {day(due)}" }
-
 test "a blank line at the top or a zero-width space doesn't make a revision" with scenarios {
   with_class(3, () => {
     critique(2, "Ana", 1)
@@ -408,28 +456,11 @@ test "a blank line at the top or a zero-width space doesn't make a revision" wit
   })
 }
 
-// How each of poem 1's turns stands, in the order that `show` gives them.
-fn turn_states() -> List<Text> {
-  shown = output_of("show 1")
-  turns = shown.lines().filter(line => line.starts_with("  Turn of"))
-  turns.map(line => Text((line.cut(':').1 else panic("a turn has a state")).trim()))
-}
-
-// From the class's standing.
-data Row { credit: Int, turns: Int, missed: Int }
-
-fn row_of(student: Str, on: Int? = none) -> Row {
-  report = output_of(if on is some(number) { "standing --on {day(number)}" } else { "standing" })
-  line = report.lines().first_where(line => line.starts_with(student)) else panic("it has a row")
-  numbers = line.words().list().filter_map(word => word.cut('/').0.to_int())
-  Row { credit: numbers[0], turns: numbers[1], missed: numbers[3] }
-}
-
 test "a critique from a turn's first day is on time, though it was logged first" with scenarios {
   with_class(3, () => {
     critique(2, "Ana", 1)
     critique(1, "Ben", 2)
-    _ = output_of(turn_by_ben(2, 2))
+    take_turn(1, "Ben", 2, 2)
     expect turn_states() == ["held with Ben"]
     expect row_of("Ben").missed == 0
     expect row_of("Ana") == Row { credit: 0, turns: 1, missed: 0 }
@@ -440,9 +471,9 @@ test "a critique that answered one turn doesn't answer the next" with scenarios 
   with_class(3, () => {
     critique(2, "Ana", 1)
     critique(3, "Ana", 1)
-    _ = output_of(turn_by_ben(2, 5))
+    take_turn(1, "Ben", 2, 5)
     critique(1, "Ben", 3)
-    _ = output_of(turn_by_ben(3, 4))
+    take_turn(1, "Ben", 3, 4)
     expect turn_states() == ["held with Ben", "returned, as Ben missed it"]
     expect row_of("Ben").missed == 1
     expect row_of("Ana") == Row { credit: 1, turns: 2, missed: 0 }
@@ -460,9 +491,13 @@ test "a turn can't be backdated so as to share an answer with another" with scen
     critique(2, "Ana", 1)
     critique(3, "Ana", 1)
     critique(1, "Ben", 3)
-    _ = output_of(turn_by_ben(3, 4))
+    take_turn(1, "Ben", 3, 4)
     expect turn_states() == ["held with Ben"]
-    expect_failure(turn_by_ben(2, 5), 1, "that draft is already in workshop, until 2026-09-04")
+    expect_failure(
+      turn_command(1, "Ben", 2, 5),
+      1,
+      "that draft is already in workshop, until 2026-09-04",
+    )
     expect row_of("Ana") == Row { credit: 1, turns: 1, missed: 0 }
   })
 }
@@ -472,9 +507,9 @@ test "a backdated turn can spend an open turn's credit only once that one has be
   due = each(29, 31, 37)
   with_class(3, () => {
     critique(2, "Ana", 1)
-    _ = output_of("poem Ana Fog - --on {day(1)}", "fog")
-    _ = output_of(turn_by_ben(30, 31))
-    backdated = "turn 4 Ben --on {day(29)} --due {day(due)}"
+    hand_in("Ana", "Fog", 1)
+    take_turn(1, "Ben", 30, 31)
+    backdated = turn_command(4, "Ben", 29, due)
 
     // Today is the turn's first day, and then its last.
     for _ in [30, 31] {
@@ -554,16 +589,18 @@ test "a turn can have its real date after the poem was revised" with scenarios {
   with_class(3, () => {
     critique(2, "Ana", 1)
     critique(1, "Ben", 3)
-    _ = output_of("revise 1 - --on {day(4)}", "the sea")
-    expect_failure(turn_by_ben(0, 5), 1, "that can't come before the draft of 2026-09-01")
-    expect output_of(turn_by_ben(2, 5)).starts_with("Opened a turn on draft 1 of poem 1")
+    revise(1, 4)
+    expect_failure(
+      turn_command(1, "Ben", 0, 5),
+      1,
+      "that can't come before the draft of 2026-09-01",
+    )
+    expect output_of(turn_command(1, "Ben", 2, 5)).starts_with("Opened a turn on draft 1 of poem 1")
     expect turn_states() == ["held with Ben"]
     expect row_of("Ana") == Row { credit: 0, turns: 1, missed: 0 }
     expect output_of("show 1").contains("Draft 2, 2026-09-04, a revision")
   })
 }
-
-fn saved_book() -> Text { read_file("workshop.json") else panic("there's a book") }
 
 // Adds an entry to the end of the file, as a teacher might in an editor.
 fn paste(entry: Str) {
@@ -588,7 +625,7 @@ test "a pasted copy of a turn or a poem is only excused in an older book" with s
   with_class(3, () => {
     critique(2, "Ana", 1)
     critique(3, "Ana", 1)
-    _ = output_of(turn_by_ben(2, 10))
+    take_turn(1, "Ben", 2, 10)
     critique(1, "Ben", 5)
     paste(pasted.entry)
     expect_failure("standing", 2, "the book can't be read: entry 11: {pasted.reason}")
@@ -671,17 +708,6 @@ test "an absence or a return that's refused saves nothing" with scenarios {
   })
 }
 
-// Each student's next task, from the class's table. Their own standing has to give the same.
-fn tasks_on(on: Int) -> List<Text> {
-  rows = output_of("standing --on {day(on)}").lines().map(line => Text(line))
-  column = rows[0].find_bytes("Next") else panic("the table has that heading")
-  rows[1..].map(row => {
-    task = Text(row[column..])
-    expect output_of("standing {row.cut(' ').0} --on {day(on)}").ends_with("\nNext: {task}")
-    task
-  })
-}
-
 test "both standings mark a student who is away on the report's day" with scenarios {
   with_class(4, () => {
     _ = output_of("away Ben --on {day(2)} --until {day(3)}")
@@ -701,7 +727,7 @@ test "a returned turn says who missed it, and who was away on its deadline" with
   )
   with_class(4, () => {
     critique(2, "Ana", 1)
-    _ = output_of("turn 1 Ben Cy Dee --on {day(2)} --due {day(5)}")
+    take_turn(1, "Ben Cy Dee", 2, 5)
 
     // Only the deadline itself excuses a reviewer.
     _ = output_of("away Ben --on {day(2)} --until {day(4)}")
@@ -720,19 +746,19 @@ test "a student who is away can still be named, and do everything" with scenario
   with_class(4, () => {
     _ = output_of("away Ana Cy --on {day(1)} --until {day(30)}")
     critique(2, "Ana", 1)
-    _ = output_of("turn 1 Cy --on {day(2)} --due {day(5)}")
+    take_turn(1, "Cy", 2, 5)
     expect turn_states() == ["returned, as Cy was away"]
     critique(1, "Cy", 3)
     expect turn_states() == ["held with Cy"] and row_of("Cy").credit == 1
-    _ = output_of("reply 1 --critique 1 Thanks")
+    reply(1, 30)
     expect output_of("revise 1 -", "again").ends_with("It counts as a revision.")
-    _ = output_of("poem Ana E -", "new")
+    hand_in("Ana", "E", 30)
   })
 }
 
 // Takes a turn, and returns the reviewers that its confirmation lists.
-fn reviewers_of(arguments: Str, on: Int, due: Int) -> Text {
-  said = output_of("turn {arguments} --on {day(on)} --due {day(due)}")
+fn reviewers_of(poem: Int, reviewers: Str, on: Int, due: Int) -> Text {
+  said = output_of(turn_command(poem, reviewers, on, due))
   (said.cut_text(" from ").1 else panic("it lists them")).trim_suffix(".")
 }
 
@@ -740,7 +766,7 @@ test "those who would earn a credit are picked first, and the usual price applie
   with_class(4, () => {
     critique(2, "Ana", 1)
     critique(1, "Ben", 1)
-    expect reviewers_of("1 --pick 3", 2, 5) == "Cy, Dee, Ben"
+    expect reviewers_of(1, "--pick 3", 2, 5) == "Cy, Dee, Ben"
 
     dates = "--on {day(2)} --due {day(5)}"
     expect_failure(
@@ -768,7 +794,7 @@ test "a turn with picked reviewers is refused like any other" with scenarios {
     expect_failure("turn 1 {rest} {day(0)}", 1, "that can't come before the draft of 2026-09-01")
     expect_failure("turn 1 {rest} {day(6)}", 1, "the deadline can't come before the turn")
     expect_failure("turn 1 {rest} {day(31)}", 2, "2026-10-01 hasn't come yet")
-    expect reviewers_of("1 --pick 1", 2, 5) == "Ben"
+    expect reviewers_of(1, "--pick 1", 2, 5) == "Ben"
     expect_failure(
       "turn 1 {rest} {day(3)}",
       1,
@@ -783,9 +809,9 @@ test "whoever owes the fewest critiques is picked next, and then whoever had the
   with_class(4, () => {
     critique(2, "Ana", 1)
     critique(3, "Ben", 1)
-    _ = reviewers_of("1 {first_reviewers}", 2, 5)
+    take_turn(1, first_reviewers, 2, 5)
     if answered_by != "" { critique(1, answered_by, 2) }
-    expect reviewers_of("2 --pick 1", 3, 6) == "Dee"
+    expect reviewers_of(2, "--pick 1", 3, 6) == "Dee"
   })
 }
 
@@ -801,7 +827,7 @@ test "nobody is picked who is away on any of the turn's days, and the teacher fi
   with_class(4, () => {
     critique(2, "Ana", 1)
     _ = output_of("away Cy --on {day(5)} --until {day(8)}")
-    expect reviewers_of("1 {arguments}", 2, due) == expected
+    expect reviewers_of(1, arguments, 2, due) == expected
   })
 }
 
@@ -809,7 +835,7 @@ test "an absence that's logged later excuses a picked reviewer, and doesn't repl
     with scenarios {
   with_class(4, () => {
     critique(2, "Ana", 1)
-    expect reviewers_of("1 --pick 2", 2, 5) == "Ben, Cy"
+    expect reviewers_of(1, "--pick 2", 2, 5) == "Ben, Cy"
     expect json.parse(saved_book()).at("entries").item(9).at("reviewers").json() == `["Ben","Cy"]`
     _ = output_of("away Cy --on {day(4)} --until {day(8)}")
     expect turn_states() == ["returned, as Ben missed it and Cy was away"]
@@ -827,7 +853,7 @@ test "with every classmate away, a turn gets the teacher alone" with scenarios {
     critique(2, "Ana", 1)
     _ = output_of("away Ben Cy Dee --on {day(2)} --until {day(30)}")
     expect tasks_on(2)[0] == `Take a turn with poem 1 ("A" by Ana).`
-    expect reviewers_of("1 --pick 2", 2, 5) == "the teacher"
+    expect reviewers_of(1, "--pick 2", 2, 5) == "the teacher"
     critique(1, "teacher", 3)
     expect turn_states() == ["held with the teacher"]
     expect output_of("critique 3 --draft 1 --by Ben Hm --on {day(3)}")
@@ -861,7 +887,7 @@ test "what's owed includes the teacher's critique, through the deadline" with sc
   with_class(4, () => {
     critique(2, "Ana", 1)
     _ = output_of("away Cy --on {day(5)} --until {day(8)}")
-    _ = reviewers_of("1 Ben --pick 2", 2, 5)
+    take_turn(1, "Ben --pick 2", 2, 5)
     expect output_of("owed --on {day(5)}") == """
       2026-09-05 Ben: draft 1 of poem 1 ("A" by Ana)
       2026-09-05 Dee: draft 1 of poem 1 ("A" by Ana)
@@ -876,7 +902,7 @@ test "what's owed marks those who are away on the deadline, and has the soonest 
     with scenarios {
   with_class(4, () => {
     critique(2, "Ana", 1)
-    _ = reviewers_of("1 --pick 2", 2, 5)
+    take_turn(1, "--pick 2", 2, 5)
     _ = output_of("away Cy --on {day(4)} --until {day(8)}")
     expect output_of("owed --on {day(4)}") == """
       2026-09-05 Ben: draft 1 of poem 1 ("A" by Ana)
@@ -885,8 +911,8 @@ test "what's owed marks those who are away on the deadline, and has the soonest 
 
     critique(4, "Ben", 1)
     critique(2, "Dee", 1)
-    _ = reviewers_of("4 teacher Ana", 1, 5)
-    _ = reviewers_of("2 Dee Cy Ana", 2, 4)
+    take_turn(4, "teacher Ana", 1, 5)
+    take_turn(2, "Dee Cy Ana", 2, 4)
     critique(1, "Ben", 3)
     _ = output_of("away Ana --on {day(3)}")
     expect output_of("owed --on {day(3)}") == """
@@ -905,21 +931,16 @@ test "what's owed marks those who are away on the deadline, and has the soonest 
 fn with_turn_awaiting_cy(scene: fn()) {
   with_class(4, () => {
     critique(2, "Ana", 1)
-    _ = reviewers_of("1 Ben Cy", 2, 5)
+    take_turn(1, "Ben Cy", 2, 5)
     critique(1, "Ben", 3)
     scene()
   })
 }
 
-// The command for an extension.
-fn extension(on: Int, due: Int, poem: Int = 1) -> Text {
-  "extend {poem} --on {day(on)} --due {day(due)}"
-}
-
 test "an extended turn stays on its draft, and is held if the new deadline is met" with scenarios {
   with_turn_awaiting_cy(() => {
-    _ = output_of("revise 1 - --on {day(4)}", "again")
-    expect output_of(extension(4, 9))
+    revise(1, 4)
+    expect output_of(extend_command(1, 4, 9))
       == `Extended the turn on draft 1 of poem 1 ("A" by Ana) to 2026-09-09.`
     expect output_of("owed --on {day(7)}") == `2026-09-09 Cy: draft 1 of poem 1 ("A" by Ana)`
     heading = "Turn of 2026-09-02, due 2026-09-09 (extended from 2026-09-05)"
@@ -938,7 +959,7 @@ test "a returned turn is open again once it's extended, until that's missed or u
     at_first = output_of("standing --on {day(7)}")
     expect row_of("Ana", 7).credit == 1 and row_of("Cy", 7).missed == 1
 
-    _ = output_of(extension(7, 9))
+    extend(1, 7, 9)
     expect row_of("Ana", 7) == Row { credit: 0, turns: 1, missed: 0 }
     expect row_of("Cy", 7).missed == 0
     expect tasks_on(7)[2] == `Critique draft 1 of poem 1 ("A" by Ana) by 2026-09-09.`
@@ -953,7 +974,7 @@ test "an extension makes a late critique on time" with scenarios {
   with_turn_awaiting_cy(() => {
     critique(1, "Cy", 7)
     expect row_of("Cy") == Row { credit: 1, turns: 0, missed: 1 }
-    _ = output_of(extension(8, 8))
+    extend(1, 8, 8)
     expect turn_states() == ["held with Ben, Cy"]
     expect row_of("Ana").credit == 0
     expect row_of("Cy") == Row { credit: 1, turns: 0, missed: 0 }
@@ -963,7 +984,7 @@ test "an extension makes a late critique on time" with scenarios {
 test "being away on the old deadline is no excuse for the new one" with scenarios {
   with_turn_awaiting_cy(() => {
     _ = output_of("away Cy --on {day(5)}")
-    _ = output_of(extension(6, 9))
+    extend(1, 6, 9)
     expect row_of("Cy").missed == 1
   })
 }
@@ -971,7 +992,7 @@ test "being away on the old deadline is no excuse for the new one" with scenario
 test "a turn can be extended to a day when a reviewer is away, who is then excused" with scenarios {
   with_turn_awaiting_cy(() => {
     _ = output_of("away Cy --on {day(6)} --until {day(12)}")
-    _ = output_of(extension(6, 9))
+    extend(1, 6, 9)
     expect output_of("owed --on {day(7)}") == `2026-09-09 Cy (away): draft 1 of poem 1 ("A" by Ana)`
     expect row_of("Cy").missed == 0
     expect turn_states() == ["returned, as Cy was away"]
@@ -981,8 +1002,8 @@ test "a turn can be extended to a day when a reviewer is away, who is then excus
 test "a turn that's extended twice shows its first deadline, and each can be undone"
     with scenarios {
   with_turn_awaiting_cy(() => {
-    _ = output_of(extension(4, 9))
-    _ = output_of(extension(8, 12))
+    extend(1, 4, 9)
+    extend(1, 8, 12)
     expect output_of("show 1").contains("due 2026-09-12 (extended from 2026-09-05)")
     _ = output_of("undo")
     expect output_of("show 1").contains("due 2026-09-09 (extended from 2026-09-05)")
@@ -994,7 +1015,7 @@ test "a turn that's extended twice shows its first deadline, and each can be und
 test "an extended turn keeps its price" with scenarios {
   with_turn_awaiting_cy(() => {
     _ = output_of("rules --turn-price 3")
-    _ = output_of(extension(7, 9))
+    extend(1, 7, 9)
     expect row_of("Ana", 7).credit == 0 and row_of("Ana", 10).credit == 1
   })
 }
@@ -1002,17 +1023,17 @@ test "an extended turn keeps its price" with scenarios {
 test "an extension that's refused says why, and saves nothing" with scenarios {
   with_turn_awaiting_cy(() => {
     no_turn = "that poem has no turn that opened on or before"
-    expect_failure(extension(4, 9, poem: 2), 1, "{no_turn} 2026-09-04")
-    expect_failure(extension(4, 9, poem: 9), 1, "there's no poem 9")
-    expect_failure(extension(1, 9), 1, "{no_turn} 2026-09-01")
-    expect_failure(extension(4, 5), 1, "the new deadline has to come after 2026-09-05")
-    expect_failure(extension(8, 7), 1, "the new deadline can't come before the extension")
-    expect_failure(extension(31, 39), 2, "2026-10-01 hasn't come yet")
+    expect_failure(extend_command(2, 4, 9), 1, "{no_turn} 2026-09-04")
+    expect_failure(extend_command(9, 4, 9), 1, "there's no poem 9")
+    expect_failure(extend_command(1, 1, 9), 1, "{no_turn} 2026-09-01")
+    expect_failure(extend_command(1, 4, 5), 1, "the new deadline has to come after 2026-09-05")
+    expect_failure(extend_command(1, 8, 7), 1, "the new deadline can't come before the extension")
+    expect_failure(extend_command(1, 31, 39), 2, "2026-10-01 hasn't come yet")
     before = saved_book()
     expect run_command("extend 1").exit_code == 2 and saved_book() == before
 
     critique(1, "Cy", 4)
-    expect_failure(extension(4, 9), 1, "that turn has already been held")
+    expect_failure(extend_command(1, 4, 9), 1, "that turn has already been held")
   })
 }
 
@@ -1023,22 +1044,26 @@ test "an extension can't overlap the next turn, or use the credit that bought it
     (5, 30, "the author is 1 short of the critiques that buy a turn"),
   )
   with_turn_awaiting_cy(() => {
-    _ = output_of("poem Ana E - --on {day(1)}", "new")
-    _ = reviewers_of("{poem} Dee", 7, 35)
-    expect_failure(extension(on, 32), 1, reason)
+    hand_in("Ana", "E", 1)
+    take_turn(poem, "Dee", 7, 35)
+    expect_failure(extend_command(1, on, 32), 1, reason)
   })
 }
 
 test "a backdated extension goes by what has been spent when it's logged" with scenarios {
   with_turn_awaiting_cy(() => {
     // The credit came back, and bought a turn that's dated before the first.
-    _ = output_of("poem Ana E - --on {day(1)}", "new")
-    _ = reviewers_of("5 Dee", 1, 1)
+    hand_in("Ana", "E", 1)
+    take_turn(5, "Dee", 1, 1)
     critique(5, "Dee", 1)
-    expect_failure(extension(4, 30), 1, "the author is 1 short of the critiques that buy a turn")
+    expect_failure(
+      extend_command(1, 4, 30),
+      1,
+      "the author is 1 short of the critiques that buy a turn",
+    )
 
     // This one has been missed too, so it costs nothing.
-    _ = output_of(extension(4, 29))
+    extend(1, 4, 29)
     expect row_of("Ana") == Row { credit: 0, turns: 2, missed: 0 }
   })
 }
@@ -1048,7 +1073,7 @@ test "a backdated extension goes by what has been spent when it's logged" with s
 fn with_revision_during_turn(scene: fn()) {
   with_class(4, () => {
     critique(2, "Ana", 1)
-    _ = reviewers_of("1 Ben Cy Dee", 2, 5)
+    take_turn(1, "Ben Cy Dee", 2, 5)
     critique(1, "Ben", 3)
     revise(1, 3)
     critique(1, "Cy", 5, draft: 2)
@@ -1068,7 +1093,7 @@ test "a critique of a later draft by the deadline clears its reviewer, but doesn
     expect row_of("Cy").missed == 0 and row_of("Dee").missed == 1
     expect turn_states() == ["returned, as Dee missed it and Cy critiqued a later draft"]
 
-    _ = output_of(extension(6, 6))
+    extend(1, 6, 6)
     expect row_of("Dee").missed == 0
     expect turn_states() == ["returned, as Cy, Dee critiqued a later draft"]
   })
@@ -1084,7 +1109,7 @@ test "a reviewer who critiqued a later draft and was away is given only as away"
 test "a later draft is the last of the reasons for a return, for the teacher too" with scenarios {
   with_class(4, () => {
     critique(2, "Ana", 1)
-    _ = reviewers_of("1 teacher Cy Dee", 2, 5)
+    take_turn(1, "teacher Cy Dee", 2, 5)
     revise(1, 3)
     critique(1, "teacher", 3, draft: 2)
     _ = output_of("away Cy --on {day(5)}")
@@ -1099,7 +1124,7 @@ test "a revision that's logged after a turn leaves its reviewer blamed only if t
   with_class(4, () => {
     critique(2, "Ana", 1)
     if not is_turn_first { revise(1, 2) }
-    _ = output_of(turn_by_ben(3, 5))
+    take_turn(1, "Ben", 3, 5)
     if is_turn_first { revise(1, 2) }
     critique(1, "Ben", on, draft: number)
     expect row_of("Ben").missed == missed
@@ -1111,11 +1136,11 @@ test "a student who finished on turns in advance is told to critique whenever sh
     with scenarios {
   with_new_book("", "Ana Ben", () => {
     for title in ["A", "B", "C"] { hand_in("Ana", title, 1) }
-    for poem in [1, 2] { _ = reviewers_of("{poem} Ben", 1, 5) }
+    for poem in [1, 2] { take_turn(poem, "Ben", 1, 5) }
     hand_in("Ben", "D", 2)
     for poem in 1..=3 {
       critique(poem, "Ben", 3)
-      _ = output_of("reply {poem} --critique 1 Thanks --on {day(4)}")
+      reply(poem, 4)
       revise(poem, 4)
     }
 
@@ -1133,9 +1158,9 @@ test "a student who finished on turns in advance is told to critique whenever sh
 test "a draft that pays off a turn is dealt out like any other" with scenarios {
   with_new_book("--turn-price 1 --poems 1 --turns 1", "Ana Ben Cy", () => {
     hand_in("Ana", "A", 1)
-    _ = reviewers_of("1 teacher", 1, 5)
+    take_turn(1, "teacher", 1, 5)
     critique(1, "teacher", 2)
-    _ = output_of("reply 1 --critique 1 Thanks --on {day(2)}")
+    reply(1, 2)
     revise(1, 2)
     hand_in("Ben", "B", 2)
     hand_in("Cy", "C", 2)
@@ -1153,7 +1178,7 @@ test "a draft that pays off a turn is dealt out like any other" with scenarios {
 fn with_turn_in_advance(scene: fn()) {
   with_new_book("", "Ana Ben", () => {
     hand_in("Ana", "A", 1)
-    _ = output_of(turn_by_ben(2, 5))
+    take_turn(1, "Ben", 2, 5)
     hand_in("Ben", "B", 3)
     scene()
   })
@@ -1161,7 +1186,7 @@ fn with_turn_in_advance(scene: fn()) {
 
 test "a returned turn that was in advance can be extended, and is owed for again" with scenarios {
   with_turn_in_advance(() => {
-    _ = output_of(extension(6, 9))
+    extend(1, 6, 9)
     expect row_of("Ana", 6) == Row { credit: -2, turns: 1, missed: 0 }
     expect row_of("Ben", 6).missed == 0
     expect row_of("Ana", 10).credit == 0 and row_of("Ben", 10).missed == 1
@@ -1171,7 +1196,7 @@ test "a returned turn that was in advance can be extended, and is owed for again
 test "a backdated extension can hold a turn that was in advance" with scenarios {
   with_turn_in_advance(() => {
     critique(1, "Ben", 7)
-    _ = output_of(extension(4, 9))
+    extend(1, 4, 9)
     expect turn_states() == ["held with Ben"]
     expect row_of("Ana").credit == -2 and row_of("Ben").missed == 0
   })
@@ -1180,10 +1205,14 @@ test "a backdated extension can hold a turn that was in advance" with scenarios 
 test "a turn that was paid for still isn't extended once its credit is spent again" with scenarios {
   with_class(4, () => {
     critique(2, "Ana", 1)
-    _ = output_of(turn_by_ben(2, 5))
+    take_turn(1, "Ben", 2, 5)
     hand_in("Ana", "E", 6)
-    _ = reviewers_of("5 Cy", 6, 10)
-    expect_failure(extension(7, 9), 1, "the author is 1 short of the critiques that buy a turn")
+    take_turn(5, "Cy", 6, 10)
+    expect_failure(
+      extend_command(1, 7, 9),
+      1,
+      "the author is 1 short of the critiques that buy a turn",
+    )
   })
 }
 
@@ -1257,17 +1286,17 @@ test "two commands at once act as if one ran after the other" with scenarios {
 }
 
 test "reviewers are picked from the book as it is when the turn is saved" with scenarios {
-  other = each("away Cy --on {day(2)}", "turn 2 --pick 1 --on {day(2)} --due {day(5)}")
+  other = each("away Cy --on {day(2)}", turn_command(2, "--pick 1", 2, 5))
   with_class(4, () => {
     critique(2, "Ana", 1)
     critique(1, "Ben", 1)
-    check_concurrent("turn 1 --pick 1 --on {day(2)} --due {day(5)}", other)
+    check_concurrent(turn_command(1, "--pick 1", 2, 5), other)
   })
 }
 
 test "an extension and another command at once act as if one ran after the other" with scenarios {
-  other = each(extension(7, 12), "turn 1 Dee --on {day(8)} --due {day(12)}")
-  with_turn_awaiting_cy(() => check_concurrent(extension(7, 9), other))
+  other = each(extend_command(1, 7, 12), turn_command(1, "Dee", 8, 12))
+  with_turn_awaiting_cy(() => check_concurrent(extend_command(1, 7, 9), other))
 }
 
 test "after a kill, a power loss or a failing disk, an entry is all there or not at all"
