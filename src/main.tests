@@ -1,6 +1,5 @@
-// These tests run the real main on a simulated machine.
+// What the tests in command_tests/ share. They run the real main on a simulated machine.
 import json
-import unicode
 import server/scenarios {
   CommandResult, check_all_or_nothing, check_concurrent, move_clock, read_file, run_command,
   write_file,
@@ -8,7 +7,7 @@ import server/scenarios {
 import ./helpers { day }
 
 // It's noon on 30 September 2026, and these students have been enrolled in a new book.
-fn with_new_book(rules: Str, names: Str, scene: fn()) {
+pub fn with_new_book(rules: Str, names: Str, scene: fn()) {
   scenarios.run(main, autostart: false, () => {
     move_clock(day(30).start_of_day() + 12h - Clock.now())
     _ = output_of("init {rules}")
@@ -17,18 +16,18 @@ fn with_new_book(rules: Str, names: Str, scene: fn()) {
   })
 }
 
-table Poet | title: Str | author: Str | text: Str {
-  ana      | "A"        | "Ana"       | "The sea\n\tgoes out.\n"
-  ben      | "B"        | "Ben"       | "Late again.\n"
-  cy       | "C"        | "Cy"        | "It rains."
-  dee      | "D"        | "Dee"       | "It snows."
+pub table Poet | title: Str | author: Str | text: Str {
+  ana          | "A"        | "Ana"       | "The sea\n\tgoes out.\n"
+  ben          | "B"        | "Ben"       | "Late again.\n"
+  cy           | "C"        | "Cy"        | "It rains."
+  dee          | "D"        | "Dee"       | "It snows."
 }
 
 // Rules under which a turn costs 1, and a portfolio needs one poem and one turn.
-const small_portfolio = "--turn-price 1 --poems 1 --turns 1"
+pub const small_portfolio = "--turn-price 1 --poems 1 --turns 1"
 
 // A new book with the first `size` poets, who handed in poems 1 to `size` on the 1st.
-fn with_class(size: Int, rules: Str = "--turn-price 1", scene: fn()) {
+pub fn with_class(size: Int, rules: Str = "--turn-price 1", scene: fn()) {
   poets = Poet.all[..size]
   with_new_book(rules, poets.map(poet => poet.author).join(" "), () => {
     for poet in poets {
@@ -40,66 +39,66 @@ fn with_class(size: Int, rules: Str = "--turn-price 1", scene: fn()) {
   })
 }
 
-fn output_of(arguments: Str, input: Str = "") -> Text {
+pub fn output_of(arguments: Str, input: Str = "") -> Text {
   result = run_command(arguments, input: input)
   expect result.stderr == "" and result.exit_code == 0
   result.stdout.trim_suffix("\n")
 }
 
 // The command fails with this code and message, and leaves the book as it was.
-fn expect_failure(arguments: Str, exit_code: u8, message: Str, input: [u8] = []) {
+pub fn expect_failure(arguments: Str, exit_code: u8, message: Str, input: [u8] = []) {
   before = read_file("workshop.json")
   expect run_command(arguments, input: input)
     == CommandResult { exit_code, stderr: "poetry: {message}\n" }
   expect read_file("workshop.json") == before
 }
 
-fn saved_book() -> Text { read_file("workshop.json") else panic("there's a book") }
+pub fn saved_book() -> Text { read_file("workshop.json") else panic("there's a book") }
 
 // This and the next few log an entry, which has to be accepted. Days are numbered as for `day`.
-fn hand_in(author: Str, title: Str, on: Int) {
+pub fn hand_in(author: Str, title: Str, on: Int) {
   _ = output_of("poem {author} {title} - --on {day(on)}", "{title}, by {author}")
 }
 
-fn critique(poem: Int, by: Str, on: Int, draft: Int = 1) {
+pub fn critique(poem: Int, by: Str, on: Int, draft: Int = 1) {
   _ = output_of("critique {poem} --draft {draft} --by {by} Hm --on {day(on)}")
 }
 
-fn revise(poem: Int, on: Int) {
+pub fn revise(poem: Int, on: Int) {
   _ = output_of("revise {poem} - --on {day(on)}", "poem {poem}, as of day {on}")
 }
 
 // It answers the poem's first critique.
-fn reply(poem: Int, on: Int) {
+pub fn reply(poem: Int, on: Int) {
   _ = output_of("reply {poem} --critique 1 Thanks --on {day(on)}")
 }
 
 // `reviewers` may have names, `--pick` or both.
-fn take_turn(poem: Int, reviewers: Str, on: Int, due: Int) {
+pub fn take_turn(poem: Int, reviewers: Str, on: Int, due: Int) {
   _ = output_of(turn_command(poem, reviewers, on, due))
 }
 
-fn extend(poem: Int, on: Int, due: Int) { _ = output_of(extend_command(poem, on, due)) }
+pub fn extend(poem: Int, on: Int, due: Int) { _ = output_of(extend_command(poem, on, due)) }
 
-fn turn_command(poem: Int, reviewers: Str, on: Int, due: Int) -> Text {
+pub fn turn_command(poem: Int, reviewers: Str, on: Int, due: Int) -> Text {
   "turn {poem} {reviewers} --on {day(on)} --due {day(due)}"
 }
 
-fn extend_command(poem: Int, on: Int, due: Int) -> Text {
+pub fn extend_command(poem: Int, on: Int, due: Int) -> Text {
   "extend {poem} --on {day(on)} --due {day(due)}"
 }
 
 // How each of poem 1's turns stands, in the order that `show` gives them.
-fn turn_states() -> List<Text> {
+pub fn turn_states() -> List<Text> {
   shown = output_of("show 1")
   turns = shown.lines().filter(line => line.starts_with("  Turn of"))
   turns.map(line => Text((line.cut(':').1 else panic("a turn has a state")).trim()))
 }
 
 // From the class's standing.
-data Row { credit: Int, turns: Int, missed: Int }
+pub data Row { credit: Int, turns: Int, missed: Int }
 
-fn row_of(student: Str, on: Int? = none) -> Row {
+pub fn row_of(student: Str, on: Int? = none) -> Row {
   report = output_of(if on is some(number) { "standing --on {day(number)}" } else { "standing" })
   line = report.lines().first_where(line => line.starts_with(student)) else panic("it has a row")
   numbers = line.words().list().filter_map(word => word.cut('/').0.to_int())
@@ -107,37 +106,13 @@ fn row_of(student: Str, on: Int? = none) -> Row {
 }
 
 // Each student's next task, from the class's table. Their own standing has to give the same.
-fn tasks_on(on: Int) -> List<Text> {
+pub fn tasks_on(on: Int) -> List<Text> {
   rows = output_of("standing --on {day(on)}").lines().map(line => Text(line))
   column = rows[0].find_bytes("Next") else panic("the table has that heading")
   rows[1..].map(row => {
     task = Text(row[column..])
     expect output_of("standing {row.cut(' ').0} --on {day(on)}").ends_with("\nNext: {task}")
     task
-  })
-}
-
-test "each entry is confirmed, with what came of it" with scenarios {
-  with_class(2, small_portfolio, () => {
-    poem = `poem 1 ("A" by Ana)`
-    expect output_of("enroll Cy Dee") == "Enrolled Cy.\nEnrolled Dee."
-    expect output_of("revise 1 -", "Ebb.")
-      == "Logged draft 2 of {poem}. It isn't a revision, as it follows no new feedback."
-    expect output_of("critique 1 --draft 1 --by ben Nice")
-      == "Logged critique 1, on draft 1 of {poem}. Ben earns a credit."
-    expect output_of("critique 1 --draft 1 --by ben Really")
-      == "Logged critique 2, on draft 1 of {poem}. Ben already has credit for this draft."
-    _ = output_of("rules --pair-limit 1")
-    expect output_of("critique 1 --draft 2 --by ben Short")
-      == "Logged critique 3, on draft 2 of {poem}. Ben earns no more credit from this classmate."
-    expect output_of("critique 1 --draft 2 --by teacher Hm")
-      == "Logged critique 4, on draft 2 of {poem}."
-    expect output_of("reply 1 --critique 3 Thanks") == "Logged the reply to critique 3 of {poem}."
-    expect output_of("revise 1 -", "Flow.") == "Logged draft 3 of {poem}. It counts as a revision."
-    expect output_of("undo") == "Took back a draft of poem 1."
-    expect output_of("revise 1 -", "Flow.").starts_with("Logged draft 3")
-    expect output_of("poem Cy 'Low Tide' -", "Mud.")
-      == `Logged draft 1 of poem 3 ("Low Tide" by Cy).`
   })
 }
 
@@ -152,178 +127,6 @@ test "a turn is refused, bought, and then taken in advance" with scenarios {
     expect output_of(turn_command(1, "teacher", 6, 9)).ends_with(
       "the teacher.\nAna has nothing to critique, so takes it in advance and owes 1 credit."
     )
-  })
-}
-
-test "a change of rules keeps those that it doesn't name" with scenarios {
-  with_class(2, small_portfolio, () => {
-    expected = """
-      A turn costs 1 credit.
-      A student can earn up to 3 credits from each classmate.
-      A portfolio needs 1 finished poem and 1 turn.
-      A finished poem needs 2 revisions and 0 replies.
-      """
-    expect output_of("rules --revisions 2 --replies 0") == expected
-    expect output_of("rules") == expected
-    expect output_of("undo") == "Took back a change of rules."
-    expect output_of("rules").ends_with("1 revision and 1 reply.")
-    expect run_command("rules --turn-price 0").exit_code == 2
-  })
-}
-
-test "a change of rules can't be given a date" with scenarios {
-  with_class(2, small_portfolio, () => {
-    result = run_command("rules --turn-price 3 --on 2026-09-01")
-    expect result.exit_code == 2 and result.stderr.contains("rules have no dates")
-    expect output_of("rules").starts_with("A turn costs 1 credit.")
-  })
-}
-
-test "--on is refused with any rule, even one that stays the same, but not to show them"
-    with scenarios {
-  rule = each("turn-price", "pair-limit", "poems", "turns", "revisions", "replies")
-  dated = each("--on {day(1)} rules", "rules --on {day(1)}")
-  with_class(2, small_portfolio, () => {
-    before = saved_book()
-    expect run_command("{dated} --{rule} 1").exit_code == 2
-    expect saved_book() == before
-    expect output_of(dated) == output_of("rules")
-  })
-}
-
-test "a command that fails says why, and changes nothing" with scenarios {
-  with_class(2, small_portfolio, () => {
-    write_file("same.txt", "\u{feff}The sea \r\n\tgoes out.\r\n\r\n")
-    write_file("new.txt", "Ebb.")
-    write_file("latin1.txt", [0xe9])
-    expect_failure("enroll Cy ana", 1, "the name ana is taken")
-    expect_failure("poem Zed Hi new.txt", 1, "nobody named Zed is enrolled")
-    expect_failure(
-      "critique 1 --draft 1 --by Ana Bravo",
-      1,
-      "an author can't review their own poem",
-    )
-    expect_failure("revise 1 same.txt", 1, "that's the same as the poem's latest draft")
-    expect_failure("revise 1 new.txt --on 9999-01-01", 2, "9999-01-01 hasn't come yet")
-    expect_failure("revise 1 gone.txt", 2, "\"gone.txt\": no such file or folder")
-    expect_failure("revise 1 latin1.txt", 2, "a draft has to be plain UTF-8 text")
-    expect_failure("init", 2, "\"workshop.json\": it already exists")
-    expect_failure(
-      "--book b.json undo",
-      2,
-      "there's no book at b.json, so start one with `poetry init`",
-    )
-
-    write_file("workshop.json", "")
-    expect run_command("enroll Cy").stderr.starts_with("poetry: the book can't be read: ")
-    expect read_file("workshop.json") == ""
-  })
-}
-
-test "the same poem from another editor isn't a revision" with scenarios {
-  again = each("Caf\u{e9}\u{a0}\nshut.\n", "Caf\u{e9}\rshut.\r", "Cafe\u{301}\nshut.\n")
-  with_class(2, small_portfolio, () => {
-    _ = output_of("poem Ana Closing -", "Caf\u{e9}\nshut.\n")
-    critique(3, "Ben", 30)
-    write_file("again.txt", again)
-    expect_failure("revise 3 again.txt", 1, "that's the same as the poem's latest draft")
-  })
-}
-
-table Line | text: Str {
-  plain    | "The sea"
-  indented | "\t The sea"
-  gapped   | "The  sea"
-  capital  | "THE SEA"
-  accented | "Th\u{e9} sea"
-  joined   | "The s\u{200d}ea"
-  blank    | ""
-}
-
-// Every way to end a line that Unicode has, and the CR that a second conversion to CR LF adds.
-const line_endings: List<Text> = [
-  "\n",
-  "\r\n",
-  "\r\r\n",
-  "\r",
-  "\u{b}",
-  "\u{c}",
-  "\u{85}",
-  "\u{2028}",
-  "\u{2029}",
-]
-
-const spaces: List<Text> = ["", " ", "\t", "\u{a0}", " \u{2003}", "\u{202f} ", "\u{3000}"]
-
-const invisibles: List<Text> = ["", "\u{200b}", "\u{feff}", "\u{feff}\u{200b}"]
-
-// What an editor does to a poem without its writer seeing.
-type Editor {
-  ending: u8,
-  space: u8,
-  first_endings: Int where 0 <= it <= 2,
-  last_endings: Int where 0 <= it <= 2,
-  // It goes before every character whose position is a multiple of `stride`.
-  invisible: u8,
-  stride: Int where 1 <= it <= 9,
-  has_mark: Bool,
-  splits_accents: Bool,
-}
-
-fn Editor.save(self, lines: [Str]) -> Text {
-  ending = line_endings[Int(@ending) % line_endings.size]
-  space = spaces[Int(@space) % spaces.size]
-  top = "{space}{ending}".repeat(@first_endings)
-  body = lines.join("{space}{ending}")
-  text = "{top}{body}{space}{ending.repeat(@last_endings)}"
-
-  var saved: Text = if @has_mark { "\u{feff}" } else { "" }
-  for at, c in (if @splits_accents { unicode.nfd(text) } else { text }).char_list() {
-    if at % @stride == 0 { saved.add(invisibles[Int(@invisible) % invisibles.size]) }
-    saved.push_char(c)
-  }
-
-  saved
-}
-
-fn poem_around(lines: [Line]) -> List<Str> {
-  var all: List<Str> = ["Tide"]
-  for line in lines { all.push(line.text) }
-  all.push("goes out.")
-  all
-}
-
-type Lines = List<Line> where it.size <= 3
-
-test "a draft is new just when it reads differently, whichever editor saved it" (
-  first: Lines,
-  changed: Lines?,
-  editors: (Editor, Editor),
-) with scenarios {
-  second = changed else first
-  with_class(2, small_portfolio, () => {
-    _ = output_of("poem Ana Ebb -", editors.0.save(poem_around(first)))
-    write_file("again.txt", editors.1.save(poem_around(second)))
-    if second == first {
-      expect_failure("revise 3 again.txt", 1, "that's the same as the poem's latest draft")
-      expect_failure("poem Ana Flow again.txt", 1, "that text is already a draft of poem 3")
-    } else {
-      expect output_of("revise 3 again.txt").starts_with("Logged draft 2")
-    }
-  })
-}
-
-test "a draft is blank just when nothing in it can be read" (editor: Editor, line: Line)
-    with scenarios {
-  with_class(2, small_portfolio, () => {
-    write_file("draft.txt", editor.save([line.text, ""]))
-    for command in ["revise 1 draft.txt", "poem Ben Hush draft.txt"] {
-      if line == :blank {
-        expect_failure(command, 1, "a draft can't be blank")
-      } else {
-        _ = output_of(command)
-      }
-    }
   })
 }
 
@@ -436,26 +239,6 @@ test "a poem's history has each critique under the draft that it addressed" with
   })
 }
 
-test "a blank line at the top or a zero-width space doesn't make a revision" with scenarios {
-  with_class(3, () => {
-    critique(2, "Ana", 1)
-    critique(1, "Ben", 2)
-    for same in ["\n{Poet.ana.text}", Poet.ana.text.replace("sea", "s\u{200b}ea")] {
-      write_file("same.txt", same)
-      expect_failure(
-        "revise 1 same.txt --on {day(3)}",
-        1,
-        "that's the same as the poem's latest draft",
-      )
-    }
-
-    write_file("blank.txt", "\u{200b}")
-    expect_failure("poem Ana Hush blank.txt --on {day(3)}", 1, "a draft can't be blank")
-    expect output_of("revise 1 - --on {day(3)}", "  {Poet.ana.text}")
-      == `Logged draft 2 of poem 1 ("A" by Ana). It counts as a revision.`
-  })
-}
-
 test "a critique from a turn's first day is on time, though it was logged first" with scenarios {
   with_class(3, () => {
     critique(2, "Ana", 1)
@@ -519,69 +302,6 @@ test "a backdated turn can spend an open turn's credit only once that one has be
 
     _ = output_of(backdated)
     expect row_of("Ana").turns == 2
-  })
-}
-
-test "a critique or a reply can be piped in" with scenarios {
-  with_class(3, () => {
-    critique(2, "Ana", 1)
-    _ = output_of("critique 1 - --draft 1 --by Ben --on {day(2)}", "Which sea?\nName it.\n")
-    _ = output_of("reply 1 - --critique 1 --on {day(3)}", "The Baltic.\n")
-    expect output_of("show 1").lines().last_items(5) == [
-      "  Critique 1 by Ben, 2026-09-02",
-      "    > Which sea?",
-      "    > Name it.",
-      "    Reply, 2026-09-03",
-      "      > The Baltic.",
-    ]
-
-    expect_failure("critique 1 - --draft 1 --by Cy", 1, "a critique can't be blank")
-    expect row_of("Cy").credit == 0
-  })
-}
-
-// Each command that logs a text, with the field of its entry that holds it.
-table Piped | command: Str                     | field: Str | noun: Str {
-  poem      | "poem Cy Fog -"                  | "draft"    | "draft"
-  revise    | "revise 1 -"                     | "draft"    | "draft"
-  critique  | "critique 1 - --draft 1 --by Cy" | "comment"  | "critique"
-  reply     | "reply 2 - --critique 1"         | "reply"    | "reply"
-}
-
-table Ending | text: Str {
-  lacking    | ""
-  unix       | "\n"
-  windows    | "\r\n"
-  old_mac    | "\r"
-}
-
-test "what's piped in is saved whole, less the final line ending of a critique or a reply" (
-  piped: Piped,
-  lines: Lines,
-  editor: Editor,
-  ending: Ending,
-) with scenarios {
-  text = "-" + editor.save(poem_around(lines)) + if ending == :lacking { " " } else { "" }
-  last = if ending == :unix and text.ends_with("\r") { Ending.windows } else { ending }
-
-  // This only says how the text is encoded.
-  mark = if editor.has_mark { "\u{feff}" } else { "" }
-  with_class(3, () => {
-    critique(2, "Ana", 1)
-    _ = output_of(piped.command, "{mark}{text}{last.text}")
-    saved = json.parse(saved_book()).at("entries").item(7).at(piped.field).at("text").text()
-    expect saved == if piped.noun == "draft" { text + last.text } else { text }
-  })
-}
-
-test "input that's blank or isn't UTF-8 fails alike for every command" (
-  piped: Piped,
-  editor: Editor,
-) with scenarios {
-  with_class(3, () => {
-    critique(2, "Ana", 1)
-    expect_failure(piped.command, 1, "a {piped.noun} can't be blank", editor.save([""]))
-    expect_failure(piped.command, 2, "a {piped.noun} has to be plain UTF-8 text", [0xe9])
   })
 }
 
@@ -1214,27 +934,6 @@ test "a turn that was paid for still isn't extended once its credit is spent aga
       "the author is 1 short of the critiques that buy a turn",
     )
   })
-}
-
-test "a Turkish name in another case, or a pasted one, is the same student" with scenarios {
-  with_new_book("", "Aydın İpek Ana", () => {
-    hand_in("Aydın", "A", 1)
-    expect output_of("critique 1 --draft 1 --by ipek Hm").ends_with("İpek earns a credit.")
-    expect output_of("standing AYDIN").starts_with("Aydın: ")
-    expect output_of("standing \u{feff}Ana").starts_with("Ana: ")
-    expect_failure("critique 1 --draft 1 --by AYDIN Hm", 1, "an author can't review their own poem")
-  })
-}
-
-test "nobody enrolls under a name that looks like another, like none or like the teacher's"
-    with scenarios {
-  (name, reason) = each(
-    ("AYDIN", "the name AYDIN is taken"),
-    ("A\u{200b}na", "the name A\u{200b}na is taken"),
-    ("\u{200b}", "a name can't be blank"),
-    ("The Teacher", "the name The Teacher is taken"),
-  )
-  with_new_book("", "Aydın İpek Ana", () => expect_failure("enroll '{name}'", 1, reason))
 }
 
 // As the last version saved it.
