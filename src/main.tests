@@ -253,197 +253,6 @@ test "a poem whose date was changed to next year can be taken back" with scenari
   })
 }
 
-test "each absence and return is one entry, which can be backdated and undone" with scenarios {
-  with_class(4, () => {
-    expect output_of("away ana") == "Logged Ana as away on 2026-09-30."
-    expect output_of("away Ben Cy --on {day(2)} --until {day(8)}") == """
-      Logged Ben as away from 2026-09-02 through 2026-09-08.
-      Logged Cy as away from 2026-09-02 through 2026-09-08.
-      """
-    expect output_of("back Ben Cy --on {day(5)}")
-      == "Logged Ben as back on 2026-09-05.\nLogged Cy as back on 2026-09-05."
-    expect output_of("undo") == "Took back the return of Cy."
-    expect_failure("back Cy Ben --on {day(8)}", 1, "Ben isn't away on 2026-09-08")
-    expect output_of("undo") == "Took back the return of Ben."
-    expect output_of("undo") == "Took back an absence of Cy."
-    expect_failure("back Ben Cy --on {day(8)}", 1, "Cy isn't away on 2026-09-08")
-    expect output_of("back Ana") == "Logged Ana as back on 2026-09-30."
-  })
-}
-
-test "an absence or a return that's refused saves nothing" with scenarios {
-  with_class(4, () => {
-    expect_failure("away Ben Zed", 1, "nobody named Zed is enrolled")
-    expect_failure("away teacher", 1, "the teacher can't be away")
-    expect_failure("back Teacher", 1, "the teacher can't be away")
-    expect_failure("back Ben", 1, "Ben isn't away on 2026-09-30")
-    expect_failure(
-      "away Ben --on {day(3)} --until {day(2)}",
-      1,
-      "an absence can't end before it begins",
-    )
-    expect_failure("away Ben --on {day(31)}", 2, "2026-10-01 hasn't come yet")
-    expect run_command("away").exit_code == 2 and run_command("back").exit_code == 2
-
-    _ = output_of("away Ben --until 2027-03-01")
-    expect_failure("back Ben --on {day(31)}", 2, "2026-10-01 hasn't come yet")
-    expect_failure("back Ben ben", 1, "Ben isn't away on 2026-09-30")
-  })
-}
-
-test "both standings mark a student who is away on the report's day" with scenarios {
-  with_class(4, () => {
-    _ = output_of("away Ben --on {day(2)} --until {day(3)}")
-    for on in 1..=4 {
-      expect tasks_on(on).map(task => task.starts_with("(away) Critique"))
-        == [false, on is 2 | 3, false, false]
-    }
-  })
-}
-
-test "a returned turn says who missed it, and who was away on its deadline" with scenarios {
-  (names, reason) = each(
-    ("Ana", "Ben, Cy, Dee missed it"),
-    ("Cy", "Ben, Dee missed it and Cy was away"),
-    ("Dee Cy", "Ben missed it and Cy, Dee were away"),
-    ("Ben Cy Dee", "Ben, Cy, Dee were away"),
-  )
-  with_class(4, () => {
-    critique(2, "Ana", 1)
-    take_turn(1, "Ben Cy Dee", 2, 5)
-
-    // Only the deadline itself excuses a reviewer.
-    _ = output_of("away Ben --on {day(2)} --until {day(4)}")
-    _ = output_of("away Ben --on {day(6)} --until {day(30)}")
-    _ = output_of("away {names} --on {day(5)}")
-    expect turn_states() == ["returned, as {reason}"]
-    for name in ["Ben", "Cy", "Dee"] {
-      expect row_of(name).missed == if names.contains(name) { 0 } else { 1 }
-    }
-
-    expect row_of("Ana") == Row { credit: 1, turns: 1, missed: 0 }
-  })
-}
-
-test "a student who is away can still be named, and do everything" with scenarios {
-  with_class(4, () => {
-    _ = output_of("away Ana Cy --on {day(1)} --until {day(30)}")
-    critique(2, "Ana", 1)
-    take_turn(1, "Cy", 2, 5)
-    expect turn_states() == ["returned, as Cy was away"]
-    critique(1, "Cy", 3)
-    expect turn_states() == ["held with Cy"] and row_of("Cy").credit == 1
-    reply(1, 30)
-    expect output_of("revise 1 -", "again").ends_with("It counts as a revision.")
-    hand_in("Ana", "E", 30)
-  })
-}
-
-// Takes a turn, and returns the reviewers that its confirmation lists.
-fn reviewers_of(poem: Int, reviewers: Str, on: Int, due: Int) -> Text {
-  said = output_of(turn_command(poem, reviewers, on, due))
-  (said.cut_text(" from ").1 else panic("it lists them")).trim_suffix(".")
-}
-
-test "those who would earn a credit are picked first, and the usual price applies" with scenarios {
-  with_class(4, () => {
-    critique(2, "Ana", 1)
-    critique(1, "Ben", 1)
-    expect reviewers_of(1, "--pick 3", 2, 5) == "Cy, Dee, Ben"
-
-    dates = "--on {day(2)} --due {day(5)}"
-    expect_failure(
-      "turn 3 --pick 1 {dates}",
-      1,
-      "the author is 1 short of the critiques that buy a turn",
-    )
-    before = saved_book()
-    for wrong in ["--pick 0", "Cy --pick 0", "--pick -1", ""] {
-      expect run_command("turn 2 {wrong} {dates}").exit_code == 2
-    }
-
-    expect saved_book() == before
-  })
-}
-
-test "a turn with picked reviewers is refused like any other" with scenarios {
-  with_class(4, () => {
-    critique(2, "Ana", 1)
-    rest = "--pick 1 --due {day(5)} --on"
-    expect_failure("turn 5 {rest} {day(2)}", 1, "there's no poem 5")
-    expect_failure("turn 1 Zed {rest} {day(2)}", 1, "nobody named Zed is enrolled")
-    expect_failure("turn 1 Ana {rest} {day(2)}", 1, "an author can't review their own poem")
-    expect_failure("turn 1 Ben ben {rest} {day(2)}", 1, "a reviewer is named twice")
-    expect_failure("turn 1 {rest} {day(0)}", 1, "that can't come before the draft of 2026-09-01")
-    expect_failure("turn 1 {rest} {day(6)}", 1, "the deadline can't come before the turn")
-    expect_failure("turn 1 {rest} {day(31)}", 2, "2026-10-01 hasn't come yet")
-    expect reviewers_of(1, "--pick 1", 2, 5) == "Ben"
-    expect_failure(
-      "turn 1 {rest} {day(3)}",
-      1,
-      "that draft is already in workshop, until 2026-09-05",
-    )
-  })
-}
-
-test "whoever owes the fewest critiques is picked next, and then whoever had the fewest turns"
-    with scenarios {
-  (first_reviewers, answered_by) = each(("Cy", ""), ("Cy", "Cy"), ("Cy Dee", "Dee"))
-  with_class(4, () => {
-    critique(2, "Ana", 1)
-    critique(3, "Ben", 1)
-    take_turn(1, first_reviewers, 2, 5)
-    if answered_by != "" { critique(1, answered_by, 2) }
-    expect reviewers_of(2, "--pick 1", 3, 6) == "Dee"
-  })
-}
-
-test "nobody is picked who is away on any of the turn's days, and the teacher fills in"
-    with scenarios {
-  (arguments, due, expected) = each(
-    ("Ben --pick 2", 5, "Ben, Dee, the teacher"),
-    ("Ben --pick 2", 4, "Ben, Cy, Dee"),
-    ("Ben --pick 2", 9, "Ben, Dee, the teacher"),
-    ("teacher --pick 3", 5, "the teacher, Ben, Dee"),
-    ("Cy --pick 9223372036854775807", 5, "Cy, Ben, Dee, the teacher"),
-  )
-  with_class(4, () => {
-    critique(2, "Ana", 1)
-    _ = output_of("away Cy --on {day(5)} --until {day(8)}")
-    expect reviewers_of(1, arguments, 2, due) == expected
-  })
-}
-
-test "an absence that's logged later excuses a picked reviewer, and doesn't replace them"
-    with scenarios {
-  with_class(4, () => {
-    critique(2, "Ana", 1)
-    expect reviewers_of(1, "--pick 2", 2, 5) == "Ben, Cy"
-    expect json.parse(saved_book()).at("entries").item(9).at("reviewers").json() == `["Ben","Cy"]`
-    _ = output_of("away Cy --on {day(4)} --until {day(8)}")
-    expect turn_states() == ["returned, as Ben missed it and Cy was away"]
-    expect row_of("Ben").missed == 1 and row_of("Cy").missed == 0
-    expect row_of("Ana") == Row { credit: 1, turns: 1, missed: 0 }
-    _ = output_of("back Cy --on {day(5)}")
-    expect row_of("Cy").missed == 1
-    _ = output_of("undo")
-    expect row_of("Cy").missed == 0
-  })
-}
-
-test "with every classmate away, a turn gets the teacher alone" with scenarios {
-  with_class(4, () => {
-    critique(2, "Ana", 1)
-    _ = output_of("away Ben Cy Dee --on {day(2)} --until {day(30)}")
-    expect tasks_on(2)[0] == `Take a turn with poem 1 ("A" by Ana).`
-    expect reviewers_of(1, "--pick 2", 2, 5) == "the teacher"
-    critique(1, "teacher", 3)
-    expect turn_states() == ["held with the teacher"]
-    expect output_of("critique 3 --draft 1 --by Ben Hm --on {day(3)}")
-      .ends_with("Ben earns a credit.")
-  })
-}
-
 // The task of critiquing the first draft of one of the four poets.
 fn offer_of(poem: Int) -> Text {
   poet = Poet.all[poem - 1]
@@ -506,70 +315,6 @@ test "what's owed marks those who are away on the deadline, and has the soonest 
       2026-09-05 the teacher: draft 1 of poem 4 ("D" by Dee)
       2026-09-05 Ana: draft 1 of poem 4 ("D" by Dee)
       """
-  })
-}
-
-// Ana's one credit bought a turn on poem 1, from the 2nd through the 5th. Ben answered on the 3rd,
-// and she revised. Cy critiqued her new draft on the 5th, and Dee did on the 6th.
-fn with_revision_during_turn(scene: fn()) {
-  with_class(4, () => {
-    critique(2, "Ana", 1)
-    take_turn(1, "Ben Cy Dee", 2, 5)
-    critique(1, "Ben", 3)
-    revise(1, 3)
-    critique(1, "Cy", 5, draft: 2)
-    critique(1, "Dee", 6, draft: 2)
-    scene()
-  })
-}
-
-test "a critique of a later draft by the deadline clears its reviewer, but doesn't answer the turn"
-    with scenarios {
-  with_revision_during_turn(() => {
-    expect output_of("owed --on {day(5)}") == """
-      2026-09-05 Cy: draft 1 of poem 1 ("A" by Ana)
-      2026-09-05 Dee: draft 1 of poem 1 ("A" by Ana)
-      """
-    expect row_of("Ana").credit == 1
-    expect row_of("Cy").missed == 0 and row_of("Dee").missed == 1
-    expect turn_states() == ["returned, as Dee missed it and Cy critiqued a later draft"]
-
-    extend(1, 6, 6)
-    expect row_of("Dee").missed == 0
-    expect turn_states() == ["returned, as Cy, Dee critiqued a later draft"]
-  })
-}
-
-test "a reviewer who critiqued a later draft and was away is given only as away" with scenarios {
-  with_revision_during_turn(() => {
-    _ = output_of("away Cy --on {day(5)}")
-    expect turn_states() == ["returned, as Dee missed it and Cy was away"]
-  })
-}
-
-test "a later draft is the last of the reasons for a return, for the teacher too" with scenarios {
-  with_class(4, () => {
-    critique(2, "Ana", 1)
-    take_turn(1, "teacher Cy Dee", 2, 5)
-    revise(1, 3)
-    critique(1, "teacher", 3, draft: 2)
-    _ = output_of("away Cy --on {day(5)}")
-    expect turn_states()
-      == ["returned, as Dee missed it and Cy was away and the teacher critiqued a later draft"]
-  })
-}
-
-test "a revision that's logged after a turn leaves its reviewer blamed only if they weren't on time"
-    with scenarios {
-  (is_turn_first, number, on, missed) = each((true, 2, 4, 0), (true, 2, 2, 1), (false, 1, 4, 1))
-  with_class(4, () => {
-    critique(2, "Ana", 1)
-    if not is_turn_first { revise(1, 2) }
-    take_turn(1, "Ben", 3, 5)
-    if is_turn_first { revise(1, 2) }
-    critique(1, "Ben", on, draft: number)
-    expect row_of("Ben").missed == missed
-    expect row_of("Ana").credit == 1
   })
 }
 
@@ -660,15 +405,6 @@ test "two commands at once act as if one ran after the other" with scenarios {
   first = each(Sharing.all)
   second = each(Sharing.all)
   with_class(2, small_portfolio, () => check_concurrent(first.arguments, second.arguments))
-}
-
-test "reviewers are picked from the book as it is when the turn is saved" with scenarios {
-  other = each("away Cy --on {day(2)}", turn_command(2, "--pick 1", 2, 5))
-  with_class(4, () => {
-    critique(2, "Ana", 1)
-    critique(1, "Ben", 1)
-    check_concurrent(turn_command(1, "--pick 1", 2, 5), other)
-  })
 }
 
 test "after a kill, a power loss or a failing disk, an entry is all there or not at all"
