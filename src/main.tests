@@ -2,10 +2,17 @@
 import server/scenarios { CommandResult, move_clock, read_file, run_command, write_file }
 import ./helpers { day }
 
-// It's noon on 30 September 2026, and these students have been enrolled in a new book.
-pub fn with_new_book(rules: Str, names: Str, scene: fn()) {
+// It's noon on 30 September 2026.
+pub fn with_empty_folder(scene: fn()) {
   scenarios.run(main, autostart: false, () => {
     move_clock(day(30).start_of_day() + 12h - Clock.now())
+    scene()
+  })
+}
+
+// These students have been enrolled in a new book.
+pub fn with_new_book(rules: Str, names: Str, scene: fn()) {
+  with_empty_folder(() => {
     _ = output_of("init {rules}")
     _ = output_of("enroll {names}")
     scene()

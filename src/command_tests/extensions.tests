@@ -182,6 +182,18 @@ test "a returned turn that was in advance can be extended, and is owed for again
   })
 }
 
+test "a turn that was in advance for part of its price can be extended too" with scenarios {
+  with_class(2, "--turn-price 2 --poems 1 --turns 1", () => {
+    critique(2, "Ana", 1)
+    expect output_of(turn_command(1, "Ben", 2, 5))
+      .ends_with("\nAna has nothing to critique, so takes it in advance and owes 1 credit.")
+    revise(2, 3)
+    expect row_of("Ana", 6).credit == 1
+    extend(1, 6, 9)
+    expect row_of("Ana", 6).credit == -1 and row_of("Ana", 10).credit == 1
+  })
+}
+
 test "a backdated extension can hold a turn that was in advance" with scenarios {
   with_turn_in_advance(() => {
     critique(1, "Ben", 7)

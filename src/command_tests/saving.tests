@@ -64,6 +64,19 @@ test "a pasted copy of a turn or a poem is only excused in an older book" with s
   })
 }
 
+test "a repeated poem in a book with neither count is kept, and its text is evened out"
+    with scenarios {
+  with_new_book("", "Ana", () => {
+    paste(`{"kind":"poem","author":"Ana","title":"A","draft":{"text":"one","on":"2026-09-01"}}`)
+    paste(
+      `{"kind":"poem","author":"Ana","title":"B","draft":{"text":"\none \r\n","on":"2026-09-01"}}`
+    )
+    resave_as_older()
+    expect output_of("show 2").ends_with("\nDraft 1, 2026-09-01\n  | one")
+    expect_failure("revise 2 -", 1, "that's the same as the poem's latest draft", "one")
+  })
+}
+
 test "a pasted entry from the future locks nobody out, in a new book or an older one"
     with scenarios {
   pasted = each(

@@ -20,6 +20,24 @@ test "a turn is refused, bought, and then taken in advance" with scenarios {
   })
 }
 
+test "a returned turn's credit doesn't cover a higher price" with scenarios {
+  with_class(2, small_portfolio, () => {
+    critique(2, "Ana", 1)
+    take_turn(1, "Ben", 2, 5)
+    revise(2, 3)
+    _ = output_of("rules --turn-price 2")
+    expect_failure(
+      turn_command(1, "Ben", 6, 9),
+      1,
+      "the author is 1 short of the critiques that buy a turn",
+    )
+
+    critique(2, "Ana", 6, draft: 2)
+    take_turn(1, "Ben", 6, 9)
+    expect row_of("Ana", 6) == Row { credit: 0, turns: 2, missed: 0 }
+  })
+}
+
 test "a later turn that was missed doesn't use up the credit for a backdated one" with scenarios {
   with_class(2, small_portfolio, () => {
     hand_in("Ben", "Rain", 1)
