@@ -1,20 +1,58 @@
 import unicode
 import ./helpers { ana, ben, day, draft, written }
 
-fn critique_by(name: Str) -> Entry {
-  :critique(CritiqueEntry { draft: draft(1, 1), by: name, comment: written("cut \"it\"", 3) })
+fn enrollment(name: Str) -> Entry { :student(StudentEntry { name }) }
+
+// It addresses the first draft, and has quotes in it for the file to escape.
+fn critique_on(poem: Int, name: Str, on: Int) -> Entry {
+  :critique(CritiqueEntry { draft: draft(poem, 1), by: name, comment: written("cut \"it\"", on) })
+}
+
+fn turn_by_ben(opened: Int, due: Int) -> Entry {
+  :turn(TurnEntry { poem: 1, reviewers: ["Ben"], on: day(opened), due: day(due) })
+}
+
+// Ana has one credit for each of these poems of Ben's, and could earn one more.
+fn with_credit(credits: Int) -> List<Entry> {
+  poems = List.filled_by(credits + 1, at => {
+    Entry.poem(PoemEntry { author: "Ben", title: "Bus", draft: written("{at}", 1) })
+  })
+
+  poems + List.filled_by(credits, at => critique_on(at + 2, "Ana", 1))
+}
+
+// Reads a file that has Ana's poem and then these entries, whether or not `log` would take them.
+fn read_saved(entries: [Entry]) -> Book {
+  start: List<Entry> = [
+    enrollment("Ana"),
+    enrollment("Ben"),
+    :poem(PoemEntry { author: "Ana", title: "Low Tide", draft: written("one", 1) }),
+  ]
+
+  saved = Saved { first_rules: Policy { turn_price: 1 }, entries: start + entries }
+  Book.decode(json.encode(saved))
+}
+
+// Reads a file from the last version, which counted its older entries but not its older names.
+fn read_recent(entries: [Entry]) -> Book {
+  Book.decode(json.encode(Saved { first_rules: Policy {}, older_entries: 0, entries }))
+}
+
+// The book's file, with an entry added by hand.
+fn with_pasted(book: Book, entry: Entry) -> Text {
+  json.encode(Saved { ..book.saved, entries: book.saved.entries + [entry] })
 }
 
 // It has every kind of entry.
 fn sample() -> Book {
   var book = Book.new(Policy { turn_price: 5 })
   entries: List<Entry> = [
-    :student(StudentEntry { name: "Ana" }),
-    :student(StudentEntry { name: "Ben" }),
+    enrollment("Ana"),
+    enrollment("Ben"),
     :poem(PoemEntry { author: "ana", title: "Low Tide", draft: written("one\n  é", 1) }),
     :turn(TurnEntry { poem: 1, reviewers: ["Ben", "teacher"], on: day(2), due: day(5) }),
     :rules(Policy { turn_price: 1 }),
-    critique_by("Ben"),
+    critique_on(1, "Ben", 3),
     :reply(ReplyEntry { poem: 1, critique: 1, reply: written("done", 4) }),
     :draft(DraftEntry { poem: 1, draft: written("two", 4) }),
     :away(AwayEntry { student: "Ben", on: day(4), until: day(9) }),
@@ -37,9 +75,9 @@ test "undo takes back an entry and all that came of it" {
   expect book.undo() fails Refusal.nothing_to_undo
 
   book = sample()
-  _ = book.log(critique_by("teacher"))
+  _ = book.log(critique_on(1, "teacher", 3))
   expect book.class.turns[0].status(day(9)) == :held
-  expect book.undo() == critique_by("teacher")
+  expect book.undo() == critique_on(1, "teacher", 3)
   expect book == sample()
 
   for _ in 0..6 { _ = book.undo() }
@@ -64,24 +102,8 @@ test "a damaged file is read or refused, and never panics" (position: u16, new_b
   expect Book.decode(book.encode()) == book
 }
 
-fn turn_by_ben(opened: Int, due: Int) -> Entry {
-  :turn(TurnEntry { poem: 1, reviewers: ["Ben"], on: day(opened), due: day(due) })
-}
-
-// Reads a file that has Ana's poem and then these entries, whether or not `log` would take them.
-fn read_saved(entries: [Entry]) -> Book {
-  start: List<Entry> = [
-    :student(StudentEntry { name: "Ana" }),
-    :student(StudentEntry { name: "Ben" }),
-    :poem(PoemEntry { author: "Ana", title: "Low Tide", draft: written("one", 1) }),
-  ]
-
-  saved = Saved { first_rules: Policy { turn_price: 1 }, entries: start + entries }
-  Book.decode(json.encode(saved))
-}
-
 test "a book from the first version is still read if a backdated turn overlaps a held one" {
-  var book = read_saved([turn_by_ben(2, 5), critique_by("Ben"), turn_by_ben(2, 6)])
+  var book = read_saved([turn_by_ben(2, 5), critique_on(1, "Ben", 3), turn_by_ben(2, 6)])
 
   // Ben was on time for both, and Ana pays for his critique once.
   expect book.class.turns.map(taken => taken.status(day(9))) == [:held, :held]
@@ -95,19 +117,20 @@ test "a book from the first version is still read if a backdated turn overlaps a
   }
 }
 
-fn critique_on(poem: Int, name: Str, on: Int) -> Entry {
-  :critique(CritiqueEntry { draft: draft(poem, 1), by: name, comment: written("hm", on) })
-}
-
 test "no version let a turn overlap another on a draft that had been replaced" {
   revised = Entry.draft(DraftEntry { poem: 1, draft: written("two", 4) })
-  entries: List<Entry> = [turn_by_ben(2, 5), critique_by("Ben"), revised, turn_by_ben(2, 6)]
+  entries: List<Entry> = [turn_by_ben(2, 5), critique_on(1, "Ben", 3), revised, turn_by_ben(2, 6)]
   expect read_saved(entries) fails BadEntry { number: 7, reason: :already_in_workshop(day(5)) }
 }
 
 test "an overlapping turn from the first version is paid for if it has a critique of its own" {
   by_teacher = Entry.turn(TurnEntry { poem: 1, reviewers: ["teacher"], on: day(2), due: day(6) })
-  book = read_saved([turn_by_ben(2, 5), critique_by("Ben"), by_teacher, critique_by("teacher")])
+  book = read_saved([
+    turn_by_ben(2, 5),
+    critique_on(1, "Ben", 3),
+    by_teacher,
+    critique_on(1, "teacher", 3),
+  ])
   expect book.class.balance(ana, day(9)) == -2
 }
 
@@ -147,15 +170,6 @@ test "a book from the first version is still read if a turn returned by mistake 
     number: 7,
     reason: :short_of_credit(1),
   }
-}
-
-// Ana has one credit for each of these poems of Ben's, and could earn one more.
-fn with_credit(credits: Int) -> List<Entry> {
-  poems = List.filled_by(credits + 1, at => {
-    Entry.poem(PoemEntry { author: "Ben", title: "Bus", draft: written("{at}", 1) })
-  })
-
-  poems + List.filled_by(credits, at => critique_on(at + 2, "Ana", 1))
 }
 
 test "in an older book, a reviewer who was blamed is cleared, though the author then owes" {
@@ -299,7 +313,7 @@ test "an older book is still read if a text was handed in again from another edi
   again = written("one\u{a0}", 4)
   redraft = Entry.draft(DraftEntry { poem: 1, draft: again })
   repeat = Entry.poem(PoemEntry { author: "Ana", title: "Ebb", draft: again })
-  var book = read_saved([critique_by("Ben"), redraft, repeat])
+  var book = read_saved([critique_on(1, "Ben", 3), redraft, repeat])
   expect book.class.poems.map(poem => poem.drafts.size) == [2, 1]
   expect book.class.poems[0].revisions() == 0
 
@@ -310,7 +324,7 @@ test "an older book is still read if a text was handed in again from another edi
 
 test "an older book is still read if a draft only gained what can't be seen, or has nothing else" {
   again = Entry.draft(DraftEntry { poem: 1, draft: written(each("\none", "o\u{200b}ne"), 4) })
-  expect read_saved([critique_by("Ben"), again]).class.poems[0].revisions() == 0
+  expect read_saved([critique_on(1, "Ben", 3), again]).class.poems[0].revisions() == 0
 
   unseen = written(each("\u{200b}", "\n \u{feff}\u{200b}"), 4)
   blanks: List<Entry> = [
@@ -394,11 +408,6 @@ test "whatever is logged reads back the same, and can be undone" (jottings: List
   }
 }
 
-// The book's file, with an entry added by hand.
-fn with_pasted(book: Book, entry: Entry) -> Text {
-  json.encode(Saved { ..book.saved, entries: book.saved.entries + [entry] })
-}
-
 test "once this version has written a book, a pasted entry is read just if it could be logged" (
   older: List<Jotting>?,
   jottings: List<Jotting>,
@@ -410,7 +419,7 @@ test "once this version has written a book, a pasted entry is read just if it co
       book = Book.decode(with_pasted(book, jotting.entry())) catch _ { continue }
     }
 
-    _ = book.log(:student(StudentEntry { name: "Cy" }))
+    _ = book.log(enrollment("Cy"))
   } else {
     for entry in read_saved([]).saved.entries { _ = book.log(entry) }
   }
@@ -435,7 +444,7 @@ test "an entry that takes the place of an older one isn't excused" {
   expect Book.decode(with_pasted(book, again)) fails BadEntry { number: 5, .. }
 
   _ = book.undo()
-  _ = book.log(critique_by("Ben"))
+  _ = book.log(critique_on(1, "Ben", 3))
   expect Book.decode(with_pasted(book, again)) fails BadEntry { number: 5, .. }
 }
 
@@ -454,8 +463,6 @@ table Spelling   | text: Str {
   unseen_too     | "\u{feff}"
   empty          | " "
 }
-
-fn enrollment(name: Str) -> Entry { :student(StudentEntry { name }) }
 
 type Spellings = List<Spelling> where it.size <= 20
 
@@ -493,11 +500,6 @@ test "whatever names an earlier version enrolled are still read, and find the sa
     _ = book.undo()
     expect Book.decode(book.encode()) == book
   }
-}
-
-// Reads a file from the last version, which counted its older entries but not its older names.
-fn read_recent(entries: [Entry]) -> Book {
-  Book.decode(json.encode(Saved { first_rules: Policy {}, older_entries: 0, entries }))
 }
 
 test "the last version's book is excused the names that it accepted, and nothing else" {
