@@ -37,25 +37,31 @@ fn Rules.policy(self) -> Policy {
   }
 }
 
-// `poem` picks among the poems that exist, and `back` counts back from the latest draft or
-// critique. An `answer` is a critique by one of a turn's reviewers, some days after it opened.
+// `poem` and `turn` are indexes, which wrap around those that exist. `before_latest` counts from
+// the latest draft or critique. An `answer` is a critique by one of a turn's reviewers, some days
+// after it opened. A turn has one reviewer if `first` and `second` are the same.
 // Random entries seldom get a poem far, so a student may also do a few of their next tasks.
 type Step =
   | next_day
   | write(author: Seat, text: Verse, ago: Ago)
   | redraft(poem: u8, text: Verse, ago: Ago)
-  | critique(poem: u8, back: Few, critic: Seat?, ago: Ago)
+  | critique(poem: u8, before_latest: Few, critic: Seat?, ago: Ago)
   | answer(turn: u8, reviewer: Few, days: Few)
-  | reply(poem: u8, back: Few, ago: Ago)
+  | reply(poem: u8, before_latest: Few, ago: Ago)
   | turn(poem: u8, first: Seat?, second: Seat?, ago: Ago, days: Ago)
   | pick(poem: u8, named: Named, more: Few, ago: Ago, days: Ago)
   | extend(poem: u8, ago: Ago, days: Notice)
   | away(student: Seat, ago: Ago, until_ago: Ago, is_long: Bool)
   | back(student: Seat, ago: Ago)
   | set_rules(Rules)
-  | follow_tasks(student: Seat, count: Ago)
+  | follow_tasks(student: Seat, more: Ago)
 
 type Named = nobody | one(Seat?)
+
+// The seats in the model.
+const ana_seat: Seat = 0
+const ben_seat: Seat = 1
+const teacher_seat: Seat? = none
 
 // A class and its model, which are given the same entries.
 type Term { class: Workshop, model: Model }
@@ -75,7 +81,7 @@ fn critic_in(seat: Seat?) -> Critic {
   if seat is some(number) { :student(Student(number)) } else { :teacher }
 }
 
-fn Term.poem(self, pick: u8) -> Int { Int(pick) % @model.authors.size + 1 }
+fn Term.poem(self, index: u8) -> Int { Int(index) % @model.authors.size + 1 }
 
 // The class makes the change if the model allowed it, and otherwise refuses it and is unchanged.
 fn Term.expect_change<E>(edit self, is_allowed: Bool, change: fn(edit Workshop) fails E) {
@@ -148,30 +154,30 @@ fn Term.take_step(edit self, step: Step) {
   match step {
     :next_day => @model.today += 1
     :write(author, text, ago) => @write(author, text.name, today - ago)
-    :redraft(pick, text, ago) => @redraft(@poem(pick), text.name, today - ago)
-    :critique(pick, back, critic, ago) => {
-      latest = @model.latest(@poem(pick))
-      @critique(draft(latest.poem, max(1, latest.number - back)), critic, today - ago)
+    :redraft(index, text, ago) => @redraft(@poem(index), text.name, today - ago)
+    :critique(index, before_latest, critic, ago) => {
+      latest = @model.latest(@poem(index))
+      @critique(draft(latest.poem, max(1, latest.number - before_latest)), critic, today - ago)
     }
-    :answer(pick, reviewer, days) => {
+    :answer(index, reviewer, days) => {
       if @model.turns.is_empty() { return }
-      turn = @model.turns[Int(pick) % @model.turns.size]
+      turn = @model.turns[Int(index) % @model.turns.size]
       critic = turn.reviewers[reviewer % turn.reviewers.size]
       @critique(turn.draft, critic, min(turn.when.0 + days, today))
     }
-    :reply(pick, back, ago) => {
-      poem = @poem(pick)
-      @reply(poem, @model.critiques_of(poem).size - back, today - ago)
+    :reply(index, before_latest, ago) => {
+      poem = @poem(index)
+      @reply(poem, @model.critiques_of(poem).size - before_latest, today - ago)
     }
-    :turn(pick, first, second, ago, days) => {
+    :turn(index, first, second, ago, days) => {
       reviewers: List<Seat?> = if first == second { [first] } else { [first, second] }
-      @turn(@poem(pick), reviewers, today - ago, today - ago + days)
+      @turn(@poem(index), reviewers, today - ago, today - ago + days)
     }
-    :pick(which, named, more, ago, days) => {
+    :pick(index, named, more, ago, days) => {
       seats: List<Seat?> = if named is :one(seat) { [seat] } else { [] }
-      @pick(@poem(which), seats, more + 1, today - ago, today - ago + days)
+      @pick(@poem(index), seats, more + 1, today - ago, today - ago + days)
     }
-    :extend(pick, ago, days) => @extend(@poem(pick), today - ago, today - ago + days)
+    :extend(index, ago, days) => @extend(@poem(index), today - ago, today - ago + days)
     :away(student, ago, until_ago, is_long) => {
       on = today - ago
       until = today - until_ago + if is_long { 5 } else { 0 }
@@ -192,7 +198,7 @@ fn Term.take_step(edit self, step: Step) {
       @model.policy = rules.policy()
       @class.set_policy(rules.policy())
     }
-    :follow_tasks(student, count) => for _ in 0..=count { @do_next_task(student) }
+    :follow_tasks(student, more) => for _ in 0..=more { @do_next_task(student) }
   }
 }
 
@@ -232,12 +238,37 @@ fn Term.expect_match(self) {
   }
 }
 
+fn Term.expect_match_after_each(edit self, steps: [Step]) {
+  for step in steps {
+    @take_step(step)
+    @expect_match()
+  }
+}
+
 test "standings, turns and revisions match a plain model" (steps: List<Step>, rules: Rules) {
   var term = Term.new(rules.policy())
-  for step in steps {
-    term.take_step(step)
-    term.expect_match()
-  }
+  term.expect_match_after_each(steps)
+}
+
+// Random steps seldom meet on one draft or day. So each of the next four tests draws its own kind
+// of crowded term from a smaller type, and builds its steps with these helpers.
+fn turn_with(reviewer: Seat?, poem: u8, ago: Ago, days: Ago) -> Step {
+  :turn(poem, first: reviewer, second: reviewer, ago, days)
+}
+
+fn critique_of_latest(critic: Seat?, poem: u8, ago: Ago) -> Step {
+  :critique(poem, before_latest: 0, critic, ago)
+}
+
+// The indexes of Ana's first poem, and of her second if she's the next to write one.
+const anas_poem: u8 = 0
+const anas_second_poem: u8 = 3
+
+// Ana has nothing left to critique, so she's never refused for credit.
+fn term_with_nothing_to_earn() -> Term {
+  var term = Term.new(Policy {})
+  for poem in [2, 3] { term.critique(draft(poem, 1), ana_seat, on: 1) }
+  term
 }
 
 // One draft's turns, critiques and extensions, on so few days that they often share one.
@@ -246,49 +277,47 @@ type Paper =
   | critique(ago: Few, is_by_teacher: Bool)
   | extend(ago: Few, days: Few)
 
+fn Paper.step(self) -> Step {
+  match self {
+    :turn(ago, days, has_teacher) => {
+      second: Seat? = if has_teacher { teacher_seat } else { ben_seat }
+      :turn(anas_poem, first: ben_seat, second, ago, days)
+    }
+    :critique(ago, is_by_teacher) =>
+      critique_of_latest(if is_by_teacher { teacher_seat } else { ben_seat }, anas_poem, ago)
+    :extend(ago, days) => :extend(anas_poem, ago, days)
+  }
+}
+
 // The model works everything out afresh after each, which is too slow for hundreds on one draft.
 type Lesson = List<Paper> where it.size <= 120
 
 test "a lesson that's logged in any order matches the model" (papers: Lesson) {
-  // Ana has nothing left to critique, so she's never refused for credit.
-  var term = Term.new(Policy {})
-  for poem in [2, 3] { term.critique(draft(poem, 1), 0, 1) }
-
-  for paper in papers {
-    term.take_step(match paper {
-      :turn(ago, days, has_teacher) => :turn(0, 1, if has_teacher { none } else { 1 }, ago, days)
-      :critique(ago, is_by_teacher) => :critique(0, 0, if is_by_teacher { none } else { 1 }, ago)
-      :extend(ago, days) => :extend(0, ago, days)
-    })
-
-    term.expect_match()
-  }
+  var term = term_with_nothing_to_earn()
+  term.expect_match_after_each(papers.map(paper => paper.step()))
 }
 
 // Ben is the reviewer of one poem's turns, while Ana keeps revising it.
 type Rework =
   | turn(ago: Few, days: Few)
   | redraft(text: Verse, ago: Few)
-  | critique(back: Few, ago: Few)
+  | critique(before_latest: Few, ago: Few)
   | extend(ago: Few, days: Few)
+
+fn Rework.step(self) -> Step {
+  match self {
+    :turn(ago, days) => turn_with(ben_seat, anas_poem, ago, days)
+    :redraft(text, ago) => :redraft(anas_poem, text, ago)
+    :critique(before_latest, ago) => :critique(anas_poem, before_latest, ben_seat, ago)
+    :extend(ago, days) => :extend(anas_poem, ago, days)
+  }
+}
 
 type Reworks = List<Rework> where it.size <= 40
 
 test "turns, revisions and critiques of any draft match the model in any order" (steps: Reworks) {
-  // Ana has nothing left to critique, so she's never refused for credit.
-  var term = Term.new(Policy {})
-  for poem in [2, 3] { term.critique(draft(poem, 1), 0, 1) }
-
-  for step in steps {
-    term.take_step(match step {
-      :turn(ago, days) => :turn(0, 1, 1, ago, days)
-      :redraft(text, ago) => :redraft(0, text, ago)
-      :critique(back, ago) => :critique(0, back, 1, ago)
-      :extend(ago, days) => :extend(0, ago, days)
-    })
-
-    term.expect_match()
-  }
+  var term = term_with_nothing_to_earn()
+  term.expect_match_after_each(steps.map(rework => rework.step()))
 }
 
 // What can happen to Ana's two poems, whose turns have the teacher as their reviewer.
@@ -297,6 +326,16 @@ type Spending =
   | turn(ago: Few, days: Few)
   | critique(ago: Few)
   | extend(ago: Few, days: Ago)
+
+fn Spending.step(self, is_first: Bool) -> Step {
+  poem = if is_first { anas_poem } else { anas_second_poem }
+  match self {
+    :next_day => :next_day
+    :turn(ago, days) => turn_with(teacher_seat, poem, ago, days)
+    :critique(ago) => critique_of_latest(teacher_seat, poem, ago)
+    :extend(ago, days) => :extend(poem, ago, days)
+  }
+}
 
 // Each is for the first poem or the other. They're limited as a Lesson is.
 type Spendings = List<(Bool, Spending)> where it.size <= 120
@@ -307,23 +346,12 @@ test "turns and extensions that compete for credit match the model" (
 ) {
   // Ana could always earn another.
   var term = Term.new(Policy { turn_price: 1 })
-  term.write(0, "fog", 1)
-  term.redraft(2, "two", 1)
-  term.critique(draft(2, 1), 0, 1)
-  if has_two_credits { term.critique(draft(3, 1), 0, 1) }
-  term.turn(1, [none], 2, 2)
-
-  for (is_first, spending) in steps {
-    poem: u8 = if is_first { 0 } else { 3 }
-    term.take_step(match spending {
-      :next_day => :next_day
-      :turn(ago, days) => :turn(poem, none, none, ago, days)
-      :critique(ago) => :critique(poem, 0, none, ago)
-      :extend(ago, days) => :extend(poem, ago, days)
-    })
-
-    term.expect_match()
-  }
+  term.write(ana_seat, "fog", on: 1)
+  term.redraft(poem: 2, "two", on: 1)
+  term.critique(draft(2, 1), ana_seat, on: 1)
+  if has_two_credits { term.critique(draft(3, 1), ana_seat, on: 1) }
+  term.turn(poem: 1, [teacher_seat], on: 2, due: 2)
+  term.expect_match_after_each(steps.map(((is_first, spending)) => spending.step(is_first)))
 }
 
 // What can happen to a student's first poem, once they have had nothing to critique. A new draft
@@ -336,6 +364,18 @@ type Advance =
   | redraft(text: Verse)
   | follow_task
 
+fn Advance.step(self, author: Seat) -> Step {
+  poem = u8(author)
+  match self {
+    :next_day => :next_day
+    :turn(ago, days) => turn_with(teacher_seat, poem, ago, days)
+    :answer(ago) => critique_of_latest(teacher_seat, poem, ago)
+    :extend(ago, days) => :extend(poem, ago, days)
+    :redraft(text) => :redraft(poem, text, ago: 0)
+    :follow_task => :follow_tasks(author, more: 0)
+  }
+}
+
 type Advances = List<(Seat, Advance)> where it.size <= 40
 
 test "turns in advance, and paying them off, match the model" (steps: Advances, price: Few) {
@@ -343,23 +383,11 @@ test "turns in advance, and paying them off, match the model" (steps: Advances, 
   portfolio = Portfolio { poems: 1, revisions: 0, replies: 0, turns: 1 }
   var term = Term.new(Policy { turn_price: price + 2, portfolio })
   for seat in 0..=2 {
-    for poem in 1..=3 { term.critique(draft(poem, 1), seat, 1) }
+    for poem in 1..=3 { term.critique(draft(poem, 1), seat, on: 1) }
   }
 
-  term.turn(1, [none], 2, 2)
-  for (seat, advance) in steps {
-    poem = u8(seat)
-    term.take_step(match advance {
-      :next_day => :next_day
-      :turn(ago, days) => :turn(poem, none, none, ago, days)
-      :answer(ago) => :critique(poem, 0, none, ago)
-      :extend(ago, days) => :extend(poem, ago, days)
-      :redraft(text) => :redraft(poem, text, 0)
-      :follow_task => :follow_tasks(seat, 0)
-    })
-
-    term.expect_match()
-  }
+  term.turn(poem: 1, [teacher_seat], on: 2, due: 2)
+  term.expect_match_after_each(steps.map(((author, advance)) => advance.step(author)))
 }
 
 // What can happen to one draft. Turns open on even days. A critique comes on one of those, or on
