@@ -12,7 +12,7 @@ import ./book {
 import ./confirmation
 import ./poem { DraftId, Writing }
 import ./policy { Count, Policy, Portfolio, Positive }
-import ./refusal { Refusal, Wording }
+import ./refusal { Refusal, TextKind }
 import ./report
 import ./verse
 
@@ -90,7 +90,7 @@ ExtendOptions is cli.Cli { due as "--due DATE" }
 AwayOptions is cli.Cli { until as "--until DATE" }
 
 // Why a run stopped, other than for a refused entry or a failed file operation.
-type Problem = no_book(Text) | damaged_book(Text) | future_date(Date) | not_utf8(Wording)
+type Problem = no_book(Text) | damaged_book(Text) | future_date(Date) | not_utf8(TextKind)
 
 Problem is Shown {
   fn text(self) -> Text {
@@ -98,7 +98,7 @@ Problem is Shown {
       :no_book(path) => "there's no book at {path}, so start one with `poetry init`"
       :damaged_book(reason) => "the book can't be read: {reason}"
       :future_date(date) => "{date} hasn't come yet"
-      :not_utf8(wording) => "a {wording.name} has to be plain UTF-8 text"
+      :not_utf8(kind) => "a {kind.name} has to be plain UTF-8 text"
     }
   }
 }
@@ -156,19 +156,19 @@ fn set_rules(edit opened: Book, rules: Rules) -> Text {
 }
 
 // Reads standard input if there's no path.
-fn read_text(path: Path?, wording: Wording) -> Text {
-  text = io.reader_or_stdin(path).read_all().into_text() else fail Problem.not_utf8(wording)
+fn read_text(path: Path?, kind: TextKind) -> Text {
+  text = io.reader_or_stdin(path).read_all().into_text() else fail Problem.not_utf8(kind)
   text.trim_prefix("\u{feff}")
 }
 
 fn read_draft(file: cli.FileOrDash) -> Text { read_text(file.path(), :draft) }
 
 // A critique or a reply is given on the command line, or on standard input for `-`.
-fn read_remark(given: Str, wording: Wording) -> Text {
+fn read_remark(given: Str, kind: TextKind) -> Text {
   if given != "-" { return given }
 
-  text = read_text(none, wording)
-  if verse.tidy(text).is_empty() { fail Refusal.blank(wording) }
+  text = read_text(none, kind)
+  if verse.tidy(text).is_empty() { fail Refusal.blank(kind) }
   text.trim_suffix("\n").trim_suffix("\r")
 }
 

@@ -2,7 +2,7 @@
 // numbered from 1, in the order that they were logged.
 import time { Date }
 import unicode
-import ./refusal { Refusal, Wording }
+import ./refusal { Refusal, TextKind }
 import ./roster { Critic, Student }
 
 // A text, and the day that it was handed in.
@@ -70,8 +70,8 @@ pub spec fn keeps_history(before: Poem, after: Poem) -> Bool {
     }
 }
 
-fn refuse_blank(text: Str, wording: Wording) {
-  if unicode.trim(text).is_empty() { fail Refusal.blank(wording) }
+fn refuse_blank(text: Str, kind: TextKind) {
+  if unicode.trim(text).is_empty() { fail Refusal.blank(kind) }
 }
 
 pub fn Poem.new(author: Student, title: Str, take draft: Writing) -> Poem {

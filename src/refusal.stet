@@ -2,7 +2,7 @@
 import time { Date }
 
 pub type Refusal =
-  | blank(Wording)
+  | blank(TextKind)
   | name_taken(Text)
   | no_such_student(Text)
   | no_such_poem(Int)
@@ -16,7 +16,7 @@ pub type Refusal =
   | before_critique(Date)
   | no_reviewers
   | repeated_reviewer
-  | deadline_passed
+  | deadline_before_turn
   | already_in_workshop(Date)
   | short_of_credit(i128)
   | no_turn_by(Date)
@@ -29,12 +29,12 @@ pub type Refusal =
   | nothing_to_undo
 
 // The kinds of text that can't be left blank.
-pub type Wording = name | title | draft | critique | reply
+pub type TextKind = name | title | draft | critique | reply
 
 pub Refusal is Shown {
   fn text(self) -> Text {
     match self {
-      :blank(wording) => "a {wording.name} can't be blank"
+      :blank(kind) => "a {kind.name} can't be blank"
       :name_taken(name) => "the name {name} is taken"
       :no_such_student(name) => "nobody named {name} is enrolled"
       :no_such_poem(number) => "there's no poem {number}"
@@ -48,7 +48,7 @@ pub Refusal is Shown {
       :before_critique(date) => "that can't come before the critique of {date}"
       :no_reviewers => "a turn needs at least one reviewer"
       :repeated_reviewer => "a reviewer is named twice"
-      :deadline_passed => "the deadline can't come before the turn"
+      :deadline_before_turn => "the deadline can't come before the turn"
       :already_in_workshop(due) => "that draft is already in workshop, until {due}"
       :short_of_credit(missing) => "the author is {missing} short of the critiques that buy a turn"
       :no_turn_by(date) => "that poem has no turn that opened on or before {date}"

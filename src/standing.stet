@@ -4,7 +4,7 @@ import ./attendance { was_away }
 import ./poem { DraftId, Poem }
 import ./policy { Portfolio }
 import ./roster { Critic, Student }
-import ./turn { Turn, is_missed, is_spent, was_on_time }
+import ./turn { Turn, is_returned, is_spent, was_on_time }
 import ./workshop { Workshop }
 
 // What a poem needs next.
@@ -87,12 +87,12 @@ pub fn of(class: Workshop, student: Student, today: Date) -> Standing {
   claim never panics
   claim is_accurate(class, student, result, today)
 
-  alone = after_offers(class, student, today, [])
+  alone = build_standing(class, student, today, [])
 
   // Only the draft to critique depends on what the earlier students were told.
   if alone.next is not :earn_credit(_) { return alone }
   earlier = class.roster.students().filter(other => Int(other) < Int(student))
-  after_offers(class, student, today, dealt(class, earlier, today).offers)
+  build_standing(class, student, today, dealt(class, earlier, today).offers)
 }
 
 type Deal { standings: List<Standing> = [], offers: List<DraftId> = [] }
@@ -105,7 +105,7 @@ fn dealt(class: Workshop, students: [Student], today: Date) -> Deal {
 
   var deal = Deal {}
   for student in students {
-    found = after_offers(class, student, today, deal.offers)
+    found = build_standing(class, student, today, deal.offers)
     if found.next is :earn_credit(draft) and not found.is_away { deal.offers.push(draft) }
     deal.standings.push(found)
   }
@@ -113,19 +113,20 @@ fn dealt(class: Workshop, students: [Student], today: Date) -> Deal {
   deal
 }
 
-fn after_offers(class: Workshop, student: Student, today: Date, offers: [DraftId]) -> Standing {
+// `offers` has the drafts that were dealt to earlier students.
+fn build_standing(class: Workshop, student: Student, today: Date, offers: [DraftId]) -> Standing {
   claim never panics
   claim is_accurate(class, student, result, today)
 
   prove every turn in class.turns {
-    is_missed(turn, today) == was_let_down(class, turn, today)
+    is_returned(turn, today) == was_let_down(class, turn, today)
   } by {
-    missed_by_someone(class, turn, today)
+    returned_when_let_down(class, turn, today)
   }
 
-  // A reviewer has missed a turn just when it was returned while it awaited them.
+  // A reviewer left a turn unanswered just when it was returned while it awaited them.
   prove every turn in class.turns {
-    has_missed(class, turn, :student(student), today)
+    left_unanswered(class, turn, :student(student), today)
       == (turn.status(today) == :returned and turn.awaited.has(:student(student)))
   }
 
@@ -163,7 +164,7 @@ fn after_offers(class: Workshop, student: Student, today: Date, offers: [DraftId
     turn.awaited.has(:student(student)) and class.lapse(turn, :student(student)) == :missed
   })
     == class.turns.count(turn => {
-      has_missed(class, turn, :student(student), today)
+      left_unanswered(class, turn, :student(student), today)
         and not was_away(class.attendance, student, turn.due)
         and not did_later_draft(class, turn, :student(student))
     })
@@ -212,7 +213,7 @@ spec fn is_accurate(class: Workshop, student: Student, found: Standing, today: D
     // A deadline is missed, and its turn returned, just when it has passed with no critique on
     // time. It isn't counted against a reviewer who was away that day, or critiqued a later draft.
     and found.deadlines_missed == class.turns.count(turn => {
-      has_missed(class, turn, :student(student), today)
+      left_unanswered(class, turn, :student(student), today)
         and not was_away(class.attendance, student, turn.due)
         and not did_later_draft(class, turn, :student(student))
     })
@@ -292,7 +293,8 @@ spec fn is_waiting(class: Workshop, turn: Turn, poem: Int, today: Date) -> Bool 
     and today <= turn.due
 }
 
-spec fn has_missed(class: Workshop, turn: Turn, reviewer: Critic, today: Date) -> Bool {
+// Whether the deadline passed without this reviewer's answer. They may have an excuse.
+spec fn left_unanswered(class: Workshop, turn: Turn, reviewer: Critic, today: Date) -> Bool {
   poem = class.poems.get(turn.draft.poem - 1) else return false
   turn.reviewers.has(reviewer)
     and turn.due < today
@@ -321,13 +323,13 @@ spec fn gave_feedback(class: Workshop, turn: Turn, reviewer: Critic) -> Bool {
 }
 
 spec fn was_let_down(class: Workshop, turn: Turn, today: Date) -> Bool {
-  any reviewer in turn.reviewers { has_missed(class, turn, reviewer, today) }
+  any reviewer in turn.reviewers { left_unanswered(class, turn, reviewer, today) }
 }
 
-proof fn missed_by_someone(class: Workshop, turn: Turn, today: Date) {
+proof fn returned_when_let_down(class: Workshop, turn: Turn, today: Date) {
   require class.turns.has(turn)
 
-  claim is_missed(turn, today) == was_let_down(class, turn, today)
+  claim is_returned(turn, today) == was_let_down(class, turn, today)
 }
 
 // What a portfolio is still short of.

@@ -50,7 +50,7 @@ pub fn Turn.new(
   if reviewers.is_empty() { fail Refusal.no_reviewers }
   if reviewers.has(:student(author)) { fail Refusal.own_poem }
   if Set.of(reviewers).size < reviewers.size { fail Refusal.repeated_reviewer }
-  if due < opened { fail Refusal.deadline_passed }
+  if due < opened { fail Refusal.deadline_before_turn }
 
   Turn {
     position,
@@ -180,12 +180,12 @@ pub fn Turn.opens_before(self, at: Int, critique: Critique) -> Bool {
 // The credits that this turn takes from its author.
 pub fn Turn.cost(self, today: Date) -> Int {
   // The author pays its price, unless a deadline was missed.
-  claim result == if is_missed(self, today) { 0 } else { @price }
+  claim result == if is_returned(self, today) { 0 } else { @price }
 
   if @status(today) == :returned { 0 } else { @price }
 }
 
-pub spec fn is_missed(turn: Turn, today: Date) -> Bool {
+pub spec fn is_returned(turn: Turn, today: Date) -> Bool {
   today > turn.due and turn.awaited.size > 0
 }
 

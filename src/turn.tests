@@ -43,6 +43,6 @@ test "a turn needs other people to review it, and time for them to" {
   expect turn_for([]) fails Refusal.no_reviewers
   expect turn_for([:teacher, :student(ana)]) fails Refusal.own_poem
   expect turn_for([:student(ben), :teacher, :student(ben)]) fails Refusal.repeated_reviewer
-  expect Turn.new(ana, draft(1, 1), both, day(2), day(1), 2) fails Refusal.deadline_passed
+  expect Turn.new(ana, draft(1, 1), both, day(2), day(1), 2) fails Refusal.deadline_before_turn
   expect Turn.new(ana, draft(1, 1), both, day(2), day(2), 2).status(day(2)) == :open
 }

@@ -320,7 +320,7 @@ pub fn Workshop.balance(self, student: Student, today: Date) -> i128 {
 // A turn whose deadline a reviewer missed is left out, as if it had never been taken.
 spec fn unspent(class: Workshop, student: Student, today: Date) -> Int {
   class.ledger.credits.count(credit => credit.reviewer == student) - class.turns.sum(taken => {
-    if taken.author == student and not turn.is_missed(taken, today) { taken.price } else { 0 }
+    if taken.author == student and not turn.is_returned(taken, today) { taken.price } else { 0 }
   })
 }
 
@@ -341,10 +341,11 @@ fn judged_on(taken: Turn, on: Date, today: Date) -> Date {
   if on < taken.opened { max(on, today) } else { on }
 }
 
-// A turn that was missed is left out if it was over by `on`, and also if it hadn't begun.
+// A returned turn is left out if it was over by `on`, and also if it hadn't begun.
 spec fn spendable(class: Workshop, student: Student, on: Date, today: Date) -> Int {
   class.ledger.credits.count(credit => credit.reviewer == student) - class.turns.sum(taken => {
-    is_left_out = turn.is_missed(taken, on) or (on < taken.opened and turn.is_missed(taken, today))
+    is_left_out =
+      turn.is_returned(taken, on) or (on < taken.opened and turn.is_returned(taken, today))
     if taken.author == student and not is_left_out { taken.price } else { 0 }
   })
 }
@@ -587,7 +588,7 @@ pub fn Workshop.take_turn(
     every student: Student, today: Date {
       unspent(self, student, today)
         == unspent(before, student, today)
-          - if student == author and not turn.is_missed(@turns[before.turns.size], today) {
+          - if student == author and not turn.is_returned(@turns[before.turns.size], today) {
             price
           } else {
             0
