@@ -1,12 +1,13 @@
 // A whole class: its students, their poems, their credit, turns and absences. Every change to a
 // class goes through here. Poems are numbered from 1, in the order that they were logged.
+part workshop/older
+
 import time { Date }
 import unicode
 import ./answers
 import ./attendance { Attendance }
 import ./credit { Ledger, Review, Verdict }
-import ./older
-import ./poem { DraftId, Poem, Writing }
+import ./poem { Critique, DraftId, Poem, Writing }
 import ./policy { Policy }
 import ./refusal { Refusal }
 import ./roster { Critic, Roster, Student }
@@ -104,9 +105,6 @@ pub fn Workshop.set_policy(edit self, policy: Policy) { @policy = policy }
 
 pub fn Workshop.enroll(edit self, name: Str) -> Student { @roster.enroll(name) }
 
-// Keeps a saved student whose name is now taken or blank. This is only for reading a book.
-internal fn Workshop.restore_student(edit self, name: Str) { @roster.restore(name) }
-
 // The student is away on both days, and those between.
 pub fn Workshop.mark_away(edit self, student: Student, on: Date, until: Date) {
   require @roster.has(student)
@@ -192,30 +190,7 @@ pub fn Workshop.add_draft(edit self, poem: Int, draft: Writing) -> Int {
   number
 }
 
-// These two keep a saved poem or draft that repeats another or only looks blank, since earlier
-// versions missed some of those. They're only for reading a book.
-internal fn Workshop.restore_poem(edit self, author: Student, title: Str, draft: Writing) {
-  require @roster.has(author)
-
-  @poems.push(Poem.new(author, title, restored(draft)))
-}
-
-internal fn Workshop.restore_draft(edit self, poem: Int, draft: Writing) {
-  _ = @poem(poem)
-  _ = @poems[poem - 1].add_draft(restored(draft))
-
-  // As in `add_draft`.
-  proof answers.without_new_critiques(@turns, old @poems, @poems)
-}
-
 fn tidied(draft: Writing) -> Writing { Writing { ..draft, text: verse.tidy(draft.text) } }
-
-// A poem can't hold an empty draft, so each that has only invisible characters is held as just one.
-fn restored(draft: Writing) -> Writing {
-  tidy = tidied(draft)
-  is_invisible = tidy.text.is_empty() and not unicode.trim(draft.text).is_empty()
-  if is_invisible { Writing { ..draft, text: "\u{200b}" } } else { tidy }
-}
 
 // Refuses a text for this poem if it's a draft of another by the same author. Otherwise one poem
 // could fill a portfolio under several titles.
@@ -832,115 +807,6 @@ spec fn is_last_turn(class: Workshop, at: Int, poem: Int, on: Date) -> Bool {
       other.opened < last.opened or (other.opened == last.opened and other_at <= at)
     }
   }
-}
-
-// Keeps a saved turn that `take_turn` refuses, but that an earlier version of this program
-// accepted. The first let a backdated turn overlap one that had since been held. All of them let
-// one take another's answer, and returned some turns that had been answered. This is only for
-// reading a book.
-internal fn Workshop.restore_turn(
-  edit self,
-  poem: Int,
-  reviewers: [Critic],
-  on: Date,
-  due: Date,
-  logged: Date?,
-) {
-  require reviewers.all(reviewer => @roster.has_critic(reviewer))
-
-  spec before = old self
-  spec author = before.poems[poem - 1].author
-
-  claim if fails { identical(self, before) }
-
-  // Credit is only excused for an author with a turn that an earlier version could have misjudged.
-  claim if succeeds
-      and spendable(before, author, on, logged else on) < before.policy.turn_price
-      and can_earn(before, author) {
-    has_doubtful_turn(before, author)
-  }
-
-  // It's in advance just when a new turn would be, so credit that was excused doesn't make it so.
-  claim if succeeds {
-    @turns[before.turns.size].is_in_advance
-      == (spendable(before, author, on, logged else on) < before.policy.turn_price
-        and not can_earn(before, author))
-  }
-
-  // A turn is only free if its draft has had another.
-  claim if succeeds and @turns[before.turns.size].price != before.policy.turn_price {
-    any other in before.turns { other.draft == @turns[before.turns.size].draft }
-  }
-
-  today = logged else on
-  var (taken, missing) = @new_turn(poem, reviewers, on, due, today)
-
-  // Earlier versions only gave a turn to the latest draft.
-  latest = @poem(poem).latest()
-  if on < latest.on { fail Refusal.before_draft(latest.on) }
-
-  critiques = @poems[poem - 1].critiques
-  overlaps = @turns.any(other => other.overlaps(taken, critiques))
-  if overlaps and @open_turn(taken.draft, on) is some(open) {
-    fail Refusal.already_in_workshop(open.due)
-  }
-
-  if missing > @once_uncharged(taken.author, on, today) and not taken.is_in_advance {
-    fail Refusal.short_of_credit(missing)
-  }
-
-  // What has answered it may be the other turn's critique, which the author has paid for.
-  if overlaps and older.first_met_on(taken, critiques) is not none { taken.waive_price() }
-
-  draft = taken.draft
-  @turns.push(taken)
-  answers.update(edit @turns, draft, critiques)
-  prove every other in before.turns {
-    if other.draft != draft {
-      turn.is_settled(other, @turns, @poems[other.draft.poem - 1].critiques)
-    }
-  } by {
-    answers.is_untouched(
-      other,
-      before.turns,
-      @poems[other.draft.poem - 1].critiques,
-      @turns,
-      @poems[other.draft.poem - 1].critiques,
-    )
-  }
-}
-
-// That's a second turn on one draft, or one with a critique from its first day that was logged
-// first.
-spec fn has_doubtful_turn(class: Workshop, author: Student) -> Bool {
-  any at, taken in class.turns {
-    taken.author == author
-      and (class.turns[..at].any(other => other.draft == taken.draft)
-        or (class.poems.get(taken.draft.poem - 1) is some(reviewed)
-          and any position, critique in reviewed.critiques {
-            position < taken.earlier_critiques
-              and critique.draft == taken.draft.number
-              and critique.comment.on == taken.opened
-              and taken.reviewers.has(critique.critic)
-          }))
-  }
-}
-
-// The most credit that an earlier version could have left this author by mistake, for a turn that's
-// dated `on` and logged `today`.
-fn Workshop.once_uncharged(self, author: Student, on: Date, today: Date) -> i128 {
-  claim result == 0 or has_doubtful_turn(self, author)
-
-  var total: i128 = 0
-  for at, taken in @turns {
-    if taken.author != author { continue }
-
-    day = judged_on(taken, on, today)
-    critiques = @poems[taken.draft.poem - 1].critiques
-    if older.may_have_been_free(taken, @turns[..at], critiques, day) { total += taken.cost(day) }
-  }
-
-  total
 }
 
 // Returns a turn that's dated `on` and logged `today`, and the credit that its author lacks for it.

@@ -1,0 +1,184 @@
+// The excuses that keep an earlier version's book readable.
+part of workshop
+
+// Keeps a saved student whose name is now taken or blank. This is only for reading a book.
+internal fn Workshop.restore_student(edit self, name: Str) { @roster.restore(name) }
+
+// These two keep a saved poem or draft that repeats another or only looks blank, since earlier
+// versions missed some of those. They're only for reading a book.
+internal fn Workshop.restore_poem(edit self, author: Student, title: Str, draft: Writing) {
+  require @roster.has(author)
+
+  @poems.push(Poem.new(author, title, restored(draft)))
+}
+
+internal fn Workshop.restore_draft(edit self, poem: Int, draft: Writing) {
+  _ = @poem(poem)
+  _ = @poems[poem - 1].add_draft(restored(draft))
+
+  // As in `add_draft`.
+  proof answers.without_new_critiques(@turns, old @poems, @poems)
+}
+
+// A poem can't hold an empty draft, so each that has only invisible characters is held as just one.
+fn restored(draft: Writing) -> Writing {
+  tidy = tidied(draft)
+  is_invisible = tidy.text.is_empty() and not unicode.trim(draft.text).is_empty()
+  if is_invisible { Writing { ..draft, text: "\u{200b}" } } else { tidy }
+}
+
+// Keeps a saved turn that `take_turn` refuses, but that an earlier version of this program
+// accepted. The first let a backdated turn overlap one that had since been held. All of them let
+// one take another's answer, and returned some turns that had been answered. This is only for
+// reading a book.
+internal fn Workshop.restore_turn(
+  edit self,
+  poem: Int,
+  reviewers: [Critic],
+  on: Date,
+  due: Date,
+  logged: Date?,
+) {
+  require reviewers.all(reviewer => @roster.has_critic(reviewer))
+
+  spec before = old self
+  spec author = before.poems[poem - 1].author
+
+  claim if fails { identical(self, before) }
+
+  // Credit is only excused for an author with a turn that an earlier version could have misjudged.
+  claim if succeeds
+      and spendable(before, author, on, logged else on) < before.policy.turn_price
+      and can_earn(before, author) {
+    has_doubtful_turn(before, author)
+  }
+
+  // It's in advance just when a new turn would be, so credit that was excused doesn't make it so.
+  claim if succeeds {
+    @turns[before.turns.size].is_in_advance
+      == (spendable(before, author, on, logged else on) < before.policy.turn_price
+        and not can_earn(before, author))
+  }
+
+  // A turn is only free if its draft has had another.
+  claim if succeeds and @turns[before.turns.size].price != before.policy.turn_price {
+    any other in before.turns { other.draft == @turns[before.turns.size].draft }
+  }
+
+  today = logged else on
+  var (taken, missing) = @new_turn(poem, reviewers, on, due, today)
+
+  // Earlier versions only gave a turn to the latest draft.
+  latest = @poem(poem).latest()
+  if on < latest.on { fail Refusal.before_draft(latest.on) }
+
+  critiques = @poems[poem - 1].critiques
+  overlaps = @turns.any(other => other.overlaps(taken, critiques))
+  if overlaps and @open_turn(taken.draft, on) is some(open) {
+    fail Refusal.already_in_workshop(open.due)
+  }
+
+  if missing > @once_uncharged(taken.author, on, today) and not taken.is_in_advance {
+    fail Refusal.short_of_credit(missing)
+  }
+
+  // What has answered it may be the other turn's critique, which the author has paid for.
+  if overlaps and first_met_on(taken, critiques) is not none { taken.waive_price() }
+
+  draft = taken.draft
+  @turns.push(taken)
+  answers.update(edit @turns, draft, critiques)
+  prove every other in before.turns {
+    if other.draft != draft {
+      turn.is_settled(other, @turns, @poems[other.draft.poem - 1].critiques)
+    }
+  } by {
+    answers.is_untouched(
+      other,
+      before.turns,
+      @poems[other.draft.poem - 1].critiques,
+      @turns,
+      @poems[other.draft.poem - 1].critiques,
+    )
+  }
+}
+
+// That's a second turn on one draft, or one with a critique from its first day that was logged
+// first.
+spec fn has_doubtful_turn(class: Workshop, author: Student) -> Bool {
+  any at, taken in class.turns {
+    taken.author == author
+      and (class.turns[..at].any(other => other.draft == taken.draft)
+        or (class.poems.get(taken.draft.poem - 1) is some(reviewed)
+          and any position, critique in reviewed.critiques {
+            position < taken.earlier_critiques
+              and critique.draft == taken.draft.number
+              and critique.comment.on == taken.opened
+              and taken.reviewers.has(critique.critic)
+          }))
+  }
+}
+
+// The most credit that an earlier version could have left this author by mistake, for a turn that's
+// dated `on` and logged `today`.
+fn Workshop.once_uncharged(self, author: Student, on: Date, today: Date) -> i128 {
+  claim result == 0 or has_doubtful_turn(self, author)
+
+  var total: i128 = 0
+  for at, taken in @turns {
+    if taken.author != author { continue }
+
+    day = judged_on(taken, on, today)
+    critiques = @poems[taken.draft.poem - 1].critiques
+    if may_have_been_free(taken, @turns[..at], critiques, day) { total += taken.cost(day) }
+  }
+
+  total
+}
+
+// Whether an earlier version may have charged nothing for this turn, as of `today`. `earlier` has
+// the turns that were logged before it, and `critiques` has its poem's.
+fn may_have_been_free(taken: Turn, earlier: [Turn], critiques: [Critique], today: Date) -> Bool {
+  is_past = taken.due < today
+  if is_past and relies_on_early_critique(taken, critiques) { return true }
+  met_on = first_met_on(taken, critiques) else return false
+
+  earlier.any(other => {
+    if other.draft != taken.draft { return false }
+
+    // The first version ignored a critique that was logged before its turn, unless it was late for
+    // the draft's other turns.
+    if is_past and met_on <= other.due { return true }
+
+    // The later ones waived the price of a turn that seemed to overlap another. They took a turn to
+    // be open even if an early critique had ended it.
+    other.opened <= taken.due
+      and taken.opened <= other.due
+      and (has_early_critique(taken, critiques) or has_early_critique(other, critiques))
+  })
+}
+
+// The first day after the turn's own on which it has a critique that was logged before it.
+fn first_met_on(taken: Turn, critiques: [Critique]) -> Date? {
+  critiques[..taken.earlier_critiques]
+    .filter(critique => taken.covers(critique) and taken.opened < critique.comment.on)
+    .map(critique => critique.comment.on)
+    .min()
+}
+
+// An early critique is one from the turn's first day that was logged before it. No earlier version
+// counted those.
+fn has_early_critique(taken: Turn, critiques: [Critique]) -> Bool {
+  any at, critique in critiques {
+    taken.covers(critique) and not taken.opens_before(at, critique)
+  }
+}
+
+// Whether some reviewer has only early critiques.
+fn relies_on_early_critique(taken: Turn, critiques: [Critique]) -> Bool {
+  has_early_critique(taken, critiques) and taken.reviewers.any(reviewer => {
+    not any at, critique in critiques {
+      critique.critic == reviewer and taken.covers(critique) and taken.opens_before(at, critique)
+    }
+  })
+}
