@@ -88,8 +88,9 @@ internal fn first_clash(new: Turn, turns: [Turn], critiques: [Critique]) -> read
   turns.first_where(other => other.overlaps(new, critiques) or other.shares_answer(new))
 }
 
-// The first turn that `taken` would run into once it's `extended`, or take an answer from. In an
-// older book it may already overlap an earlier one, which is no reason to refuse it more time.
+// The first turn that `taken` would run into once it's `extended`, or take an answer from. A
+// first-generation turn may already overlap an earlier one, which is no reason to refuse it more
+// time.
 internal fn first_in_the_way(
   taken: Turn,
   extended: Turn,

@@ -1,6 +1,6 @@
 // The teacher's book: every entry, in the order that it was logged. Only the entries are saved, and
 // reading them replays each one, so even a file that was edited by hand is held to the rules. Only
-// the entries that an earlier version saved are excused from any.
+// an older generation's entries are excused from any, as workshop/older.stet says.
 import json { Json }
 import time { Date }
 import ./pick
@@ -8,7 +8,7 @@ import ./poem { DraftId, Writing }
 import ./policy { Policy, Positive }
 import ./refusal { Refusal }
 import ./roster { Student }
-import ./workshop { Receipt, Workshop }
+import ./workshop { Generation, Receipt, Workshop }
 
 // People go by name here, and the teacher's is "teacher".
 pub type Entry =
@@ -59,25 +59,27 @@ pub type Outcome =
 
 data Saved {
   first_rules: Policy,
-  // How many entries, from the first, an earlier version saved. Those versions leave it out.
+  // How many entries, from the start, are of the first generation.
   older_entries: Size? = none,
-  // The same for the rule on names, which became stricter later. It only excuses enrollments.
+  // How many are of the first or the second.
   older_name_entries: Size? = none,
   entries: List<Entry> = [],
 }
 
 Saved is Json { is_saved = true }
 
-fn Saved.older_count(self) -> Size { min(@older_entries else @entries.size, @entries.size) }
+// A file lacks a count if it was saved before there was one, so all of its entries are that old.
+fn Saved.boundary(self, count: Size?) -> Size { min(count else @entries.size, @entries.size) }
 
-fn Saved.older_name_count(self) -> Size {
-  min(@older_name_entries else @entries.size, @entries.size)
+fn Saved.generation_of(self, at: Int) -> Generation {
+  if at < @boundary(@older_entries) { return :first }
+  if at < @boundary(@older_name_entries) { :second } else { :current }
 }
 
-// Records which entries are the older ones, so that no entry that's added can pass for one.
-fn Saved.mark_older(edit self) {
-  @older_entries = @older_count()
-  @older_name_entries = @older_name_count()
+// Writes both counts, so that no entry that's added can pass for an older one.
+fn Saved.record_boundaries(edit self) {
+  @older_entries = @boundary(@older_entries)
+  @older_name_entries = @boundary(@older_name_entries)
 }
 
 pub type Book { saved: Saved, pub readonly class: Workshop }
@@ -108,11 +110,15 @@ pub fn Book.log(edit self, take entry: Entry) -> Outcome {
   claim if succeeds { @saved.entries == old @saved.entries + [old entry] }
 
   // It never passes for an older entry, and those stay as they were.
-  claim if succeeds { @saved.older_count() == (old @saved).older_count() }
-  claim if succeeds { @saved.older_name_count() == (old @saved).older_name_count() }
+  claim if succeeds {
+    before = old @saved
+    @saved.generation_of(before.entries.size) == :current
+      and @saved.boundary(@saved.older_entries) == before.boundary(before.older_entries)
+      and @saved.boundary(@saved.older_name_entries) == before.boundary(before.older_name_entries)
+  }
 
   outcome = apply(edit @class, entry)
-  @saved.mark_older()
+  @saved.record_boundaries()
   @saved.entries.push(entry)
   outcome
 }
@@ -131,7 +137,7 @@ pub fn Book.log_picked(edit self, turn: TurnEntry, count: Positive) -> Outcome {
 // Takes back the last entry, and returns it.
 pub fn Book.undo(edit self) -> Entry {
   entry = @saved.entries.pop() else fail Refusal.nothing_to_undo
-  @saved.mark_older()
+  @saved.record_boundaries()
   @class = replay(@saved) catch e { panic("it was accepted before: {e}") }
 
   entry
@@ -141,23 +147,23 @@ fn replay(saved: Saved) -> Workshop {
   var class = Workshop.new(saved.first_rules)
   for at, entry in saved.entries {
     _ = apply(edit class, entry) catch reason {
-      is_older =
-        at < saved.older_count() or (entry is :student(_) and at < saved.older_name_count())
-      if not is_older { fail BadEntry { number: at + 1, reason } }
-      restore(edit class, entry, reason) catch _ { fail BadEntry { number: at + 1, reason } }
+      restore(edit class, entry, saved.generation_of(at), reason) catch _ {
+        fail BadEntry { number: at + 1, reason }
+      }
     }
   }
 
   class
 }
 
-// Some rules have become stricter, and a book from before has to stay readable.
-fn restore(edit class: Workshop, entry: Entry, reason: Refusal) {
+// Keeps an entry that was refused for this reason, if its generation has an excuse.
+fn restore(edit class: Workshop, entry: Entry, generation: Generation, reason: Refusal) {
   match entry {
-    :student(saved) => class.restore_student(saved.name)
-    :poem(saved) => class.restore_poem(class.roster.student(saved.author), saved.title, saved.draft)
-    :draft(saved) => class.restore_draft(saved.poem, saved.draft)
-    :turn(saved) => {
+    :student(saved) if generation.excuses_names => class.restore_student(saved.name)
+    :poem(saved) if generation.excuses_texts =>
+      class.restore_poem(class.roster.student(saved.author), saved.title, saved.draft)
+    :draft(saved) if generation.excuses_texts => class.restore_draft(saved.poem, saved.draft)
+    :turn(saved) if generation.excuses_turns => {
       reviewers = saved.reviewers.map(name => class.roster.critic(name))
 
       // allow(slow-guard): it looks once at each of a few reviewers

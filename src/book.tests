@@ -21,8 +21,9 @@ fn with_credit(credits: Int) -> List<Entry> {
   poems + List.filled_by(credits, at => critique_on(at + 2, "Ana", 1))
 }
 
-// Reads a file that has Ana's poem and then these entries, whether or not `log` would take them.
-fn read_saved(entries: [Entry]) -> Book {
+// Reads a first-generation file that has Ana's poem and then these entries, whether or not `log`
+// would take them.
+fn first_generation(entries: [Entry]) -> Book {
   start: List<Entry> = [
     enrollment("Ana"),
     enrollment("Ben"),
@@ -33,8 +34,8 @@ fn read_saved(entries: [Entry]) -> Book {
   Book.decode(json.encode(saved))
 }
 
-// Reads a file from the last version, which counted its older entries but not its older names.
-fn read_recent(entries: [Entry]) -> Book {
+// Reads a second-generation file that has just these entries.
+fn second_generation(entries: [Entry]) -> Book {
   Book.decode(json.encode(Saved { first_rules: Policy {}, older_entries: 0, entries }))
 }
 
@@ -102,30 +103,33 @@ test "a damaged file is read or refused, and never panics" (position: u16, new_b
   expect Book.decode(book.encode()) == book
 }
 
-test "a book from the first version is still read if a backdated turn overlaps a held one" {
-  var book = read_saved([turn_by_ben(2, 5), critique_on(1, "Ben", 3), turn_by_ben(2, 6)])
+test "a book from the original build is still read if a backdated turn overlaps a held one" {
+  var book = first_generation([turn_by_ben(2, 5), critique_on(1, "Ben", 3), turn_by_ben(2, 6)])
 
   // Ben was on time for both, and Ana pays for his critique once.
   expect book.class.turns.map(taken => taken.status(day(9))) == [:held, :held]
   expect book.class.balance(ana, day(9)) == -1
 
-  // It can't be logged that way any more, and no version let two turns wait on one draft.
+  // It can't be logged that way any more, and no generation let two turns wait on one draft.
   expect book.log(book.undo()) fails :already_in_workshop(day(5))
-  expect read_saved([turn_by_ben(2, 5), turn_by_ben(2, 6)]) fails BadEntry {
+  expect first_generation([turn_by_ben(2, 5), turn_by_ben(2, 6)]) fails BadEntry {
     number: 5,
     reason: :already_in_workshop(day(5)),
   }
 }
 
-test "no version let a turn overlap another on a draft that had been replaced" {
+test "no generation let a turn overlap another on a draft that had been replaced" {
   revised = Entry.draft(DraftEntry { poem: 1, draft: written("two", 4) })
   entries: List<Entry> = [turn_by_ben(2, 5), critique_on(1, "Ben", 3), revised, turn_by_ben(2, 6)]
-  expect read_saved(entries) fails BadEntry { number: 7, reason: :already_in_workshop(day(5)) }
+  expect first_generation(entries) fails BadEntry {
+    number: 7,
+    reason: :already_in_workshop(day(5)),
+  }
 }
 
-test "an overlapping turn from the first version is paid for if it has a critique of its own" {
+test "an overlapping turn from the original build is paid for if it has a critique of its own" {
   by_teacher = Entry.turn(TurnEntry { poem: 1, reviewers: ["teacher"], on: day(2), due: day(6) })
-  book = read_saved([
+  book = first_generation([
     turn_by_ben(2, 5),
     critique_on(1, "Ben", 3),
     by_teacher,
@@ -134,7 +138,7 @@ test "an overlapping turn from the first version is paid for if it has a critiqu
   expect book.class.balance(ana, day(9)) == -2
 }
 
-test "a book from the first version is still read if a turn returned by mistake was spent again" {
+test "a book from the original build is still read if a turn returned by mistake was spent again" {
   poems = ["a", "b", "c"].map(text => {
     Entry.poem(PoemEntry { author: "Ben", title: "Bus", draft: written(text, 1) })
   })
@@ -149,46 +153,46 @@ test "a book from the first version is still read if a turn returned by mistake 
     turn_by_ben(7, 8),
   ]
 
-  var book = read_saved(entries)
+  var book = first_generation(entries)
   expect book.class.turns.map(taken => taken.status(day(7))) == [:held, :held, :open]
   expect book.class.balance(ana, day(7)) == -1
   expect book.log(book.undo()) fails :short_of_credit(1)
 
   // That one credit is all that's excused.
-  expect read_saved(entries + [critique_on(1, "Ben", 7), turn_by_ben(9, 9)]) fails BadEntry {
+  expect first_generation(entries + [critique_on(1, "Ben", 7), turn_by_ben(9, 9)]) fails BadEntry {
     number: 15,
     reason: :short_of_credit(2),
   }
 
-  // The first version didn't return it until its deadline had passed.
-  expect read_saved(entries[..9] + [turn_by_ben(6, 8)]) fails BadEntry {
+  // The original build didn't return it until its deadline had passed.
+  expect first_generation(entries[..9] + [turn_by_ben(6, 8)]) fails BadEntry {
     number: 13,
     reason: :short_of_credit(1),
   }
 
-  expect read_saved(poems + [turn_by_ben(2, 9)]) fails BadEntry {
+  expect first_generation(poems + [turn_by_ben(2, 9)]) fails BadEntry {
     number: 7,
     reason: :short_of_credit(1),
   }
 }
 
-test "in an older book, a reviewer who was blamed is cleared, though the author then owes" {
+test "in a first-generation book, a blamed reviewer is cleared, though the author then owes" {
   entries = with_credit(1) + [critique_on(1, "Ben", 2), turn_by_ben(2, 3), turn_by_ben(4, 9)]
-  var book = read_saved(entries)
+  var book = first_generation(entries)
   expect book.class.turns.map(taken => taken.status(day(4))) == [:held, :open]
   expect book.class.balance(ana, day(4)) == -1
   expect book.log(book.undo()) fails :short_of_credit(1)
 
   // It's excused just once, and only after the deadline that seemed to be missed.
-  expect read_saved(entries + [critique_on(1, "Ben", 5), turn_by_ben(6, 9)]) fails BadEntry {
+  expect first_generation(entries + [critique_on(1, "Ben", 5), turn_by_ben(6, 9)]) fails BadEntry {
     number: 11,
     reason: :short_of_credit(2),
   }
 
-  expect read_saved(entries[..5] + [turn_by_ben(3, 9)]) fails BadEntry { number: 9, .. }
+  expect first_generation(entries[..5] + [turn_by_ben(3, 9)]) fails BadEntry { number: 9, .. }
 }
 
-test "an older book is still read if a backdated turn took the credit that a later one gave back" {
+test "a first-generation book is read if a backdated turn took the credit that a later one gave back" {
   backdated = Entry.turn(TurnEntry {
     poem: 1,
     reviewers: ["teacher"],
@@ -197,19 +201,19 @@ test "an older book is still read if a backdated turn took the credit that a lat
     logged: day(9),
   })
 
-  book = read_saved(with_credit(1) + [critique_on(1, "Ben", 5), turn_by_ben(5, 6), backdated])
+  book = first_generation(with_credit(1) + [critique_on(1, "Ben", 5), turn_by_ben(5, 6), backdated])
   expect book.class.turns.map(taken => taken.status(day(9))) == [:held, :returned]
 }
 
-test "in an older book, an answer that two turns would share goes to the earlier" {
-  var book = read_saved([critique_on(1, "Ben", 3), turn_by_ben(3, 4), turn_by_ben(2, 5)])
+test "in a first-generation book, an answer that two turns would share goes to the earlier" {
+  var book = first_generation([critique_on(1, "Ben", 3), turn_by_ben(3, 4), turn_by_ben(2, 5)])
   expect book.class.turns.map(taken => taken.status(day(9))) == [:returned, :held]
   expect book.class.balance(ana, day(9)) == -1
   expect book.log(book.undo()) fails :already_in_workshop(day(4))
 }
 
-test "an older book is still read if a turn that was free turns out to have its own answer" {
-  book = read_saved(
+test "a first-generation book is read if a turn that was free turns out to have its own answer" {
+  book = first_generation(
     with_credit(2) + [
       critique_on(1, "Ben", 2),
       turn_by_ben(2, 9),
@@ -223,8 +227,8 @@ test "an older book is still read if a turn that was free turns out to have its 
   expect book.class.balance(ana, day(6)) == -1
 }
 
-test "an overlapping turn from the first version can be extended, but not to the other's answer" {
-  var book = read_saved([turn_by_ben(2, 10), critique_on(1, "Ben", 8), turn_by_ben(3, 5)])
+test "an overlapping turn from the original build can be extended, but not to the other's answer" {
+  var book = first_generation([turn_by_ben(2, 10), critique_on(1, "Ben", 8), turn_by_ben(3, 5)])
   extension = ExtensionEntry { poem: 1, on: day(5), due: day(8) }
   expect book.log(:extension(extension)) fails :already_in_workshop(day(10))
   expect book.log(:extension(ExtensionEntry { ..extension, due: day(7) })) == :extension(1)
@@ -239,8 +243,8 @@ type Few = Int where 0 <= it <= 2
 type When = (Int, Int)
 type PastTurn { opened: When, due: Int }
 
-// The rules for turns in the version before books counted their older entries. A critique was only
-// on time there if it came after its turn.
+// The rules for turns in the first generation's last build. A critique was only on time there if it
+// came after its turn.
 type PastBook { credits: Int, turns: List<PastTurn> = [], critiques: List<When> = [] }
 
 fn PastBook.answer(self, turn: PastTurn) -> When? {
@@ -258,7 +262,7 @@ fn PastBook.accepts(self, new: PastTurn) -> Bool {
     and not @turns.any(turn => turn.opened < @end_of(new) and new.opened < @end_of(turn))
 }
 
-test "whatever turns the last version accepted are still read, and can be undone" (
+test "whatever turns the first generation's last build accepted are read, and can be undone" (
   credits: Small,
   lessons: List<Papers>,
 ) {
@@ -283,7 +287,7 @@ test "whatever turns the last version accepted are still read, and can be undone
     }))
   }
 
-  var book = read_saved(entries)
+  var book = first_generation(entries)
 
   // Each is paid for, nobody is newly blamed, and no critique answers two.
   expect book.class.turns.map(taken => taken.price) == past.turns.map(_ => 1)
@@ -298,22 +302,22 @@ test "whatever turns the last version accepted are still read, and can be undone
   }
 }
 
-test "an older book is still read if a draft repeats another of its author's poems" {
+test "a first-generation book is read if a draft repeats another of its author's poems" {
   stub = Entry.poem(PoemEntry { author: "Ana", title: "Stub", draft: written("stub", 1) })
-  var book = read_saved([stub, :draft(DraftEntry { poem: 2, draft: written("one", 2) })])
+  var book = first_generation([stub, :draft(DraftEntry { poem: 2, draft: written("one", 2) })])
   expect book.class.poems.map(poem => poem.latest().text) == ["one", "one"]
   expect book.log(book.undo()) fails :already_logged(1)
 
   // Its other rules still apply.
   early = Entry.draft(DraftEntry { poem: 2, draft: written("one", 0) })
-  expect read_saved([stub, early]) fails BadEntry { number: 5, .. }
+  expect first_generation([stub, early]) fails BadEntry { number: 5, .. }
 }
 
-test "an older book is still read if a text was handed in again from another editor" {
+test "a first-generation book is read if a text was handed in again from another editor" {
   again = written("one\u{a0}", 4)
   redraft = Entry.draft(DraftEntry { poem: 1, draft: again })
   repeat = Entry.poem(PoemEntry { author: "Ana", title: "Ebb", draft: again })
-  var book = read_saved([critique_on(1, "Ben", 3), redraft, repeat])
+  var book = first_generation([critique_on(1, "Ben", 3), redraft, repeat])
   expect book.class.poems.map(poem => poem.drafts.size) == [2, 1]
   expect book.class.poems[0].revisions() == 0
 
@@ -322,9 +326,9 @@ test "an older book is still read if a text was handed in again from another edi
   expect book.log(book.undo()) fails :already_logged(1)
 }
 
-test "an older book is still read if a draft only gained what can't be seen, or has nothing else" {
+test "a first-generation book is read if a draft only gained what can't be seen, or has nothing else" {
   again = Entry.draft(DraftEntry { poem: 1, draft: written(each("\none", "o\u{200b}ne"), 4) })
-  expect read_saved([critique_on(1, "Ben", 3), again]).class.poems[0].revisions() == 0
+  expect first_generation([critique_on(1, "Ben", 3), again]).class.poems[0].revisions() == 0
 
   unseen = written(each("\u{200b}", "\n \u{feff}\u{200b}"), 4)
   blanks: List<Entry> = [
@@ -332,13 +336,13 @@ test "an older book is still read if a draft only gained what can't be seen, or 
     :draft(DraftEntry { poem: 1, draft: unseen }),
   ]
 
-  var book = read_saved(blanks)
+  var book = first_generation(blanks)
   expect book.class.poems.map(poem => poem.drafts.size) == [2, 1]
   for _ in blanks { expect book.log(book.undo()) fails :blank(:draft) }
 
-  // No version took a draft of white space alone.
+  // No generation took a draft of white space alone.
   empty = Entry.draft(DraftEntry { poem: 1, draft: written(" \n", 4) })
-  expect read_saved([empty]) fails BadEntry { number: 4, reason: :blank(:draft) }
+  expect first_generation([empty]) fails BadEntry { number: 4, reason: :blank(:draft) }
 }
 
 type Small = Int where 1 <= it <= 2
@@ -391,7 +395,7 @@ fn Jotting.entry(self) -> Entry {
 }
 
 test "whatever is logged reads back the same, and can be undone" (jottings: List<Jotting>) {
-  var book = read_saved([]), earlier = List<Book>()
+  var book = first_generation([]), earlier = List<Book>()
   for jotting in jottings {
     before = book
     _ = book.log(jotting.entry()) catch _ { continue }
@@ -408,20 +412,20 @@ test "whatever is logged reads back the same, and can be undone" (jottings: List
   }
 }
 
-test "once this version has written a book, a pasted entry is read just if it could be logged" (
+test "in a book with both counts, a pasted entry is read just if it could be logged" (
   older: List<Jotting>?,
   jottings: List<Jotting>,
 ) {
   var book = Book.new(Policy { turn_price: 1 })
   if older is some(saved) {
-    book = read_saved([])
+    book = first_generation([])
     for jotting in saved {
       book = Book.decode(with_pasted(book, jotting.entry())) catch _ { continue }
     }
 
     _ = book.log(enrollment("Cy"))
   } else {
-    for entry in read_saved([]).saved.entries { _ = book.log(entry) }
+    for entry in first_generation([]).saved.entries { _ = book.log(entry) }
   }
 
   for jotting in jottings {
@@ -438,7 +442,7 @@ test "once this version has written a book, a pasted entry is read just if it co
 
 test "an entry that takes the place of an older one isn't excused" {
   again = Entry.poem(PoemEntry { author: "Ana", title: "Ebb", draft: written("one", 1) })
-  var book = read_saved([again, again])
+  var book = first_generation([again, again])
   _ = book.undo()
   expect Book.decode(book.encode()).class.poems.size == 2
   expect Book.decode(with_pasted(book, again)) fails BadEntry { number: 5, .. }
@@ -448,7 +452,7 @@ test "an entry that takes the place of an older one isn't excused" {
   expect Book.decode(with_pasted(book, again)) fails BadEntry { number: 5, .. }
 }
 
-// Earlier versions told all of these apart, except by case and by space at the ends.
+// Older generations told all of these apart, except by case and by space at the ends.
 table Spelling   | text: Str {
   dotless        | "Aydın"
   dotless_padded | " aydın"
@@ -466,7 +470,7 @@ table Spelling   | text: Str {
 
 type Spellings = List<Spelling> where it.size <= 20
 
-test "whatever names an earlier version enrolled are still read, and find the same students" (
+test "whatever names an older generation enrolled are still read, and find the same students" (
   spellings: Spellings,
   older_entries: Size?,
 ) {
@@ -502,21 +506,21 @@ test "whatever names an earlier version enrolled are still read, and find the sa
   }
 }
 
-test "the last version's book is excused the names that it accepted, and nothing else" {
+test "a second-generation book is excused the names that it accepted, and nothing else" {
   names = [enrollment("Aydın"), enrollment("AYDIN")]
-  var book = read_recent(names)
+  var book = second_generation(names)
   expect book.log(book.undo()) fails :name_taken("AYDIN")
   expect Book.decode(with_pasted(book, names[1])) fails BadEntry { number: 2, .. }
 
   never_accepted = each("aydın", " ", "Teacher")
-  expect read_recent([names[0], enrollment(never_accepted)]) fails BadEntry { number: 2, .. }
+  expect second_generation([names[0], enrollment(never_accepted)]) fails BadEntry { number: 2, .. }
   poem = Entry.poem(PoemEntry { author: "Aydın", title: "Ebb", draft: written("one", 1) })
-  expect read_recent([names[0], poem, poem]) fails BadEntry { number: 3, .. }
+  expect second_generation([names[0], poem, poem]) fails BadEntry { number: 3, .. }
 }
 
 test "in an older book, a new spelling finds its closest match, unless it's blank or the teacher's" {
   names = ["Aydın", "AYDIN", "\u{200b}", "teacher\u{200b}", "the teacher"]
-  roster = read_recent(names.map(name => enrollment(name))).class.roster
+  roster = second_generation(names.map(name => enrollment(name))).class.roster
   expect roster.student("aydİn") == Student(0)
   expect roster.student("\u{feff}AYDIN") == Student(1)
   expect roster.student("\u{feff}the teacher") == Student(4)

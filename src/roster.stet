@@ -19,7 +19,7 @@ pub type Roster {
   names: List<Text> = [],
   // By `key_of`. If students from an older book share a key, it leads to the first.
   by_key: Map<Text, Student> = Map(),
-  // By `unicode.name_key`, which is how earlier versions matched names, and tells those apart.
+  // By `unicode.name_key`, which is how older generations matched names, and tells those apart.
   by_older_key: Map<Text, Student> = Map(),
 }
   // A name never leads to someone who isn't enrolled.
@@ -62,10 +62,10 @@ pub fn Roster.enroll(edit self, name: Str) -> Student {
   @add(name)
 }
 
-// Keeps a saved student whose name `enroll` refuses, but an earlier version accepted.
+// Keeps a saved student whose name `enroll` refuses, but an older generation accepted.
 internal fn Roster.restore(edit self, name: Str) { _ = @add(name) }
 
-// This only refuses a name that no version accepted.
+// This only refuses a name that no generation accepted.
 fn Roster.add(edit self, name: Str) -> Student {
   older_key = unicode.name_key(name)
   if older_key.is_empty() { fail Refusal.blank(:name) }

@@ -1,4 +1,4 @@
-// The book's file: edited by hand, saved by an earlier version, shared by two runs or cut off.
+// The book's file: edited by hand, from an older generation, shared by two runs or cut off.
 import json
 import server/scenarios { check_all_or_nothing, check_concurrent, write_file }
 import ../helpers { day }
@@ -13,8 +13,8 @@ fn paste(entry: Str) {
   write_file("workshop.json", "{head},{entry}]{tail}")
 }
 
-// Leaves the file with just the fields that earlier versions saved.
-fn resave_as_older() {
+// Leaves the file with just the fields that the first generation saved.
+fn resave_as_first_generation() {
   saved = json.parse(saved_book())
   rules = saved.at("first_rules").json()
   write_file("workshop.json", "\{\"first_rules\":{rules},\"entries\":{saved.at("entries").json()}}")
@@ -25,7 +25,7 @@ table Pasted | entry: Str | reason: Str {
   poem       | `{"kind":"poem","author":"Ana","title":"A","draft":{"text":"The sea\n\tgoes out.\n","on":"2026-09-01"}}` | "that text is already a draft of poem 1"
 }
 
-// As the last version saved it.
+// As the second generation saved it.
 const book_with_doubled_names = """
   \{"first_rules":\{"turn_price":2,"pair_limit":3,
   "portfolio":\{"poems":3,"revisions":1,"replies":1,"turns":2}},"older_entries":0,"entries":[
@@ -43,7 +43,7 @@ table Sharing | arguments: Str {
   standing    | "standing"
 }
 
-test "a pasted copy of a turn or a poem is only excused in an older book" with scenarios {
+test "a pasted copy of a turn or a poem is only excused in the first generation" with scenarios {
   pasted = each(Pasted.all)
   with_class(3, () => {
     critique(2, "Ana", 1)
@@ -53,7 +53,7 @@ test "a pasted copy of a turn or a poem is only excused in an older book" with s
     paste(pasted.entry)
     expect_failure("standing", 2, "the book can't be read: entry 11: {pasted.reason}")
 
-    resave_as_older()
+    resave_as_first_generation()
     _ = output_of("standing")
 
     // The older entries stay excused once the book is added to, and no others are.
@@ -64,14 +64,14 @@ test "a pasted copy of a turn or a poem is only excused in an older book" with s
   })
 }
 
-test "a repeated poem in a book with neither count is kept, and its text is evened out"
+test "a repeated poem in a first-generation book is kept, and its text is evened out"
     with scenarios {
   with_new_book("", "Ana", () => {
     paste(`{"kind":"poem","author":"Ana","title":"A","draft":{"text":"one","on":"2026-09-01"}}`)
     paste(
       `{"kind":"poem","author":"Ana","title":"B","draft":{"text":"\none \r\n","on":"2026-09-01"}}`
     )
-    resave_as_older()
+    resave_as_first_generation()
     expect output_of("show 2").ends_with("\nDraft 1, 2026-09-01\n  | one")
     expect_failure("revise 2 -", 1, "that's the same as the poem's latest draft", "one")
   })
@@ -89,7 +89,7 @@ test "a pasted entry from the future locks nobody out, in a new book or an older
     _ = output_of("standing")
     paste(pasted)
     report = output_of("standing")
-    resave_as_older()
+    resave_as_first_generation()
     expect output_of("standing") == report
   })
 }

@@ -1,11 +1,29 @@
-// The excuses that keep an earlier version's book readable.
+// What older books are excused. A book is replayed each time that it's read, so one that was saved
+// before a rule became stricter needs a way past that rule. Only src/book.stet may call the
+// `restore_` methods, and it does so only for a saved entry that the class has just refused.
 part of workshop
 
-// Keeps a saved student whose name is now taken or blank. This is only for reading a book.
+// The rules that an entry was saved under. "Older" means any generation but the current one.
+//
+// - `first` saved neither of a book's two counts. Of its several builds, "the original" is the
+//   earliest.
+// - `second` saved `older_entries`, which counts the first generation's entries.
+// - `current` also saves `older_name_entries`, which counts those of both older generations.
+//
+// The columns say what each is excused:
+//
+// - Names: one that's now blank, the teacher's or another student's.
+// - Texts: a poem or draft that repeats another, or has only invisible characters.
+// - Turns: one that overlaps a held turn, shares another's answer, or was bought with credit that
+//   the author had been left by mistake.
+internal table Generation | excuses_names: Bool | excuses_texts: Bool | excuses_turns: Bool {
+  first                   | true                | true                | true
+  second                  | true                | false               | false
+  current                 | false               | false               | false
+}
+
 internal fn Workshop.restore_student(edit self, name: Str) { @roster.restore(name) }
 
-// These two keep a saved poem or draft that repeats another or only looks blank, since earlier
-// versions missed some of those. They're only for reading a book.
 internal fn Workshop.restore_poem(edit self, author: Student, title: Str, draft: Writing) {
   require @roster.has(author)
 
@@ -27,10 +45,8 @@ fn restored(draft: Writing) -> Writing {
   if is_invisible { Writing { ..draft, text: "\u{200b}" } } else { tidy }
 }
 
-// Keeps a saved turn that `take_turn` refuses, but that an earlier version of this program
-// accepted. The first let a backdated turn overlap one that had since been held. All of them let
-// one take another's answer, and returned some turns that had been answered. This is only for
-// reading a book.
+// The original build let a backdated turn overlap one that had since been held. The whole first
+// generation let a turn take another's answer, and returned some turns that had been answered.
 internal fn Workshop.restore_turn(
   edit self,
   poem: Int,
@@ -46,7 +62,7 @@ internal fn Workshop.restore_turn(
 
   claim if fails { identical(self, before) }
 
-  // Credit is only excused for an author with a turn that an earlier version could have misjudged.
+  // Credit is only excused for an author with a turn that the first generation could misjudge.
   claim if succeeds
       and spendable(before, author, on, logged else on) < before.policy.turn_price
       and can_earn(before, author) {
@@ -68,7 +84,7 @@ internal fn Workshop.restore_turn(
   today = logged else on
   var (taken, missing) = @new_turn(poem, reviewers, on, due, today)
 
-  // Earlier versions only gave a turn to the latest draft.
+  // The first generation only gave a turn to the latest draft.
   latest = @poem(poem).latest()
   if on < latest.on { fail Refusal.before_draft(latest.on) }
 
@@ -119,8 +135,8 @@ spec fn has_doubtful_turn(class: Workshop, author: Student) -> Bool {
   }
 }
 
-// The most credit that an earlier version could have left this author by mistake, for a turn that's
-// dated `on` and logged `today`.
+// The most credit that the first generation could have left this author by mistake, for a turn
+// that's dated `on` and logged `today`.
 fn Workshop.once_uncharged(self, author: Student, on: Date, today: Date) -> i128 {
   claim result == 0 or has_doubtful_turn(self, author)
 
@@ -136,7 +152,7 @@ fn Workshop.once_uncharged(self, author: Student, on: Date, today: Date) -> i128
   total
 }
 
-// Whether an earlier version may have charged nothing for this turn, as of `today`. `earlier` has
+// Whether the first generation may have charged nothing for this turn, as of `today`. `earlier` has
 // the turns that were logged before it, and `critiques` has its poem's.
 fn may_have_been_free(taken: Turn, earlier: [Turn], critiques: [Critique], today: Date) -> Bool {
   is_past = taken.due < today
@@ -146,12 +162,12 @@ fn may_have_been_free(taken: Turn, earlier: [Turn], critiques: [Critique], today
   earlier.any(other => {
     if other.draft != taken.draft { return false }
 
-    // The first version ignored a critique that was logged before its turn, unless it was late for
+    // The original build ignored a critique that was logged before its turn, unless it was late for
     // the draft's other turns.
     if is_past and met_on <= other.due { return true }
 
-    // The later ones waived the price of a turn that seemed to overlap another. They took a turn to
-    // be open even if an early critique had ended it.
+    // That generation's other builds waived the price of a turn that seemed to overlap another.
+    // They took a turn to be open even if an early critique had ended it.
     other.opened <= taken.due
       and taken.opened <= other.due
       and (has_early_critique(taken, critiques) or has_early_critique(other, critiques))
@@ -166,8 +182,8 @@ fn first_met_on(taken: Turn, critiques: [Critique]) -> Date? {
     .min()
 }
 
-// An early critique is one from the turn's first day that was logged before it. No earlier version
-// counted those.
+// An early critique is one from the turn's first day that was logged before it. The first
+// generation never counted those.
 fn has_early_critique(taken: Turn, critiques: [Critique]) -> Bool {
   any at, critique in critiques {
     taken.covers(critique) and not taken.opens_before(at, critique)
