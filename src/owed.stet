@@ -1,6 +1,7 @@
 // Who owes which critiques.
 import time { Date }
 import ./attendance { was_away }
+import ./blame
 import ./poem { DraftId }
 import ./roster { Critic }
 import ./turn { Turn }
@@ -36,7 +37,7 @@ pub fn critiques(class: Workshop, today: Date) -> List<Owed> {
   for taken in class.turns {
     if taken.status(today) != :open { continue }
     for reviewer in taken.awaited {
-      is_away = class.is_away_on_deadline(taken, reviewer)
+      is_away = blame.is_away_on_deadline(class, taken, reviewer)
       all.push(Owed { reviewer, draft: taken.draft, due: taken.due, is_away })
     }
   }

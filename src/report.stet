@@ -1,6 +1,7 @@
 // The reports that the command prints: the class, one student, one poem and what's owed.
 import time { Date }
 import unicode
+import ./blame
 import ./owed
 import ./poem { Critique, Poem }
 import ./roster { Student }
@@ -125,9 +126,9 @@ fn describe_turn(class: Workshop, taken: Turn, today: Date) -> Text {
 }
 
 fn why_returned(class: Workshop, taken: Turn) -> Text {
-  missed = taken.awaited.filter(reviewer => class.lapse(taken, reviewer) == :missed)
-  away = taken.awaited.filter(reviewer => class.lapse(taken, reviewer) == :away)
-  later = taken.awaited.filter(reviewer => class.lapse(taken, reviewer) == :did_later_draft)
+  missed = taken.awaited.filter(reviewer => blame.lapse(class, taken, reviewer) == :missed)
+  away = taken.awaited.filter(reviewer => blame.lapse(class, taken, reviewer) == :away)
+  later = taken.awaited.filter(reviewer => blame.lapse(class, taken, reviewer) == :did_later_draft)
   var reasons = List<Text>()
   if not missed.is_empty() { reasons.push("{critic_names(class, missed)} missed it") }
   if not away.is_empty() {

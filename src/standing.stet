@@ -1,6 +1,7 @@
 // Where each poem and each student stands, and what the student should do next.
 import time { Date }
 import ./attendance { was_away }
+import ./blame
 import ./poem { DraftId, Poem }
 import ./policy { Portfolio }
 import ./roster { Critic, Student }
@@ -161,7 +162,7 @@ fn build_standing(class: Workshop, student: Student, today: Date, offers: [Draft
   prove returned.count(turn => turn.author == student)
     == class.turns.count(turn => turn.author == student and was_let_down(class, turn, today))
   prove returned.count(turn => {
-    turn.awaited.has(:student(student)) and class.lapse(turn, :student(student)) == :missed
+    turn.awaited.has(:student(student)) and blame.lapse(class, turn, :student(student)) == :missed
   })
     == class.turns.count(turn => {
       left_unanswered(class, turn, :student(student), today)
@@ -180,7 +181,7 @@ fn build_standing(class: Workshop, student: Student, today: Date, offers: [Draft
     turns_taken,
     turns_returned: returned.count(turn => turn.author == student),
     deadlines_missed: returned.count(turn => {
-      turn.awaited.has(:student(student)) and class.lapse(turn, :student(student)) == :missed
+      turn.awaited.has(:student(student)) and blame.lapse(class, turn, :student(student)) == :missed
     }),
     poems,
     poems_finished,

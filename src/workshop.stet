@@ -1,6 +1,6 @@
 // A whole class: its students, their poems, their credit, turns and absences. Every change to a
 // class goes through here. Poems are numbered from 1, in the order that they were logged.
-part workshop/older
+part workshop/offers, workshop/older
 
 import time { Date }
 import unicode
@@ -133,27 +133,6 @@ pub fn Workshop.mark_back(edit self, student: Student, on: Date) {
 
   if not @attendance.is_away(student, on) { fail Refusal.not_away(@roster.name(student), on) }
   @attendance.end(student, on)
-}
-
-pub fn Workshop.is_away_on_deadline(self, taken: Turn, reviewer: Critic) -> Bool {
-  reviewer is :student(student) and @attendance.is_away(student, taken.due)
-}
-
-// What's said of a reviewer who didn't answer a turn by its deadline. Only `missed` is counted.
-pub type Lapse = missed | away | did_later_draft
-
-pub fn Workshop.lapse(self, taken: Turn, reviewer: Critic) -> Lapse {
-  require 1 <= taken.draft.poem <= @poems.size
-
-  if @is_away_on_deadline(taken, reviewer) { return :away }
-
-  did_later_draft = @poems[taken.draft.poem - 1].critiques.any(critique => {
-    critique.critic == reviewer
-      and critique.draft > taken.draft.number
-      and taken.opened <= critique.comment.on <= taken.due
-  })
-
-  if did_later_draft { :did_later_draft } else { :missed }
 }
 
 // Whether everyone has earned the same, and has the same to spend on any day.
@@ -325,151 +304,9 @@ spec fn spendable(class: Workshop, student: Student, on: Date, today: Date) -> I
   })
 }
 
-// Picks a classmate's latest draft that would earn this student a credit. It's the one with the
-// least feedback, and by an author who's here if possible. `offers` has the drafts that have just
-// been offered to others, so that the whole class isn't sent to one.
-pub fn Workshop.draft_to_critique(
-  self,
-  student: Student,
-  today: Date,
-  offers: [DraftId] = [],
-) -> DraftId? {
-  claim (result is not none) == can_earn(self, student)
-  claim if result is some(offered) { would_earn(self, student, offered) and @is_latest(offered) }
-
-  // No other that would earn a credit has a better claim to it.
-  claim if result is some(offered) {
-    every at, other in @poems {
-      draft = DraftId { poem: at + 1, number: other.drafts.size }
-      if would_earn(self, student, draft) { is_offered_first(self, offered, draft, today, offers) }
-    }
-  }
-
-  counts = @expected_feedback(today, offers)
-  absent = @attendance.away_on(today)
-  var choice: DraftId? = none, best: (Bool, i128) = (false, 0)
-  for at, poem in @poems {
-    invariant if choice is some(chosen) {
-      would_earn(self, student, chosen)
-        and @is_latest(chosen)
-        and chosen.poem <= at
-        and best == (absent.has(@poems[chosen.poem - 1].author), counts[chosen.poem - 1])
-    }
-
-    invariant every seen in 0..at {
-      draft = DraftId { poem: seen + 1, number: @poems[seen].drafts.size }
-      if would_earn(self, student, draft) {
-        choice is some(chosen) and is_offered_first(self, chosen, draft, today, offers)
-      }
-    }
-
-    rank = (absent.has(poem.author), counts[at])
-    if choice is not none and rank >= best { continue }
-
-    draft = DraftId { poem: at + 1, number: poem.drafts.size }
-    review = Review { reviewer: student, author: poem.author, draft }
-    if @ledger.verdict(review, @policy.pair_limit) == :earned {
-      choice = draft
-      best = rank
-    }
-  }
-
-  choice
-}
-
-// For each poem, how many critiques its latest draft has, is awaiting or was just offered for.
-fn Workshop.expected_feedback(self, today: Date, offers: [DraftId]) -> List<i128> {
-  claim result.size == @poems.size
-  claim every at, poem in @poems {
-    result[at] == feedback(self, DraftId { poem: at + 1, number: poem.drafts.size }, today, offers)
-  }
-
-  var counts = @poems.map(poem => {
-    i128(poem.critiques.count(critique => critique.draft == poem.drafts.size))
-  })
-
-  for taken in @turns {
-    if @is_latest(taken.draft) and taken.status(today) == :open {
-      counts[taken.draft.poem - 1] += taken.awaited.size
-    }
-  }
-
-  for offer in offers {
-    if @is_latest(offer) { counts[offer.poem - 1] += 1 }
-  }
-
-  counts
-}
-
-spec fn feedback(class: Workshop, draft: DraftId, today: Date, offers: [DraftId]) -> Int {
-  addressed = class.poems.get(draft.poem - 1) else return 0
-  addressed.critiques.count(critique => critique.draft == draft.number)
-    + class.turns.sum(taken => if taken.draft == draft and today <= taken.due {
-      taken.awaited.size
-    } else {
-      0
-    })
-    + offers.count(offer => offer == draft)
-}
-
-// A draft whose author is here comes first, then the one with less feedback, then the lower number.
-spec fn is_offered_first(
-  class: Workshop,
-  one: DraftId,
-  other: DraftId,
-  today: Date,
-  offers: [DraftId],
-) -> Bool {
-  one_poem = class.poems.get(one.poem - 1) else return false
-  other_poem = class.poems.get(other.poem - 1) else return false
-  is_other_away = attendance.was_away(class.attendance, other_poem.author, today)
-  if attendance.was_away(class.attendance, one_poem.author, today) != is_other_away {
-    return is_other_away
-  }
-
-  lead = feedback(class, other, today, offers) - feedback(class, one, today, offers)
-  lead > 0 or (lead == 0 and one.poem <= other.poem)
-}
-
-fn Workshop.is_latest(self, draft: DraftId) -> Bool {
-  1 <= draft.poem <= @poems.size and draft.number == @poems[draft.poem - 1].drafts.size
-}
-
-fn Workshop.has_draft_to_critique(self, student: Student) -> Bool {
-  claim result == can_earn(self, student)
-
-  any at, poem in @poems {
-    draft = DraftId { poem: at + 1, number: poem.drafts.size }
-    review = Review { reviewer: student, author: poem.author, draft }
-    @ledger.verdict(review, @policy.pair_limit) == :earned
-  }
-}
-
-// Whether some classmate's latest draft would earn this student a credit.
-pub spec fn can_earn(class: Workshop, student: Student) -> Bool {
-  any at, poem in class.poems {
-    poem.author != student
-      and credit.between(class.ledger.credits, student, poem.author) < class.policy.pair_limit
-      and every credit in class.ledger.credits {
-        credit.reviewer != student
-          or credit.draft.poem != at + 1
-          or credit.draft.number != poem.drafts.size
-      }
-  }
-}
-
 // Whether a student is short of the price of a turn, and has a way to earn some of it.
 pub spec fn must_earn(class: Workshop, student: Student, today: Date) -> Bool {
   unspent(class, student, today) < class.policy.turn_price and can_earn(class, student)
-}
-
-// Whether a critique of this draft would earn the student a credit.
-pub spec fn would_earn(class: Workshop, student: Student, draft: DraftId) -> Bool {
-  addressed = class.poems.get(draft.poem - 1) else return false
-  addressed.author != student
-    and 1 <= draft.number <= addressed.drafts.size
-    and credit.between(class.ledger.credits, student, addressed.author) < class.policy.pair_limit
-    and every credit in class.ledger.credits { credit.reviewer != student or credit.draft != draft }
 }
 
 // How a student could get a turn today.
