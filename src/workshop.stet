@@ -1,6 +1,6 @@
 // A whole class: its students, their poems, their credit, turns and absences. Every change to a
 // class goes through here. Poems are numbered from 1, in the order that they were logged.
-part workshop/offers, workshop/older
+part workshop/offers, workshop/payment, workshop/turns, workshop/older
 
 import time { Date }
 import unicode
@@ -259,195 +259,6 @@ pub fn Workshop.add_reply(edit self, poem: Int, critique: Int, take reply: Writi
   @poems[poem - 1].add_reply(critique, reply)
 }
 
-// The credits that a student has earned and not spent. It's below 0 after a turn taken in advance.
-pub fn Workshop.balance(self, student: Student, today: Date) -> i128 {
-  claim result == unspent(self, student, today)
-
-  var spent: i128 = 0
-  for taken in @turns {
-    if taken.author == student { spent += taken.cost(today) }
-  }
-
-  @ledger.earned_by(student) - spent
-}
-
-// A turn whose deadline a reviewer missed is left out, as if it had never been taken.
-spec fn unspent(class: Workshop, student: Student, today: Date) -> Int {
-  class.ledger.credits.count(credit => credit.reviewer == student) - class.turns.sum(taken => {
-    if taken.author == student and not turn.is_returned(taken, today) { taken.price } else { 0 }
-  })
-}
-
-// The credit for a turn that's dated `on` and logged `today`. It's the balance on that day, except
-// that a turn which came after it is judged as of today, since it may have been returned.
-pub fn Workshop.credit_for_turn(self, student: Student, on: Date, today: Date) -> i128 {
-  claim result == spendable(self, student, on, today)
-
-  var spent: i128 = 0
-  for taken in @turns {
-    if taken.author == student { spent += taken.cost(judged_on(taken, on, today)) }
-  }
-
-  @ledger.earned_by(student) - spent
-}
-
-fn judged_on(taken: Turn, on: Date, today: Date) -> Date {
-  if on < taken.opened { max(on, today) } else { on }
-}
-
-// A returned turn is left out if it was over by `on`, and also if it hadn't begun.
-spec fn spendable(class: Workshop, student: Student, on: Date, today: Date) -> Int {
-  class.ledger.credits.count(credit => credit.reviewer == student) - class.turns.sum(taken => {
-    is_left_out =
-      turn.is_returned(taken, on) or (on < taken.opened and turn.is_returned(taken, today))
-    if taken.author == student and not is_left_out { taken.price } else { 0 }
-  })
-}
-
-// Whether a student is short of the price of a turn, and has a way to earn some of it.
-pub spec fn must_earn(class: Workshop, student: Student, today: Date) -> Bool {
-  unspent(class, student, today) < class.policy.turn_price and can_earn(class, student)
-}
-
-// How a student could get a turn today.
-pub type Access =
-  | paid                 // They have the credit for it.
-  | in_advance           // They don't, but classmates have left them no way to earn it.
-  | earn_first(DraftId)  // They have to critique more, and could start with this draft.
-
-pub fn Workshop.access(self, student: Student, today: Date, offers: [DraftId] = []) -> Access {
-  if @balance(student, today) >= @policy.turn_price { return :paid }
-  if @draft_to_critique(student, today, offers) is some(draft) {
-    :earn_first(draft)
-  } else {
-    :in_advance
-  }
-}
-
-// On a day in the past, later turns are open too, so this is the one that's due first.
-pub fn Workshop.open_turn(self, draft: DraftId, today: Date) -> read Turn? {
-  claim (result is not none)
-    == any taken in @turns { taken.draft == draft and taken.status(today) == :open }
-  claim if result is some(open) {
-    @turns.has(open) and open.draft == draft and open.status(today) == :open
-  }
-
-  var first: Size? = none
-  for at, taken in @turns {
-    if taken.draft != draft or taken.status(today) != :open { continue }
-    if first is not some(other) or taken.due < @turns[other].due { first = at }
-  }
-
-  @turns[try first]
-}
-
-// Gives the poem's author a turn on the last draft that's dated `on` or earlier. For one that's
-// backdated, `logged` is the day that it's being logged.
-pub fn Workshop.take_turn(
-  edit self,
-  poem: Int,
-  reviewers: [Critic],
-  on: Date,
-  due: Date,
-  logged: Date? = none,
-) {
-  require reviewers.all(reviewer => @roster.has_critic(reviewer))
-
-  spec before = old self
-  spec author = before.poems[poem - 1].author
-  spec price = before.policy.turn_price
-
-  claim if fails { identical(self, before) }
-
-  // A student is turned away for want of credit just when they're short and could earn some. A turn
-  // that has been returned is never the reason, unless it was open on this one's day.
-  spec is_short = spendable(before, author, on, logged else on) < price and can_earn(before, author)
-  claim if succeeds { not is_short }
-  claim if fails Refusal.short_of_credit(_) { is_short }
-
-  // It's in advance just when they're short, and get it anyway.
-  claim if succeeds {
-    @turns[before.turns.size].is_in_advance
-      == (spendable(before, author, on, logged else on) < price)
-  }
-
-  // So it's enough to have had the credit on its day, and backdating gains none that they lack now.
-  claim if fails Refusal.short_of_credit(_) { must_earn(before, author, on) }
-  claim if succeeds { not must_earn(before, author, max(on, logged else on)) }
-
-  // It's turned away as already in workshop only if another turn on the poem shares a day with it.
-  claim if fails Refusal.already_in_workshop(_) {
-    any other in before.turns {
-      other.draft.poem == poem and other.opened <= due and on <= other.due
-    }
-  }
-
-  // It goes to the last draft that's dated on or before its day, and is too early only if none is.
-  claim if fails Refusal.before_draft(_) {
-    every draft in before.poems[poem - 1].drafts { on < draft.on }
-  }
-
-  claim if succeeds {
-    drafts = before.poems[poem - 1].drafts
-    number = @turns[before.turns.size].draft.number
-    1 <= number <= drafts.size
-      and drafts[number - 1].on <= on
-      and every at in number..drafts.size { on < drafts[at].on }
-  }
-
-  // The author pays the price, but if a reviewer misses the deadline, they've lost nothing.
-  claim if succeeds {
-    every student: Student, today: Date {
-      unspent(self, student, today)
-        == unspent(before, student, today)
-          - if student == author and not turn.is_returned(@turns[before.turns.size], today) {
-            price
-          } else {
-            0
-          }
-    }
-  }
-
-  // The turn is recorded as it was asked for, and the others are left alone.
-  claim if succeeds {
-    @turns.size == before.turns.size + 1
-      and @turns[..before.turns.size] == before.turns
-      and @turns[before.turns.size].draft.poem == poem
-      and @turns[before.turns.size].earlier_critiques == before.poems[poem - 1].critiques.size
-      and @turns[before.turns.size].opened == on
-      and @turns[before.turns.size].reviewers == reviewers
-  }
-
-  // Each reviewer is held to the deadline, unless they've already met it.
-  claim if succeeds {
-    @turns[before.turns.size].due == due and every reviewer in reviewers {
-      @turns[before.turns.size].awaited.has(reviewer)
-        or any critique in @poems[poem - 1].critiques {
-          critique.critic == reviewer
-            and critique.draft == @turns[before.turns.size].draft.number
-            and on <= critique.comment.on <= due
-        }
-    }
-  }
-
-  (taken, missing) = @new_turn(poem, reviewers, on, due, logged else on)
-
-  // One critique could otherwise answer two turns, and the author would pay twice for it.
-  if answers.first_clash(taken, @turns, @poems[poem - 1].critiques) is some(other) {
-    fail Refusal.already_in_workshop(other.due)
-  }
-
-  if missing > 0 and not taken.is_in_advance { fail Refusal.short_of_credit(missing) }
-
-  prove every other in @turns + [taken] {
-    turn.is_settled(other, @turns + [taken], @poems[other.draft.poem - 1].critiques)
-  } by {
-    answers.after_new_turn(other, @turns, @poems[other.draft.poem - 1].critiques, taken)
-  }
-
-  @turns.push(taken)
-}
-
 // Moves the deadline of the poem's last turn that opened `on` that day or earlier, and returns its
 // position in `turns`. For an extension that's backdated, `logged` is the day that it's being
 // logged.
@@ -644,33 +455,4 @@ spec fn is_last_turn(class: Workshop, at: Int, poem: Int, on: Date) -> Bool {
       other.opened < last.opened or (other.opened == last.opened and other_at <= at)
     }
   }
-}
-
-// Returns a turn that's dated `on` and logged `today`, and the credit that its author lacks for it.
-fn Workshop.new_turn(
-  self,
-  poem: Int,
-  reviewers: [Critic],
-  on: Date,
-  due: Date,
-  today: Date,
-) -> (Turn, i128) {
-  chosen = @poem(poem)
-  draft = DraftId { poem, number: chosen.number_on(on) }
-  price = @policy.turn_price
-  missing = price - @credit_for_turn(chosen.author, on, today)
-  taken = Turn.new(
-    chosen.author,
-    draft,
-    reviewers,
-    on,
-    due,
-    price,
-    position: @turns.size,
-    earlier_critiques: chosen.critiques.size,
-    is_in_advance: missing > 0 and not @has_draft_to_critique(chosen.author),
-  )
-
-  // The teacher may have logged its critiques first.
-  (taken.answered(@turns, chosen.critiques), missing)
 }
