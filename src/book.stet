@@ -201,7 +201,7 @@ fn apply(edit class: Workshop, entry: Entry) -> Outcome {
       // allow(slow-guard): it looks once at each of a few reviewers
       class.take_turn(new.poem, reviewers, new.on, new.due, new.logged)
       at = class.turns.size - 1
-      :turn(at, class.credit_for_turn(class.turns[at].author, new.on, new.logged else new.on))
+      :turn(at, class.credit_for_turn(class.turns[at].author, new.on, new.logged))
     }
     :away(new) => {
       student = absentee(class, new.student)

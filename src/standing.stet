@@ -383,9 +383,12 @@ fn own_work(
     return toward_turn(class, student, idle.poem, today, offers)
   }
 
-  // A new poem can have a turn without waiting for those that are open.
   if not lacks.poems {
-    return if lacks.turns { :write_poem } else { after_portfolio(class, student, today, offers) }
+    // A new poem can have a turn without waiting for those that are open.
+    if lacks.turns { return :write_poem }
+
+    // A portfolio can be finished on turns that haven't been paid for.
+    return earn_up_to(class, student, 0, today, offers) else :done
   }
 
   for waiting in poems {
@@ -408,14 +411,19 @@ fn toward_turn(
     result == :take_turn(poem)
   }
 
-  match class.access(student, today, offers) {
-    :paid | :in_advance => :take_turn(poem)
-    :earn_first(draft) => :earn_credit(draft)
-  }
+  price = class.policy.turn_price
+  earn_up_to(class, student, price, today, offers) else :take_turn(poem)
 }
 
-// A portfolio can be finished on turns that haven't been paid for.
-fn after_portfolio(class: Workshop, student: Student, today: Date, offers: [DraftId]) -> Task {
-  if class.balance(student, today) >= 0 { return :done }
-  :earn_credit(class.draft_to_critique(student, today, offers) else return :done)
+// A critique for credit, if the student has less than `needed` and there's a draft that would earn
+// some.
+fn earn_up_to(
+  class: Workshop,
+  student: Student,
+  needed: Int,
+  today: Date,
+  offers: [DraftId],
+) -> Task? {
+  if class.balance(student, today) >= needed { return none }
+  :earn_credit(try class.draft_to_critique(student, today, offers))
 }

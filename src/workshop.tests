@@ -77,10 +77,11 @@ test "critiques buy a turn" {
   var class = class_of_three(Policy { turn_price: 2 })
   expect class.take_turn(1, [:student(ben)], day(2), day(5)) fails Refusal.short_of_credit(2)
   _ = class.add_critique(draft(2, 1), :student(ana), written("hm", 2))
-  expect class.access(ana, day(2)) == :earn_first(draft(3, 1))
+  expect class.payment_for_turn(ana, day(2)) == :short(1)
+  expect class.draft_to_critique(ana, day(2)) == draft(3, 1)
   expect class.take_turn(1, [:student(ben)], day(2), day(5)) fails Refusal.short_of_credit(1)
   _ = class.add_critique(draft(3, 1), :student(ana), written("hm", 2))
-  expect class.access(ana, day(2)) == :paid
+  expect class.payment_for_turn(ana, day(2)) == :paid
 
   class.take_turn(1, [:student(ben)], day(2), day(5))
   _ = class.add_critique(draft(1, 1), :student(ben), written("hm", 5))
@@ -93,7 +94,7 @@ test "a missed deadline gives the turn back, and a late critique still earns cre
   _ = class.add_critique(draft(1, 1), :student(ben), written("hm", 3))
   expect class.balance(ana, day(5)) == 0 and class.balance(ana, day(6)) == 2
   expect class.add_critique(draft(1, 1), :student(cy), written("sorry", 7)).verdict == :earned
-  expect class.balance(ana, day(7)) == 2 and class.access(ana, day(7)) == :paid
+  expect class.balance(ana, day(7)) == 2 and class.payment_for_turn(ana, day(7)) == :paid
 }
 
 test "a critique that was on time counts, however late the teacher logs it" {
@@ -161,7 +162,7 @@ test "with nothing to critique, a turn is taken in advance and paid off later" {
   var class = Workshop.new(Policy { turn_price: 2 })
   for name in ["Ana", "Ben"] { _ = class.enroll(name) }
   _ = class.add_poem(ana, "Alone", written("one", 1))
-  expect class.access(ana, day(1)) == :in_advance
+  expect class.payment_for_turn(ana, day(1)) == :in_advance
   class.take_turn(1, [:teacher], day(1), day(2))
   _ = class.add_critique(draft(1, 1), :teacher, written("hm", 2))
   expect class.balance(ana, day(3)) == -2
@@ -328,6 +329,7 @@ test "a draft whose author is away is offered last, and still keeps a turn from 
   expect class.draft_to_critique(ana, day(3), [draft(3, 1), draft(3, 1)]) == draft(3, 1)
   expect class.draft_to_critique(ana, day(4)) == draft(2, 1)
   _ = class.add_critique(draft(3, 1), :student(ana), written("hm", 2))
-  expect class.access(ana, day(3)) == :earn_first(draft(2, 1))
+  expect class.payment_for_turn(ana, day(3)) == :short(1)
+  expect class.draft_to_critique(ana, day(3)) == draft(2, 1)
   expect class.take_turn(1, [:teacher], day(3), day(5)) fails Refusal.short_of_credit(1)
 }

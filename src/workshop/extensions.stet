@@ -91,9 +91,9 @@ pub fn Workshop.extend_turn(
 
   // The author may have spent the credit that came back, and it mustn't buy two turns. A turn in
   // advance was allowed without the credit, and is just owed for again.
-  missing = @missing_to_extend(@turns[at], extended, on, max(on, logged else on))
-  if missing > 0 and not extended.is_in_advance and @has_draft_to_critique(extended.author) {
-    fail Refusal.short_of_credit(missing)
+  if not extended.is_in_advance {
+    missing = @missing_to_extend(@turns[at], extended, on, day_of_logging(on, logged))
+    @payment(extended.author, missing).refuse_if_short()
   }
 
   @turns[at] = extended

@@ -59,12 +59,13 @@ internal fn Workshop.restore_turn(
 
   spec before = old self
   spec author = before.poems[poem - 1].author
+  spec today = max(on, logged else on)
 
   claim if fails { identical(self, before) }
 
   // Credit is only excused for an author with a turn that the first generation could misjudge.
   claim if succeeds
-      and spendable(before, author, on, logged else on) < before.policy.turn_price
+      and spendable(before, author, on, today) < before.policy.turn_price
       and can_earn(before, author) {
     has_doubtful_turn(before, author)
   }
@@ -72,7 +73,7 @@ internal fn Workshop.restore_turn(
   // It's in advance just when a new turn would be, so credit that was excused doesn't make it so.
   claim if succeeds {
     @turns[before.turns.size].is_in_advance
-      == (spendable(before, author, on, logged else on) < before.policy.turn_price
+      == (spendable(before, author, on, today) < before.policy.turn_price
         and not can_earn(before, author))
   }
 
@@ -81,8 +82,8 @@ internal fn Workshop.restore_turn(
     any other in before.turns { other.draft == @turns[before.turns.size].draft }
   }
 
-  today = logged else on
-  var (taken, missing) = @new_turn(poem, reviewers, on, due, today)
+  payment = @payment_for_turn(@poem(poem).author, on, logged)
+  var taken = @new_turn(poem, reviewers, on, due, payment)
 
   // The first generation only gave a turn to the latest draft.
   latest = @poem(poem).latest()
@@ -94,9 +95,7 @@ internal fn Workshop.restore_turn(
     fail Refusal.already_in_workshop(open.due)
   }
 
-  if missing > @once_uncharged(taken.author, on, today) and not taken.is_in_advance {
-    fail Refusal.short_of_credit(missing)
-  }
+  payment.refuse_if_short(excused: @once_uncharged(taken.author, on, day_of_logging(on, logged)))
 
   // What has answered it may be the other turn's critique, which the author has paid for.
   if overlaps and first_met_on(taken, critiques) is not none { taken.waive_price() }

@@ -1,16 +1,33 @@
 // What a student has to spend, and how a turn is paid for.
 part of workshop
 
+// How a turn or an extension is paid for, if it can be.
+pub type Payment =
+  | paid  // The author has the credit for it.
+  | in_advance  // They may owe for it, since classmates left them no way to earn the credit.
+  | short(missing: i128)  // They have to critique more first.
+
+// For an author who lacks this much credit, which may be none.
+fn Workshop.payment(self, author: Student, missing: i128) -> Payment {
+  if missing <= 0 { return :paid }
+  if @has_draft_to_critique(author) { :short(missing) } else { :in_advance }
+}
+
+// For a new turn, at the price that's now in force. The dates are as for `credit_for_turn`.
+pub fn Workshop.payment_for_turn(self, author: Student, on: Date, logged: Date? = none) -> Payment {
+  @payment(author, @policy.turn_price - @credit_for_turn(author, on, logged))
+}
+
+// Only an older book's turn has any credit `excused`.
+fn Payment.refuse_if_short(self, excused: i128 = 0) {
+  if self is :short(missing) and missing > excused { fail Refusal.short_of_credit(missing) }
+}
+
 // The credits that a student has earned and not spent. It's below 0 after a turn taken in advance.
 pub fn Workshop.balance(self, student: Student, today: Date) -> i128 {
   claim result == unspent(self, student, today)
 
-  var spent: i128 = 0
-  for taken in @turns {
-    if taken.author == student { spent += taken.cost(today) }
-  }
-
-  @ledger.earned_by(student) - spent
+  @credit_for_turn(student, today)
 }
 
 // A turn whose deadline a reviewer missed is left out, as if it had never been taken.
@@ -20,11 +37,12 @@ spec fn unspent(class: Workshop, student: Student, today: Date) -> Int {
   })
 }
 
-// The credit for a turn that's dated `on` and logged `today`. It's the balance on that day, except
-// that a turn which came after it is judged as of today, since it may have been returned.
-pub fn Workshop.credit_for_turn(self, student: Student, on: Date, today: Date) -> i128 {
-  claim result == spendable(self, student, on, today)
+// The credit for a turn that's dated `on`, and may be `logged` later. It's the balance on that day,
+// except that a turn which came after it is judged as of the day of logging.
+pub fn Workshop.credit_for_turn(self, student: Student, on: Date, logged: Date? = none) -> i128 {
+  claim result == spendable(self, student, on, max(on, logged else on))
 
+  today = day_of_logging(on, logged)
   var spent: i128 = 0
   for taken in @turns {
     if taken.author == student { spent += taken.cost(judged_on(taken, on, today)) }
@@ -42,26 +60,16 @@ spec fn spendable(class: Workshop, student: Student, on: Date, today: Date) -> I
   })
 }
 
+// Only a backdated entry says when it was logged. A caller or an edited book could give a day
+// before the entry's own, which counts as giving none.
+fn day_of_logging(on: Date, logged: Date?) -> Date { max(on, logged else on) }
+
+// A turn that came after a backdated entry may have been returned by the time that it's logged.
 fn judged_on(taken: Turn, on: Date, today: Date) -> Date {
-  if on < taken.opened { max(on, today) } else { on }
+  if on < taken.opened { today } else { on }
 }
 
 // Whether a student is short of the price of a turn, and has a way to earn some of it.
 pub spec fn must_earn(class: Workshop, student: Student, today: Date) -> Bool {
   unspent(class, student, today) < class.policy.turn_price and can_earn(class, student)
-}
-
-// How a student could get a turn today.
-pub type Access =
-  | paid                 // They have the credit for it.
-  | in_advance           // They don't, but classmates have left them no way to earn it.
-  | earn_first(DraftId)  // They have to critique more, and could start with this draft.
-
-pub fn Workshop.access(self, student: Student, today: Date, offers: [DraftId] = []) -> Access {
-  if @balance(student, today) >= @policy.turn_price { return :paid }
-  if @draft_to_critique(student, today, offers) is some(draft) {
-    :earn_first(draft)
-  } else {
-    :in_advance
-  }
 }

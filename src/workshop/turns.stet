@@ -15,25 +15,25 @@ pub fn Workshop.take_turn(
 
   spec before = old self
   spec author = before.poems[poem - 1].author
+  spec today = max(on, logged else on)
   spec price = before.policy.turn_price
 
   claim if fails { identical(self, before) }
 
   // A student is turned away for want of credit just when they're short and could earn some. A turn
   // that has been returned is never the reason, unless it was open on this one's day.
-  spec is_short = spendable(before, author, on, logged else on) < price and can_earn(before, author)
+  spec is_short = spendable(before, author, on, today) < price and can_earn(before, author)
   claim if succeeds { not is_short }
   claim if fails Refusal.short_of_credit(_) { is_short }
 
   // It's in advance just when they're short, and get it anyway.
   claim if succeeds {
-    @turns[before.turns.size].is_in_advance
-      == (spendable(before, author, on, logged else on) < price)
+    @turns[before.turns.size].is_in_advance == (spendable(before, author, on, today) < price)
   }
 
   // So it's enough to have had the credit on its day, and backdating gains none that they lack now.
   claim if fails Refusal.short_of_credit(_) { must_earn(before, author, on) }
-  claim if succeeds { not must_earn(before, author, max(on, logged else on)) }
+  claim if succeeds { not must_earn(before, author, today) }
 
   // It's turned away as already in workshop only if another turn on the poem shares a day with it.
   claim if fails Refusal.already_in_workshop(_) {
@@ -57,10 +57,10 @@ pub fn Workshop.take_turn(
 
   // The author pays the price, but if a reviewer misses the deadline, they've lost nothing.
   claim if succeeds {
-    every student: Student, today: Date {
-      unspent(self, student, today)
-        == unspent(before, student, today)
-          - if student == author and not turn.is_returned(@turns[before.turns.size], today) {
+    every student: Student, day: Date {
+      unspent(self, student, day)
+        == unspent(before, student, day)
+          - if student == author and not turn.is_returned(@turns[before.turns.size], day) {
             price
           } else {
             0
@@ -90,14 +90,15 @@ pub fn Workshop.take_turn(
     }
   }
 
-  (taken, missing) = @new_turn(poem, reviewers, on, due, logged else on)
+  payment = @payment_for_turn(@poem(poem).author, on, logged)
+  taken = @new_turn(poem, reviewers, on, due, payment)
 
   // One critique could otherwise answer two turns, and the author would pay twice for it.
   if answers.first_clash(taken, @turns, @poems[poem - 1].critiques) is some(other) {
     fail Refusal.already_in_workshop(other.due)
   }
 
-  if missing > 0 and not taken.is_in_advance { fail Refusal.short_of_credit(missing) }
+  payment.refuse_if_short()
 
   prove every other in @turns + [taken] {
     turn.is_settled(other, @turns + [taken], @poems[other.draft.poem - 1].critiques)
@@ -108,33 +109,30 @@ pub fn Workshop.take_turn(
   @turns.push(taken)
 }
 
-// Returns a turn that's dated `on` and logged `today`, and the credit that its author lacks for it.
 fn Workshop.new_turn(
   self,
   poem: Int,
   reviewers: [Critic],
   on: Date,
   due: Date,
-  today: Date,
-) -> (Turn, i128) {
+  payment: Payment,
+) -> Turn {
   chosen = @poem(poem)
   draft = DraftId { poem, number: chosen.number_on(on) }
-  price = @policy.turn_price
-  missing = price - @credit_for_turn(chosen.author, on, today)
   taken = Turn.new(
     chosen.author,
     draft,
     reviewers,
     on,
     due,
-    price,
+    @policy.turn_price,
     position: @turns.size,
     earlier_critiques: chosen.critiques.size,
-    is_in_advance: missing > 0 and not @has_draft_to_critique(chosen.author),
+    is_in_advance: payment == :in_advance,
   )
 
   // The teacher may have logged its critiques first.
-  (taken.answered(@turns, chosen.critiques), missing)
+  taken.answered(@turns, chosen.critiques)
 }
 
 // On a day in the past, later turns are open too, so this is the one that's due first.
