@@ -233,21 +233,7 @@ pub fn Workshop.add_critique(
     @turns,
     @poems[draft.poem - 1].critiques,
   )
-  prove every taken in old @turns {
-    if taken.draft != draft {
-      critiques = @poems[taken.draft.poem - 1].critiques
-      turn.is_settled(taken, @turns, critiques)
-        and if has_separate_turns(old self) { answers.is_apart(taken, @turns, critiques) }
-    }
-  } by {
-    answers.is_untouched(
-      taken,
-      old @turns,
-      (old @poems)[taken.draft.poem - 1].critiques,
-      @turns,
-      @poems[taken.draft.poem - 1].critiques,
-    )
-  }
+  proof answers.other_drafts_untouched(draft, old @turns, old @poems, @turns, @poems)
 
   :student(student) = critic else return Receipt { number, verdict: none }
   review = Review { reviewer: student, author: poem_author, draft }

@@ -165,8 +165,56 @@ proof fn stays_apart(
   }
 }
 
-// What happens on one draft doesn't touch a turn on another.
-pub proof fn is_untouched(
+// What happens on one draft doesn't touch the turns on any other.
+pub proof fn other_drafts_untouched(
+  draft: DraftId,
+  turns: [Turn],
+  poems: [Poem],
+  new_turns: [Turn],
+  new_poems: [Poem],
+) {
+  require every taken in turns {
+    1 <= taken.draft.poem <= poems.size
+      and is_settled(taken, turns, poems[taken.draft.poem - 1].critiques)
+  }
+
+  // Each new critique is of that draft.
+  require new_poems.size == poems.size
+  require every at, earlier in poems {
+    critiques = new_poems[at].critiques
+    extends(earlier.critiques, critiques) and every new in earlier.critiques.size..critiques.size {
+      draft.poem == at + 1 and draft.number == critiques[new].draft
+    }
+  }
+
+  // So is each turn that has changed, or is new.
+  require turns.size <= new_turns.size
+  require every at, taken in turns {
+    new_turns[at] == taken or (taken.draft == draft and new_turns[at].draft == draft)
+  }
+
+  require every at in turns.size..new_turns.size { new_turns[at].draft == draft }
+
+  claim every taken in turns {
+    if taken.draft != draft {
+      at = taken.draft.poem - 1
+      is_settled(taken, new_turns, new_poems[at].critiques)
+        and if is_apart(taken, turns, poems[at].critiques) {
+          is_apart(taken, new_turns, new_poems[at].critiques)
+        }
+    }
+  } by {
+    is_untouched(
+      taken,
+      turns,
+      poems[taken.draft.poem - 1].critiques,
+      new_turns,
+      new_poems[taken.draft.poem - 1].critiques,
+    )
+  }
+}
+
+proof fn is_untouched(
   taken: Turn,
   turns: [Turn],
   critiques: [Critique],
@@ -194,7 +242,7 @@ pub proof fn is_untouched(
   stays_settled(taken, turns, critiques, new_turns, new_critiques)
 }
 
-// Nor does a change to the poems that logs no critique.
+// A change to the poems that logs no critique touches no turn at all.
 pub proof fn without_new_critiques(turns: [Turn], poems: [Poem], new_poems: [Poem]) {
   require new_poems.size == poems.size
   require every at, earlier in poems {

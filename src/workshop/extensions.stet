@@ -1,6 +1,28 @@
 // Giving a turn a later deadline.
 part of workshop
 
+// The turn as an extension would leave it, unless that's refused. `extend_turn` only stores it.
+fn Workshop.extended_turn(self, poem: Int, on: Date, due: Date, logged: Date?) -> Turn {
+  critiques = @poem(poem).critiques
+  at = @last_turn(poem, on) else fail Refusal.no_turn_by(on)
+  extended = @turns[at].extended(due, @turns, critiques)
+  if due < on { fail Refusal.deadline_before_extension }
+
+  // One critique could otherwise answer two turns, or stop being on time for the later.
+  if answers.first_in_the_way(@turns[at], extended, @turns, critiques) is some(other) {
+    fail Refusal.already_in_workshop(other.due)
+  }
+
+  // The author may have spent the credit that came back, and it mustn't buy two turns. A turn in
+  // advance was allowed without the credit, and is just owed for again.
+  if not extended.is_in_advance {
+    missing = @missing_to_extend(@turns[at], extended, on, day_of_logging(on, logged))
+    @payment(extended.author, missing).refuse_if_short()
+  }
+
+  extended
+}
+
 // Moves the deadline of the poem's last turn that opened `on` that day or earlier, and returns its
 // position in `turns`. For an extension that's backdated, `logged` is the day that it's being
 // logged.
@@ -79,57 +101,12 @@ pub fn Workshop.extend_turn(
     }
   }
 
-  critiques = @poem(poem).critiques
-  at = @last_turn(poem, on) else fail Refusal.no_turn_by(on)
-  extended = @turns[at].extended(due, @turns, critiques)
-  if due < on { fail Refusal.deadline_before_extension }
-
-  // One critique could otherwise answer two turns, or stop being on time for the later.
-  if answers.first_in_the_way(@turns[at], extended, @turns, critiques) is some(other) {
-    fail Refusal.already_in_workshop(other.due)
-  }
-
-  // The author may have spent the credit that came back, and it mustn't buy two turns. A turn in
-  // advance was allowed without the credit, and is just owed for again.
-  if not extended.is_in_advance {
-    missing = @missing_to_extend(@turns[at], extended, on, day_of_logging(on, logged))
-    @payment(extended.author, missing).refuse_if_short()
-  }
-
+  extended = @extended_turn(poem, on, due, logged)
+  at = extended.position
   @turns[at] = extended
-
-  // Only the author's credit changes, and just by the change in this turn's cost.
-  spec former = before.turns[at]
-  prove every student: Student, day: Date {
-    unspent(self, student, day)
-      == unspent(before, student, day)
-        + if student == former.author { former.cost(day) - @turns[at].cost(day) } else { 0 }
-  }
-
-  // The same goes for what they had to spend on the extension's day.
-  prove every student: Student {
-    spendable(self, student, on, today)
-      == spendable(before, student, on, today)
-        + if student == former.author { former.cost(on) - @turns[at].cost(on) } else { 0 }
-  }
-
   proof answers.after_extension(before.turns, @poems[poem - 1].critiques, @turns, at)
-  prove every taken in before.turns {
-    if taken.draft != before.turns[at].draft {
-      written = @poems[taken.draft.poem - 1].critiques
-      turn.is_settled(taken, @turns, written)
-        and if has_separate_turns(before) { answers.is_apart(taken, @turns, written) }
-    }
-  } by {
-    answers.is_untouched(
-      taken,
-      before.turns,
-      @poems[taken.draft.poem - 1].critiques,
-      @turns,
-      @poems[taken.draft.poem - 1].critiques,
-    )
-  }
-
+  proof answers.other_drafts_untouched(@turns[at].draft, before.turns, @poems, @turns, @poems)
+  proof credit_after_extension(before, self, at, on, today)
   at
 }
 
@@ -196,5 +173,29 @@ spec fn is_last_turn(class: Workshop, at: Int, poem: Int, on: Date) -> Bool {
     if other.draft.poem == poem and other.opened <= on {
       other.opened < last.opened or (other.opened == last.opened and other_at <= at)
     }
+  }
+}
+
+// Only the author's credit changes, and just by the change in this turn's cost.
+proof fn credit_after_extension(before: Workshop, after: Workshop, at: Int, on: Date, today: Date) {
+  require 0 <= at < before.turns.size and after.turns.size == before.turns.size
+  require before.turns[at].opened <= on and turn.keeps_terms(before.turns[at], after.turns[at])
+  require after.ledger.credits == before.ledger.credits
+  require every other_at, other in before.turns {
+    if other_at != at { after.turns[other_at] == other }
+  }
+
+  spec former = before.turns[at]
+  claim every student: Student, day: Date {
+    unspent(after, student, day)
+      == unspent(before, student, day)
+        + if student == former.author { former.cost(day) - after.turns[at].cost(day) } else { 0 }
+  }
+
+  // The same goes for what they had to spend on the extension's day.
+  claim every student: Student {
+    spendable(after, student, on, today)
+      == spendable(before, student, on, today)
+        + if student == former.author { former.cost(on) - after.turns[at].cost(on) } else { 0 }
   }
 }

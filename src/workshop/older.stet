@@ -103,19 +103,7 @@ internal fn Workshop.restore_turn(
   draft = taken.draft
   @turns.push(taken)
   answers.update(edit @turns, draft, critiques)
-  prove every other in before.turns {
-    if other.draft != draft {
-      turn.is_settled(other, @turns, @poems[other.draft.poem - 1].critiques)
-    }
-  } by {
-    answers.is_untouched(
-      other,
-      before.turns,
-      @poems[other.draft.poem - 1].critiques,
-      @turns,
-      @poems[other.draft.poem - 1].critiques,
-    )
-  }
+  proof answers.other_drafts_untouched(draft, before.turns, @poems, @turns, @poems)
 }
 
 // That's a second turn on one draft, or one with a critique from its first day that was logged
