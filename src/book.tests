@@ -474,7 +474,7 @@ test "whatever names an older generation enrolled are still read, and find the s
   spellings: Spellings,
   older_entries: Size?,
 ) {
-  // That version's students, by their keys. Each spelling that finds one hands in a poem.
+  // That generation's students, by their keys. Each spelling that finds one hands in a poem.
   var keys = List<Text>(), entries = List<Entry>(), authors = List<Student>()
   for spelling in spellings {
     key = unicode.name_key(spelling.text)

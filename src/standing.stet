@@ -398,6 +398,7 @@ fn own_work(
   panic("an unfinished poem that needs no work is in workshop")
 }
 
+// This decides as `payment_for_turn` does, but needs the draft too, and so searches only once.
 fn toward_turn(
   class: Workshop,
   student: Student,

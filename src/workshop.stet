@@ -1,5 +1,6 @@
 // A whole class: its students, their poems, their credit, turns and absences. Every change to a
-// class goes through here. Poems are numbered from 1, in the order that they were logged.
+// class goes through here. Poems are numbered from 1, in the order that they were logged. This file
+// has the rules that every change keeps, and takes each entry but a turn or an extension.
 part workshop/offers, workshop/payment, workshop/turns, workshop/extensions, workshop/older
 
 import time { Date }
