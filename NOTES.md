@@ -86,7 +86,8 @@
 
 ### Dates and backdating
 - Entries can be backdated, in any order, but not to before the draft or critique that they depend
-  on. Within a day, the one logged first came first, except as a turn's answer.
+  on. Within a day, the one logged first came first, except that a critique can answer a turn that's
+  logged after it.
 - A backdated turn is paid for with the credit logged so far. That includes what has come back from
   returned turns, except from one that was open on the backdated day.
 - The command logs nothing on a date after today, but such an entry in a book counts like any other.
@@ -97,8 +98,9 @@
 
 ### Absences and picking
 - An absence is for the entry's day, or through `--until`, which may be in the future but not before
-  that day. Absences may overlap, and the teacher can't be away. `back` ends, on the day before its
-  own, each absence logged so far that covers its day, and is refused if there's none.
+  that day. Absences may overlap, and stop no student from working or being named as a reviewer. The
+  teacher can't be away. `back` ends, on the day before its own, each absence logged so far that
+  covers its day, and is refused if there's none.
 - `--pick` never takes the author, anyone named, or anyone away on any day from the turn's through
   its deadline. It prefers those who would earn a credit for the turn's draft, then those awaited by
   the fewest turns due on or after its day, then the reviewers of the fewest turns, then the first

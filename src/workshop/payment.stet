@@ -3,8 +3,8 @@ part of workshop
 
 // How a turn or an extension is paid for, if it can be.
 pub type Payment =
-  | paid  // The author has the credit for it.
-  | in_advance  // They may owe for it, since classmates left them no way to earn the credit.
+  | paid                  // The author has the credit for it.
+  | in_advance            // They don't, but have no way to earn it, and so may owe it.
   | short(missing: i128)  // They have to critique more first.
 
 // For an author who lacks this much credit, which may be none.
@@ -18,7 +18,7 @@ pub fn Workshop.payment_for_turn(self, author: Student, on: Date, logged: Date? 
   @payment(author, @policy.turn_price - @credit_for_turn(author, on, logged))
 }
 
-// Only an older book's turn has any credit `excused`.
+// Only a first-generation turn has any credit `excused`.
 fn Payment.refuse_if_short(self, excused: i128 = 0) {
   if self is :short(missing) and missing > excused { fail Refusal.short_of_credit(missing) }
 }
